@@ -1,0 +1,29 @@
+# Notes
+
+## Open questions
+The brief leaves these open. Each has been decided as it says here.
+
+- **How does a game end, if a cheese can only leave by being pushed?** Once the hands are empty, the players go on taking turns, and push empty crates until the last cheese is sold. So every cheese is scored, and none is taken off a rack in any other way.
+- **Who picks a cheese's best age?** The server draws each one at random, from 3 to 12. A cheese's name says nothing about it, and nor do the other cheeses.
+- **What if a friend stops playing?** Each turn has a time limit, which the host picks. When it runs out, the computer plays that one turn for them.
+
+## Rules that must always hold
+
+### The game
+- Nobody but its owner can find out a cheese's best age until it's sold. That includes the host, the site's staff and the computer players.
+- A cheese's best age never changes once it's dealt.
+- A cheese leaves a rack only when a push drops it off the far end of that rack, and only if the rack was full.
+- No cheese is lost, copied or sold twice.
+- A sale earns the cheese's owner ten points minus the difference between its age and its best age, and never less than zero.
+- At the end of each round, the cheeses on the three racks age by one, two and three steps. They age at no other time.
+- Players push in turn, once each, and only from their own hand. Nobody else can push for them, apart from the computer when they're away or out of time.
+- A push is never made twice, or on a board that the player hasn't seen.
+- Until the game is over, the player whose turn it is has a move.
+- Once a game has started, its players stay the same, and it can't be deleted.
+
+### Who may see and do what
+- **A visitor** can read how to play, create an account and sign in.
+- **Anyone who is signed in** can open a cave. With a cave's invitation, they can see its name, its settings and who is in it, and take a free seat before it starts. Without one, they can't tell that it exists.
+- **A player** sees their cave's racks, turns, sales and scores, and their own best ages. They can pass on the invitation, leave before the start, push on their turn, and have the computer play for them while they're away.
+- **The host** is the player who opened the cave. Only they can add a computer player, remove a player, close the cave or start the game. After the start, they're a player like any other.
+- **Staff and admins** look after accounts. They have no more rights in a cave than anyone else.
