@@ -1,0 +1,20 @@
+// What a host chooses when they open a cave.
+
+// A form shows the message that follows `where`.
+pub type CaveName = Text
+  where not it.is_blank() and it.char_count() <= 40, "Enter a name of up to 40 characters."
+
+pub table Length | title: Str | hand_size: Int {
+  quick          | "Quick"    | 4
+  classic        | "Classic"  | 6
+  long           | "Long"     | 8
+}
+
+// How long a player has for a turn, before the computer plays it for them.
+pub table Pace | title: Str  | limit: Duration {
+  live         | "2 minutes" | 2m
+  daily        | "1 day"     | 24h
+  weekly       | "1 week"    | 168h
+}
+
+pub data Setup { name: CaveName, length: Length, pace: Pace }

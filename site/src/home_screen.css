@@ -1,0 +1,6 @@
+.home { display: grid; grid-template-columns: minmax(0, 1fr) 21rem; gap: 2rem; align-items: start }
+.cave-cards { display: grid; gap: 0.75rem; margin: 0; padding: 0; list-style: none }
+
+@media (width < 52rem) {
+  .home { grid-template-columns: minmax(0, 1fr) }
+}
