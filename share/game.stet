@@ -1,0 +1,126 @@
+// A game as everyone at the table sees it. It holds no secret, since a best age only enters it with
+// the sale that reveals it.
+import ./cheese { BestAge, Cheese, Sale, Variety }
+import ./rack { Load, Piece, Rack, Shelf }
+
+pub const min_players = 2
+pub const max_players = 5
+
+pub type PlayerCount = Int where min_players <= it <= max_players
+pub type HandSize = Int where 1 <= it <= 8
+
+pub data Move { load: Load, rack: Rack }
+
+// `is_automatic` says that the computer chose the move.
+pub data Turn { seat: Int, move: Move, sale: Sale?, is_automatic: Bool }
+
+pub data Game {
+  players: PlayerCount,
+  hand_size: HandSize,
+  in_hand: List<Cheese>,
+  cool: Shelf = [],
+  mild: Shelf = [],
+  warm: Shelf = [],
+  turns: List<Turn> = [],
+}
+
+pub type Foul = game_over | not_in_hand | hand_not_empty | nothing_to_clear
+
+pub fn Game.new(players: PlayerCount, hand_size: HandSize) -> Game {
+  var in_hand = List<Cheese>()
+  for seat in 0..players {
+    for variety in Variety.all[..hand_size] { in_hand.push(Cheese { seat, variety }) }
+  }
+
+  Game { players, hand_size, in_hand }
+}
+
+// How many pieces fit on a rack. With more players it's longer, or nothing would have time to age.
+pub fn Game.room(self) -> Int { min(@players + 1, 5) }
+
+pub fn Game.shelf(self, rack: Rack) -> edit Shelf {
+  match rack {
+    :cool => @cool
+    :mild => @mild
+    :warm => @warm
+  }
+}
+
+pub fn Game.seat_to_move(self) -> Int { @turns.size % @players }
+
+// Rounds count from 1.
+pub fn Game.round(self) -> Int { @turns.size / @players + 1 }
+
+pub fn Game.hand(self, seat: Int) -> List<Cheese> { @in_hand.filter(cheese => cheese.seat == seat) }
+
+pub fn Game.is_over(self) -> Bool {
+  @in_hand.is_empty() and not Rack.all.any(it => rack.has_cheese(@shelf(it)))
+}
+
+// Returns why the player whose turn it is can't make this move, or none if they can.
+pub fn Game.foul(self, move: Move) -> Foul? {
+  if @is_over() { return :game_over }
+
+  seat = @seat_to_move()
+  match move.load {
+    :cheese(cheese) if cheese.seat != seat or not @in_hand.has(cheese) => :not_in_hand
+    :crate if @in_hand.any(cheese => cheese.seat == seat) => :hand_not_empty
+    // Every crate has to bring a sale nearer, so that the game ends.
+    :crate if not rack.has_cheese(@shelf(move.rack)) => :nothing_to_clear
+    else => none
+  }
+}
+
+// The piece that the next push onto this rack will drop, if the rack is full.
+pub fn Game.at_the_edge(self, rack: Rack) -> Piece? {
+  if @shelf(rack).size >= @room() { @shelf(rack).last() } else { none }
+}
+
+// Plays a turn. `best_age` is that of the cheese at the rack's edge, if there is one.
+pub fn Game.push(edit self, move: Move, best_age: BestAge?, is_automatic: Bool = false) {
+  require @foul(move) is none
+  require if @at_the_edge(move.rack)?.load is some(:cheese(_)) { best_age is not none }
+
+  if move.load is :cheese(cheese) { @in_hand.retain(other => other != cheese) }
+  (room, piece) = (@room(), Piece { turn: @turns.size, load: move.load })
+  dropped = rack.slide(edit @shelf(move.rack), room, piece)
+  @turns.push(Turn { seat: @seat_to_move(), move, sale: sale_of(dropped, best_age), is_automatic })
+  if @seat_to_move() == 0 { @age_racks() }
+}
+
+fn sale_of(dropped: Piece?, best_age: BestAge?) -> Sale? {
+  Piece { load: :cheese(cheese), age, .. } = try dropped else return none
+  Sale { cheese, age, best_age: try best_age }
+}
+
+fn Game.age_racks(edit self) {
+  @cool = rack.aged(@cool, Rack.cool.speed)
+  @mild = rack.aged(@mild, Rack.mild.speed)
+  @warm = rack.aged(@warm, Rack.warm.speed)
+}
+
+pub fn Game.sales(self) -> List<Sale> { @turns.filter_map(turn => turn.sale) }
+
+pub fn Game.score(self, seat: Int) -> Int {
+  @turns.sum(turn => if turn.sale is some(sale) and sale.cheese.seat == seat {
+    sale.points()
+  } else {
+    0
+  })
+}
+
+// 1 is first. Players with equal scores share a place.
+pub fn Game.place(self, seat: Int) -> Int {
+  var place = 1
+  for other in 0..@players {
+    if @score(other) > @score(seat) { place += 1 }
+  }
+
+  place
+}
+
+pub fn Game.legal_moves(self) -> List<Move> {
+  loads = @hand(@seat_to_move()).map(cheese => Load.cheese(cheese)) + [Load.crate]
+  moves = loads.flat_map(load => Rack.all.map(rack => Move { load, rack }))
+  moves.filter(move => @foul(move) is none)
+}
