@@ -59,6 +59,11 @@ pub fn Game.is_over(self) -> Bool {
 
 // Returns why the player whose turn it is can't make this move, or none if they can.
 pub fn Game.foul(self, move: Move) -> Foul? {
+  // A cheese can go on any rack, but only from the hand of the player whose turn it is.
+  claim if move.load is :cheese(cheese) {
+    (result is none) == (cheese.seat == @turns.size % @players and @in_hand.has(cheese))
+  }
+
   if @is_over() { return :game_over }
 
   seat = @seat_to_move()
@@ -81,7 +86,35 @@ pub fn Game.push(edit self, move: Move, best_age: BestAge?, is_automatic: Bool =
   require @foul(move) is none
   require if @at_the_edge(move.rack)?.load is some(:cheese(_)) { best_age is not none }
 
-  if move.load is :cheese(cheese) { @in_hand.retain(other => other != cheese) }
+  spec before = old self
+  claim @players == before.players and @hand_size == before.hand_size
+  claim @turns
+    == before.turns + [
+      Turn {
+        seat: before.turns.size % @players,
+        move,
+        sale: spec_sale(before, move.rack, best_age),
+        is_automatic,
+      },
+    ]
+  claim @cool == spec_shelf(before, move, :cool, steps: 1)
+  claim @mild == spec_shelf(before, move, :mild, steps: 2)
+  claim @warm == spec_shelf(before, move, :warm, steps: 3)
+
+  // No cheese is lost, copied or sold twice.
+  claim every cheese: Cheese { copies(self, cheese) == copies(before, cheese) }
+
+  // A sale's points go to the cheese's owner, whoever pushed it out.
+  claim every seat: Int {
+    @score(seat) - before.score(seat)
+      == if @turns.last()?.sale is some(sale) and sale.cheese.seat == seat {
+        sale.points()
+      } else {
+        0
+      }
+  }
+
+  if move.load is :cheese(cheese) { _ = @in_hand.remove(@in_hand.find(cheese) else never) }
   (room, piece) = (@room(), Piece { turn: @turns.size, load: move.load })
   dropped = rack.slide(edit @shelf(move.rack), room, piece)
   @turns.push(Turn { seat: @seat_to_move(), move, sale: sale_of(dropped, best_age), is_automatic })
@@ -94,6 +127,8 @@ fn sale_of(dropped: Piece?, best_age: BestAge?) -> Sale? {
 }
 
 fn Game.age_racks(edit self) {
+  claim every cheese: Cheese { copies(self, cheese) == copies(old self, cheese) }
+
   @cool = rack.aged(@cool, Rack.cool.speed)
   @mild = rack.aged(@mild, Rack.mild.speed)
   @warm = rack.aged(@warm, Rack.warm.speed)
@@ -123,4 +158,42 @@ pub fn Game.legal_moves(self) -> List<Move> {
   loads = @hand(@seat_to_move()).map(cheese => Load.cheese(cheese)) + [Load.crate]
   moves = loads.flat_map(load => Rack.all.map(rack => Move { load, rack }))
   moves.filter(move => @foul(move) is none)
+}
+
+// ## What the claims mean
+// These are never run. They say in another way what a push does, so that a slip in one is noticed.
+
+spec fn spec_sale(game: Game, rack: Rack, best_age: BestAge?) -> Sale? {
+  shelf = game.shelf(rack)
+  if shelf.size < game.room() { return none }
+  farthest = shelf[shelf.size - 1]
+  :cheese(cheese) = farthest.load else return none
+  Sale { cheese, age: farthest.age, best_age: try best_age }
+}
+
+// What's on `rack` after a move, if it ages its pieces by `steps` in a round.
+spec fn spec_shelf(game: Game, move: Move, rack: Rack, steps: Int) -> [Piece] {
+  shelf = game.shelf(rack)
+  kept = if shelf.size >= game.room() { shelf[..shelf.size - 1] } else { shelf }
+  pushed = if move.rack == rack {
+    [Piece { turn: game.turns.size, load: move.load }] + kept
+  } else {
+    shelf
+  }
+
+  ends_round = (game.turns.size + 1) % game.players == 0
+  if ends_round {
+    pushed.map(piece => Piece { ..piece, age: piece.age + steps })
+  } else {
+    pushed
+  }
+}
+
+// How many times a cheese is in a hand, on a rack or sold.
+spec fn copies(game: Game, cheese: Cheese) -> Int {
+  game.in_hand.count(it => it == cheese)
+    + rack.copies(game.cool, cheese)
+    + rack.copies(game.mild, cheese)
+    + rack.copies(game.warm, cheese)
+    + game.turns.count(turn => turn.sale?.cheese == cheese)
 }

@@ -34,6 +34,11 @@ pub fn slide(edit shelf: Shelf, room: Int, piece: Piece) -> Piece? {
 
 pub fn aged(shelf: [Piece], steps: Int) -> Shelf {
   require steps >= 0
+  claim every cheese: Cheese { copies(result, cheese) == copies(shelf, cheese) }
 
   shelf.map(piece => Piece { ..piece, age: piece.age + steps })
+}
+
+pub spec fn copies(shelf: [Piece], cheese: Cheese) -> Int {
+  shelf.count(piece => piece.load == :cheese(cheese))
 }
