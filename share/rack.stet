@@ -2,9 +2,9 @@
 import ./cheese { Age, Cheese }
 
 pub table Rack | title: Str | speed: Int {
-  cool | "Cool" | 1
-  mild | "Mild" | 2
-  warm | "Warm" | 3
+  cool         | "Cool"     | 1
+  mild         | "Mild"     | 2
+  warm         | "Warm"     | 3
 }
 
 // What a player can push. Crates are for the end of the game, when the hands are empty.

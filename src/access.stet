@@ -1,5 +1,6 @@
 // Who may see and do what. Queries and mutations get their rows from these functions, and don't
 // test the user themselves.
+import calls
 import server/backend { User }
 import ./cave { Cave }
 import ./state { State }
@@ -7,4 +8,27 @@ import ./state { State }
 // The user's caves that are waiting or being played, with their ids, newest first.
 pub fn unfinished_caves(db: State, user: User) -> List<(Text, Cave)> {
   db.caves.all_with_key(it => it.unfinished, user.id).reversed().to_list()
+}
+
+// Returns a cave and the user's seat in it. A stranger gets the same answer as for a cave that
+// doesn't exist.
+pub fn seated(db: State, user: User, id: Str) -> (Cave, Int) {
+  claim succeeds == (db.caves.row(id) is some(cave) and cave.players.has(:person(user.id)))
+
+  if db.caves.get(id) is some(cave) and cave.seat_of(user.id) is some(seat) { return (cave, seat) }
+  fail calls.not_found("That cave has closed, or you don't have a seat in it.")
+}
+
+pub fn is_host(user: User, cave: Cave) -> Bool { cave.host_id == user.id }
+
+pub fn hosted(db: State, user: User, id: Str) -> Cave {
+  (cave, _) = seated(db, user, id)
+  if not is_host(user, cave) { fail calls.forbidden("Only the host can do that.") }
+  cave
+}
+
+// Returns the cave that a code invites people to, with its id. Having the code is all it takes.
+pub fn by_invitation(db: State, code: Str) -> (Text, Cave) {
+  db.caves.find(it => it.invitation, code.lower_ascii())
+    else fail calls.not_found("That invitation doesn't work. Ask the host for a new one.")
 }

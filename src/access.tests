@@ -1,7 +1,8 @@
 import server/access_test { Customer }
-import server/scenarios { anonymous }
+import server/scenarios { TestClient, anonymous }
 import server/two_worlds
 import ./account { joined, signed_in }
+import ./lobby { gathered, player_at }
 import ./main { play }
 import ./people { invited }
 
@@ -12,6 +13,11 @@ test "each route keeps users apart" with scenarios {
   access_test.run(play, set_up_users, [
     :shared("/_calls/account/join"),
     :shared("/_calls/reset/*"),
+
+    // An invitation works for whoever has it, and a seat then lets them see the cave.
+    :shared("/_calls/lobby/preview"),
+    :shared_input("/_calls/lobby/join", "code"),
+    :grants_access("/_calls/lobby/join"),
   ])
 }
 
@@ -43,6 +49,7 @@ fn set_up_users(name: Str) -> Customer {
   expect signed_out.post("/_calls/sign_out", "").status() == 204
   ((clerk, _), (leaver, leaver_id)) =
     (invited("clerk-{name}", :staff), invited("left-{name}", :staff))
+  use_caves(user, leaver)
   Customer {
     people: [user],
     staff: [copy admin, copy clerk],  // They may see every user's data.
@@ -50,4 +57,13 @@ fn set_up_users(name: Str) -> Customer {
     refused: [(signed_out, "/_calls/account/my_name"), (clerk, only_for_admins)],
     leavers: [(leaver, admin.new_call(Server.people.set_disabled(leaver_id, true)))],
   }
+}
+
+// Sends the requests that the test can't make up by itself.
+fn use_caves(user: TestClient, friend: TestClient) {
+  hosted = gathered(user, [copy friend])
+  user.send(Server.lobby.add_computer(hosted))
+  user.send(Server.lobby.remove(hosted, player_at(user, hosted, 2)))
+  user.send(Server.lobby.leave(gathered(friend, [copy user])))
+  _ = gathered(friend, [copy user])
 }

@@ -1,11 +1,30 @@
 // A cave as it's saved.
 import server/store
+import ../share/game { max_players }
+import ../share/player { Player }
 import ../share/setup { Setup }
 
-pub data Cave { setup: Setup, host_id: Text }
+// `players` is in the order of their turns.
+pub data Cave { setup: Setup, host_id: Text, invitation: Text, players: List<Player> }
+  where players.size <= max_players
 
-pub data CaveIndexes { unfinished: store.Index<Text> }
+pub fn Cave.seat_of(self, person_id: Str) -> Int? {
+  claim (result is none) == (not @players.has(:person(person_id)))
+  claim if result is some(seat) { @players.get(seat) == :person(person_id) }
+
+  @players.find(:person(person_id))
+}
+
+pub fn Cave.is_full(self) -> Bool { @players.size >= max_players }
+
+// `unfinished` is by the id of each person in the cave.
+pub data CaveIndexes { invitation: store.Index<Text>, unfinished: store.Index<Text> }
 
 pub CaveIndexes is store.Indexes<Text, Cave> {
-  fn add_keys(edit self, _id: Text, cave: Cave) { @unfinished.add(cave.host_id) }
+  fn add_keys(edit self, _id: Text, cave: Cave) {
+    @invitation.add_unique(cave.invitation)
+    for player in cave.players {
+      if player is :person(id) { @unfinished.add(id) }
+    }
+  }
 }

@@ -1,26 +1,34 @@
-// Opening a cave, and the list of one's own.
-import calls
-import server/backend { Tx, User }
+// What a player sees of their caves.
+import server/backend { User }
 import ../share/setup { Setup }
 import ./access
-import ./cave { Cave }
+import ./seats { Seat }
 import ./state { State }
 
-// This keeps one person from filling the server, and their list short enough to read.
-const max_unfinished = 20
-
-pub data Summary { key id: Text, setup: Setup }
+pub data Summary { key id: Text, setup: Setup, seats: List<Seat> }
 
 export query mine(user: User, db: State) -> List<Summary> {
-  access.unfinished_caves(db, user).map(((id, cave)) => Summary { id, setup: cave.setup })
+  access.unfinished_caves(db, user)
+    .map(((id, cave)) => Summary { id, setup: cave.setup, seats: seats.of(db, cave) })
 }
 
-export mutation open(user: User, edit db: State, edit tx: Tx, setup: Setup) -> Text {
-  if access.unfinished_caves(db, user).size >= max_unfinished {
-    fail calls.invalid("You're in {max_unfinished} caves already. Finish or leave one first.")
-  }
+pub data CaveView {
+  id: Text,
+  setup: Setup,
+  seats: List<Seat>,
+  my_seat: Int,
+  is_host: Bool,
+  invitation: Text,
+}
 
-  id = tx.new_id()
-  db.caves.insert(id, Cave { setup, host_id: user.id })
-  id
+export query one(user: User, db: State, id: Text) -> CaveView {
+  (cave, my_seat) = access.seated(db, user, id)
+  CaveView {
+    id,
+    setup: cave.setup,
+    seats: seats.of(db, cave),
+    my_seat,
+    is_host: access.is_host(user, cave),
+    invitation: cave.invitation,
+  }
 }

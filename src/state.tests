@@ -18,7 +18,13 @@ test "only staff can set someone else's name" {
 }
 
 test "nobody opens a cave in someone else's name" {
-  anns = Cave { setup: Setup { name: "Friday", length: :quick, pace: :daily }, host_id: "ann" }
+  anns = Cave {
+    setup: Setup { name: "Friday", length: :quick, pace: :daily },
+    host_id: "ann",
+    invitation: "code",
+    players: [:person("ann")],
+  }
+
   expect is_allowed("ann", current => current.caves.put("1", anns))
   expect not is_allowed("bo", current => current.caves.put("1", anns))
 }

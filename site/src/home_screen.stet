@@ -1,6 +1,7 @@
 // The first screen has a person's caves, and the form that opens another.
 import ../../share/setup { Length, Pace }
 import ../../src/caves { Summary }
+import ../../src/lobby
 import ./layout { Field, Shell }
 
 view HomeScreen() at "/" in Shell {
@@ -30,7 +31,7 @@ view CaveCard(cave: Summary) {
 }
 
 view OpenForm() {
-  <form class="card" on.submit={_ = await Server.caves.open(form)}>
+  <form class="card" on.submit={_ = await Server.lobby.open(form)}>
     <h2>"Open a cave"</h2>
     <Field
       label="Cave name"

@@ -1,0 +1,112 @@
+// Opening a cave, and filling its seats.
+import calls
+import server/backend { After, Tx, User }
+import ../share/player { Mouse, Player }
+import ../share/setup { Setup }
+import ./access
+import ./cave { Cave }
+import ./invitation
+import ./seats { Seat }
+import ./state { State }
+
+// This keeps one person from filling the server, and their list short enough to read.
+const max_unfinished = 20
+
+fn check_may_take_seat(db: State, user: User) {
+  if access.unfinished_caves(db, user).size >= max_unfinished {
+    fail calls.invalid("You're in {max_unfinished} caves already. Finish or leave one first.")
+  }
+}
+
+// A transaction can't draw a random code, so that's done first, and `save` is the transaction.
+export mutation open(_user: User, setup: Setup) -> After<Opening, Text> {
+  After(Opening { setup, invitation: invitation.new_code() })
+}
+
+data Opening { setup: Setup, invitation: Text }
+
+Opening is backend.Change {
+  fn save(self, user: User, edit db: State, edit tx: Tx) -> Text {
+    check_may_take_seat(db, user)
+    id = tx.new_id()
+    players: List<Player> = [:person(user.id)]
+    db.caves.insert(id, Cave { setup: @setup, host_id: user.id, invitation: @invitation, players })
+    id
+  }
+}
+
+// `my_cave` is the cave's id, if the user has a seat there. `refusal` is why they can't take one.
+pub data Invitation { setup: Setup, seats: List<Seat>, my_cave: Text?, refusal: Text? }
+
+export query preview(user: User, db: State, code: Text) -> Invitation {
+  (id, cave) = access.by_invitation(db, code)
+  Invitation {
+    setup: cave.setup,
+    seats: seats.of(db, cave),
+    my_cave: if cave.seat_of(user.id) is none { none } else { id },
+    refusal: seating_refusal(cave),
+  }
+}
+
+fn seating_refusal(cave: Cave) -> Text? {
+  if cave.is_full() { "Every seat in this cave is taken." } else { none }
+}
+
+// Returns the cave's id.
+export mutation join(user: User, edit db: State, code: Text) -> Text {
+  (id, cave) = access.by_invitation(db, code)
+  if cave.seat_of(user.id) is none {
+    check_may_take_seat(db, user)
+    add_player(edit db, id, cave, :person(user.id))
+  }
+
+  id
+}
+
+export mutation add_computer(user: User, edit db: State, id: Text) {
+  cave = access.hosted(db, user, id)
+  mouse = Mouse.all.first_where(it => not cave.players.has(:computer(it)))
+    else fail calls.invalid("Every seat in this cave is taken.")
+  add_player(edit db, id, cave, :computer(mouse))
+}
+
+fn add_player(edit db: State, id: Str, take cave: Cave, player: Player) {
+  if seating_refusal(cave) is some(reason) { fail calls.invalid(reason) }
+  cave.players.push(player)
+  db.caves.put(id, cave)
+}
+
+export mutation leave(user: User, edit db: State, id: Text) {
+  (cave, _) = access.seated(db, user, id)
+  db.caves.put(id, without(cave, :person(user.id)))
+}
+
+export mutation remove(_user: User, id: Text, player: Player) -> After<Removal, ()> {
+  After(Removal { id, player, new_invitation: invitation.new_code() })
+}
+
+data Removal { id: Text, player: Player, new_invitation: Text }
+
+Removal is backend.Change {
+  fn save(self, user: User, edit db: State, edit _tx: Tx) {
+    var cave = without(access.hosted(db, user, @id), @player)
+
+    // Someone who is removed still has the old invitation, and could walk straight back in.
+    if @player is :person(_) { cave.invitation = @new_invitation }
+    db.caves.put(@id, cave)
+  }
+}
+
+fn without(take cave: Cave, player: Player) -> Cave {
+  if player == :person(cave.host_id) {
+    fail calls.invalid("The host can't leave, but can close the cave.")
+  }
+
+  cave.players.retain(other => other != player)
+  cave
+}
+
+export mutation close(user: User, edit db: State, id: Text) {
+  _ = access.hosted(db, user, id)
+  db.caves.remove(id)
+}
