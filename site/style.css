@@ -19,3 +19,13 @@
 .sign-in-again > .row { order: -1 }
 .sign-in-again::backdrop { background: var(--background) }
 fieldset[name=code] { display: contents }
+
+.invitation { width: 100%; max-width: 28rem; margin-inline: auto }
+h1, h3, .seat-name { overflow-wrap: anywhere }
+
+/* Each seat has a color of wax, which is dark enough for white letters. */
+.seat-0 { --seat: #c2372e }
+.seat-1 { --seat: #2467c4 }
+.seat-2 { --seat: #257d45 }
+.seat-3 { --seat: #8a46bd }
+.seat-4 { --seat: #0d7a86 }

@@ -1,8 +1,10 @@
 // The first screen has a person's caves, and the form that opens another.
+import router
 import ../../share/setup { Length, Pace }
 import ../../src/caves { Summary }
 import ../../src/lobby
 import ./layout { Field, Shell }
+import ./token { Token }
 
 view HomeScreen() at "/" in Shell {
   live mine = await Server.caves.mine()
@@ -22,16 +24,31 @@ view HomeScreen() at "/" in Shell {
         for cave in @mine { <CaveCard cave={cave}/> }
       </ul>
     }
-    <aside class="stack"><OpenForm/></aside>
+    <aside class="stack"><OpenForm/><CodeForm/></aside>
   </div>
 }
 
 view CaveCard(cave: Summary) {
-  <li class="card cave-card"><h3>{cave.setup.name}</h3></li>
+  <li class="card cave-card">
+    <div>
+      <h3><a href="/caves/{cave.id}">{cave.setup.name}</a></h3>
+      <p class="muted">{cave.seats.map(seat => seat.name).join(", ")}</p>
+    </div>
+    <span class="tokens">
+      for number, seat in cave.seats { <Token seat={seat} number={number}/> }
+    </span>
+  </li>
 }
 
 view OpenForm() {
-  <form class="card" on.submit={_ = await Server.lobby.open(form)}>
+  <form
+    class="card"
+    on.submit={
+      id = await Server.lobby.open(form)
+      form.reset()
+      router.push("/caves/{id}")
+    }
+  >
     <h2>"Open a cave"</h2>
     <Field
       label="Cave name"
@@ -56,4 +73,27 @@ view OpenForm() {
     </label>
     <button class="primary">"Open the cave"</button>
   </form>
+}
+
+view CodeForm() {
+  fn look_up(code: Text) { router.push("/join/{code_in(code)}") }
+
+  <form class="card" on.submit={look_up(form)}>
+    <h2>"Join a friend's"</h2>
+    <Field
+      label="Invitation code"
+      name="code"
+      placeholder="k7qm-2x9d-ht4b"
+      required
+      autocomplete="off"
+      autocapitalize="none"
+    />
+    <button>"Find the cave"</button>
+  </form>
+}
+
+// People paste the whole link too, or type spaces for the hyphens.
+fn code_in(typed: Str) -> Text {
+  (before, after) = typed.trim().cut_last('/')
+  (after else before).replace(" ", "-")
 }

@@ -1,0 +1,118 @@
+// A cave before its game starts.
+import browser { window }
+import icons { Icon }
+import router
+import widgets/dialog
+import widgets/toasts
+import ../../share/game { max_players }
+import ../../src/caves { CaveView }
+import ../../src/lobby
+import ../../src/seats { Seat }
+import ./token { Token }
+
+pub view WaitingRoom(cave: CaveView, invitation: Str) {
+  live free_seats = max_players - cave.seats.size
+
+  <div class="columns">
+    <section class="card stack wide">
+      <h2>"Players, in turn order"</h2>
+      <ul class="list seats" tabindex="-1">
+        for number, seat in cave.seats {
+          <SeatRow seat={seat} number={number}>
+            if cave.is_host and not seat.is_host { <RemoveButton cave_id={cave.id} seat={seat}/> }
+          </SeatRow>
+        }
+      </ul>
+      <div class="row">
+        <p class="muted">{@free_seats.with_noun("free seat", "free seats")}</p>
+        if cave.is_host and @free_seats > 0 {
+          <button class="end" on.click={await Server.lobby.add_computer(cave.id)}>
+            <Icon name={icons.rat}/>"Add a computer player"
+          </button>
+        }
+      </div>
+    </section>
+    <InvitationCard invitation={invitation}/>
+  </div>
+  <div class="row">
+    if cave.is_host { <HostButtons cave={cave}/> } else { <GuestButtons cave={cave}/> }
+  </div>
+}
+
+pub view SeatRow(seat: Seat, number: Int, children: view()) {
+  <li>
+    <Token seat={seat} number={number}/>
+    <div class="seat-name">{seat.name}</div>
+    if seat.is_host { <span class="badge">"Host"</span> }
+    if seat.player is :computer(_) { <span class="badge">"Computer"</span> }
+    children()
+  </li>
+}
+
+view RemoveButton(cave_id: Str, seat: Seat) {
+  <button
+    class="ghost small"
+    aria-label="Remove {seat.name}"
+    on.click={
+      detail = "The invitation will change, so send the new one to anyone who hasn't joined yet."
+      if seat.player is :computer(_)
+          or await dialog.confirm("Remove {seat.name}?", detail: detail, accept: "Remove") {
+        await Server.lobby.remove(cave_id, seat.player)
+      }
+    }
+  >
+    "Remove"
+  </button>
+}
+
+view InvitationCard(invitation: Str) {
+  var origin = window.origin
+  live link = "{@origin}/join/{invitation}"
+
+  <section class="card stack">
+    <h2>"Invite your friends"</h2>
+    <p class="muted">"Anyone who has this link can take a free seat."</p>
+    <input aria-label="Invitation link" readonly value={@link}/>
+    <button
+      on.click={
+        if await Clipboard.write(@link) {
+          toasts.show("The link has been copied.", kind: :success)
+        } else {
+          toasts.show("The link couldn't be copied. Select it and copy it yourself.", kind: :error)
+        }
+      }
+    >
+      <Icon name={icons.link}/>"Copy the link"
+    </button>
+    <p class="muted">"Or read out the code " <code>{invitation}</code></p>
+  </section>
+}
+
+view HostButtons(cave: CaveView) {
+  <button
+    class="ghost end"
+    on.click={
+      question = "Close {cave.setup.name}?"
+      detail = "Everyone in it loses their seat."
+      if await dialog.confirm(question, detail: detail, accept: "Close it", is_destructive: true) {
+        await Server.lobby.close(cave.id)
+        router.replace("/")
+      }
+    }
+  >
+    "Close the cave"
+  </button>
+}
+
+view GuestButtons(cave: CaveView) {
+  <p class="status warning">"Waiting for the host to start the game"</p>
+  <button
+    class="ghost end"
+    on.click={
+      await Server.lobby.leave(cave.id)
+      router.replace("/")
+    }
+  >
+    "Leave the cave"
+  </button>
+}

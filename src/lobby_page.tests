@@ -1,0 +1,72 @@
+// The lobby, through the page.
+import test_tabs { css, open_tab }
+import server/scenarios { becomes_true }
+import ./account { join_by_form, joined }
+import ./lobby { code_of, gathered, names_in }
+import ./main { play }
+
+with scenarios, test_tabs
+
+test "a newcomer follows the host's link, signs up and takes a seat" {
+  play(() => {
+    ann = joined("ann")
+    host = ann.open_tab("/caves/{gathered(ann, [])}")
+    expect host.is_visible("4 free seats") and host.is_visible("4 cheeses each · 1 day for a turn")
+    host.click("Copy the link")
+    link = host.copied() else ""
+    expect link.starts_with("http") and link == host.value("Invitation link")
+
+    guest = open_tab("/join/{link.cut_last('/').1 else ""}", browser: "phone")
+    join_by_form(guest, "bo")
+    guest.click("Take a seat")
+    expect guest.texts(css(".seat-name")) == ["ann", "bo"]
+    expect not guest.is_visible("Add a computer player") and not guest.is_visible("Remove bo")
+    expect becomes_true(5s, () => host.is_visible("3 free seats"))
+
+    guest.click("Leave the cave")
+    expect guest.is_visible("You aren't in a cave yet")
+  })
+}
+
+test "a code can be typed loosely or pasted as a link, and a wrong one is explained" {
+  play(() => {
+    ann = joined("ann")
+    code = code_of(ann, gathered(ann, []))
+    tab = joined("bo").open_tab("/")
+    for typed in [" {code.replace("-", " ").upper_ascii()} ", "https://app.example/join/{code}"] {
+      tab.type("Invitation code", typed)
+      tab.click("Find the cave")
+      expect tab.is_visible("Take a seat")
+      tab.visit("/")
+    }
+
+    tab.type("Invitation code", "aaaa-bbbb-cccc")
+    tab.click("Find the cave")
+    expect tab.is_visible("That invitation doesn't work. Ask the host for a new one.")
+  })
+}
+
+test "the host fills the cave, removes a friend and closes it" {
+  play(() => {
+    (ann, bo) = (joined("ann"), joined("bo"))
+    id = gathered(ann, [copy bo])
+    (host, guest) = (ann.open_tab("/caves/{id}"), bo.open_tab("/caves/{id}"))
+    for _ in 0..3 { host.click("Add a computer player") }
+    expect not host.is_visible("Add a computer player")
+    latecomer = joined("cy").open_tab("/join/{code_of(ann, id)}")
+    expect latecomer.is_visible("Every seat in this cave is taken.")
+
+    host.click("Remove Nibbles")
+    host.click("Remove bo")
+    host.click(css("dialog button", text: "Remove"))
+    expect names_in(ann, id) == ["ann", "Pip", "Crumb"]
+    expect becomes_true(
+      5s,
+      () => guest.is_visible("That cave has closed, or you don't have a seat in it."),
+    )
+
+    host.click("Close the cave")
+    host.click("Close it")
+    expect host.is_visible("You aren't in a cave yet")
+  })
+}
