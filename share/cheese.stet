@@ -22,6 +22,9 @@ pub table Variety | title: Str {
 // Players are known by their seats, which count from 0. Each has one cheese of a variety at most.
 pub data Cheese { seat: Int, variety: Variety }
 
+// What only a cheese's owner knows.
+pub data Secret { cheese: Cheese, best_age: BestAge }
+
 pub data Sale { cheese: Cheese, age: Age, best_age: BestAge }
 
 pub fn Sale.points(self) -> Int { points(@age, @best_age) }

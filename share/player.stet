@@ -9,3 +9,11 @@ pub table Mouse | title: Str {
 }
 
 pub type Player = person(id: Text) | computer(Mouse)
+
+// Whom a player's private rows belong to. No account has the computer's id.
+pub fn Player.owner_id(self) -> Text {
+  match self {
+    :person(id) => id
+    :computer(_) => "computer"
+  }
+}

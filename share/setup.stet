@@ -1,10 +1,11 @@
 // What a host chooses when they open a cave.
+import ./game { HandSize }
 
 // A form shows the message that follows `where`.
 pub type CaveName = Text
   where not it.is_blank() and it.char_count() <= 40, "Enter a name of up to 40 characters."
 
-pub table Length | title: Str | hand_size: Int {
+pub table Length | title: Str | hand_size: HandSize {
   quick          | "Quick"    | 4
   classic        | "Classic"  | 6
   long           | "Long"     | 8

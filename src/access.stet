@@ -2,6 +2,8 @@
 // test the user themselves.
 import calls
 import server/backend { User }
+import server/private_rows
+import ../share/cheese { Cheese, Secret, Variety }
 import ./cave { Cave }
 import ./state { State }
 
@@ -31,4 +33,19 @@ pub fn hosted(db: State, user: User, id: Str) -> Cave {
 pub fn by_invitation(db: State, code: Str) -> (Text, Cave) {
   db.caves.find(it => it.invitation, code.lower_ascii())
     else fail calls.not_found("That invitation doesn't work. Ask the host for a new one.")
+}
+
+// ## Best ages
+
+// The best ages of the cheeses that were dealt to a seat, if it's the user's.
+pub fn own_secrets(db: State, user: User, id: Str, seat: Int) -> List<Secret> {
+  secrets = Variety.all.map(variety => own_secret(db, user, id, Cheese { seat, variety }))
+  secrets.filter_map(secret => secret)
+}
+
+pub fn own_secret(db: State, user: User, id: Str, cheese: Cheese) -> Secret? {
+  claim if result is not none { db.best_ages.row(state.key_of(id, cheese))?.owner == user.id }
+
+  stored = try db.best_ages.get(state.key_of(id, cheese))
+  Secret { cheese, best_age: try stored.read(private_rows.read_as(user.id)) }
 }

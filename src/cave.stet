@@ -1,18 +1,32 @@
 // A cave as it's saved.
+import calls
 import server/store
-import ../share/game { max_players }
+import ../share/game { Game, max_players }
 import ../share/player { Player }
 import ../share/setup { Setup }
 
-// `players` is in the order of their turns.
-pub data Cave { setup: Setup, host_id: Text, invitation: Text, players: List<Player> }
-  where players.size <= max_players
+pub data Play { game: Game, turn_began: Moment }
+
+// `players` is in the order of their turns, and `play` is none until the game starts.
+pub data Cave {
+  setup: Setup,
+  host_id: Text,
+  invitation: Text,
+  players: List<Player>,
+  play: Play? = none,
+} where players.size <= max_players and (play?.game.players else players.size) == players.size
 
 pub fn Cave.seat_of(self, person_id: Str) -> Int? {
   claim (result is none) == (not @players.has(:person(person_id)))
   claim if result is some(seat) { @players.get(seat) == :person(person_id) }
 
   @players.find(:person(person_id))
+}
+
+pub const already_started = "This cave's game has already started."
+
+pub fn Cave.check_waiting(self) {
+  if @play is not none { fail calls.invalid(already_started) }
 }
 
 pub fn Cave.is_full(self) -> Bool { @players.size >= max_players }

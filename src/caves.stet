@@ -1,5 +1,7 @@
 // What a player sees of their caves.
 import server/backend { User }
+import ../share/cheese { Secret }
+import ../share/game { Game }
 import ../share/setup { Setup }
 import ./access
 import ./seats { Seat }
@@ -12,13 +14,18 @@ export query mine(user: User, db: State) -> List<Summary> {
     .map(((id, cave)) => Summary { id, setup: cave.setup, seats: seats.of(db, cave) })
 }
 
+// `secrets` has the best ages of the user's own cheeses.
+pub data Table { game: Game, secrets: List<Secret> }
+
+pub type Stage = waiting(invitation: Text) | playing(Table)
+
 pub data CaveView {
   id: Text,
   setup: Setup,
   seats: List<Seat>,
   my_seat: Int,
   is_host: Bool,
-  invitation: Text,
+  stage: Stage,
 }
 
 export query one(user: User, db: State, id: Text) -> CaveView {
@@ -29,6 +36,10 @@ export query one(user: User, db: State, id: Text) -> CaveView {
     seats: seats.of(db, cave),
     my_seat,
     is_host: access.is_host(user, cave),
-    invitation: cave.invitation,
+    stage: match cave.play {
+      none => :waiting(cave.invitation)
+      some(play) =>
+        :playing(Table { game: play.game, secrets: access.own_secrets(db, user, id, my_seat) })
+    },
   }
 }

@@ -4,7 +4,7 @@ import server/backend { After, Tx, User }
 import ../share/player { Mouse, Player }
 import ../share/setup { Setup }
 import ./access
-import ./cave { Cave }
+import ./cave { Cave, already_started }
 import ./invitation
 import ./seats { Seat }
 import ./state { State }
@@ -49,6 +49,7 @@ export query preview(user: User, db: State, code: Text) -> Invitation {
 }
 
 fn seating_refusal(cave: Cave) -> Text? {
+  if cave.play is not none { return already_started }
   if cave.is_full() { "Every seat in this cave is taken." } else { none }
 }
 
@@ -98,6 +99,7 @@ Removal is backend.Change {
 }
 
 fn without(take cave: Cave, player: Player) -> Cave {
+  cave.check_waiting()
   if player == :person(cave.host_id) {
     fail calls.invalid("The host can't leave, but can close the cave.")
   }
@@ -107,6 +109,6 @@ fn without(take cave: Cave, player: Player) -> Cave {
 }
 
 export mutation close(user: User, edit db: State, id: Text) {
-  _ = access.hosted(db, user, id)
+  access.hosted(db, user, id).check_waiting()
   db.caves.remove(id)
 }

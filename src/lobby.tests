@@ -15,7 +15,10 @@ pub fn gathered(host: TestClient, guests: [TestClient], setup: Setup = friday) -
   id
 }
 
-pub fn code_of(player: TestClient, id: Str) -> Text { player.send(Server.caves.one(id)).invitation }
+pub fn code_of(player: TestClient, id: Str) -> Text {
+  :waiting(code) = player.send(Server.caves.one(id)).stage else panic("the game has started")
+  code
+}
 
 pub fn names_in(player: TestClient, id: Str) -> List<Text> {
   player.send(Server.caves.one(id)).seats.map(seat => seat.name)

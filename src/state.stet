@@ -1,8 +1,10 @@
 // What the server saves, and the rules that it follows. Rows are held in memory, and each change is
 // synced to a log on disk before the reply is sent.
 import server/members
+import server/private_rows { Private }
 import server/saved_state
 import server/store
+import ../share/cheese { BestAge, Cheese }
 import ./cave { Cave, CaveIndexes }
 import ./roles { Role }
 
@@ -10,10 +12,20 @@ import ./roles { Role }
 pub type UserName = Text
   where not it.is_blank() and it.char_count() <= 100, "Enter a name of up to 100 characters."
 
+// A cave's id, a seat and a variety's name.
+pub type CheeseKey = (Text, Int, Text)
+
+pub fn key_of(cave_id: Str, cheese: Cheese) -> CheeseKey {
+  (cave_id, cheese.seat, cheese.variety.name)
+}
+
 pub type State {
   // By user id. Show these to others, and not email addresses.
   pub names: store.Table<Text, UserName> = store.Table(),
   pub caves: store.Table<Text, Cave, store.InMemory, CaveIndexes> = store.Table(),  // by id
+
+  // The game's only secrets. Just access.stet can look inside these rows.
+  pub best_ages: store.Table<CheeseKey, Private<BestAge>> = store.Table(),
 }
 
 pub State is store.Tables
@@ -39,7 +51,7 @@ pub State is saved_state.Stored {
   // This runs after every change, whichever mutation, job or sign-up made it. If a rule is broken,
   // nothing is saved. state.tests breaks each rule on purpose.
   fn rules(before: State, after: State, edit tx: saved_state.Tx) {
-    State { names, caves } = after
+    State { names, caves, best_ages } = after
 
     only_own_name = names.all_changes(before.names, (member_id, _, _) => member_id == tx.user_id)
     tx.guard_rule(
@@ -49,5 +61,8 @@ pub State is saved_state.Stored {
 
     is_host = caves.all_new_values(before.caves, cave => cave.host_id, id => id == tx.user_id)
     tx.guard_rule("nobody opens a cave in someone else's name", is_host)
+
+    ages_are_fixed = best_ages.all_old_rows(before.best_ages, _ => false)
+    tx.guard_rule("a best age never changes", ages_are_fixed)
   }
 }

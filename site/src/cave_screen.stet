@@ -16,5 +16,8 @@ view CaveScreen(id: Text) at "/caves/{id}" in Shell {
       <p>{words.setup(@cave.setup)}</p>
     </hgroup>
   </header>
-  <WaitingRoom cave={@cave} invitation={@cave.invitation}/>
+  match @cave.stage {
+    :waiting(invitation) => <WaitingRoom cave={@cave} invitation={invitation}/>
+    :playing(table) => <p>"Round {table.game.round()}"</p>
+  }
 }

@@ -4,8 +4,9 @@ import icons { Icon }
 import router
 import widgets/dialog
 import widgets/toasts
-import ../../share/game { max_players }
+import ../../share/game { max_players, min_players }
 import ../../src/caves { CaveView }
+import ../../src/dealing
 import ../../src/lobby
 import ../../src/seats { Seat }
 import ./token { Token }
@@ -66,8 +67,11 @@ view RemoveButton(cave_id: Str, seat: Seat) {
 }
 
 view InvitationCard(invitation: Str) {
-  var origin = window.origin
+  var origin = ""
   live link = "{@origin}/join/{invitation}"
+
+  // The server draws this view too, and has no window to ask.
+  task find_origin { @origin = window.origin }
 
   <section class="card stack">
     <h2>"Invite your friends"</h2>
@@ -89,6 +93,14 @@ view InvitationCard(invitation: Str) {
 }
 
 view HostButtons(cave: CaveView) {
+  live is_alone = cave.seats.size < min_players
+
+  <button class="primary" disabled={@is_alone} on.click={await Server.dealing.start(cave.id)}>
+    "Start the game"
+  </button>
+  if @is_alone {
+    <p class="muted">"Invite a friend or add a computer player first."</p>
+  }
   <button
     class="ghost end"
     on.click={

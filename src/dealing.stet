@@ -1,0 +1,41 @@
+// Starting a game, which gives each cheese its secret.
+import calls
+import server/backend { After, Tx, User }
+import server/private_rows { Private }
+import ../share/cheese { BestAge, Variety, oldest_best, youngest_best }
+import ../share/game { Game, HandSize, PlayerCount, max_players }
+import ./access
+import ./cave { Play }
+import ./state { State }
+
+// The transaction can't draw random numbers, so this draws enough for the largest game. Each is
+// drawn by itself, so no hand or sale tells anything about another cheese.
+export mutation start(_user: User, id: Text) -> After<Deal, ()> {
+  best_ages = List.filled_by(max_players * Variety.all.size, _ => draw_best_age())
+  After(Deal { id, best_ages })
+}
+
+fn draw_best_age() -> BestAge {
+  youngest_best + Random.below(oldest_best - youngest_best + 1)
+}
+
+data Deal { id: Text, best_ages: List<BestAge> }
+
+Deal is backend.Change {
+  fn save(self, user: User, edit db: State, edit tx: Tx) {
+    var cave = access.hosted(db, user, @id)
+    cave.check_waiting()
+    players = PlayerCount.of(cave.players.size) else fail calls.invalid(
+      "A game takes two players. Invite a friend, or add a computer player."
+    )
+
+    game = Game(players, cave.setup.length.hand_size)
+    for index, cheese in game.in_hand {
+      owner = cave.players[cheese.seat].owner_id()
+      db.best_ages.insert(state.key_of(@id, cheese), Private(owner, @best_ages[index]))
+    }
+
+    cave.play = Play { game, turn_began: tx.now }
+    db.caves.put(@id, cave)
+  }
+}

@@ -1,0 +1,89 @@
+import server/scenarios { TestClient, anonymous }
+import server/two_worlds
+import ../share/setup { Setup }
+import ./account { joined, signed_in }
+import ./caves { Table }
+import ./lobby { code_of, friday, gathered, player_at }
+import ./main { play }
+
+with scenarios
+
+// Returns the id of a cave whose game has begun. The host moves first.
+pub fn started(host: TestClient, guests: [TestClient], setup: Setup = friday) -> Text {
+  id = gathered(host, guests, setup: setup)
+  host.send(Server.dealing.start(id))
+  id
+}
+
+pub fn table_of(player: TestClient, id: Str) -> Table {
+  :playing(table) = player.send(Server.caves.one(id)).stage else panic("the game hasn't started")
+  table
+}
+
+test "only the host starts a game, with two players or more, and only once" {
+  play(() => {
+    (ann, bo) = (joined("ann"), joined("bo"))
+    id = gathered(ann, [])
+    expect ann.send(Server.dealing.start(id)) fails e and e.message.contains("takes two players")
+    _ = bo.send(Server.lobby.join(code_of(ann, id)))
+    expect bo.send(Server.dealing.start(id)) fails e and e.kind is :forbidden
+    ann.send(Server.dealing.start(id))
+    dealt = table_of(ann, id)
+    expect ann.send(Server.dealing.start(id)) fails e and e.message.contains("already started")
+    expect table_of(ann, id) == dealt
+  })
+}
+
+test "each player is told the best ages of their own cheeses, and no others" {
+  play(() => {
+    players = ["ann", "bo", "cy"].map(name => joined(name))
+    id = started(players[0], players[1..], setup: Setup { ..friday, length: :classic })
+    for seat, player in players {
+      table = table_of(player, id)
+      expect table.game.hand(seat).size == 6
+      expect table.secrets.map(secret => secret.cheese) == table.game.hand(seat)
+    }
+
+    expect signed_in("admin").send(Server.caves.one(id)) fails e and e.kind is :not_found
+  })
+}
+
+test "every best age from 3 to 12 can be drawn" {
+  drawn = Set.of(List.filled_by(1000, _ => Int(draw_best_age())))
+  expect drawn.size == 10 and drawn.has(3) and drawn.has(12)
+}
+
+test "the seats are fixed once the game has started" {
+  play(() => {
+    (ann, bo) = (joined("ann"), joined("bo"))
+    id = gathered(ann, [copy bo])
+    code = code_of(ann, id)
+    ann.send(Server.dealing.start(id))
+    expect joined("cy").send(Server.lobby.join(code)) fails e
+      and e.message.contains("already started")
+    expect bo.send(Server.lobby.join(code)) == id
+    expect bo.send(Server.lobby.leave(id)) fails e and e.message.contains("already started")
+    for call in [
+      Server.lobby.add_computer(id),
+      Server.lobby.remove(id, player_at(ann, id, 1)),
+      Server.lobby.close(id),
+    ] {
+      expect ann.send(call) fails e and e.message.contains("already started")
+    }
+  })
+}
+
+test "a stranger or an admin can't tell whether a cave has started its game" {
+  set_time_limit(5m)
+  two_worlds.run(play, worlds => {
+    (ann, outsiders) = (joined("ann"), [joined("bo"), signed_in("admin"), anonymous()])
+    id = ann.send(Server.lobby.open(friday))
+    ann.send(Server.lobby.add_computer(id))
+    _ = worlds.secretly(
+      owner: ann,
+      outsiders: outsiders,
+      () => ann.post_call(Server.dealing.start(id)),
+    )
+    for outsider in outsiders { _ = outsider.post_call(Server.lobby.leave(id)) }
+  })
+}
