@@ -3,7 +3,9 @@
 import calls
 import server/backend { User }
 import server/private_rows
-import ../share/cheese { Cheese, Secret, Variety }
+import ../share/cheese { BestAge, Cheese, Secret, Variety }
+import ../share/game { Game }
+import ../share/rack { Rack }
 import ./cave { Cave }
 import ./state { State }
 
@@ -48,4 +50,12 @@ pub fn own_secret(db: State, user: User, id: Str, cheese: Cheese) -> Secret? {
 
   stored = try db.best_ages.get(state.key_of(id, cheese))
   Secret { cheese, best_age: try stored.read(private_rows.read_as(user.id)) }
+}
+
+// The best age of the cheese that a push onto this rack sells, if it sells one. Only a push may
+// ask.
+pub fn best_age_for_sale(db: State, id: Str, game: Game, rack: Rack) -> BestAge? {
+  :cheese(cheese) = try game.at_the_edge(rack)?.load else return none
+  stored = db.best_ages.get(state.key_of(id, cheese)) else panic("every cheese is dealt a best age")
+  stored.read(private_rows.read_as(stored.owner))
 }

@@ -2,9 +2,11 @@ import server/access_test { Customer }
 import server/scenarios { TestClient, anonymous }
 import server/two_worlds
 import ./account { joined, signed_in }
+import ./dealing { started }
 import ./lobby { gathered, player_at }
 import ./main { play }
 import ./people { invited }
+import ./turns { push_onto }
 
 // This fails if a user can see or change what's another's, or use what's only for staff. It finds
 // each export by itself, so list here only what the app is meant to share.
@@ -66,4 +68,5 @@ fn use_caves(user: TestClient, friend: TestClient) {
   user.send(Server.lobby.remove(hosted, player_at(user, hosted, 2)))
   user.send(Server.lobby.leave(gathered(friend, [copy user])))
   _ = gathered(friend, [copy user])
+  push_onto(user, started(user, [copy friend]), :cool)
 }

@@ -29,6 +29,10 @@ pub fn Cave.check_waiting(self) {
   if @play is not none { fail calls.invalid(already_started) }
 }
 
+pub fn Cave.started(self) -> Play {
+  @play else fail calls.invalid("This cave's game hasn't started yet.")
+}
+
 pub fn Cave.is_full(self) -> Bool { @players.size >= max_players }
 
 // `unfinished` is by the id of each person in the cave.

@@ -17,9 +17,11 @@ import ./people
 import ./routes
 import ./secrecy
 import ./state { database }
+import ./turns
 
 // These are the only ways to look inside a saved best age.
-claim never uses private_rows.read_as except [access.own_secret]
+claim never uses private_rows.read_as except [access.own_secret, access.best_age_for_sale]
+claim never uses access.best_age_for_sale except [turns.play_turn]
 
 fn main() {
   system.private_file_modes()  // so that this machine's other users can't read what it saves

@@ -1,0 +1,45 @@
+// Taking turns.
+import calls
+import server/backend { Tx, User }
+import ../share/game { Foul, Move }
+import ./access
+import ./cave { Cave }
+import ./state { State }
+
+// `turns_seen` is how many turns the player's screen showed. The racks may have changed since, and
+// the same push could then sell a different cheese.
+export mutation push(
+  user: User,
+  edit db: State,
+  edit tx: Tx,
+  id: Text,
+  turns_seen: Int,
+  move: Move,
+) {
+  (cave, seat) = access.seated(db, user, id)
+  game = cave.started().game
+  if game.is_over() { fail calls.invalid(explain(:game_over)) }
+  if turns_seen != game.turns.size {
+    fail calls.invalid("The game has moved on since you saw it, so nothing was pushed.")
+  }
+
+  if seat != game.seat_to_move() { fail calls.forbidden("It isn't your turn.") }
+  play_turn(edit db, tx.now, id, cave, move, is_automatic: false)
+}
+
+pub fn play_turn(edit db: State, now: Moment, id: Str, cave: Cave, move: Move, is_automatic: Bool) {
+  var play = cave.started()
+  if play.game.foul(move) is some(foul) { fail calls.invalid(explain(foul)) }
+
+  best_age = access.best_age_for_sale(db, id, play.game, move.rack)
+  play.game.push(move, best_age, is_automatic: is_automatic)
+  play.turn_began = now
+  db.caves.put(id, Cave { ..cave, play })
+}
+
+table explain(foul: Foul) -> Str {
+  :game_over        => "This game is over."
+  :not_in_hand      => "That cheese isn't in your hand."
+  :hand_not_empty   => "You can't push a crate while you still have a cheese."
+  :nothing_to_clear => "That rack has no cheese left. Push your crate onto one that has."
+}
