@@ -29,3 +29,11 @@ h1, h3, .seat-name { overflow-wrap: anywhere }
 .seat-2 { --seat: #257d45 }
 .seat-3 { --seat: #8a46bd }
 .seat-4 { --seat: #0d7a86 }
+
+/* A game has its racks on the left, and its scores and turns on the right. */
+.game { display: grid; grid-template-columns: minmax(0, 1fr) 19rem; gap: 1.5rem; align-items: start }
+.game > .stack { --gap: 0.85rem }
+
+@media (width < 60rem) {
+  .game { grid-template-columns: minmax(0, 1fr) }
+}

@@ -1,11 +1,13 @@
 // One cave, from its lobby to its final scores.
 import ../../src/caves
+import ./game_table { GameTable }
 import ./layout { Shell }
 import ./waiting_room { WaitingRoom }
 import ./words
 
 view CaveScreen(id: Text) at "/caves/{id}" in Shell {
   live cave = await Server.caves.one(id)
+  live company = words.Company { seats: @cave.seats, my_seat: @cave.my_seat }
 
   task live { await Server.follow_changes() }
 
@@ -18,6 +20,6 @@ view CaveScreen(id: Text) at "/caves/{id}" in Shell {
   </header>
   match @cave.stage {
     :waiting(invitation) => <WaitingRoom cave={@cave} invitation={invitation}/>
-    :playing(table) => <p>"Round {table.game.round()}"</p>
+    :playing(table) => <GameTable id={id} table={table} company={@company}/>
   }
 }

@@ -1,0 +1,31 @@
+.prompt {
+  display: flex;
+  flex-wrap: wrap;
+  gap: 0 1rem;
+  align-items: baseline;
+  justify-content: space-between;
+  padding: 0.6rem 1rem;
+  border-radius: var(--radius);
+  background: var(--muted);
+}
+
+.prompt p { margin: 0; font-weight: 600 }
+.prompt.my-turn { background: #ffd35c; color: #3d2506 }
+
+.push {
+  display: grid;
+  gap: 0;
+  place-content: center;
+  justify-items: center;
+  min-width: 0;
+  height: max(var(--piece), 2.75rem);
+  padding: 0;
+  border: 0;
+  background: var(--climate);
+  color: #1d1713;
+  font-size: 0.85rem;
+  font-weight: 700;
+}
+
+.push:enabled:hover { filter: brightness(1.12) }
+.push:disabled { background: #ffffff12; color: #ffffff73; opacity: 1 }

@@ -1,0 +1,59 @@
+// A game that's being played.
+import icons { Icon }
+import ../../share/cheese { Cheese }
+import ../../share/game { Game, Move }
+import ../../share/rack { Load }
+import ../../src/caves { Table }
+import ../../src/turns
+import ./hand { Hand }
+import ./racks { Racks }
+import ./words { Company }
+
+pub view GameTable(id: Str, table: Table, company: Company) {
+  var picked: Cheese? = none
+  live game = table.game
+  live hand = table.secrets.filter(secret => @game.in_hand.has(secret.cheese))
+  live chosen = @hand.first_where(secret => secret.cheese == @picked)?.cheese
+  live load: Load? = if @hand.is_empty() { :crate } else { @chosen.map(it => Load.cheese(it)) }
+  live is_my_turn = @game.seat_to_move() == company.my_seat
+
+  <div class="game">
+    <div class="stack">
+      <div class="prompt" class.my-turn={@is_my_turn}>
+        <p role="status">{prompt(@game, @load, company)}</p>
+      </div>
+      <Racks game={@game} secrets={table.secrets} company={company}>
+        view button(rack) {
+          move = @load.map(load => Move { load, rack })
+          <button
+            class="push"
+            aria-label="Push onto the {rack.title} rack"
+            disabled={not (@is_my_turn and move is some(it) and @game.foul(it) is none)}
+            on.click={if move is some(it) { await Server.turns.push(id, @game.turns.size, it) }}
+          >
+            <Icon name={icons.arrow_right}/>"Push"
+          </button>
+        }
+      </Racks>
+      if @hand.is_empty() {
+        <p class="muted">
+          "Your hand is empty. Everyone now pushes crates, until the last cheese is sold."
+        </p>
+      } else {
+        <Hand cheeses={@hand} chosen={@chosen} on.choose={@picked = value}/>
+      }
+    </div>
+  </div>
+}
+
+fn prompt(game: Game, load: Load?, company: Company) -> Text {
+  if game.seat_to_move() != company.my_seat {
+    return "Waiting for {company.name(game.seat_to_move())}"
+  }
+
+  match load {
+    none => "Your turn. Pick a cheese from your hand."
+    some(:cheese(cheese)) => "Your turn. Push {company.cheese(cheese)} onto a rack."
+    some(:crate) => "Your turn. Push a crate onto a rack that has cheese."
+  }
+}

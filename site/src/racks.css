@@ -1,0 +1,119 @@
+/* The cave is dark in either theme. Sizes follow its width, so that five pieces fit on a phone. */
+.racks {
+  container-type: inline-size;
+  display: grid;
+  gap: 0.5rem;
+  padding: 1rem clamp(0.5rem, 2vw, 1.5rem) 1.25rem;
+  border-radius: 1.75rem 1.75rem var(--radius) var(--radius);
+  background:
+    radial-gradient(70% 55% at 50% 0, #ffc46b26, transparent),
+    linear-gradient(#2f2620, #1d1713);
+  box-shadow: inset 0 0 0 1px #fff1, inset 0 0 3rem #0008;
+  color: #f6ead8;
+}
+
+.rack {
+  --piece: min(3.9rem, 80cqi / (var(--room) + 2));
+  --plank: 1.25rem;
+  display: grid;
+  grid-template-columns: calc(var(--piece) * 1.25) minmax(0, 1fr) calc(var(--piece) * 1.3);
+  column-gap: 1.5cqi;
+}
+
+.rack-cool { --climate: #8fd0f5 }
+.rack-mild { --climate: #b5dd8f }
+.rack-warm { --climate: #ffab70 }
+
+header { grid-column: 1 / -1; display: flex; flex-wrap: wrap; gap: 0 0.6rem; align-items: center }
+h2 { display: flex; gap: 0.35rem; align-items: center; margin: 0; color: var(--climate); font-size: 1.1rem }
+.speed { color: var(--climate); font-size: 0.85rem }
+.forecast { margin: 0 0 0 auto; color: #dccbb2; font-size: 0.85rem; overflow-wrap: anywhere }
+
+.near-end { display: grid; align-items: end; padding-bottom: var(--plank) }
+
+.shelf {
+  position: relative;
+  height: calc(var(--piece) + var(--plank) + 1.2rem);
+  margin: 0;
+  padding: 0;
+  list-style: none;
+
+  /* Each empty slot shows as a faint disc. */
+  background: radial-gradient(circle calc(var(--piece) * 0.42), #ffffff0f 96%, transparent)
+    0 1.2rem / calc(100% / var(--room)) var(--piece) repeat-x;
+}
+
+.shelf::before {
+  content: "";
+  position: absolute;
+  inset: auto 0 0;
+  height: var(--plank);
+  border-top: 2px solid var(--climate);
+  border-radius: 2px 2px 5px 5px;
+  background: linear-gradient(#80552c, #5c3a1b);
+  box-shadow: 0 5px 8px #0007;
+}
+
+.piece {
+  position: absolute;
+  bottom: 0;
+  display: grid;
+  justify-items: center;
+  grid-template-columns: 100%;
+  width: calc(100% / var(--room));
+  translate: calc(var(--slot) * 100%);
+}
+
+.label { color: #fff4e0; font-size: min(0.75rem, 3cqi); line-height: var(--plank) }
+
+.tag {
+  z-index: 1;
+  margin-bottom: -0.2rem;
+  padding: 0 0.35rem;
+  border-radius: 0.3rem;
+  background: #fff8ea;
+  color: #3d2506;
+  font-size: min(0.75rem, 3cqi);
+  font-weight: 600;
+  line-height: 1.5;
+  white-space: nowrap;
+}
+
+.tag.perfect { background: #9be8a8; box-shadow: 0 0 0.7rem #9be8a8 }
+.tag.past { background: #ffb4a6 }
+
+.market { position: relative; display: grid; align-content: end; justify-items: center }
+.sold { position: relative; margin-bottom: -0.5rem; scale: 0.8; transform-origin: bottom }
+
+.earned {
+  position: absolute;
+  inset: -0.9rem 0 auto;
+  width: fit-content;
+  margin-inline: auto;
+  padding: 0 0.45rem;
+  border-radius: 1rem;
+  background: #ffd35c;
+  color: #3d2506;
+  font-weight: 700;
+  line-height: 1.35;
+}
+
+.basket {
+  z-index: 1;
+  width: 100%;
+  border-radius: 3px 3px 0.8rem 0.8rem;
+  background: repeating-linear-gradient(90deg, #d9b26f 0 5px, #cda35c 5px 10px);
+  color: #3d2506;
+  font-size: min(0.75rem, 3cqi);
+  font-weight: 600;
+  line-height: 1.5rem;
+  text-align: center;
+}
+
+@media (prefers-reduced-motion: no-preference) {
+  .piece { transition: translate 0.5s ease-out; animation: slide-in 0.5s ease-out }
+  .sold { animation: drop 0.7s ease-out }
+}
+
+@keyframes slide-in { from { transform: translateX(-100%); opacity: 0 } }
+@keyframes drop { from { transform: translate(-150%, -25%) rotate(-120deg) } }

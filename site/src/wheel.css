@@ -1,0 +1,40 @@
+.wheel, .crate { width: var(--piece); height: var(--piece); flex: none }
+
+.wheel {
+  position: relative;
+  display: grid;
+  place-items: center;
+  border: calc(var(--piece) * 0.085) solid var(--seat);
+  border-radius: 50%;
+  background:
+    radial-gradient(circle at 24% 30%, #8a500033 7%, transparent 8%),
+    radial-gradient(circle at 74% 22%, #8a500033 5%, transparent 6%),
+    radial-gradient(circle at 82% 60%, #8a500033 7%, transparent 8%),
+    radial-gradient(circle at 34% 82%, #8a500033 6%, transparent 7%),
+    color-mix(in oklab, #e89b1c var(--ripeness), #fff3c4);
+  box-shadow: inset 0 0 0 2px #0002, 0 0 0 1px #fff3, 0 3px 6px #0006;
+  color: #3d2506;
+}
+
+.wheel b { font: 700 calc(var(--piece) * 0.42) / 1 var(--font-sans) }
+
+.owner {
+  position: absolute;
+  inset: auto -18% -10% auto;
+  display: flex;
+  border-radius: 50%;
+  outline: 1.5px solid #fffc;
+  font-size: calc(var(--piece) * 0.17);
+}
+
+.crate {
+  display: block;
+  scale: 0.88;
+  transform-origin: bottom;
+  border: calc(var(--piece) * 0.09) solid #b88a55;
+  border-radius: 4px;
+  background:
+    linear-gradient(45deg, transparent 44%, #b88a55 45% 55%, transparent 56%),
+    repeating-linear-gradient(#8c6236 0 22%, #5d3f20 22% 25%);
+  box-shadow: 0 3px 6px #0006;
+}

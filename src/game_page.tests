@@ -1,0 +1,114 @@
+// Playing a game, through the page.
+import test_tabs { BrowserTab, css }
+import server/scenarios { becomes_true, wait }
+import ./account { joined }
+import ./dealing { started, table_of }
+import ./lobby { gathered }
+import ./main { play }
+import ./turns { best_ages_of, push_onto }
+
+with scenarios, test_tabs
+
+fn pick(tab: BrowserTab, variety: Str) { tab.click(css(".hand .variety", text: variety)) }
+
+fn shelf(tab: BrowserTab, rack: Str) -> List<Text> {
+  tab.texts(css(".rack-{rack} .piece .sr-only"))
+}
+
+test "the host starts the game, and each push shows on both screens" {
+  play(() => {
+    (ann, bo) = (joined("ann"), joined("bo"))
+    id = gathered(ann, [copy bo])
+    (anns, bos) = (ann.open_tab("/caves/{id}"), bo.open_tab("/caves/{id}"))
+    anns.click("Start the game")
+    expect anns.is_visible("Your turn. Pick a cheese from your hand.")
+    expect anns.is_disabled("Push onto the Mild rack")
+    expect becomes_true(5s, () => bos.is_visible("Waiting for ann"))
+    pick(bos, "Comté")
+    expect bos.is_disabled("Push onto the Mild rack")
+
+    pick(anns, "Gouda")
+    anns.click("Push onto the Mild rack")
+    expect shelf(anns, "mild") == ["your Gouda, age 0"] and anns.count(css(".hand button")) == 3
+    expect becomes_true(5s, () => bos.is_visible("Your turn. Push your Comté onto a rack."))
+    bos.click("Push onto the Mild rack")
+    expect shelf(bos, "mild") == ["your Comté, age 2", "ann's Gouda, age 2"]
+    expect bos.texts(css(".wheel b")) == ["2", "2"]
+    expect bos.texts(css(".forecast")) == ["Room for 3 more", "Room for 1 more", "Room for 3 more"]
+  })
+}
+
+test "best ages and the points at stake are shown to a cheese's owner alone" {
+  play(() => {
+    (ann, bo) = (joined("ann"), joined("bo"))
+    id = started(ann, [copy bo])
+    for player in [copy ann, copy bo, copy ann] { push_onto(player, id, :warm) }
+    (anns, bos) = (ann.open_tab("/caves/{id}"), bo.open_tab("/caves/{id}"))
+    ([brie, gouda, stilton, comte], bos_brie) =
+      (best_ages_of(ann, id), best_ages_of(bo, id)[0]) else never
+
+    expect anns.is_visible("Stilton, best at {stilton}")
+      and anns.is_visible("Comté, best at {comte}")
+    expect anns.texts(css(".tag")) == ["best {gouda}", "best {brie}"]
+    expect bos.texts(css(".tag")) == ["best {bos_brie}"]
+    expect anns.has_text(
+      css(".rack-warm .forecast"),
+      "Next push sells your Brie for {13 - brie} point",
+    )
+    expect bos.is_visible("Next push sells ann's Brie at age 3")
+
+    pick(bos, "Gouda")
+    bos.click("Push onto the Warm rack")
+    expect shelf(bos, "warm") == ["your Gouda, age 3", "ann's Gouda, age 3", "your Brie, age 6"]
+    expect bos.texts(css(".rack-warm .earned")) == ["+{13 - brie}"]
+      and bos.count(css(".earned")) == 1
+  })
+}
+
+test "with an empty hand, a crate can only go onto a rack that has cheese" {
+  play(() => {
+    (ann, bo) = (joined("ann"), joined("bo"))
+    id = started(ann, [copy bo])
+    for _ in 0..4 {
+      push_onto(ann, id, :cool)
+      push_onto(bo, id, :warm)
+    }
+
+    tab = ann.open_tab("/caves/{id}")
+    expect tab.is_visible("Your turn. Push a crate onto a rack that has cheese.")
+    expect tab.is_disabled("Push onto the Mild rack")
+    tab.click("Push onto the Warm rack")
+    expect tab.texts(css(".rack-warm .label")) == ["Crate", "Comté", "Stilton"]
+  })
+}
+
+test "a push is made once, whatever the network does" {
+  play(() => {
+    ann = joined("ann")
+    id = started(ann, [joined("bo")])
+    tab = ann.open_tab("/caves/{id}")
+    pick(tab, "Brie")
+    tab.set_network(each(:lost_request(1), :lost_reply(1), :repeat(5s)))
+    tab.click("Push onto the Cool rack")
+    wait(45s)
+    expect table_of(ann, id).game.turns.size == 1
+    expect tab.is_visible("Waiting for bo") and not tab.has_text(css("body"), "moved on")
+  })
+}
+
+test "a push that arrives after the same player's from another device is explained" {
+  play(() => {
+    ann = joined("ann")
+    id = started(ann, [joined("bo")])
+    tab = ann.open_tab("/caves/{id}")
+    pick(tab, "Gouda")
+    tab.set_network(:late_request(2s))
+    tab.click("Push onto the Cool rack")
+    push_onto(ann, id, :warm)
+    expect becomes_true(
+      10s,
+      () => tab.has_text(css("body"), "The game has moved on since you saw it"),
+    )
+    expect table_of(ann, id).game.cool.is_empty()
+  })
+}
