@@ -21,6 +21,7 @@
 fieldset[name=code] { display: contents }
 
 .invitation { width: 100%; max-width: 28rem; margin-inline: auto }
+h2, h3 { font-family: var(--font-heading) }
 h1, h3, .seat-name { overflow-wrap: anywhere }
 
 /* Each seat has a color of wax, which is dark enough for white letters. */

@@ -65,6 +65,30 @@ test "best ages and the points at stake are shown to a cheese's owner alone" {
   })
 }
 
+test "the scores and the journal credit a sale to the cheese's owner, and not to who pushed" {
+  play(() => {
+    (ann, bo) = (joined("ann"), joined("bo"))
+    id = started(ann, [copy bo])
+    for player in [copy ann, copy bo, copy ann, copy bo] { push_onto(player, id, :warm) }
+    push_onto(ann, id, :cool)
+    (tab, brie) = (bo.open_tab("/caves/{id}"), best_ages_of(ann, id)[0])
+
+    expect tab.is_visible("Round 3 of 4")
+    expect tab.texts(css(".score")) == ["{13 - brie}", "0"]
+    expect tab.texts(css(".scores small")) == ["1 in hand · 1 sold", "2 in hand · 0 sold"]
+    expect tab.texts(css(".scores [aria-current] .seat-name")) == ["bo (you)"]
+    expect tab.texts(css(".pushed")) == [
+      "ann pushed Stilton onto Cool",
+      "You pushed Gouda onto Warm",
+      "ann pushed Gouda onto Warm",
+      "You pushed Brie onto Warm",
+      "ann pushed Brie onto Warm",
+    ]
+    expect tab.texts(css(".sale span")) == ["Sold ann's Brie at age 3, best at {brie}"]
+    expect tab.texts(css(".sale b")) == ["+{13 - brie}"]
+  })
+}
+
 test "with an empty hand, a crate can only go onto a rack that has cheese" {
   play(() => {
     (ann, bo) = (joined("ann"), joined("bo"))
@@ -76,6 +100,7 @@ test "with an empty hand, a crate can only go onto a rack that has cheese" {
 
     tab = ann.open_tab("/caves/{id}")
     expect tab.is_visible("Your turn. Push a crate onto a rack that has cheese.")
+    expect tab.is_visible("Clearing the racks")
     expect tab.is_disabled("Push onto the Mild rack")
     tab.click("Push onto the Warm rack")
     expect tab.texts(css(".rack-warm .label")) == ["Crate", "Comté", "Stilton"]

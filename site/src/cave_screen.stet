@@ -12,12 +12,10 @@ view CaveScreen(id: Text) at "/caves/{id}" in Shell {
   task live { await Server.follow_changes() }
 
   <title>{@cave.setup.name}</title>
-  <header>
-    <hgroup>
-      <h1>{@cave.setup.name}</h1>
-      <p>{words.setup(@cave.setup)}</p>
-    </hgroup>
-  </header>
+  <hgroup class="cave-title">
+    <h1>{@cave.setup.name}</h1>
+    <p>{words.setup(@cave.setup)}</p>
+  </hgroup>
   match @cave.stage {
     :waiting(invitation) => <WaitingRoom cave={@cave} invitation={invitation}/>
     :playing(table) => <GameTable id={id} table={table} company={@company}/>

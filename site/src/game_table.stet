@@ -6,7 +6,9 @@ import ../../share/rack { Load }
 import ../../src/caves { Table }
 import ../../src/turns
 import ./hand { Hand }
+import ./journal { Journal }
 import ./racks { Racks }
+import ./scores { Scores }
 import ./words { Company }
 
 pub view GameTable(id: Str, table: Table, company: Company) {
@@ -21,7 +23,15 @@ pub view GameTable(id: Str, table: Table, company: Company) {
     <div class="stack">
       <div class="prompt" class.my-turn={@is_my_turn}>
         <p role="status">{prompt(@game, @load, company)}</p>
+        <span class="progress">{progress(@game)}</span>
       </div>
+      if @hand.is_empty() {
+        <p class="muted">
+          "Your hand is empty. Everyone now pushes crates, until the last cheese is sold."
+        </p>
+      } else {
+        <Hand cheeses={@hand} chosen={@chosen} on.choose={@picked = value}/>
+      }
       <Racks game={@game} secrets={table.secrets} company={company}>
         view button(rack) {
           move = @load.map(load => Move { load, rack })
@@ -35,14 +45,11 @@ pub view GameTable(id: Str, table: Table, company: Company) {
           </button>
         }
       </Racks>
-      if @hand.is_empty() {
-        <p class="muted">
-          "Your hand is empty. Everyone now pushes crates, until the last cheese is sold."
-        </p>
-      } else {
-        <Hand cheeses={@hand} chosen={@chosen} on.choose={@picked = value}/>
-      }
     </div>
+    <aside class="stack">
+      <Scores game={@game} company={company}/>
+      <Journal game={@game} company={company}/>
+    </aside>
   </div>
 }
 
@@ -56,4 +63,9 @@ fn prompt(game: Game, load: Load?, company: Company) -> Text {
     some(:cheese(cheese)) => "Your turn. Push {company.cheese(cheese)} onto a rack."
     some(:crate) => "Your turn. Push a crate onto a rack that has cheese."
   }
+}
+
+fn progress(game: Game) -> Text {
+  if game.round() > game.hand_size { return "Clearing the racks" }
+  "Round {game.round()} of {game.hand_size}"
 }

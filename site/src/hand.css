@@ -1,4 +1,4 @@
-.hand { display: grid; grid-template-columns: repeat(auto-fill, minmax(4.9rem, 1fr)); gap: 0.5rem }
+.hand { display: grid; grid-template-columns: repeat(auto-fill, minmax(5rem, 1fr)); gap: 0.5rem }
 
 button {
   display: grid;
@@ -14,7 +14,7 @@ button {
 }
 
 button:hover { translate: 0 -2px }
-button[aria-pressed=true] { translate: 0 -5px; box-shadow: 0 0 0 3px var(--primary), 0 8px 14px #0003 }
+button[aria-pressed=true] { translate: 0 -3px; box-shadow: 0 0 0 3px var(--primary), 0 8px 14px #0003 }
 .variety { font-family: var(--font-heading); font-size: 1.05rem; font-weight: 700 }
 .best { color: var(--muted-foreground); font-size: 0.8rem }
 .best b { color: var(--foreground); font-size: 1.05rem }

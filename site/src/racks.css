@@ -2,8 +2,8 @@
 .racks {
   container-type: inline-size;
   display: grid;
-  gap: 0.5rem;
-  padding: 1rem clamp(0.5rem, 2vw, 1.5rem) 1.25rem;
+  gap: 0.7rem;
+  padding: 0.9rem clamp(0.5rem, 2vw, 1.5rem) 1.25rem;
   border-radius: 1.75rem 1.75rem var(--radius) var(--radius);
   background:
     radial-gradient(70% 55% at 50% 0, #ffc46b26, transparent),
@@ -13,7 +13,7 @@
 }
 
 .rack {
-  --piece: min(3.9rem, 80cqi / (var(--room) + 2));
+  --piece: min(3.7rem, 80cqi / (var(--room) + 2));
   --plank: 1.25rem;
   display: grid;
   grid-template-columns: calc(var(--piece) * 1.25) minmax(0, 1fr) calc(var(--piece) * 1.3);
@@ -24,10 +24,10 @@
 .rack-mild { --climate: #b5dd8f }
 .rack-warm { --climate: #ffab70 }
 
-header { grid-column: 1 / -1; display: flex; flex-wrap: wrap; gap: 0 0.6rem; align-items: center }
-h2 { display: flex; gap: 0.35rem; align-items: center; margin: 0; color: var(--climate); font-size: 1.1rem }
-.speed { color: var(--climate); font-size: 0.85rem }
-.forecast { margin: 0 0 0 auto; color: #dccbb2; font-size: 0.85rem; overflow-wrap: anywhere }
+.heading { grid-column: 1 / -1; display: flex; flex-wrap: wrap; gap: 0 0.6rem; align-items: center }
+h2 { display: flex; gap: 0.35rem; align-items: center; margin: 0; color: var(--climate); font-size: min(1.1rem, 4.2cqi) }
+.speed { color: var(--climate); font-size: min(0.85rem, 3.3cqi) }
+.forecast { margin: 0 0 0 auto; color: #dccbb2; font-size: min(0.85rem, 3.3cqi); overflow-wrap: anywhere }
 
 .near-end { display: grid; align-items: end; padding-bottom: var(--plank) }
 

@@ -13,11 +13,11 @@ pub view Racks(game: Game, secrets: [Secret], company: Company, button: view(Rac
   <div class="racks" style.--room="{game.room()}">
     for rack in Rack.all {
       <section class="rack rack-{rack.name}" aria-label="{rack.title} rack">
-        <header>
+        <div class="heading">
           <h2><RackIcon rack={rack}/>{rack.title}</h2>
           <span class="speed">"+{rack.speed} a round"</span>
           <p class="forecast">{forecast(game, rack, secrets, company)}</p>
-        </header>
+        </div>
         <div class="near-end">button(rack)</div>
         <ol class="shelf">
           for slot, piece in game.shelf(rack) {
