@@ -36,7 +36,7 @@ pub fn Game.new(players: PlayerCount, hand_size: HandSize) -> Game {
 }
 
 // How many pieces fit on a rack. With more players it's longer, or nothing would have time to age.
-pub fn Game.room(self) -> Int { min(@players + 1, 5) }
+pub fn Game.room(self) -> Int { @players + 1 }
 
 pub fn Game.shelf(self, rack: Rack) -> edit Shelf {
   match rack {

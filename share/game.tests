@@ -91,7 +91,7 @@ test "sales match a model that only counts pushes" (
   seed: Int,
 ) {
   turns = random_game(players, hand_size, seed).turns
-  room = [3, 4, 5, 5][players - 2]
+  room = [3, 4, 5, 6][players - 2]
   for rack_index, rack in Rack.all {
     var pushes = List<Int>()
     for now, turn in turns {
