@@ -5,7 +5,11 @@ import ../share/game { Game, max_players }
 import ../share/player { Player }
 import ../share/setup { Setup }
 
-pub data Play { game: Game, turn_began: Moment }
+// The computer waits this long, so that people can follow one push before the next.
+const thinking_time = 2s
+
+// `away` has the seats of the people who have asked the computer to play for them.
+pub data Play { game: Game, turn_began: Moment, away: List<Int> = [] }
 
 // `players` is in the order of their turns, and `play` is none until the game starts.
 pub data Cave {
@@ -35,12 +39,36 @@ pub fn Cave.started(self) -> Play {
 
 pub fn Cave.is_full(self) -> Bool { @players.size >= max_players }
 
+// When the computer will play the current turn, if nobody has by then.
+pub fn Cave.deadline(self) -> Moment? {
+  // Someone who is there gets all the time that the host chose.
+  claim if @play is some(play) and result is some(deadline) {
+    seat = play.game.seat_to_move()
+    if @players[seat] is :person(_) and not play.away.has(seat) {
+      deadline == play.turn_began + @setup.pace.limit
+    }
+  }
+
+  play = try @play
+  if play.game.is_over() { return none }
+  seat = play.game.seat_to_move()
+  is_automatic = @players[seat] is :computer(_) or play.away.has(seat)
+  play.turn_began + if is_automatic { thinking_time } else { @setup.pace.limit }
+}
+
+pub fn Cave.is_due(self, now: Moment) -> Bool { @deadline() is some(deadline) and deadline <= now }
+
 // `unfinished` is by the id of each person in the cave.
-pub data CaveIndexes { invitation: store.Index<Text>, unfinished: store.Index<Text> }
+pub data CaveIndexes {
+  invitation: store.Index<Text>,
+  unfinished: store.Index<Text>,
+  due: store.Due,
+}
 
 pub CaveIndexes is store.Indexes<Text, Cave> {
   fn add_keys(edit self, _id: Text, cave: Cave) {
     @invitation.add_unique(cave.invitation)
+    @due.add(cave.deadline())
     for player in cave.players {
       if player is :person(id) { @unfinished.add(id) }
     }

@@ -15,7 +15,7 @@ export query mine(user: User, db: State) -> List<Summary> {
 }
 
 // `secrets` has the best ages of the user's own cheeses.
-pub data Table { game: Game, secrets: List<Secret> }
+pub data Table { game: Game, secrets: List<Secret>, deadline: Moment? }
 
 pub type Stage = waiting(invitation: Text) | playing(Table)
 
@@ -38,8 +38,11 @@ export query one(user: User, db: State, id: Text) -> CaveView {
     is_host: access.is_host(user, cave),
     stage: match cave.play {
       none => :waiting(cave.invitation)
-      some(play) =>
-        :playing(Table { game: play.game, secrets: access.own_secrets(db, user, id, my_seat) })
+      some(play) => :playing(Table {
+        game: play.game,
+        secrets: access.own_secrets(db, user, id, my_seat),
+        deadline: cave.deadline(),
+      })
     },
   }
 }

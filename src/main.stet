@@ -16,12 +16,20 @@ import ./access
 import ./people
 import ./routes
 import ./secrecy
+import ./stand_in
 import ./state { database }
 import ./turns
 
-// These are the only ways to look inside a saved best age.
-claim never uses private_rows.read_as except [access.own_secret, access.best_age_for_sale]
+// A best age is only read for its owner, for the push that sells its cheese, and for the computer
+// when it plays that cheese's seat.
+claim never uses private_rows.read_as except [
+  access.own_secret,
+  access.best_age_for_sale,
+  access.secrets_of_mover,
+]
+
 claim never uses access.best_age_for_sale except [turns.play_turn]
+claim never uses access.secrets_of_mover except [stand_in.play_due_turn]
 
 fn main() {
   system.private_file_modes()  // so that this machine's other users can't read what it saves

@@ -8,6 +8,7 @@ import ./dealing
 import ./lobby
 import ./people
 import ./reset
+import ./stand_in
 import ./state { database }
 import ./turns
 
@@ -26,10 +27,12 @@ pub fn add(edit router: backend.Router) {
   lobby.add_routes(edit router)
   people.add_routes(edit router)
   reset.add_routes(edit router)
+  stand_in.add_routes(edit router)
   turns.add_routes(edit router)
   backend.add_sign_out(edit router, database)
   router.background(() => account_mail.send_codes(database))
   router.background(() => account_mail.send_links(database))
+  router.background(() => stand_in.play_due_turns())
 }
 
 // Says who sent each request.

@@ -4,13 +4,14 @@ import ./account
 import ./cave { Cave }
 import ./state { State }
 
-pub data Seat { key player: Player, name: Text, is_host: Bool }
+pub data Seat { key player: Player, name: Text, is_host: Bool, is_away: Bool }
 
 pub fn of(db: State, cave: Cave) -> List<Seat> {
-  cave.players.map(player => Seat {
-    player,
-    name: name_of(db, player),
-    is_host: player == :person(cave.host_id),
+  List.filled_by(cave.players.size, seat => Seat {
+    player: cave.players[seat],
+    name: name_of(db, cave.players[seat]),
+    is_host: cave.players[seat] == :person(cave.host_id),
+    is_away: cave.play is some(play) and play.away.has(seat),
   })
 }
 

@@ -24,13 +24,13 @@ export mutation push(
   }
 
   if seat != game.seat_to_move() { fail calls.forbidden("It isn't your turn.") }
+  if game.foul(move) is some(foul) { fail calls.invalid(explain(foul)) }
   play_turn(edit db, tx.now, id, cave, move, is_automatic: false)
 }
 
+// Makes a legal move, for whoever's turn it is.
 pub fn play_turn(edit db: State, now: Moment, id: Str, cave: Cave, move: Move, is_automatic: Bool) {
-  var play = cave.started()
-  if play.game.foul(move) is some(foul) { fail calls.invalid(explain(foul)) }
-
+  var play = cave.play else panic("the game has started")
   best_age = access.best_age_for_sale(db, id, play.game, move.rack)
   play.game.push(move, best_age, is_automatic: is_automatic)
   play.turn_began = now

@@ -4,7 +4,9 @@ import ../../share/cheese { Cheese }
 import ../../share/game { Game, Move }
 import ../../share/rack { Load }
 import ../../src/caves { Table }
+import ../../src/stand_in
 import ../../src/turns
+import ./countdown { Countdown }
 import ./hand { Hand }
 import ./journal { Journal }
 import ./racks { Racks }
@@ -17,13 +19,21 @@ pub view GameTable(id: Str, table: Table, company: Company) {
   live hand = table.secrets.filter(secret => @game.in_hand.has(secret.cheese))
   live chosen = @hand.first_where(secret => secret.cheese == @picked)?.cheese
   live load: Load? = if @hand.is_empty() { :crate } else { @chosen.map(it => Load.cheese(it)) }
+  live mover = company.seats[@game.seat_to_move()]
   live is_my_turn = @game.seat_to_move() == company.my_seat
 
   <div class="game">
     <div class="stack">
       <div class="prompt" class.my-turn={@is_my_turn}>
         <p role="status">{prompt(@game, @load, company)}</p>
-        <span class="progress">{progress(@game)}</span>
+        <div class="row">
+          <span>{progress(@game)}</span>
+          if @mover.player is :person(_)
+              and not @mover.is_away
+              and table.deadline is some(deadline) {
+            <Countdown deadline={deadline}/>
+          }
+        </div>
       </div>
       if @hand.is_empty() {
         <p class="muted">
@@ -49,8 +59,21 @@ pub view GameTable(id: Str, table: Table, company: Company) {
     <aside class="stack">
       <Scores game={@game} company={company}/>
       <Journal game={@game} company={company}/>
+      <AwaySwitch id={id} is_away={company.seats[company.my_seat].is_away}/>
     </aside>
   </div>
+}
+
+view AwaySwitch(id: Str, is_away: Bool) {
+  <label>
+    <input
+      type="checkbox"
+      role="switch"
+      checked={Server.stand_in.set_away.pending_for(id)?.is_away else is_away}
+      on.change={Server.stand_in.set_away(id, checked)}
+    />
+    "Let the computer play for me"
+  </label>
 }
 
 fn prompt(game: Game, load: Load?, company: Company) -> Text {
@@ -58,6 +81,7 @@ fn prompt(game: Game, load: Load?, company: Company) -> Text {
     return "Waiting for {company.name(game.seat_to_move())}"
   }
 
+  if company.seats[company.my_seat].is_away { return "The computer is playing for you." }
   match load {
     none => "Your turn. Pick a cheese from your hand."
     some(:cheese(cheese)) => "Your turn. Push {company.cheese(cheese)} onto a rack."

@@ -5,14 +5,18 @@ import ./words { Company }
 pub view Journal(game: Game, company: Company) {
   <section class="card journal">
     <h2>"Cave journal"</h2>
-    if game.turns.is_empty() { <p class="muted">"Each push and sale will be written here."</p> }
+    if game.turns.is_empty() {
+      <p class="muted">"Each push and sale will be written here."</p>
+    }
     <div class="entries" role="log" aria-label="Turns" tabindex="0">
       for newer, turn in game.turns.reversed() key game.turns.size - newer {
         <div class="entry">
           <p class="pushed seat-{turn.seat}">{describe_push(turn, company)}</p>
           if turn.sale is some(sale) {
             <p class="sale seat-{sale.cheese.seat}">
-              <span>"Sold {company.cheese(sale.cheese)} at age {sale.age}, best at {sale.best_age}"</span>
+              <span>
+                "Sold {company.cheese(sale.cheese)} at age {sale.age}, best at {sale.best_age}"
+              </span>
               <b>"+{sale.points()}"</b>
             </p>
           }
@@ -28,5 +32,7 @@ fn describe_push(turn: Turn, company: Company) -> Text {
     :crate => "a crate"
   }
 
-  "{company.name(turn.seat)} pushed {load} onto {turn.move.rack.title}"
+  was_helped = turn.is_automatic and company.seats[turn.seat].player is :person(_)
+  note: Str = if was_helped { " (by the computer)" } else { "" }
+  "{company.name(turn.seat)} pushed {load} onto {turn.move.rack.title}{note}"
 }

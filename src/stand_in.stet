@@ -1,0 +1,31 @@
+// The computer plays for its own seats, for people who are away, and for anyone whose time runs
+// out.
+import server/backend { Tx, User }
+import server/jobs
+import ./access
+import ./cave { Cave }
+import ./state { database, State }
+import ./strategy
+import ./turns
+
+// Runs until the server stops.
+pub fn play_due_turns() {
+  jobs.when_due(database, db => db.caves.times(it => it.due), play_due_turn)
+}
+
+pub fn play_due_turn(edit db: State, edit tx: Tx, id: Str) {
+  cave = db.caves.get(id) else panic("a cave that's due is there")
+  if not cave.is_due(tx.now) { panic("this only runs once a turn is due") }
+
+  game = cave.play?.game else never
+  move = strategy.choose(game, access.secrets_of_mover(db, id, game))
+  turns.play_turn(edit db, tx.now, id, cave, move, is_automatic: true)
+}
+
+export mutation set_away(user: User, edit db: State, id: Text, is_away: Bool) {
+  (cave, seat) = access.seated(db, user, id)
+  var play = cave.started()
+  play.away.retain(other => other != seat)
+  if is_away { play.away.push(seat) }
+  db.caves.put(id, Cave { ..cave, play })
+}

@@ -1,0 +1,102 @@
+import test_tabs { css }
+import server/scenarios { TestClient, becomes_true, kill, start, wait }
+import ../share/game { Move }
+import ../share/setup { Setup }
+import ./account { joined }
+import ./dealing { started, table_of }
+import ./lobby { friday, gathered }
+import ./main { play }
+import ./turns { push_onto }
+
+with scenarios
+
+const live_game = Setup { ..friday, pace: :live }
+
+// For each turn so far, whether the computer played it.
+fn automatic(player: TestClient, id: Str) -> List<Bool> {
+  table_of(player, id).game.turns.map(turn => turn.is_automatic)
+}
+
+test "computer players take their turns, and then wait for the person" {
+  play(() => {
+    ann = joined("ann")
+    id = gathered(ann, [])
+    for _ in 0..2 { ann.send(Server.lobby.add_computer(id)) }
+    ann.send(Server.dealing.start(id))
+    push_onto(ann, id, :cool)
+    wait(1m)
+    expect automatic(ann, id) == [false, true, true]
+  })
+}
+
+test "a turn is played for someone when their time runs out, and not before" with test_tabs {
+  play(() => {
+    (ann, bo) = (joined("ann"), joined("bo"))
+    id = started(ann, [copy bo], setup: live_game)
+    wait(100s)
+    push_onto(ann, id, :cool)
+    tab = ann.open_tab("/caves/{id}")
+    wait(110s)
+    expect automatic(ann, id) == [false]
+    expect becomes_true(2s, () => tab.is_visible("0:09 left"))
+    wait(15s)
+    expect automatic(ann, id) == [false, true]
+    expect tab.has_text(css(".entry", showing: "bo pushed"), "(by the computer)")
+    expect bo.send(Server.turns.push(id, 1, Move { load: :crate, rack: :cool })) fails e
+      and e.message.contains("moved on")
+  })
+}
+
+test "after a long outage, just the overdue turn is played, and the next player gets their time" {
+  play(() => {
+    ann = joined("ann")
+    id = started(ann, [joined("bo")], setup: live_game)
+    kill()
+    wait(3h)
+    start([])
+    wait(1m)
+    expect automatic(ann, id) == [true]
+  })
+}
+
+test "the computer plays for someone who is away, until they're back" with test_tabs {
+  play(() => {
+    (ann, bo) = (joined("ann"), joined("bo"))
+    id = started(ann, [copy bo])
+    (anns, bos) = (ann.open_tab("/caves/{id}"), bo.open_tab("/caves/{id}"))
+    bos.click("Let the computer play for me")
+    expect becomes_true(5s, () => anns.texts(css(".scores .badge")) == ["Away"])
+    push_onto(ann, id, :cool)
+    wait(10s)
+    expect automatic(ann, id) == [false, true]
+
+    bos.click("Let the computer play for me")
+    push_onto(ann, id, :cool)
+    wait(10m + 5s)
+    expect automatic(ann, id) == [false, true, false]
+    expect anns.texts(css(".time-left")) == ["23 h 50 min left"]
+    expect joined("cy").send(Server.stand_in.set_away(id, true)) fails e and e.kind is :not_found
+  })
+}
+
+test "saying that they're back doesn't give a player more time" {
+  play(() => {
+    ann = joined("ann")
+    id = started(ann, [joined("bo")], setup: live_game)
+    wait(110s)
+    ann.send(Server.stand_in.set_away(id, false))
+    wait(15s)
+    expect automatic(ann, id) == [true]
+  })
+}
+
+test "a game that everyone has left plays itself out" {
+  play(() => {
+    (ann, bo) = (joined("ann"), joined("bo"))
+    id = started(ann, [copy bo])
+    for player in [copy ann, bo] { player.send(Server.stand_in.set_away(id, true)) }
+    wait(2m)
+    table = table_of(ann, id)
+    expect table.game.is_over() and table.deadline is none
+  })
+}
