@@ -6,6 +6,7 @@ import server/saved_state
 import server/store
 import ../share/cheese { BestAge, Cheese }
 import ./cave { Cave, CaveIndexes }
+import ./cave_rules
 import ./roles { Role }
 
 // A form shows the message that follows each `where`.
@@ -59,10 +60,50 @@ pub State is saved_state.Stored {
       only_own_name or tx.role >= Role.staff.rank(),
     )
 
-    is_host = caves.all_new_values(before.caves, cave => cave.host_id, id => id == tx.user_id)
-    tx.guard_rule("nobody opens a cave in someone else's name", is_host)
+    by_pushing =
+      caves.all_changes(before.caves, (_, was, now) => cave_rules.only_moves_by_pushing(was, now))
+    kept_by_pushing = tx.keeps_rule("a game only changes by one legal push at a time", by_pushing)
+    proved require kept_by_pushing
+
+    in_turn = caves.all_changes(
+      before.caves,
+      (_, was, now) => cave_rules.is_played_by_mover(was, now, tx.user_id, tx.now),
+    )
+    kept_in_turn =
+      tx.keeps_rule("only the player whose turn it is pushes, until their time is up", in_turn)
+    proved require kept_in_turn
+
+    fair_time = caves.all_changes(
+      before.caves,
+      (_, was, now) => cave_rules.leaves_time_to_move(was, now, tx.user_id, tx.now),
+    )
+    kept_fair_time = tx.keeps_rule("nobody can cut another player's time short", fair_time)
+    proved require kept_fair_time
+
+    as_dealt = caves.all_changes(
+      before.caves,
+      (id, was, now) => cave_rules.sells_as_dealt(before, id, was, now),
+    )
+    kept_as_dealt = tx.keeps_rule("a sale is scored by the best age that was dealt", as_dealt)
+    proved require kept_as_dealt
+
+    same_players =
+      caves.all_changes(before.caves, (_, was, now) => cave_rules.keeps_its_players(was, now))
+    kept_same_players = tx.keeps_rule("a game keeps its players and its settings", same_players)
+    proved require kept_same_players
+
+    by_host = caves.all_changes(
+      before.caves,
+      (_, was, now) => cave_rules.respects_host(was, now, tx.user_id),
+    )
+    kept_by_host = tx.keeps_rule(
+      "only the host starts or closes a cave, or changes someone else's seat",
+      by_host,
+    )
+    proved require kept_by_host
 
     ages_are_fixed = best_ages.all_old_rows(before.best_ages, _ => false)
-    tx.guard_rule("a best age never changes", ages_are_fixed)
+    kept_ages_are_fixed = tx.keeps_rule("a best age never changes", ages_are_fixed)
+    proved require kept_ages_are_fixed
   }
 }

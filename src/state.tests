@@ -1,46 +1,140 @@
 // These tests break each rule in `State.rules` on purpose. The mutations never do, so nothing else
 // would notice if a rule were weakened or removed.
+import ../share/game { Game, push_next }
+import ../share/player { Player }
 import ../share/setup { Setup }
+import ./cave { Play }
 
-// Returns whether the rules let `user_id` make this edit, starting from `before`.
-fn is_allowed(
+const began = Moment.epoch()
+
+// Returns the rule that this edit would break, or "" if there's none.
+fn broken_by(
   user_id: Str,
-  before: State = State {},
+  before: State,
+  at: Moment = began,
   role: Int = 0,
   make_edit: fn(edit State),
-) -> Bool {
-  var after = copy before, tx = saved_state.fake_tx(user_id, Moment.epoch(), role)
+) -> Text {
+  var after = copy before, tx = saved_state.fake_tx(user_id, at, role)
   make_edit(edit after)
   saved_state.run_rules(before, after, edit tx)
-  tx.broken_rule is none  // It's an Error, whose text() is the rule's message, or else its name.
+  tx.broken_rule.map(rule => "{rule.text()}") else ""
+}
+
+const lobby = Cave {
+  setup: Setup { name: "Friday", length: :quick, pace: :daily },
+  host_id: "ann",
+  invitation: "code",
+  players: [:person("ann"), :person("bo")],
+}
+
+const anns_brie = key_of("1", Cheese { seat: 0, variety: :brie })
+
+// A State in which Ann's Brie is best at 7.
+fn holding(cave: Cave) -> State {
+  var db = State {}
+  db.caves.insert("1", cave)
+  db.best_ages.insert(anns_brie, Private("ann", 7))
+  db
+}
+
+fn broken_by_saving(user_id: Str, was: Cave, now: Cave?, at: Moment = began) -> Text {
+  broken_by(user_id, holding(was), at: at, db => {
+    if now is some(cave) { db.caves.put("1", cave) } else { db.caves.remove("1") }
+  })
+}
+
+fn playing(game: Game, turn_began: Moment = began, away: List<Int> = []) -> Cave {
+  Cave { ..lobby, play: Play { game, turn_began, away } }
+}
+
+// The game after some pushes onto the warm rack. The fourth is Bo's, and sells Ann's Brie.
+fn pushed(times: Int, best_age: BestAge = 7) -> Game {
+  var game = Game(2, 4)
+  for _ in 0..times { push_next(edit game, :warm, best_age: best_age) }
+  game
 }
 
 test "only staff can set someone else's name" {
-  expect is_allowed("ann", current => current.names.put("ann", "Ann"))
-  expect not is_allowed("bo", current => current.names.put("ann", "Ann"))
-  expect is_allowed("bo", role: Role.staff.rank(), current => current.names.put("ann", "Ann"))
-}
-
-test "nobody opens a cave in someone else's name" {
-  anns = Cave {
-    setup: Setup { name: "Friday", length: :quick, pace: :daily },
-    host_id: "ann",
-    invitation: "code",
-    players: [:person("ann")],
-  }
-
-  expect is_allowed("ann", current => current.caves.put("1", anns))
-  expect not is_allowed("bo", current => current.caves.put("1", anns))
+  expect broken_by("ann", State {}, db => db.names.put("ann", "Ann")) == ""
+  expect broken_by("bo", State {}, db => db.names.put("ann", "Ann")).contains("only staff")
+  expect broken_by("bo", State {}, role: Role.staff.rank(), db => db.names.put("ann", "Ann")) == ""
 }
 
 test "a best age never changes" {
-  var dealt = State {}
-  key = key_of("1", Cheese { seat: 0, variety: :brie })
-  dealt.best_ages.insert(key, Private("ann", 7))
-  expect not is_allowed(
-    "ann",
-    before: dealt,
-    current => current.best_ages.put(key, Private("ann", 8)),
-  )
-  expect not is_allowed("ann", before: dealt, current => current.best_ages.remove(key))
+  expect broken_by("ann", holding(lobby), db => db.best_ages.put(anns_brie, Private("ann", 8)))
+    .contains("never changes")
+  expect broken_by("ann", holding(lobby), db => db.best_ages.remove(anns_brie))
+    .contains("never changes")
+}
+
+test "a cheese can't be taken off a rack, aged or sold except by one push" {
+  was = playing(pushed(3))
+  expect broken_by_saving("bo", was, playing(pushed(4))) == ""
+
+  var tampered = pushed(each(3, 4))
+  match each("remove", "age", "swap") {
+    "remove" => _ = tampered.warm.remove(1)
+    "age" => tampered.warm[0].age += 1
+    else => tampered.warm.swap(0, 2)
+  }
+
+  expect broken_by_saving("bo", was, playing(tampered)).contains("one legal push")
+}
+
+test "a game can't skip a turn, go back, start in the middle or be deleted" {
+  for now in [some(playing(pushed(3))), some(playing(pushed(0))), some(lobby), none] {
+    expect broken_by_saving("ann", playing(pushed(1)), now).contains("one legal push")
+  }
+
+  expect broken_by_saving("ann", lobby, playing(pushed(1))).contains("one legal push")
+}
+
+test "nobody else pushes for a player, and the computer only does when their time is up" {
+  was = playing(pushed(0))
+  expect broken_by_saving(each("bo", ""), was, playing(pushed(1))).contains("whose turn it is")
+
+  var helped = pushed(1)
+  helped.turns[0].is_automatic = true
+  (early, due) = (began + 23h, began + 24h)
+  expect broken_by_saving("", was, playing(helped, turn_began: early), at: early)
+    .contains("whose turn it is")
+  expect broken_by_saving("", was, playing(helped, turn_began: due), at: due) == ""
+}
+
+test "nobody can cut another player's time short" {
+  was = playing(pushed(0))
+  expect broken_by_saving("ann", was, playing(pushed(0), away: [0])) == ""
+  expect broken_by_saving("bo", was, playing(pushed(0), away: [0])).contains("time short")
+  expect broken_by_saving("bo", was, playing(pushed(0), turn_began: began - 1h))
+    .contains("time short")
+  expect broken_by_saving("ann", was, playing(pushed(1)), at: began + 1h).contains("time short")
+}
+
+test "a sale is scored by the best age that was dealt" {
+  expect broken_by_saving("bo", playing(pushed(3)), playing(pushed(4, best_age: 12)))
+    .contains("that was dealt")
+}
+
+test "a game keeps its players and its settings" {
+  was = playing(pushed(0))
+  swapped = Cave { ..was, players: [:person("ann"), :person("cy")] }
+  hurried = Cave { ..was, setup: Setup { ..was.setup, pace: :live } }
+  expect broken_by_saving("ann", was, each(swapped, hurried)).contains("keeps its players")
+}
+
+test "only the host starts or closes a cave, or changes someone else's seat" {
+  for now in [
+    none,
+    some(playing(pushed(0))),
+    some(Cave { ..lobby, players: [:person("bo")] }),
+    some(Cave { ..lobby, players: lobby.players + [Player.computer(:pip)] }),
+  ] {
+    expect broken_by_saving("ann", lobby, now) == ""
+    expect broken_by_saving("bo", lobby, now).contains("only the host")
+  }
+
+  expect broken_by_saving("bo", lobby, Cave { ..lobby, players: [:person("ann")] }) == ""
+  expect broken_by_saving("bo", lobby, Cave { ..lobby, host_id: "bo" }).contains("only the host")
+  expect broken_by("bo", State {}, db => db.caves.put("1", lobby)).contains("only the host")
 }

@@ -1,0 +1,75 @@
+// How a saved cave may change. `State.rules` asks each of these about every cave that a change
+// touches. `was` is none for a cave that's being added, and `now` for one that's being removed.
+import server/private_rows { Private }
+import ../share/game { Game, Turn }
+import ../share/player { Player }
+import ./cave { Cave }
+import ./state { State }
+
+// The turn that a change has played, if any.
+fn new_turn(was: Cave?, now: Cave?) -> Turn? {
+  (before, after) = (try was?.play?.game, try now?.play?.game)
+  if after.turns.size == before.turns.size { none } else { after.turns.last() }
+}
+
+pub fn only_moves_by_pushing(was: Cave?, now: Cave?) -> Bool {
+  match (was?.play?.game, now?.play?.game) {
+    (none, none) => true
+    (none, some(first)) => first == Game(first.players, first.hand_size)
+    (some(_), none) => false
+    (some(before), some(after)) => after == before or is_one_push(before, after)
+  }
+}
+
+fn is_one_push(before: Game, after: Game) -> Bool {
+  turn = after.turns.last() else return false
+  if before.foul(turn.move) is not none { return false }
+  if before.at_the_edge(turn.move.rack)?.load is some(:cheese(_)) and turn.sale is none {
+    return false
+  }
+
+  var expected = copy before
+  expected.push(turn.move, turn.sale?.best_age, is_automatic: turn.is_automatic)
+  after == expected
+}
+
+pub fn is_played_by_mover(was: Cave?, now: Cave?, user_id: Str, time: Moment) -> Bool {
+  (some(cave), some(turn)) = (was, new_turn(was, now)) else return true
+  if turn.is_automatic {
+    cave.is_due(time)
+  } else {
+    cave.players.get(turn.seat) == :person(user_id)
+  }
+}
+
+// Two private rows can be compared without looking inside either.
+pub fn sells_as_dealt(db: State, id: Str, was: Cave?, now: Cave?) -> Bool {
+  sale = new_turn(was, now)?.sale else return true
+  dealt = db.best_ages.get(state.key_of(id, sale.cheese)) else return false
+  dealt == Private(dealt.owner, sale.best_age)
+}
+
+pub fn keeps_its_players(was: Cave?, now: Cave?) -> Bool {
+  was?.play is none or (now?.players == was?.players and now?.setup == was?.setup)
+}
+
+// Otherwise one player could have the computer take another's turn.
+pub fn leaves_time_to_move(was: Cave?, now: Cave?, user_id: Str, time: Moment) -> Bool {
+  (some(cave), some(after)) = (was, now?.play) else return true
+  before = cave.play else return after.turn_began == time and after.away.is_empty()
+  turn_began = if new_turn(was, now) is none { before.turn_began } else { time }
+  after.turn_began == turn_began
+    and after.away.all(seat => before.away.has(seat) or cave.players.get(seat) == :person(user_id))
+}
+
+pub fn respects_host(was: Cave?, now: Cave?, user_id: Str) -> Bool {
+  before = was else return now?.host_id == user_id
+  after = now else return before.host_id == user_id
+  if after.host_id != before.host_id { return false }
+  if before.host_id == user_id { return true }
+
+  me = Player.person(user_id)
+  (before.play is none) == (after.play is none)
+    and after.players.all(player => player == me or before.players.has(player))
+    and before.players.all(player => player == me or after.players.has(player))
+}
