@@ -56,19 +56,19 @@ pub fn own_secret(db: State, user: User, id: Str, cheese: Cheese) -> Secret? {
 // ask.
 pub fn best_age_for_sale(db: State, id: Str, game: Game, rack: Rack) -> BestAge? {
   :cheese(cheese) = try game.at_the_edge(rack)?.load else return none
-  best_age_of(db, id, cheese)
+  any_secret(db, id, cheese)?.best_age else panic("every cheese is dealt a best age")
 }
 
 // What the player whose turn it is knows. Only the computer may ask, when it plays that turn.
 pub fn secrets_of_mover(db: State, id: Str, game: Game) -> List<Secret> {
   claim result.all(secret => secret.cheese.seat == game.seat_to_move())
 
-  dealt =
-    Variety.all[..game.hand_size].map(variety => Cheese { seat: game.seat_to_move(), variety })
-  dealt.map(cheese => Secret { cheese, best_age: best_age_of(db, id, cheese) })
+  seat = game.seat_to_move()
+  secrets = Variety.all.map(variety => any_secret(db, id, Cheese { seat, variety }))
+  secrets.filter_map(secret => secret)
 }
 
-fn best_age_of(db: State, id: Str, cheese: Cheese) -> BestAge {
-  stored = db.best_ages.get(state.key_of(id, cheese)) else panic("every cheese is dealt a best age")
-  stored.read(private_rows.read_as(stored.owner)) else never
+fn any_secret(db: State, id: Str, cheese: Cheese) -> Secret? {
+  stored = try db.best_ages.get(state.key_of(id, cheese))
+  Secret { cheese, best_age: try stored.read(private_rows.read_as(stored.owner)) }
 }
