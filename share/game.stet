@@ -154,6 +154,21 @@ pub fn Game.place(self, seat: Int) -> Int {
   place
 }
 
+// The seats, from the highest score to the lowest.
+pub fn Game.standings(self) -> List<Int> {
+  List.filled_by(@players, seat => seat).sorted_by(seat => -@score(seat))
+}
+
+// The game as it stood after its first `count` turns.
+pub fn Game.as_it_was(self, count: Int) -> Game {
+  var earlier = Game(@players, @hand_size)
+  for turn in @turns[..count] {
+    earlier.push(turn.move, turn.sale?.best_age, is_automatic: turn.is_automatic)
+  }
+
+  earlier
+}
+
 pub fn Game.legal_moves(self) -> List<Move> {
   loads = @hand(@seat_to_move()).map(cheese => Load.cheese(cheese)) + [Load.crate]
   moves = loads.flat_map(load => Rack.all.map(rack => Move { load, rack }))

@@ -107,3 +107,12 @@ test "sales match a model that only counts pushes" (
     }
   }
 }
+
+test "replaying every turn gives the same game" (
+  players: PlayerCount,
+  hand_size: HandSize,
+  seed: Int,
+) {
+  game = random_game(players, hand_size, seed)
+  expect game.as_it_was(game.turns.size) == game and game.as_it_was(0) == Game(players, hand_size)
+}

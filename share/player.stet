@@ -10,6 +10,9 @@ pub table Mouse | title: Str {
 
 pub type Player = person(id: Text) | computer(Mouse)
 
+// A player, as the page shows them.
+pub data Seat { key player: Player, name: Text, is_host: Bool, is_away: Bool }
+
 // Whom a player's private rows belong to. No account has the computer's id.
 pub fn Player.owner_id(self) -> Text {
   match self {

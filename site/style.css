@@ -5,6 +5,10 @@
 
 :root {
   --radius: 0.75rem;
+  --gold: #ffd35c;
+  --rind: #3d2506;
+  --cave: radial-gradient(70% 55% at 50% 0, #ffc46b26, transparent), linear-gradient(#2f2620, #1d1713);
+  --cave-text: #f6ead8;
   --font-heading: "Iowan Old Style", "Palatino Linotype", Palatino, Georgia, "Liberation Serif", serif;
 }
 

@@ -2,9 +2,10 @@
 import server/backend { User }
 import ../share/cheese { Secret }
 import ../share/game { Game }
+import ../share/player { Seat }
 import ../share/setup { Setup }
 import ./access
-import ./seats { Seat }
+import ./seats
 import ./state { State }
 
 pub data Summary { key id: Text, setup: Setup, seats: List<Seat> }

@@ -1,12 +1,12 @@
 // Opening a cave, and filling its seats.
 import calls
 import server/backend { After, Tx, User }
-import ../share/player { Mouse, Player }
+import ../share/player { Mouse, Player, Seat }
 import ../share/setup { Setup }
 import ./access
 import ./cave { Cave, already_started }
 import ./invitation
-import ./seats { Seat }
+import ./seats
 import ./state { State }
 
 // This keeps one person from filling the server, and their list short enough to read.

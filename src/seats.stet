@@ -1,10 +1,8 @@
 // The players in a cave, as the page shows them.
-import ../share/player { Player }
+import ../share/player { Player, Seat }
 import ./account
 import ./cave { Cave }
 import ./state { State }
-
-pub data Seat { key player: Player, name: Text, is_host: Bool, is_away: Bool }
 
 pub fn of(db: State, cave: Cave) -> List<Seat> {
   List.filled_by(cave.players.size, seat => Seat {

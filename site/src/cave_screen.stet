@@ -2,6 +2,7 @@
 import ../../src/caves
 import ./game_table { GameTable }
 import ./layout { Shell }
+import ./results { Results }
 import ./waiting_room { WaitingRoom }
 import ./words
 
@@ -18,6 +19,7 @@ view CaveScreen(id: Text) at "/caves/{id}" in Shell {
   </hgroup>
   match @cave.stage {
     :waiting(invitation) => <WaitingRoom cave={@cave} invitation={invitation}/>
+    :playing(table) if table.game.is_over() => <Results game={table.game} company={@company}/>
     :playing(table) => <GameTable id={id} table={table} company={@company}/>
   }
 }

@@ -11,7 +11,7 @@
 
 .prompt p { margin: 0; font-weight: 600 }
 .prompt .row { font-variant-numeric: tabular-nums }
-.prompt.my-turn { background: #ffd35c; color: #3d2506 }
+.prompt.my-turn { background: var(--gold); color: var(--rind) }
 
 .push {
   display: grid;

@@ -5,11 +5,9 @@
   gap: 0.7rem;
   padding: 0.9rem clamp(0.5rem, 2vw, 1.5rem) 1.25rem;
   border-radius: 1.75rem 1.75rem var(--radius) var(--radius);
-  background:
-    radial-gradient(70% 55% at 50% 0, #ffc46b26, transparent),
-    linear-gradient(#2f2620, #1d1713);
+  background: var(--cave);
   box-shadow: inset 0 0 0 1px #fff1, inset 0 0 3rem #0008;
-  color: #f6ead8;
+  color: var(--cave-text);
 }
 
 .rack {
@@ -72,7 +70,7 @@ h2 { display: flex; gap: 0.35rem; align-items: center; margin: 0; color: var(--c
   padding: 0 0.35rem;
   border-radius: 0.3rem;
   background: #fff8ea;
-  color: #3d2506;
+  color: var(--rind);
   font-size: min(0.75rem, 3cqi);
   font-weight: 600;
   line-height: 1.5;
@@ -92,8 +90,8 @@ h2 { display: flex; gap: 0.35rem; align-items: center; margin: 0; color: var(--c
   margin-inline: auto;
   padding: 0 0.45rem;
   border-radius: 1rem;
-  background: #ffd35c;
-  color: #3d2506;
+  background: var(--gold);
+  color: var(--rind);
   font-weight: 700;
   line-height: 1.35;
 }
@@ -103,7 +101,7 @@ h2 { display: flex; gap: 0.35rem; align-items: center; margin: 0; color: var(--c
   width: 100%;
   border-radius: 3px 3px 0.8rem 0.8rem;
   background: repeating-linear-gradient(90deg, #d9b26f 0 5px, #cda35c 5px 10px);
-  color: #3d2506;
+  color: var(--rind);
   font-size: min(0.75rem, 3cqi);
   font-weight: 600;
   line-height: 1.5rem;

@@ -1,7 +1,7 @@
 // The colored disc that stands for a player wherever they appear.
 import icons { Icon }
 import unicode
-import ../../src/seats { Seat }
+import ../../share/player { Seat }
 
 pub view Token(seat: Seat, number: Int) {
   <span class="token seat-{number}" aria-hidden="true">

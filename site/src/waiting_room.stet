@@ -5,10 +5,10 @@ import router
 import widgets/dialog
 import widgets/toasts
 import ../../share/game { max_players, min_players }
+import ../../share/player { Seat }
 import ../../src/caves { CaveView }
 import ../../src/dealing
 import ../../src/lobby
-import ../../src/seats { Seat }
 import ./token { Token }
 
 pub view WaitingRoom(cave: CaveView, invitation: Str) {

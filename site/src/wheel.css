@@ -13,7 +13,7 @@
     radial-gradient(circle at 34% 82%, #8a500033 6%, transparent 7%),
     color-mix(in oklab, #e89b1c var(--ripeness), #fff3c4);
   box-shadow: inset 0 0 0 2px #0002, 0 0 0 1px #fff3, 0 3px 6px #0006;
-  color: #3d2506;
+  color: var(--rind);
 }
 
 .wheel b { font: 700 calc(var(--piece) * 0.42) / 1 var(--font-sans) }

@@ -1,13 +1,20 @@
 // Phrases that several screens use.
 import ../../share/cheese { Cheese }
+import ../../share/player { Seat }
 import ../../share/setup { Setup }
-import ../../src/seats { Seat }
 
 pub fn setup(chosen: Setup) -> Text {
   "{chosen.length.hand_size} cheeses each · {chosen.pace.title} for a turn"
 }
 
 pub fn points(count: Int) -> Text { count.with_noun("point", "points") }
+
+pub table place(number: Int) -> Text {
+  1    => "1st"
+  2    => "2nd"
+  3    => "3rd"
+  else => "{number}th"
+}
 
 // The players at a table, and which of them is reading.
 pub data Company { seats: List<Seat>, my_seat: Int }

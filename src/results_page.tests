@@ -1,0 +1,65 @@
+// The end of a game, through the page.
+import test_tabs { css }
+import server/scenarios { TestClient, becomes_true }
+import ./account { joined }
+import ./dealing { started }
+import ./main { play }
+import ./turns { best_ages_of, push_onto }
+
+with scenarios, test_tabs
+
+// Both players only ever use the warm rack, which takes eleven turns. Each of the host's cheeses is
+// sold by the guest at age 3, and each of the guest's by the host at age 6.
+pub fn play_on_warm(host: TestClient, guest: TestClient, id: Str) {
+  for turn in 0..11 {
+    push_onto(if turn % 2 == 0 { host } else { guest }, id, :warm)
+  }
+}
+
+// What `play_on_warm` earns the host and the guest.
+pub fn scores_on_warm(host: TestClient, guest: TestClient, id: Str) -> (Int, Int) {
+  (
+    best_ages_of(host, id).sum(best => 13 - best),
+    best_ages_of(guest, id).sum(best => 10 - (best - 6).abs()),
+  )
+}
+
+test "the last push brings up the standings and every sale" {
+  play(() => {
+    (ann, bo) = (joined("ann"), joined("bo"))
+    id = started(ann, [copy bo])
+    tab = ann.open_tab("/caves/{id}")
+    play_on_warm(ann, bo, id)
+    expect becomes_true(5s, () => tab.is_visible("Every sale"))
+
+    (anns, bos) = scores_on_warm(ann, bo, id)
+    expect tab.texts(css(".standings b")) == ["{max(anns, bos)}", "{min(anns, bos)}"]
+    expect tab.texts(css(".standings .seat-name"))[0] == if anns >= bos { "ann" } else { "bo" }
+    expect tab.texts(css(".place")) == ["1st", if anns == bos { "1st" } else { "2nd" }]
+
+    (brie, comte) = (best_ages_of(ann, id)[0], best_ages_of(bo, id)[3])
+    cells = tab.texts(css("tbody td")).filter(text => not text.is_empty())
+    expect cells.size == 8 * 7
+    expect cells[..7] == ["Brie", "ann", "Warm", "bo", "3", "{brie}", "{13 - brie}"]
+    expect cells[49..] == ["Comté", "bo", "Warm", "ann", "6", "{comte}", "{10 - (comte - 6).abs()}"]
+  })
+}
+
+test "the replay shows an earlier turn, with everyone's best ages" {
+  play(() => {
+    (ann, bo) = (joined("ann"), joined("bo"))
+    id = started(ann, [copy bo])
+    play_on_warm(ann, bo, id)
+    tab = bo.open_tab("/caves/{id}")
+    tab.click("Replay")
+    tab.click("Next turn")
+    expect tab.is_visible("Turn 2 of 11") and tab.texts(css(".score")) == ["0", "0"]
+    expect tab.texts(css(".piece .sr-only")) == ["your Brie, age 3", "ann's Brie, age 3"]
+    expect tab.texts(css(".tag"))
+      == ["best {best_ages_of(bo, id)[0]}", "best {best_ages_of(ann, id)[0]}"]
+
+    tab.type("Turn", "11")
+    (anns, bos) = scores_on_warm(ann, bo, id)
+    expect tab.texts(css(".score")) == ["{anns}", "{bos}"] and tab.is_disabled("Next turn")
+  })
+}
