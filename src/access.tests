@@ -1,5 +1,5 @@
 import server/access_test { Customer }
-import server/scenarios { TestClient, anonymous }
+import server/scenarios { TestClient, anonymous, wait }
 import server/two_worlds
 import ./account { joined, signed_in }
 import ./dealing { started }
@@ -7,6 +7,8 @@ import ./lobby { gathered, player_at }
 import ./main { play }
 import ./people { invited }
 import ./turns { push_onto }
+import ./rematch
+import ./stand_in
 
 // This fails if a user can see or change what's another's, or use what's only for staff. It finds
 // each export by itself, so list here only what the app is meant to share.
@@ -31,10 +33,16 @@ test "only staff can tell what a member's email address is" with scenarios {
     (admin, (bo, _)) = (signed_in("admin"), invited("bo"))
     _ = worlds.secretly_either(
       owner: admin,
-      outsiders: [bo, anonymous()],
+      outsiders: [copy bo, anonymous()],
       () => admin.post_call(Server.people.invite("Ann", "ann@example.com", :member)),
       () => admin.post_call(Server.people.invite("Ann", "amy@example.com", :member)),
     )
+
+    // The test can't make up these calls, since they need a game.
+    id = started(bo, [copy admin])
+    push_onto(bo, id, :cool)
+    bo.send(Server.stand_in.set_away(id, false))
+    _ = bo.post_call(Server.rematch.join(id))
   })
 }
 
@@ -69,4 +77,9 @@ fn use_caves(user: TestClient, friend: TestClient) {
   user.send(Server.lobby.leave(gathered(friend, [copy user])))
   _ = gathered(friend, [copy user])
   push_onto(user, started(user, [copy friend]), :cool)
+
+  finished = started(user, [copy friend])
+  for player in [copy user, copy friend] { player.send(Server.stand_in.set_away(finished, true)) }
+  wait(1m)
+  _ = user.send(Server.rematch.join(finished))
 }

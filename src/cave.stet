@@ -18,6 +18,7 @@ pub data Cave {
   invitation: Text,
   players: List<Player>,
   play: Play? = none,
+  rematch: Text? = none,  // the invitation to the next cave
 } where players.size <= max_players and (play?.game.players else players.size) == players.size
 
 pub fn Cave.seat_of(self, person_id: Str) -> Int? {
@@ -36,6 +37,8 @@ pub fn Cave.check_waiting(self) {
 pub fn Cave.started(self) -> Play {
   @play else fail calls.invalid("This cave's game hasn't started yet.")
 }
+
+pub fn Cave.is_finished(self) -> Bool { @play is some(play) and play.game.is_over() }
 
 pub fn Cave.is_full(self) -> Bool { @players.size >= max_players }
 

@@ -5,6 +5,7 @@ import ../share/game { Game }
 import ../share/player { Seat }
 import ../share/setup { Setup }
 import ./access
+import ./rematch
 import ./seats
 import ./state { State }
 
@@ -16,7 +17,7 @@ export query mine(user: User, db: State) -> List<Summary> {
 }
 
 // `secrets` has the best ages of the user's own cheeses.
-pub data Table { game: Game, secrets: List<Secret>, deadline: Moment? }
+pub data Table { game: Game, secrets: List<Secret>, deadline: Moment?, has_rematch: Bool }
 
 pub type Stage = waiting(invitation: Text) | playing(Table)
 
@@ -43,6 +44,7 @@ export query one(user: User, db: State, id: Text) -> CaveView {
         game: play.game,
         secrets: access.own_secrets(db, user, id, my_seat),
         deadline: cave.deadline(),
+        has_rematch: rematch.waiting_invitation(db, cave) is not none,
       })
     },
   }

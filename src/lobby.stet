@@ -27,12 +27,24 @@ data Opening { setup: Setup, invitation: Text }
 
 Opening is backend.Change {
   fn save(self, user: User, edit db: State, edit tx: Tx) -> Text {
-    check_may_take_seat(db, user)
-    id = tx.new_id()
-    players: List<Player> = [:person(user.id)]
-    db.caves.insert(id, Cave { setup: @setup, host_id: user.id, invitation: @invitation, players })
-    id
+    open_cave(edit db, edit tx, user, @setup, @invitation, [])
   }
+}
+
+// Returns the new cave's id.
+pub fn open_cave(
+  edit db: State,
+  edit tx: Tx,
+  host: User,
+  setup: Setup,
+  code: Str,
+  computers: [Player],
+) -> Text {
+  check_may_take_seat(db, host)
+  id = tx.new_id()
+  players = [Player.person(host.id)] + computers
+  db.caves.insert(id, Cave { setup, host_id: host.id, invitation: code, players })
+  id
 }
 
 // `my_cave` is the cave's id, if the user has a seat there. `refusal` is why they can't take one.
@@ -53,8 +65,12 @@ fn seating_refusal(cave: Cave) -> Text? {
   if cave.is_full() { "Every seat in this cave is taken." } else { none }
 }
 
-// Returns the cave's id.
 export mutation join(user: User, edit db: State, code: Text) -> Text {
+  take_seat(edit db, user, code)
+}
+
+// Returns the cave's id.
+pub fn take_seat(edit db: State, user: User, code: Str) -> Text {
   (id, cave) = access.by_invitation(db, code)
   if cave.seat_of(user.id) is none {
     check_may_take_seat(db, user)

@@ -7,6 +7,7 @@ import ./caves
 import ./dealing
 import ./lobby
 import ./people
+import ./rematch
 import ./reset
 import ./stand_in
 import ./state { database }
@@ -26,6 +27,7 @@ pub fn add(edit router: backend.Router) {
   dealing.add_routes(edit router)
   lobby.add_routes(edit router)
   people.add_routes(edit router)
+  rematch.add_routes(edit router)
   reset.add_routes(edit router)
   stand_in.add_routes(edit router)
   turns.add_routes(edit router)

@@ -19,7 +19,12 @@ view CaveScreen(id: Text) at "/caves/{id}" in Shell {
   </hgroup>
   match @cave.stage {
     :waiting(invitation) => <WaitingRoom cave={@cave} invitation={invitation}/>
-    :playing(table) if table.game.is_over() => <Results game={table.game} company={@company}/>
+    :playing(table) if table.game.is_over() => <Results
+      id={id}
+      game={table.game}
+      company={@company}
+      has_rematch={table.has_rematch}
+    />
     :playing(table) => <GameTable id={id} table={table} company={@company}/>
   }
 }

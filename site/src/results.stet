@@ -1,7 +1,9 @@
 // A game that's over.
 import icons { Icon }
+import router
 import widgets/tabs
 import ../../share/game { Game }
+import ../../src/rematch
 import ./ledger { Ledger }
 import ./replay { Replay }
 import ./token { Token }
@@ -13,13 +15,22 @@ table Part | title: Str {
   replay   | "Replay"
 }
 
-pub view Results(game: Game, company: Company) {
+pub view Results(id: Str, game: Game, company: Company, has_rematch: Bool) {
   var part = Part.ledger
 
   <section class="finale">
     <div class="verdict">
       <Icon name={icons.trophy}/>
       <h2>{verdict(game, company)}</h2>
+      <button
+        class="primary"
+        on.click={
+          next = await Server.rematch.join(id)
+          router.push("/caves/{next}")
+        }
+      >
+        if has_rematch { "Join the rematch" } else { "Play again" }
+      </button>
     </div>
     <ol class="standings">
       for seat in game.standings() {

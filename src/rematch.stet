@@ -1,0 +1,34 @@
+// Playing again. The first player to ask hosts a new cave, and the others join it by asking too.
+import calls
+import server/backend { After, Tx, User }
+import ./access
+import ./cave { Cave }
+import ./invitation
+import ./lobby
+import ./state { State }
+
+// Returns the new cave's id.
+export mutation join(_user: User, id: Text) -> After<Rematch, Text> {
+  After(Rematch { id, invitation: invitation.new_code() })
+}
+
+data Rematch { id: Text, invitation: Text }
+
+Rematch is backend.Change {
+  fn save(self, user: User, edit db: State, edit tx: Tx) -> Text {
+    (cave, _) = access.seated(db, user, @id)
+    if not cave.is_finished() { fail calls.invalid("Finish this game first.") }
+    if waiting_invitation(db, cave) is some(code) { return lobby.take_seat(edit db, user, code) }
+
+    db.caves.put(@id, Cave { ..cave, rematch: @invitation })
+    computers = cave.players.filter(player => player is :computer(_))
+    lobby.open_cave(edit db, edit tx, user, cave.setup, @invitation, computers)
+  }
+}
+
+// The invitation to a cave's rematch, if it still works and that game hasn't started.
+pub fn waiting_invitation(db: State, cave: Cave) -> Text? {
+  code = try cave.rematch
+  (_, next) = try db.caves.find(it => it.invitation, code)
+  if next.play is none { code } else { none }
+}
