@@ -14,6 +14,11 @@ pub fn unfinished_caves(db: State, user: User) -> List<(Text, Cave)> {
   db.caves.all_with_key(it => it.unfinished, user.id).reversed().to_list()
 }
 
+// The same for those whose games are over, starting with the last to end.
+pub fn finished_caves(db: State, user: User, limit: Size) -> List<(Text, Cave)> {
+  db.caves.all_by(it => it.finished).under(user.id).reversed().limit(limit).to_list()
+}
+
 // Returns a cave and the user's seat in it. A stranger gets the same answer as for a cave that
 // doesn't exist.
 pub fn seated(db: State, user: User, id: Str) -> (Cave, Int) {

@@ -38,7 +38,9 @@ test "only staff can tell what a member's email address is" with scenarios {
       () => admin.post_call(Server.people.invite("Ann", "amy@example.com", :member)),
     )
 
-    // The test can't make up these calls, since they need a game.
+    // The test can't make up these calls, since they need a seat.
+    bo.send(Server.lobby.leave(gathered(admin, [copy bo])))
+    bo.send(Server.lobby.remove(gathered(bo, []), :computer(:pip)))
     id = started(bo, [copy admin])
     push_onto(bo, id, :cool)
     bo.send(Server.stand_in.set_away(id, false))

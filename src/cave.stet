@@ -11,6 +11,9 @@ const thinking_time = 2s
 // `away` has the seats of the people who have asked the computer to play for them.
 pub data Play { game: Game, turn_began: Moment, away: List<Int> = [] }
 
+// A rematch, with the invitation that it had when it was opened.
+pub data NextCave { id: Text, invitation: Text }
+
 // `players` is in the order of their turns, and `play` is none until the game starts.
 pub data Cave {
   setup: Setup,
@@ -18,7 +21,7 @@ pub data Cave {
   invitation: Text,
   players: List<Player>,
   play: Play? = none,
-  rematch: Text? = none,  // the invitation to the next cave
+  rematch: NextCave? = none,
 } where players.size <= max_players and (play?.game.players else players.size) == players.size
 
 pub fn Cave.seat_of(self, person_id: Str) -> Int? {
@@ -61,10 +64,11 @@ pub fn Cave.deadline(self) -> Moment? {
 
 pub fn Cave.is_due(self, now: Moment) -> Bool { @deadline() is some(deadline) and deadline <= now }
 
-// `unfinished` is by the id of each person in the cave.
+// `unfinished` is by the id of each person in the cave, and `finished` by that and when it ended.
 pub data CaveIndexes {
   invitation: store.Index<Text>,
   unfinished: store.Index<Text>,
+  finished: store.Index<(Text, Moment)>,
   due: store.Due,
 }
 
@@ -73,7 +77,12 @@ pub CaveIndexes is store.Indexes<Text, Cave> {
     @invitation.add_unique(cave.invitation)
     @due.add(cave.deadline())
     for player in cave.players {
-      if player is :person(id) { @unfinished.add(id) }
+      :person(id) = player else continue
+      if cave.play is some(play) and play.game.is_over() {
+        @finished.add((id, play.turn_began))
+      } else {
+        @unfinished.add(id)
+      }
     }
   }
 }

@@ -2,7 +2,7 @@
 import calls
 import server/backend { After, Tx, User }
 import ./access
-import ./cave { Cave }
+import ./cave { Cave, NextCave }
 import ./invitation
 import ./lobby
 import ./state { State }
@@ -20,15 +20,17 @@ Rematch is backend.Change {
     if not cave.is_finished() { fail calls.invalid("Finish this game first.") }
     if waiting_invitation(db, cave) is some(code) { return lobby.take_seat(edit db, user, code) }
 
-    db.caves.put(@id, Cave { ..cave, rematch: @invitation })
     computers = cave.players.filter(player => player is :computer(_))
-    lobby.open_cave(edit db, edit tx, user, cave.setup, @invitation, computers)
+    id = lobby.open_cave(edit db, edit tx, user, cave.setup, @invitation, computers)
+    db.caves.put(@id, Cave { ..cave, rematch: NextCave { id, invitation: @invitation } })
+    id
   }
 }
 
-// The invitation to a cave's rematch, if it still works and that game hasn't started.
+// The invitation to a cave's rematch, if that game hasn't started. It stops working, as any
+// invitation does, if the host removes someone.
 pub fn waiting_invitation(db: State, cave: Cave) -> Text? {
-  code = try cave.rematch
-  (_, next) = try db.caves.find(it => it.invitation, code)
-  if next.play is none { code } else { none }
+  NextCave { id, invitation: code } = try cave.rematch
+  next = try db.caves.get(id)
+  if next.play is none and next.invitation == code { code } else { none }
 }

@@ -7,6 +7,7 @@ import ./caves
 import ./dealing
 import ./lobby
 import ./people
+import ./record
 import ./rematch
 import ./reset
 import ./stand_in
@@ -27,6 +28,7 @@ pub fn add(edit router: backend.Router) {
   dealing.add_routes(edit router)
   lobby.add_routes(edit router)
   people.add_routes(edit router)
+  record.add_routes(edit router)
   rematch.add_routes(edit router)
   reset.add_routes(edit router)
   stand_in.add_routes(edit router)

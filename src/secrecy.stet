@@ -8,6 +8,7 @@ import ./cave { Cave }
 import ./caves
 import ./lobby
 import ./access
+import ./record
 import ./state { CheeseKey, State }
 import ./turns
 
@@ -18,34 +19,62 @@ fn outcome<T, E>(ask: fn() -> T fails E) -> Outcome<T, E> {
   :replied(ask() catch failure { return :refused(failure) })
 }
 
-// Changing the best age of anyone else's cheese makes no difference to what a user is told,
-// whichever cave or invitation they ask about.
-pub fn queries_keep_secrets(
+// Another best age for one cheese.
+pub data Swap { key: CheeseKey, best_age: BestAge }
+
+// Whether a swap of anyone else's best age makes no difference to what `ask` tells the user.
+fn hides<T: Owned, E: Owned>(
   edit db: State,
   user: User,
-  asked: Text,
-  key: CheeseKey,
-  other_age: BestAge,
-) -> ProofOnly<Bool> fails nothing {
-  claim result
-
-  secret = db.best_ages.get(key) else return proof_only(true)
+  swap: Swap,
+  ask: fn(State) -> T fails E,
+) -> ProofOnly<Bool> {
+  secret = db.best_ages.get(swap.key) else return proof_only(true)
   if secret.owner == user.id { return proof_only(true) }
 
-  before = (
-    outcome(() => caves.one(user, db, asked)),
-    outcome(() => lobby.preview(user, db, asked)),
-    outcome(() => caves.mine(user, db)),
-  )
-  db.best_ages.put(key, Private(secret.owner, other_age))
-  after = (
-    outcome(() => caves.one(user, db, asked)),
-    outcome(() => lobby.preview(user, db, asked)),
-    outcome(() => caves.mine(user, db)),
-  )
-
+  before = outcome(() => ask(db))
+  db.best_ages.put(swap.key, Private(secret.owner, swap.best_age))
+  after = outcome(() => ask(db))
   proof_only(identical(before, after))
 }
+
+// ## Queries
+// A new query about caves needs a function here.
+
+pub fn hidden_in_one_cave(edit db: State, user: User, swap: Swap, id: Text) -> ProofOnly<Bool>
+    fails nothing {
+  claim result
+
+  hides(edit db, user, swap, it => caves.one(user, it, id))
+}
+
+pub fn hidden_in_my_caves(edit db: State, user: User, swap: Swap) -> ProofOnly<Bool> fails nothing {
+  claim result
+
+  hides(edit db, user, swap, it => caves.mine(user, it))
+}
+
+pub fn hidden_in_preview(edit db: State, user: User, swap: Swap, code: Text) -> ProofOnly<Bool>
+    fails nothing {
+  claim result
+
+  hides(edit db, user, swap, it => lobby.preview(user, it, code))
+}
+
+pub fn hidden_in_record(edit db: State, user: User, swap: Swap) -> ProofOnly<Bool> fails nothing {
+  claim result
+
+  hides(edit db, user, swap, it => record.all(user, it))
+}
+
+pub fn hidden_in_recent_games(edit db: State, user: User, swap: Swap) -> ProofOnly<Bool>
+    fails nothing {
+  claim result
+
+  hides(edit db, user, swap, it => record.recent(user, it))
+}
+
+// ## Turns
 
 // A turn changes its cave in the same way whatever the best age of any cheese but the one it sells.
 pub fn a_turn_reveals_only_its_sale(
@@ -55,19 +84,20 @@ pub fn a_turn_reveals_only_its_sale(
   cave: Cave,
   move: Move,
   is_automatic: Bool,
-  key: CheeseKey,
-  other_age: BestAge,
+  swap: Swap,
 ) -> ProofOnly<Bool> fails nothing {
   claim result
 
-  (some(play), some(secret)) = (cave.play, db.best_ages.get(key)) else return proof_only(true)
+  (some(play), some(secret)) = (cave.play, db.best_ages.get(swap.key)) else return proof_only(true)
   leaving = play.game.at_the_edge(move.rack)?.load
-  if leaving is some(:cheese(sold)) and state.key_of(id, sold) == key { return proof_only(true) }
+  if leaving is some(:cheese(sold)) and state.key_of(id, sold) == swap.key {
+    return proof_only(true)
+  }
 
   var one = copy db, other = copy db
 
   // allow(lost-edit): these copies are only compared
-  other.best_ages.put(key, Private(secret.owner, other_age))
+  other.best_ages.put(swap.key, Private(secret.owner, swap.best_age))
 
   // allow(lost-edit): these copies are only compared
   turns.play_turn(edit one, now, id, cave, move, is_automatic)
@@ -81,15 +111,14 @@ pub fn the_computer_does_not_peek(
   edit db: State,
   id: Text,
   game: Game,
-  key: CheeseKey,
-  other_age: BestAge,
+  swap: Swap,
 ) -> ProofOnly<Bool> fails nothing {
   claim result
 
-  secret = db.best_ages.get(key) else return proof_only(true)
-  if key.0 == id and key.1 == game.seat_to_move() { return proof_only(true) }
+  secret = db.best_ages.get(swap.key) else return proof_only(true)
+  if swap.key.0 == id and swap.key.1 == game.seat_to_move() { return proof_only(true) }
 
   before = access.secrets_of_mover(db, id, game)
-  db.best_ages.put(key, Private(secret.owner, other_age))
+  db.best_ages.put(swap.key, Private(secret.owner, swap.best_age))
   proof_only(identical(before, access.secrets_of_mover(db, id, game)))
 }

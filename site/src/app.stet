@@ -8,6 +8,7 @@ import ./cave_screen
 import ./home_screen
 import ./join_screen
 import ./people_screen
+import ./record_screen
 import ./reset_screens
 import ./sign_in { SignInForm }
 

@@ -34,6 +34,9 @@ pub view Shell(children: view()) in Layout {
         <a href="/" aria-current={if @section == "" { "page" }}>
           <Icon name={icons.warehouse}/>"Caves"
         </a>
+        <a href="/record" aria-current={if @section == "record" { "page" }}>
+          <Icon name={icons.trophy}/>"Record"
+        </a>
       </nav>
       <div class="row">
         <a class="account" href="/account" aria-label="Your account">
