@@ -5,15 +5,28 @@ import ../share/game { Game }
 import ../share/player { Seat }
 import ../share/setup { Setup }
 import ./access
+import ./cave { Cave }
 import ./rematch
 import ./seats
 import ./state { State }
 
-pub data Summary { key id: Text, setup: Setup, seats: List<Seat> }
+pub type Status = gathering | my_turn(deadline: Moment) | their_turn(name: Text)
+
+pub data Summary { key id: Text, setup: Setup, seats: List<Seat>, status: Status }
 
 export query mine(user: User, db: State) -> List<Summary> {
   access.unfinished_caves(db, user)
-    .map(((id, cave)) => Summary { id, setup: cave.setup, seats: seats.of(db, cave) })
+    .map(((id, cave)) => summary(id, cave, seats.of(db, cave), cave.seat_of(user.id)))
+}
+
+fn summary(id: Str, cave: Cave, all_seats: List<Seat>, my_seat: Int?) -> Summary {
+  status: Status = match (cave.play?.game.seat_to_move(), cave.deadline()) {
+    (some(seat), some(deadline)) if seat == my_seat => :my_turn(deadline)
+    (some(seat), _) => :their_turn(all_seats[seat].name)
+    (none, _) => :gathering
+  }
+
+  Summary { id, setup: cave.setup, seats: all_seats, status }
 }
 
 // `secrets` has the best ages of the user's own cheeses.

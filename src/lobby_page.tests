@@ -24,7 +24,7 @@ test "a newcomer follows the host's link, signs up and takes a seat" {
     expect becomes_true(5s, () => host.is_visible("3 free seats"))
 
     guest.click("Leave the cave")
-    expect guest.is_visible("You aren't in a cave yet")
+    expect guest.is_visible("You aren't in a cave right now")
   })
 }
 
@@ -67,6 +67,6 @@ test "the host fills the cave, removes a friend and closes it" {
 
     host.click("Close the cave")
     host.click("Close it")
-    expect host.is_visible("You aren't in a cave yet")
+    expect host.is_visible("You aren't in a cave right now")
   })
 }

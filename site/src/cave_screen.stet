@@ -9,10 +9,14 @@ import ./words
 view CaveScreen(id: Text) at "/caves/{id}" in Shell {
   live cave = await Server.caves.one(id)
   live company = words.Company { seats: @cave.seats, my_seat: @cave.my_seat }
+  live is_my_turn = @cave.stage is :playing(table)
+    and not table.game.is_over()
+    and table.game.seat_to_move() == @cave.my_seat
 
   task live { await Server.follow_changes() }
 
   <title>{@cave.setup.name}</title>
+  if @is_my_turn { <title>"Your turn · {@cave.setup.name}"</title> }
   <hgroup class="cave-title">
     <h1>{@cave.setup.name}</h1>
     <p>{words.setup(@cave.setup)}</p>

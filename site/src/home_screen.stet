@@ -1,43 +1,59 @@
 // The first screen has a person's caves, and the form that opens another.
+import icons { Icon }
 import router
-import ../../share/setup { Length, Pace }
-import ../../src/caves { Summary }
+import ../../share/setup { Length, Pace, Setup }
+import ../../src/caves
+import ../../src/dealing
 import ../../src/lobby
+import ../../src/record
+import ./cave_cards { CaveCard, FinishedCard }
 import ./layout { Field, Shell }
-import ./token { Token }
 
 view HomeScreen() at "/" in Shell {
   live mine = await Server.caves.mine()
+  live recent = await Server.record.recent()
 
   task live { await Server.follow_changes() }
 
-  <h1>"Your caves"</h1>
+  if @mine.any(cave => cave.status is :my_turn(_)) { <title>"Your turn · The Cheese Cave"</title> }
+  <header>
+    <h1>"Your caves"</h1>
+    <button on.click={practice()}><Icon name={icons.rat}/>"Play the computer"</button>
+  </header>
   <div class="home">
-    if @mine.is_empty() {
-      <div class="empty">
-        <img src="/cheese.svg" alt="" width="64" height="64"/>
-        <h2>"You aren't in a cave yet"</h2>
-        <p>"Open one and invite your friends."</p>
-      </div>
-    } else {
-      <ul class="cave-cards">
-        for cave in @mine { <CaveCard cave={cave}/> }
-      </ul>
-    }
+    <div class="stack">
+      if @mine.is_empty() {
+        <div class="empty">
+          <img src="/cheese.svg" alt="" width="64" height="64"/>
+          <h2>"You aren't in a cave right now"</h2>
+          <p>"Open one and invite your friends, or learn the game against the computer."</p>
+        </div>
+      } else {
+        <ul class="cave-cards">
+          for cave in @mine.sorted_by(it => it.status is not :my_turn(_)) {
+            <CaveCard cave={cave}/>
+          }
+        </ul>
+      }
+      if not @recent.is_empty() {
+        <h2 class="recent">"Just finished"</h2>
+        <ul class="cave-cards">
+          for outcome in @recent { <FinishedCard outcome={outcome}/> }
+        </ul>
+      }
+    </div>
     <aside class="stack"><OpenForm/><CodeForm/></aside>
   </div>
 }
 
-view CaveCard(cave: Summary) {
-  <li class="card cave-card">
-    <div>
-      <h3><a href="/caves/{cave.id}">{cave.setup.name}</a></h3>
-      <p class="muted">{cave.seats.map(seat => seat.name).join(", ")}</p>
-    </div>
-    <span class="tokens">
-      for number, seat in cave.seats { <Token seat={seat} number={number}/> }
-    </span>
-  </li>
+// If this is cut short, it leaves an ordinary cave that its host can start or close.
+action practice() {
+  skip if running
+
+  id = await Server.lobby.open(Setup { name: "Practice", length: :quick, pace: :daily })
+  for _ in 0..2 { await Server.lobby.add_computer(id) }
+  await Server.dealing.start(id)
+  router.push("/caves/{id}")
 }
 
 view OpenForm() {

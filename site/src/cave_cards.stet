@@ -1,0 +1,44 @@
+// The caves on the first screen.
+import widgets/relative_time { RelativeTime }
+import ../../src/caves { Summary }
+import ../../src/record { Outcome }
+import ./countdown { Countdown }
+import ./token { Token }
+import ./words
+
+pub view CaveCard(cave: Summary) {
+  <li class="card cave-card" class.my-turn={cave.status is :my_turn(_)}>
+    <div>
+      <h3><a href="/caves/{cave.id}">{cave.setup.name}</a></h3>
+      <p class="muted">{cave.seats.map(seat => seat.name).join(", ")}</p>
+    </div>
+    <span class="tokens wide-only">
+      for number, seat in cave.seats { <Token seat={seat} number={number}/> }
+    </span>
+    <span class="state">
+      match cave.status {
+        :gathering => <span class="badge">"Not started"</span>
+        :their_turn(name) => <span class="badge">"Waiting for {name}"</span>
+        :my_turn(deadline) => {
+          <span class="badge primary">"Your turn"</span>
+          <small class="muted"><Countdown deadline={deadline}/></small>
+        }
+      }
+    </span>
+  </li>
+}
+
+pub view FinishedCard(outcome: Outcome) {
+  <li class="card cave-card finished">
+    <div>
+      <h3><a href="/caves/{outcome.id}">{outcome.name}</a></h3>
+      <p class="muted">
+        "Against {outcome.rivals.join(", ")} · "
+        <RelativeTime at={outcome.ended} is_past={true}/>
+      </p>
+    </div>
+    <span class="badge" class.success={outcome.place == 1}>
+      "{words.place(outcome.place)}, {words.points(outcome.score)}"
+    </span>
+  </li>
+}
