@@ -76,3 +76,14 @@ test "one press starts a game against the computer" with scenarios, test_tabs {
     expect tab.is_visible("Round 2 of 4") and tab.count(css(".piece")) == 3
   })
 }
+
+test "a visitor can read the rules, and their example matches its picture"
+    with scenarios, test_tabs {
+  play(() => {
+    expect open_tab("/rules", browser: "phone").is_visible("Sell at the right time")
+    tab = joined("ann").open_tab("/rules")
+    expect tab.is_visible("Next push sells Bo's Brie at age 9")
+    expect tab.texts(css(".rack-mild .piece .sr-only"))
+      == ["Bo's Stilton, age 2", "your Brie, age 6"]
+  })
+}

@@ -2,27 +2,33 @@
 // import that file here.
 import calls { CallError }
 import site
-import ./layout { Doorway }
+import ./layout { Layout }
 import ./account_screen
 import ./cave_screen
 import ./home_screen
+import ./how_to_play
 import ./join_screen
 import ./people_screen
 import ./record_screen
 import ./reset_screens
-import ./sign_in { SignInForm }
+import ./welcome { Welcome }
 
 // The page's settings, which an ordinary app leaves as they are.
 const config = site.Config {}
 
 // This takes a screen's place if there's no such address, or if a query that the screen awaits is
 // refused.
-view ErrorPage(error: CallError) at else in Doorway {
+view ErrorPage(error: CallError) at else in Layout {
   // If a session has just ended, the layout is already offering a sign-in.
   if error.kind is :signed_out and not Server.session_ended {
-    <SignInForm/>
+    <Welcome/>
   } else {
-    <h1>{error.message}</h1>
-    <a href="/">"Go to your caves"</a>
+    <main class="flow narrow">
+      <div class="empty">
+        <img src="/cheese.svg" alt="" width="64" height="64"/>
+        <h1>{error.message}</h1>
+        <a class="button primary" href="/">"Go to your caves"</a>
+      </div>
+    </main>
   }
 }

@@ -37,6 +37,9 @@ pub view Shell(children: view()) in Layout {
         <a href="/record" aria-current={if @section == "record" { "page" }}>
           <Icon name={icons.trophy}/>"Record"
         </a>
+        <a href="/rules" aria-current={if @section == "rules" { "page" }}>
+          <Icon name={icons.book_open}/>"How to play"
+        </a>
       </nav>
       <div class="row">
         <a class="account" href="/account" aria-label="Your account">

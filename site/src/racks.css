@@ -28,6 +28,7 @@ h2 { display: flex; gap: 0.35rem; align-items: center; margin: 0; color: var(--c
 .forecast { margin: 0 0 0 auto; color: #dccbb2; font-size: min(0.85rem, 3.3cqi); overflow-wrap: anywhere }
 
 .near-end { display: grid; align-items: end; padding-bottom: var(--plank) }
+.way-in { width: 1.75rem; height: var(--piece); margin-inline: auto; color: var(--climate) }
 
 .shelf {
   position: relative;

@@ -9,7 +9,12 @@ import ./words
 import ./words { Company }
 
 // `secrets` has the best ages that the reader may know. `button` draws what's at a rack's near end.
-pub view Racks(game: Game, secrets: [Secret], company: Company, button: view(Rack)) {
+pub view Racks(
+  game: Game,
+  secrets: [Secret],
+  company: Company,
+  button: view(Rack) = view(_rack) { <Icon name={icons.arrow_right} class="way-in"/> },
+) {
   <div class="racks" style.--room="{game.room()}">
     for rack in Rack.all {
       <section class="rack rack-{rack.name}" aria-label="{rack.title} rack">

@@ -1,4 +1,3 @@
 .replay-controls { display: flex; gap: 0.5rem; align-items: center }
 .replay-controls input { flex: 1; min-width: 0 }
 .replay-controls span { min-width: 6.5rem; text-align: end }
-.way-in { width: 1.75rem; height: var(--piece); margin-inline: auto; color: var(--climate) }

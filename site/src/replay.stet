@@ -29,9 +29,7 @@ pub view Replay(game: Game, company: Company) {
         <input type="range" aria-label="Turn" min="0" max={game.turns.size} value={edit @turn}/>
         <span class="number">"Turn {@turn} of {game.turns.size}"</span>
       </div>
-      <Racks game={@then} secrets={@secrets} company={company}>
-        view button(_rack) { <Icon name={icons.arrow_right} class="way-in"/> }
-      </Racks>
+      <Racks game={@then} secrets={@secrets} company={company}/>
     </div>
     <aside class="stack">
       <Scores game={@then} company={company}/>
