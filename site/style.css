@@ -26,6 +26,9 @@ fieldset[name=code] { display: contents }
 
 .invitation { width: 100%; max-width: 28rem; margin-inline: auto }
 h2, h3 { font-family: var(--font-heading) }
+h2 { font-size: 1.3rem }
+code { white-space: nowrap }
+.list > li:has(.token) { align-items: center }
 h1, h3, .seat-name { overflow-wrap: anywhere }
 
 /* Each seat has a color of wax, which is dark enough for white letters. */
@@ -33,7 +36,7 @@ h1, h3, .seat-name { overflow-wrap: anywhere }
 .seat-1 { --seat: #2467c4 }
 .seat-2 { --seat: #257d45 }
 .seat-3 { --seat: #8a46bd }
-.seat-4 { --seat: #0d7a86 }
+.seat-4 { --seat: #66707f }
 
 /* A game has its racks on the left, and its scores and turns on the right. */
 .game { display: grid; grid-template-columns: minmax(0, 1fr) 19rem; gap: 1.5rem; align-items: start }

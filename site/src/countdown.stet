@@ -20,6 +20,7 @@ fn time_left(time: Duration) -> Text {
   minutes = seconds.ceil_div(60)
   if seconds < 600 { return "{seconds / 60}:{(seconds % 60).zero_pad(2)}" }
   if minutes < 60 { return "{minutes} min" }
+  if minutes <= 48 * 60 and minutes % 60 == 0 { return "{minutes / 60} h" }
   if minutes <= 48 * 60 { return "{minutes / 60} h {minutes % 60} min" }
   "{minutes / (24 * 60)} days"
 }

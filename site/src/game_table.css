@@ -30,3 +30,6 @@
 
 .push:enabled:hover { filter: brightness(1.12) }
 .push:disabled { background: #ffffff12; color: #ffffff73; opacity: 1 }
+
+.prompt .row > :global(.time-left)::before { content: "·"; margin-inline-end: 0.5rem }
+.caption { display: flex; gap: 0.4rem; align-items: center; margin: 0 0 -0.3rem; font-size: 0.85rem }

@@ -40,6 +40,9 @@ pub view GameTable(id: Str, table: Table, company: Company) {
           "Your hand is empty. Everyone now pushes crates, until the last cheese is sold."
         </p>
       } else {
+        <p class="caption muted">
+          <Icon name={icons.eye_off}/>"Your hand. Only you can see these best ages."
+        </p>
         <Hand cheeses={@hand} chosen={@chosen} on.choose={@picked = value}/>
       }
       <Racks game={@game} secrets={table.secrets} company={company}>

@@ -22,4 +22,4 @@ h3::before {
 }
 
 p { margin: 0 }
-.example { max-width: 44rem }
+.example { max-width: 44rem; margin-top: 2.5rem }

@@ -24,4 +24,5 @@ p { margin: 0; overflow-wrap: anywhere }
   background: color-mix(in oklab, var(--seat) 14%, transparent);
 }
 
+.sale small { display: block; line-height: 1.2 }
 .sale b { flex: none }

@@ -15,7 +15,8 @@ pub view Journal(game: Game, company: Company) {
           if turn.sale is some(sale) {
             <p class="sale seat-{sale.cheese.seat}">
               <span>
-                "Sold {company.cheese(sale.cheese)} at age {sale.age}, best at {sale.best_age}"
+                "Sold {company.cheese(sale.cheese)} "
+                <small>"at age {sale.age}, best at {sale.best_age}"</small>
               </span>
               <b>"+{sale.points()}"</b>
             </p>

@@ -19,7 +19,7 @@ pub view Scores(game: Game, company: Company) {
             </span>
             <small>"{game.hand(number).size} in hand · {sold} sold"</small>
           </div>
-          if seat.is_away and not game.is_over() { <span class="badge">"Away"</span> }
+          if seat.is_away { <span class="badge">"Away"</span> }
           <b class="score">"{game.score(number)}"</b>
         </li>
       }
