@@ -1,4 +1,5 @@
 import server/access_test { Customer }
+import server/request_search
 import server/scenarios { TestClient, anonymous, wait }
 import server/two_worlds
 import ./account { joined, signed_in }
@@ -46,6 +47,11 @@ test "only staff can tell what a member's email address is" with scenarios {
     bo.send(Server.stand_in.set_away(id, false))
     _ = bo.post_call(Server.rematch.join(id))
   })
+}
+
+test "no request breaks a rule or crashes" (seed: request_search.Seed) with scenarios {
+  set_time_limit(5m)
+  request_search.run(play, seed, set_up_users, requests: 300)
 }
 
 // List what a lower role may use after `except`, so that a route that's added later is refused too.

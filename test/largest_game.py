@@ -1,0 +1,130 @@
+#!/usr/bin/env python3
+"""Plays the largest game through the built server, which starts with no data and prints its mail.
+
+Five people sign up and play eight cheeses each, and the server is killed partway through. This
+script keeps racks of its own, and checks every sale against them.
+"""
+import http.cookiejar
+import json
+import os
+import random
+import re
+import subprocess
+import time
+import urllib.request
+
+URL = os.environ["URL"]
+SPEEDS = {"cool": 1, "mild": 2, "warm": 3}
+PLAYERS, ROOM = 5, 6
+
+
+def eventually(attempt):
+    for _ in range(300):
+        try:
+            if result := attempt():
+                return result
+        except OSError:
+            pass
+        time.sleep(0.1)
+    raise TimeoutError("gave up after 30 seconds")
+
+
+def start_server():
+    with open("server.log", "a") as log:
+        settings = {**os.environ, "SMTP": "log"}
+        return subprocess.Popen([os.environ["PROGRAM"]], env=settings, stdout=log, stderr=log)
+
+
+def wait_for_server():
+    eventually(lambda: urllib.request.urlopen(f"{URL}/healthz"))
+
+
+def mailed_code(address):
+    with open("server.log") as log:
+        found = re.search(re.escape(address) + r".*\n.*mail: +(\S+)\n", log.read())
+    return found and found[1]
+
+
+class Person:
+    def __init__(self, name):
+        cookies = urllib.request.HTTPCookieProcessor(http.cookiejar.CookieJar())
+        self.browser = urllib.request.build_opener(cookies)
+        details = {"name": name, "email": f"{name}@example.com", "password": "a-long-password"}
+        self.call("account/join", **details)
+        self.call("account/join", code=eventually(lambda: mailed_code(details["email"])), **details)
+
+    def call(self, export, **arguments):
+        headers = {"Content-Type": "application/json", "Origin": URL}
+        request = urllib.request.Request(f"{URL}/_calls/{export}", json.dumps(arguments).encode(), headers)
+        return json.loads(self.browser.open(request).read() or "null")
+
+    def stage(self, cave):
+        return self.call("caves/one", id=cave)["stage"]
+
+
+def start_game(people):
+    host = people[0]
+    cave = host.call("lobby/open", setup={"name": "Largest", "length": "long", "pace": "daily"})
+    for guest in people[1:]:
+        guest.call("lobby/join", code=host.stage(cave)["waiting"])
+    host.call("dealing/start", id=cave)
+    return cave
+
+
+def play(people, cave, restart):
+    """Makes random pushes until the game is over, and returns the scores that they should earn."""
+    hands = [person.stage(cave)["playing"]["secrets"] for person in people]
+    racks = {rack: [] for rack in SPEEDS}
+    scores, turn, chance = [0] * PLAYERS, 0, random.Random(1)
+
+    def racks_with_cheese():
+        return [rack for rack, shelf in racks.items() if any(shelf)]
+
+    while any(hands) or racks_with_cheese():
+        if turn == 25:
+            restart()
+        seat = turn % PLAYERS
+        piece = {**hands[seat].pop(), "age": 0} if hands[seat] else None  # None is a crate.
+        rack = chance.choice(list(racks) if piece else racks_with_cheese())
+        load = {"cheese": piece["cheese"]} if piece else "crate"
+        people[seat].call("turns/push", id=cave, turns_seen=turn, move={"load": load, "rack": rack})
+
+        racks[rack].insert(0, piece)
+        sold = racks[rack].pop() if len(racks[rack]) > ROOM else None
+        told = people[seat].stage(cave)["playing"]["game"]["turns"][-1].get("sale")
+        assert told == sold, f"turn {turn} sold {told}, and not {sold}"
+        if sold:
+            scores[sold["cheese"]["seat"]] += max(0, 10 - abs(sold["age"] - sold["best_age"]))
+
+        turn += 1
+        if turn % PLAYERS == 0:
+            for name, shelf in racks.items():
+                for cheese in filter(None, shelf):
+                    cheese["age"] += SPEEDS[name]
+    return scores
+
+
+def main():
+    server = start_server()
+
+    def restart():
+        nonlocal server
+        server.kill()
+        server.wait()
+        server = start_server()
+        wait_for_server()
+
+    try:
+        wait_for_server()
+        people = [Person(f"player{seat}") for seat in range(PLAYERS)]
+        scores = play(people, start_game(people), restart)
+        for person, score in zip(people, scores):
+            [outcome] = person.call("record/all")
+            assert (outcome["score"], outcome["sales"]) == (score, 8), outcome
+            assert outcome["place"] == 1 + sum(other > score for other in scores), outcome
+    finally:
+        server.kill()
+        server.wait()
+
+
+main()
