@@ -59,7 +59,9 @@ view PieceFace(piece: Piece, secrets: [Secret], company: Company) {
           "best {best}"
         </span>
       }
-      <span aria-hidden="true"><Wheel cheese={cheese} age={piece.age} company={company}/></span>
+      <span aria-hidden="true" data-tip="This is {company.cheese(cheese)}">
+        <Wheel cheese={cheese} age={piece.age} company={company}/>
+      </span>
       <span class="label" aria-hidden="true">{cheese.variety.title}</span>
     }
   }
