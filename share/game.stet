@@ -88,15 +88,7 @@ pub fn Game.push(edit self, move: Move, best_age: BestAge?, is_automatic: Bool =
 
   spec before = old self
   claim @players == before.players and @hand_size == before.hand_size
-  claim @turns
-    == before.turns + [
-      Turn {
-        seat: before.turns.size % @players,
-        move,
-        sale: spec_sale(before, move.rack, best_age),
-        is_automatic,
-      },
-    ]
+  claim @turns == before.turns + [spec_turn(before, move, best_age, is_automatic)]
   claim @cool == spec_shelf(before, move, :cool, steps: 1)
   claim @mild == spec_shelf(before, move, :mild, steps: 2)
   claim @warm == spec_shelf(before, move, :warm, steps: 3)
@@ -177,6 +169,11 @@ pub fn Game.legal_moves(self) -> List<Move> {
 
 // ## What the claims mean
 // These are never run. They say in another way what a push does, so that a slip in one is noticed.
+
+spec fn spec_turn(game: Game, move: Move, best_age: BestAge?, is_automatic: Bool) -> Turn {
+  sale = spec_sale(game, move.rack, best_age)
+  Turn { seat: game.turns.size % game.players, move, sale, is_automatic }
+}
 
 spec fn spec_sale(game: Game, rack: Rack, best_age: BestAge?) -> Sale? {
   shelf = game.shelf(rack)

@@ -7,9 +7,9 @@ import ./dealing { started }
 import ./lobby { gathered, player_at }
 import ./main { play }
 import ./people { invited }
-import ./turns { push_onto }
 import ./rematch
 import ./stand_in
+import ./turns { push_onto }
 
 // This fails if a user can see or change what's another's, or use what's only for staff. It finds
 // each export by itself, so list here only what the app is meant to share.

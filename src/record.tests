@@ -2,12 +2,12 @@ import test_tabs { css }
 import server/scenarios
 import ../share/setup { Setup }
 import ./account { joined }
+import ./caves
 import ./dealing { started }
 import ./lobby { friday }
 import ./main { play }
 import ./results_page { play_on_warm, scores_on_warm }
 import ./turns { best_ages_of }
-import ./caves
 
 with scenarios, test_tabs
 

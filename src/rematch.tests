@@ -5,8 +5,8 @@ import ./account { joined }
 import ./dealing { started }
 import ./lobby { gathered, names_in, player_at }
 import ./main { play }
-import ./turns { play_to_end }
 import ./stand_in
+import ./turns { play_to_end }
 
 with scenarios
 

@@ -4,10 +4,10 @@ import server/backend { User }
 import server/private_rows { Private }
 import ../share/cheese { BestAge }
 import ../share/game { Game, Move }
+import ./access
 import ./cave { Cave }
 import ./caves
 import ./lobby
-import ./access
 import ./record
 import ./state { CheeseKey, State }
 import ./turns
