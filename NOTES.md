@@ -27,3 +27,17 @@ The brief leaves these open. Each has been decided as it says here.
 - **A player** sees their cave's racks, turns, sales and scores, and their own best ages. They can pass on the invitation, leave before the start, push on their turn, and have the computer play for them while they're away.
 - **The host** is the player who opened the cave. Only they can add a computer player, remove a player, close the cave or start the game. After the start, they're a player like any other.
 - **Staff and admins** look after accounts. They have no more rights in a cave than anyone else.
+
+## Other rules
+- A cave seats two to five players. Each rack holds one more piece than there are players.
+- A hand has 4, 6 or 8 cheeses, all dealt at the start. A turn's limit is 2 minutes, 1 day or 1 week.
+- Turns go in the order that the players joined, with the host first. In games between computers, the first seat averages about three points in fifty fewer than the last.
+- A cheese that's sold by a round's last push is sold before that round's ageing.
+- A crate can only be pushed once the player's hand is empty, and onto a rack that still has a cheese. It earns nothing.
+- Equal scores share a place, and a shared first place counts as a win.
+- The computer takes two seconds over a turn. After an outage, it plays just the turn that's overdue, and the next player gets their full time.
+- A push that arrives after the time limit still counts if the computer hasn't moved yet.
+- Nobody can be in more than 20 caves that are waiting or being played.
+- The host can't leave a cave, but can close it before the start.
+- Removing a person changes the cave's invitation, and the old one stops working for everyone.
+- The first player to ask for a rematch hosts it, with the same settings and computer players. Others who ask join it, unless it has started, closed or had a person removed. They then open one of their own.
