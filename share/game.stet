@@ -110,6 +110,7 @@ pub fn Game.push(edit self, move: Move, best_age: BestAge?, is_automatic: Bool =
   (room, piece) = (@room(), Piece { turn: @turns.size, load: move.load })
   dropped = rack.slide(edit @shelf(move.rack), room, piece)
   @turns.push(Turn { seat: @seat_to_move(), move, sale: sale_of(dropped, best_age), is_automatic })
+  prove every cheese: Cheese { copies(self, cheese) == copies(before, cheese) }
   if @seat_to_move() == 0 { @age_racks() }
 }
 

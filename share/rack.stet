@@ -27,6 +27,11 @@ pub fn slide(edit shelf: Shelf, room: Int, piece: Piece) -> Piece? {
     result is none and shelf == [piece] + old shelf
   }
 
+  claim every cheese: Cheese {
+    copies(shelf, cheese) + (if result?.load == :cheese(cheese) { 1 } else { 0 })
+      == copies(old shelf, cheese) + (if piece.load == :cheese(cheese) { 1 } else { 0 })
+  }
+
   dropped = if shelf.size >= room { shelf.pop() } else { none }
   shelf.insert(0, piece)
   dropped
