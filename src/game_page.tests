@@ -1,9 +1,10 @@
 // Playing a game, through the page.
 import test_tabs { BrowserTab, css }
 import server/scenarios { becomes_true, wait }
+import ../share/setup { Setup }
 import ./account { joined }
 import ./dealing { started, table_of }
-import ./lobby { gathered }
+import ./lobby { friday, gathered }
 import ./main { play }
 import ./turns { best_ages_of, push_onto }
 
@@ -62,6 +63,41 @@ test "best ages and the points at stake are shown to a cheese's owner alone" {
     expect shelf(bos, "warm") == ["your Gouda, age 3", "ann's Gouda, age 3", "your Brie, age 6"]
     expect bos.texts(css(".rack-warm .earned")) == ["+{13 - brie}"]
       and bos.count(css(".earned")) == 1
+  })
+}
+
+test "a rack is drawn near end first, in its owners' colors, with its latest sale" {
+  play(() => {
+    (ann, bo) = (joined("ann"), joined("bo"))
+    id = started(ann, [copy bo])
+    for turn in 0..5 {
+      push_onto(if turn % 2 == 0 { ann } else { bo }, id, :warm)
+    }
+
+    tab = ann.open_tab("/caves/{id}")
+
+    expect shelf(tab, "warm") == ["your Stilton, age 0", "bo's Gouda, age 3", "your Gouda, age 3"]
+    expect tab.texts(css(".piece:has(.wheel.seat-1) .label")) == ["Gouda"]
+    lefts = tab.bounding_boxes(css(".piece")).map(box => box.x)
+    expect lefts[0] < lefts[1] and lefts[1] < lefts[2]
+    expect tab.name_of(css(".sold")).starts_with("Last sold: bo's Brie")
+  })
+}
+
+test "a player's own cheese is marked when it's at its best, and when it's past it" {
+  play(() => {
+    (ann, bo) = (joined("ann"), joined("bo"))
+    id = started(ann, [copy bo], setup: Setup { ..friday, length: :long })
+    (tab, best) = (ann.open_tab("/caves/{id}"), best_ages_of(ann, id)[0])
+
+    // Ann's Brie stays alone on the warm rack, while everything else goes on the cool one.
+    for round in 1..=5 {
+      push_onto(ann, id, if round == 1 { :warm } else { :cool })
+      push_onto(bo, id, :cool)
+      tab.reload()
+      expect tab.count(css(".rack-warm .tag.perfect")) == if round * 3 == best { 1 } else { 0 }
+      expect tab.count(css(".rack-warm .tag.past")) == if round * 3 > best { 1 } else { 0 }
+    }
   })
 }
 

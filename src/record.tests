@@ -41,3 +41,16 @@ test "the record adds up a person's finished games, and lists the last to end fi
     expect joined("cy").send(Server.record.all()).is_empty()
   })
 }
+
+test "a game counts as a win only for whoever had the most points" {
+  play(() => {
+    (ann, bo) = (joined("ann"), joined("bo"))
+    id = started(ann, [copy bo])
+    play_on_warm(ann, bo, id)
+    (anns, bos) = scores_on_warm(ann, bo, id)
+    for (player, has_won) in [(ann, anns >= bos), (bo, bos >= anns)] {
+      expect player.open_tab("/record").texts(css(".stats dd"))[1]
+        == if has_won { "1" } else { "0" }
+    }
+  })
+}
