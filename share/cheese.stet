@@ -27,13 +27,22 @@ pub data Secret { cheese: Cheese, best_age: BestAge }
 
 pub data Sale { cheese: Cheese, age: Age, best_age: BestAge }
 
-pub fn Sale.points(self) -> Int { points(@age, @best_age) }
+pub fn Sale.points(self) -> Int {
+  claim result == spec_points(@age, @best_age)
+
+  points(@age, @best_age)
+}
 
 pub fn points(age: Age, best_age: BestAge) -> Int {
-  claim result == max(0, 10 - max(age - best_age, best_age - age))
+  claim result == spec_points(age, best_age)
 
   // A sale never costs its owner anything, and only a perfect one earns the full ten.
   claim 0 <= result <= 10 and (result == 10) == (age == best_age)
 
   max(0, top_points - (age - best_age).abs())
+}
+
+// The brief's rule for a sale. Every claim about points uses this, and none of the code above.
+pub spec fn spec_points(age: Int, best_age: Int) -> Int {
+  max(0, 10 - max(age - best_age, best_age - age))
 }

@@ -9,3 +9,9 @@ test "a sale never earns less than nothing" {
   expect points(each(0, 1, 2), 12) == 0
   expect points(each(13, 14, 500), 3) == 0
 }
+
+test "a cheese that's far past its best earns nothing" {
+  brie = Cheese { seat: 0, variety: :brie }
+  expect Sale { cheese: brie, age: 21, best_age: 12 }.points() == 1
+  expect Sale { cheese: brie, age: each(22, 23, 141), best_age: 12 }.points() == 0
+}

@@ -1,6 +1,6 @@
 // A game as everyone at the table sees it. It holds no secret, since a best age only enters it with
 // the sale that reveals it.
-import ./cheese { BestAge, Cheese, Sale, Variety }
+import ./cheese { BestAge, Cheese, Sale, Variety, spec_points }
 import ./rack { Load, Piece, Rack, Shelf }
 
 pub const min_players = 2
@@ -130,6 +130,8 @@ fn Game.age_racks(edit self) {
 pub fn Game.sales(self) -> List<Sale> { @turns.filter_map(turn => turn.sale) }
 
 pub fn Game.score(self, seat: Int) -> Int {
+  claim result == spec_score(self, seat)
+
   @turns.sum(turn => if turn.sale is some(sale) and sale.cheese.seat == seat {
     sale.points()
   } else {
@@ -139,6 +141,9 @@ pub fn Game.score(self, seat: Int) -> Int {
 
 // 1 is first. Players with equal scores share a place.
 pub fn Game.place(self, seat: Int) -> Int {
+  claim result
+    == 1 + range_list(0, @players).count(other => spec_score(self, other) > spec_score(self, seat))
+
   var place = 1
   for other in 0..@players {
     if @score(other) > @score(seat) { place += 1 }
@@ -149,6 +154,9 @@ pub fn Game.place(self, seat: Int) -> Int {
 
 // The seats, from the highest score to the lowest.
 pub fn Game.standings(self) -> List<Int> {
+  claim is_permutation(result, range_list(0, @players))
+  claim every i in 1..result.size { @score(result[i - 1]) >= @score(result[i]) }
+
   List.filled_by(@players, seat => seat).sorted_by(seat => -@score(seat))
 }
 
@@ -200,6 +208,13 @@ spec fn spec_shelf(game: Game, move: Move, rack: Rack, steps: Int) -> [Piece] {
   } else {
     pushed
   }
+}
+
+pub spec fn spec_score(game: Game, seat: Int) -> Int {
+  game.turns.sum(turn => match turn.sale {
+    some(sale) if sale.cheese.seat == seat => spec_points(sale.age, sale.best_age)
+    else => 0
+  })
 }
 
 // How many times a cheese is in a hand, on a rack or sold.

@@ -108,6 +108,25 @@ test "sales match a model that only counts pushes" (
   }
 }
 
+test "scores and places match a model that takes off a point for each step" (
+  players: PlayerCount,
+  hand_size: HandSize,
+  seed: Int,
+) {
+  game = random_game(players, hand_size, seed)
+  var scores = List.filled(players, 0)
+  for Sale { cheese, age, best_age } in game.sales() {
+    steps = max(age, best_age) - min(age, best_age)
+    if steps < 10 { scores[cheese.seat] += 10 - steps }
+  }
+
+  ranked = scores.sorted().reversed()
+  expect game.standings().map(seat => scores[seat]) == ranked
+  for seat, score in scores {
+    expect game.score(seat) == score and ranked.find(score) == game.place(seat) - 1
+  }
+}
+
 test "replaying every turn gives the same game" (
   players: PlayerCount,
   hand_size: HandSize,

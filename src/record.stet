@@ -29,6 +29,14 @@ fn outcomes(db: State, user: User, limit: Size) -> List<Outcome> {
 }
 
 fn outcome(db: State, user: User, id: Str, cave: Cave) -> Outcome? {
+  // The record shows the user's own score and place.
+  claim if result is some(shown) {
+    cave.play is some(play)
+      and cave.seat_of(user.id) is some(seat)
+      and shown.score == play.game.score(seat)
+      and shown.place == play.game.place(seat)
+  }
+
   (play, seat) = (try cave.play, try cave.seat_of(user.id))
   sales = play.game.sales().filter(sale => sale.cheese.seat == seat)
   Outcome {
