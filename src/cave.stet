@@ -47,13 +47,12 @@ pub fn Cave.is_full(self) -> Bool { @players.size >= max_players }
 
 // When the computer will play the current turn, if nobody has by then.
 pub fn Cave.deadline(self) -> Moment? {
-  // Someone who is there gets all the time that the host chose.
-  claim if @play is some(play) and result is some(deadline) {
-    seat = play.game.seat_to_move()
-    if @players[seat] is :person(_) and not play.away.has(seat) {
-      deadline == play.turn_began + @setup.pace.limit
+  claim result
+    == if @play is some(play) and not play.game.is_over() {
+      some(play.turn_began + spec_time_allowed(self, play))
+    } else {
+      none
     }
-  }
 
   play = try @play
   if play.game.is_over() { return none }
@@ -62,7 +61,26 @@ pub fn Cave.deadline(self) -> Moment? {
   play.turn_began + if is_automatic { thinking_time } else { @setup.pace.limit }
 }
 
-pub fn Cave.is_due(self, now: Moment) -> Bool { @deadline() is some(deadline) and deadline <= now }
+pub fn Cave.is_due(self, now: Moment) -> Bool {
+  claim result
+    == (@play is some(play)
+      and not play.game.is_over()
+      and now >= play.turn_began + spec_time_allowed(self, play))
+
+  @deadline() is some(deadline) and deadline <= now
+}
+
+// Someone who is there gets all the time that the host chose. This spells out each time, so that a
+// slip in the table of paces is noticed too.
+spec fn spec_time_allowed(cave: Cave, play: Play) -> Duration {
+  seat = play.game.turns.size % cave.players.size
+  if cave.players[seat] is not :person(_) or play.away.has(seat) { return 2s }
+  match cave.setup.pace {
+    :live => 120s
+    :daily => 24h
+    :weekly => 24h * 7
+  }
+}
 
 // `unfinished` is by the id of each person in the cave, and `finished` by that and when it ended.
 pub data CaveIndexes {

@@ -36,10 +36,18 @@ fn is_one_push(before: Game, after: Game) -> Bool {
 pub fn is_played_by_mover(was: Cave?, now: Cave?, user_id: Str, time: Moment) -> Bool {
   (some(cave), some(turn)) = (was, new_turn(was, now)) else return true
   if turn.is_automatic {
-    cave.is_due(time)
+    cave.is_due(time) and may_be_played_for(cave, turn.seat, time)
   } else {
     cave.players.get(turn.seat) == :person(user_id)
   }
+}
+
+// The computer goes by `Cave.is_due`, so this doesn't, or one slip there would change them both.
+fn may_be_played_for(cave: Cave, seat: Int, time: Moment) -> Bool {
+  play = cave.play else return false
+  cave.players.get(seat) is some(:computer(_))
+    or play.away.has(seat)
+    or time >= play.turn_began + cave.setup.pace.limit
 }
 
 // Two private rows can be compared without looking inside either.
@@ -53,13 +61,15 @@ pub fn keeps_its_players(was: Cave?, now: Cave?) -> Bool {
   was?.play is none or (now?.players == was?.players and now?.setup == was?.setup)
 }
 
-// Otherwise one player could have the computer take another's turn.
+// Otherwise one player could have the computer take another's turn, or stop it from playing theirs.
 pub fn leaves_time_to_move(was: Cave?, now: Cave?, user_id: Str, time: Moment) -> Bool {
   (some(cave), some(after)) = (was, now?.play) else return true
   before = cave.play else return after.turn_began == time and after.away.is_empty()
   turn_began = if new_turn(was, now) is none { before.turn_began } else { time }
+  me = Player.person(user_id)
   after.turn_began == turn_began
-    and after.away.all(seat => before.away.has(seat) or cave.players.get(seat) == :person(user_id))
+    and after.away.all(seat => before.away.has(seat) or cave.players.get(seat) == me)
+    and before.away.all(seat => after.away.has(seat) or cave.players.get(seat) == me)
 }
 
 pub fn respects_host(was: Cave?, now: Cave?, user_id: Str) -> Bool {

@@ -1,8 +1,9 @@
 import test_tabs { css }
 import server/scenarios { TestClient, becomes_true, kill, start, wait }
 import ../share/game { Move }
-import ../share/setup { Setup }
+import ../share/setup { Pace, Setup }
 import ./account { joined }
+import ./caves { Table }
 import ./dealing { started, table_of }
 import ./lobby { friday, gathered }
 import ./main { play }
@@ -44,6 +45,38 @@ test "a turn is played for someone when their time runs out, and not before" wit
     expect tab.has_text(css(".entry", showing: "bo pushed"), "(by the computer)")
     expect bo.send(Server.turns.push(id, 1, Move { load: :crate, rack: :cool })) fails e
       and e.message.contains("moved on")
+  })
+}
+
+test "at each pace, the computer steps in within a second of the time that the host was shown" {
+  (pace, title, limit) =
+    each((Pace.live, "2 minutes", 2m), (Pace.daily, "1 day", 24h), (Pace.weekly, "1 week", 168h))
+  expect pace.title == title
+  play(() => {
+    ann = joined("ann")
+    id = started(ann, [joined("bo")], setup: Setup { ..friday, pace })
+    wait(limit - 1s)
+    expect automatic(ann, id).is_empty()
+    wait(2s)
+    expect automatic(ann, id) == [true]
+  })
+}
+
+test "of a push and the computer's move at the time limit, exactly one is made" {
+  play(() => {
+    (ann, bo) = (joined("ann"), joined("bo"))
+    var outcomes = Set<Bool>()
+    for lateness in [-50ms, -1ms, 0ms, 1ms, 10ms, 50ms, 100ms, 250ms, 500ms, 1s] {
+      id = started(ann, [copy bo], setup: live_game)
+      Table { game, deadline, .. } = table_of(ann, id)
+      wait((deadline else never) - Clock.now() + lateness)
+      was_made = ann.post_call(Server.turns.push(id, 0, game.legal_moves()[0])).status() == 200
+      wait(5s)
+      expect automatic(ann, id) == [not was_made]
+      outcomes.add(was_made)
+    }
+
+    expect outcomes.size == 2  // Each side has won the race.
   })
 }
 

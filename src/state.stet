@@ -77,7 +77,10 @@ pub State is saved_state.Stored {
       before.caves,
       (_, was, now) => cave_rules.leaves_time_to_move(was, now, tx.user_id, tx.now),
     )
-    kept_fair_time = tx.keeps_rule("nobody can cut another player's time short", fair_time)
+    kept_fair_time = tx.keeps_rule(
+      "nobody can cut another player's time short, or say that they're back",
+      fair_time,
+    )
     proved require kept_fair_time
 
     as_dealt = caves.all_changes(

@@ -2,7 +2,7 @@
 // would notice if a rule were weakened or removed.
 import ../share/game { Game, push_next }
 import ../share/player { Player }
-import ../share/setup { Setup }
+import ../share/setup { Pace, Setup }
 import ./cave { Play }
 
 const began = Moment.epoch()
@@ -100,6 +100,27 @@ test "nobody else pushes for a player, and the computer only does when their tim
   expect broken_by_saving("", was, playing(helped, turn_began: early), at: early)
     .contains("whose turn it is")
   expect broken_by_saving("", was, playing(helped, turn_began: due), at: due) == ""
+}
+
+test "the computer can't take a turn even a millisecond early, at any pace" {
+  (pace, limit) = each((Pace.live, 2m), (Pace.daily, 24h), (Pace.weekly, 168h))
+  var helped = pushed(1)
+  helped.turns[0].is_automatic = true
+  cases: List<(List<Int>, Duration)> = [([], limit), ([1], limit), ([0], 2s)]
+  for (away, allowed) in cases {
+    was = Cave { ..playing(pushed(0), away: away), setup: Setup { ..lobby.setup, pace } }
+    for at in [began + allowed - 1ms, began + allowed] {
+      now = Cave { ..was, play: Play { game: helped, turn_began: at, away } }
+      broken = broken_by_saving("", was, now, at: at)
+      expect if at < began + allowed { broken.contains("whose turn it is") } else { broken == "" }
+    }
+  }
+}
+
+test "only a player can say that they're back" {
+  (was, now) = (playing(pushed(0), away: [0]), playing(pushed(0)))
+  expect broken_by_saving("ann", was, now) == ""
+  expect broken_by_saving(each("bo", ""), was, now).contains("they're back")
 }
 
 test "nobody can cut another player's time short" {
