@@ -27,6 +27,16 @@ pub data Game {
 pub type Foul = game_over | not_in_hand | hand_not_empty | nothing_to_clear
 
 pub fn Game.new(players: PlayerCount, hand_size: HandSize) -> Game {
+  claim result == Game { players, hand_size, in_hand: result.in_hand }
+  claim result.in_hand.size == players * hand_size
+
+  // Each player has one cheese of each of the first few varieties.
+  claim every cheese: Cheese {
+    result.in_hand.has(cheese) == (0 <= cheese.seat < players and Int(cheese.variety) < hand_size)
+  }
+
+  claim every i, cheese in result.in_hand { i == cheese.seat * hand_size + Int(cheese.variety) }
+
   var in_hand = List<Cheese>()
   for seat in 0..players {
     for variety in Variety.all[..hand_size] { in_hand.push(Cheese { seat, variety }) }

@@ -15,6 +15,8 @@ pub data Seat { key player: Player, name: Text, is_host: Bool, is_away: Bool }
 
 // Whom a player's private rows belong to. No account has the computer's id.
 pub fn Player.owner_id(self) -> Text {
+  claim result == if self is :person(id) { id } else { "computer" }
+
   match self {
     :person(id) => id
     :computer(_) => "computer"

@@ -50,6 +50,15 @@ fn may_be_played_for(cave: Cave, seat: Int, time: Moment) -> Bool {
     or time >= play.turn_began + cave.setup.pace.limit
 }
 
+// The proofs about secrets go by each row's owner, so that has to be the cheese's player.
+pub fn deals_to_its_players(db: State, id: Str, was: Cave?, now: Cave?) -> Bool {
+  (none, some(cave), some(play)) = (was?.play, now, now?.play) else return true
+  play.game.hand_size == cave.setup.length.hand_size and play.game.in_hand.all(cheese => {
+    cave.players.get(cheese.seat) is some(player)
+      and db.best_ages.get(state.key_of(id, cheese))?.owner == player.owner_id()
+  })
+}
+
 // Two private rows can be compared without looking inside either.
 pub fn sells_as_dealt(db: State, id: Str, was: Cave?, now: Cave?) -> Bool {
   sale = new_turn(was, now)?.sale else return true

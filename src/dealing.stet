@@ -11,6 +11,12 @@ import ./state { State }
 // The transaction can't draw random numbers, so this draws enough for the largest game. Each is
 // drawn by itself, so no hand or sale tells anything about another cheese.
 export mutation start(_user: User, id: Text) -> After<Deal, ()> {
+  claim before Random.below(choices) { choices == 10 }
+  claim if succeeds {
+    result.value.best_ages.size == Random.below.calls.size
+      and every i, draw in Random.below.calls { draw.result == result.value.best_ages[i] - 3 }
+  }
+
   best_ages = List.filled_by(max_players * Variety.all.size, _ => draw_best_age())
   After(Deal { id, best_ages })
 }
@@ -23,6 +29,16 @@ data Deal { id: Text, best_ages: List<BestAge> }
 
 Deal is backend.Change {
   fn save(self, user: User, edit db: State, edit tx: Tx) {
+    // No two cheeses share a draw, or one's best age would give away the other's.
+    claim if succeeds {
+      db.caves.row(@id) is some(started)
+        and started.play is some(play)
+        and every index, cheese in play.game.in_hand {
+          db.best_ages.row(state.key_of(@id, cheese))
+            == Private(started.players[cheese.seat].owner_id(), @best_ages[index])
+        }
+    }
+
     var cave = access.hosted(db, user, @id)
     cave.check_waiting()
     players = PlayerCount.of(cave.players.size) else fail calls.invalid(
@@ -33,6 +49,11 @@ Deal is backend.Change {
     for index, cheese in game.in_hand {
       owner = cave.players[cheese.seat].owner_id()
       db.best_ages.insert(state.key_of(@id, cheese), Private(owner, @best_ages[index]))
+    }
+
+    prove every cheese in game.in_hand {
+      cave.players.get(cheese.seat) is some(player)
+        and db.best_ages.row(state.key_of(@id, cheese))?.owner == player.owner_id()
     }
 
     cave.play = Play { game, turn_began: tx.now }

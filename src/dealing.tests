@@ -5,6 +5,7 @@ import ./account { joined, signed_in }
 import ./caves { Table }
 import ./lobby { code_of, friday, gathered, player_at }
 import ./main { play }
+import ./turns { best_ages_of }
 
 with scenarios
 
@@ -51,6 +52,25 @@ test "each player is told the best ages of their own cheeses, and no others" {
 test "every best age from 3 to 12 can be drawn" {
   drawn = Set.of(List.filled_by(1000, _ => Int(draw_best_age())))
   expect drawn.size == 10 and drawn.has(3) and drawn.has(12)
+}
+
+// By chance, two cheeses would keep the same gap in all of these games less than once in a million
+// runs.
+test "no cheese's best age follows from another's, or from an earlier game" {
+  play(() => {
+    players = ["ann", "bo", "cy", "di", "ed"].map(name => joined(name))
+    deals = List.filled_by(12, _ => {
+      id = started(players[0], players[1..], setup: Setup { ..friday, length: :long })
+      players.flat_map(player => best_ages_of(player, id))
+    })
+
+    for one in 0..40 {
+      expect Set.of(deals.map(ages => ages[one])).size > 1
+      for other in 0..one {
+        expect Set.of(deals.map(ages => (ages[one] - ages[other]).floor_mod(10))).size > 1
+      }
+    }
+  })
 }
 
 test "the seats are fixed once the game has started" {

@@ -4,7 +4,7 @@ import server/members
 import server/private_rows { Private }
 import server/saved_state
 import server/store
-import ../share/cheese { BestAge, Cheese }
+import ../share/cheese { BestAge, Cheese, Variety }
 import ./cave { Cave, CaveIndexes }
 import ./cave_rules
 import ./roles { Role }
@@ -17,6 +17,10 @@ pub type UserName = Text
 pub type CheeseKey = (Text, Int, Text)
 
 pub fn key_of(cave_id: Str, cheese: Cheese) -> CheeseKey {
+  // No two cheeses have the same key.
+  claim result.0 == cave_id and result.1 == cheese.seat
+  claim every variety: Variety { (result.2 == variety.name) == (variety == cheese.variety) }
+
   (cave_id, cheese.seat, cheese.variety.name)
 }
 
@@ -82,6 +86,14 @@ pub State is saved_state.Stored {
       fair_time,
     )
     proved require kept_fair_time
+
+    dealt_right = caves.all_changes(
+      before.caves,
+      (id, was, now) => cave_rules.deals_to_its_players(after, id, was, now),
+    )
+    kept_dealt_right =
+      tx.keeps_rule("each player is dealt a full hand, whose best ages are theirs", dealt_right)
+    proved require kept_dealt_right
 
     as_dealt = caves.all_changes(
       before.caves,

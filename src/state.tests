@@ -30,11 +30,14 @@ const lobby = Cave {
 
 const anns_brie = key_of("1", Cheese { seat: 0, variety: :brie })
 
-// A State in which Ann's Brie is best at 7.
+// A State in which every cheese is best at 7.
 fn holding(cave: Cave) -> State {
   var db = State {}
   db.caves.insert("1", cave)
-  db.best_ages.insert(anns_brie, Private("ann", 7))
+  for cheese in Game(2, 4).in_hand {
+    db.best_ages.insert(key_of("1", cheese), Private(["ann", "bo"][cheese.seat], 7))
+  }
+
   db
 }
 
@@ -130,6 +133,20 @@ test "nobody can cut another player's time short" {
   expect broken_by_saving("bo", was, playing(pushed(0), turn_began: began - 1h))
     .contains("time short")
   expect broken_by_saving("ann", was, playing(pushed(1)), at: began + 1h).contains("time short")
+}
+
+test "each player is dealt a full hand, whose best ages are theirs" {
+  expect broken_by_saving("ann", lobby, playing(Game(2, 4))) == ""
+  expect broken_by_saving("ann", lobby, playing(Game(2, 3))).contains("full hand")
+
+  var misdealt = holding(lobby)
+  match each("missing", "a rival's") {
+    "missing" => misdealt.best_ages.remove(anns_brie)
+    else => misdealt.best_ages.put(anns_brie, Private("bo", 7))
+  }
+
+  expect broken_by("ann", misdealt, db => db.caves.put("1", playing(Game(2, 4))))
+    .contains("are theirs")
 }
 
 test "a sale is scored by the best age that was dealt" {
