@@ -6,11 +6,13 @@ The brief leaves these open. Each has been decided as it says here.
 - **How does a game end, if a cheese can only leave by being pushed?** Once the hands are empty, the players go on taking turns, and push empty crates until the last cheese is sold. So every cheese is scored, and none is taken off a rack in any other way.
 - **Who picks a cheese's best age?** The server draws each one at random, from 3 to 12. A cheese's name says nothing about it, and nor do the other cheeses.
 - **What if a friend stops playing?** Each turn has a time limit, which the host picks. When it runs out, the computer plays that one turn for them.
+- **How much may the computer know, when its moves give away whatever it knows?** Secrecy comes before strength. When it plays for a person, it isn't told their best ages, which costs them about eight points in fifty if it plays their whole game. A computer player is told only whether each of its own cheeses is early (3 to 7) or late (8 to 12), which costs it about one. A rival can work that much out from its moves, as they might guess from a person's. With no hints at all, it would be a far weaker opponent.
 
 ## Rules that must always hold
 
 ### The game
 - Nobody but its owner can find out a cheese's best age until it's sold. That includes the host, the site's staff and the computer players.
+- A move that the computer makes for a person says nothing about their best ages. A computer player's moves never narrow one of its own to fewer than five ages.
 - A cheese's best age never changes once it's dealt.
 - A cheese leaves a rack only when a push drops it off the far end of that rack, and only if the rack was full.
 - No cheese is lost, copied or sold twice.
@@ -31,7 +33,7 @@ The brief leaves these open. Each has been decided as it says here.
 ## Other rules
 - A cave seats two to five players. Each rack holds one more piece than there are players.
 - A hand has 4, 6 or 8 cheeses, all dealt at the start. A turn's limit is 2 minutes, 1 day or 1 week.
-- Turns go in the order that the players joined, with the host first. In games between computers, the first seat averages about three points in fifty fewer than the last.
+- Turns go in the order that the players joined, with the host first. In games between computer players, the first seat averages about two points in forty-five fewer than the last.
 - A cheese that's sold by a round's last push is sold before that round's ageing.
 - A crate can only be pushed once the player's hand is empty, and onto a rack that still has a cheese. It earns nothing.
 - Equal scores share a place, and a shared first place counts as a win.

@@ -18,7 +18,7 @@ These hold for every input, given that Stet's store works as it says.
 - **Every saved change,** including any that's added later, leaves a started game as it was or moves it on by one legal push. A sale uses the best age that was dealt, and a best age never changes. A started game keeps its players and can't be deleted.
 - **Turns.** A push is made by the player whose turn it is, or is marked as the computer's once that turn is due. A player who isn't away gets the host's full time limit, and nobody else can mark them as away.
 - **The host.** Nobody else can start or close a cave, or add or remove another player.
-- **Secrets.** None of the five queries about caves depends on a best age that belongs to someone else, until a sale copies it into the game. A turn copies only the best age of the cheese that it sells. The computer is given only the best ages of the seat that it plays.
+- **Secrets.** None of the five queries about caves depends on a best age that belongs to someone else, until a sale copies it into the game. A turn copies only the best age of the cheese that it sells. The computer's move doesn't depend on any person's best ages, even when it plays for them. A computer player's move depends only on whether each of its own cheeses is best before 8.
 
 ## What's only tested
 - The deal: that hands and racks have the right sizes, and that each best age is saved as its player's.

@@ -3,10 +3,12 @@
 import calls
 import server/backend { User }
 import server/private_rows
+import server/private_rows { Private }
 import ../share/cheese { BestAge, Cheese, Secret, Variety }
 import ../share/game { Game }
 import ../share/rack { Rack }
 import ./cave { Cave }
+import ./hint { Hint }
 import ./state { State }
 
 // The user's caves that are waiting or being played, with their ids, newest first.
@@ -64,13 +66,25 @@ pub fn best_age_for_sale(db: State, id: Str, game: Game, rack: Rack) -> BestAge?
   any_secret(db, id, cheese)?.best_age else panic("every cheese is dealt a best age")
 }
 
-// What the player whose turn it is knows. Only the computer may ask, when it plays that turn.
-pub fn secrets_of_mover(db: State, id: Str, game: Game) -> List<Secret> {
-  claim result.all(secret => secret.cheese.seat == game.seat_to_move())
+// What the computer may know when it plays a turn. Everyone sees the move that it makes, so it's
+// told nothing about a person's cheeses, even when it plays for them.
+pub fn hints_for_mover(db: State, id: Str, cave: Cave) -> List<Hint> {
+  seat = cave.play?.game.seat_to_move() else return []
+  if cave.players[seat] is :person(_) { return [] }
 
-  seat = game.seat_to_move()
-  secrets = Variety.all.map(variety => any_secret(db, id, Cheese { seat, variety }))
-  secrets.filter_map(secret => secret)
+  hints = Variety.all.map(variety => hint_about(db, id, Cheese { seat, variety }))
+  hints.filter_map(hint => hint)
+}
+
+fn hint_about(db: State, id: Str, cheese: Cheese) -> Hint? {
+  claim (result is none) == (db.best_ages.row(state.key_of(id, cheese)) is none)
+  claim if result is some(hint) and db.best_ages.row(state.key_of(id, cheese)) is some(stored) {
+    hint.cheese == cheese and every age: BestAge {
+      if stored == Private(stored.owner, age) { (hint.ripening is :early) == (age < 8) }
+    }
+  }
+
+  Hint.of(try any_secret(db, id, cheese))
 }
 
 fn any_secret(db: State, id: Str, cheese: Cheese) -> Secret? {

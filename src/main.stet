@@ -20,16 +20,16 @@ import ./stand_in
 import ./state { database }
 import ./turns
 
-// A best age is only read for its owner, for the push that sells its cheese, and for the computer
-// when it plays that cheese's seat.
+// A best age is only read for its owner, for the push that sells its cheese, and for the hint that
+// a computer player gets about its own cheese.
 claim never uses private_rows.read_as except [
   access.own_secret,
   access.best_age_for_sale,
-  access.secrets_of_mover,
+  access.hints_for_mover,
 ]
 
 claim never uses access.best_age_for_sale except [turns.play_turn]
-claim never uses access.secrets_of_mover except [stand_in.play_due_turn]
+claim never uses access.hints_for_mover except [stand_in.play_due_turn]
 
 fn main() {
   system.private_file_modes()  // so that this machine's other users can't read what it saves

@@ -1,14 +1,15 @@
 // The proofs that a best age stays secret until its cheese is sold. Nothing calls them. Each does
 // something twice, with one best age changed in between, and compares what comes of it.
-import server/backend { User }
+import server/backend { Tx, User }
 import server/private_rows { Private }
 import ../share/cheese { BestAge }
-import ../share/game { Game, Move }
+import ../share/game { Move }
 import ./access
 import ./cave { Cave }
 import ./caves
 import ./lobby
 import ./record
+import ./stand_in
 import ./state { CheeseKey, State }
 import ./turns
 
@@ -105,20 +106,32 @@ pub fn a_turn_reveals_only_its_sale(
   proof_only(identical(one.caves.get(id), other.caves.get(id)))
 }
 
-// The computer picks a move from the game and these secrets alone, and they are the same whatever
-// the best ages of the other seats' cheeses.
-pub fn the_computer_does_not_peek(
-  edit db: State,
+// The computer makes the same move whether a cheese is best at one age or at another. The only
+// exception is a computer player's own cheese, when one of the ages is under 8 and the other isn't.
+pub fn the_computer_neither_peeks_nor_tells(
+  db: State,
+  edit tx: Tx,
   id: Text,
-  game: Game,
   swap: Swap,
+  other_age: BestAge,
 ) -> ProofOnly<Bool> fails nothing {
   claim result
 
-  secret = db.best_ages.get(swap.key) else return proof_only(true)
-  if swap.key.0 == id and swap.key.1 == game.seat_to_move() { return proof_only(true) }
+  (some(cave), some(secret)) =
+    (db.caves.get(id), db.best_ages.get(swap.key)) else return proof_only(true)
+  seat = cave.play?.game.seat_to_move() else return proof_only(true)
+  is_its_own = cave.players[seat] is :computer(_) and swap.key.0 == id and swap.key.1 == seat
+  if is_its_own and (swap.best_age < 8) != (other_age < 8) { return proof_only(true) }
 
-  before = access.secrets_of_mover(db, id, game)
-  db.best_ages.put(swap.key, Private(secret.owner, swap.best_age))
-  proof_only(identical(before, access.secrets_of_mover(db, id, game)))
+  var one = copy db, other = copy db
+
+  // allow(lost-edit): these copies are only compared
+  one.best_ages.put(swap.key, Private(secret.owner, swap.best_age))
+
+  // allow(lost-edit): these copies are only compared
+  other.best_ages.put(swap.key, Private(secret.owner, other_age))
+  prove access.hints_for_mover(one, id, cave) == access.hints_for_mover(other, id, cave)
+  stand_in.play_due_turn(edit one, edit tx, id)
+  stand_in.play_due_turn(edit other, edit tx, id)
+  proof_only(turns.last_move(one, id) == turns.last_move(other, id))
 }

@@ -18,7 +18,7 @@ pub fn play_due_turn(edit db: State, edit tx: Tx, id: Str) {
   if not cave.is_due(tx.now) { panic("this only runs once a turn is due") }
 
   game = cave.play?.game else never
-  move = strategy.choose(game, access.secrets_of_mover(db, id, game))
+  move = strategy.choose(game, access.hints_for_mover(db, id, cave))
   turns.play_turn(edit db, tx.now, id, cave, move, is_automatic: true)
 }
 

@@ -1,10 +1,11 @@
 import test_tabs { css }
 import server/scenarios { TestClient, becomes_true, kill, start, wait }
-import ../share/game { Move }
+import ../share/game { Game, Move }
 import ../share/setup { Pace, Setup }
 import ./account { joined }
 import ./caves { Table }
 import ./dealing { started, table_of }
+import ./hint { Hint }
 import ./lobby { friday, gathered }
 import ./main { play }
 import ./turns { push_onto }
@@ -120,6 +121,49 @@ test "saying that they're back doesn't give a player more time" {
     ann.send(Server.stand_in.set_away(id, false))
     wait(15s)
     expect automatic(ann, id) == [true]
+  })
+}
+
+// Returns the game, once the computer has played it to the end for everyone.
+pub fn played_out(people: [TestClient], id: Str) -> Game {
+  for person in people { person.send(Server.stand_in.set_away(id, true)) }
+  wait(2m)
+  table_of(people[0], id).game
+}
+
+test "the computer makes the same moves for people who are away, whatever they were dealt" {
+  play(() => {
+    people = [joined("ann"), joined("bo")]
+    games = List.filled_by(4, _ => played_out(people, started(people[0], people[1..])))
+    for game in games[1..] {
+      expect game.sales().map(sale => sale.best_age) != games[0].sales().map(sale => sale.best_age)
+      expect game.turns.map(turn => turn.move) == games[0].turns.map(turn => turn.move)
+    }
+  })
+}
+
+test "a computer player goes by which of its cheeses are early and late, and by nothing finer" {
+  play(() => {
+    ann = joined("ann")
+    id = gathered(ann, [], setup: Setup { ..friday, length: :long })
+    for _ in 0..2 { ann.send(Server.lobby.add_computer(id)) }
+    ann.send(Server.dealing.start(id))
+    game = played_out([ann], id)
+
+    var hints_have_mattered = false
+    for count, turn in game.turns {
+      sales = game.sales().filter(sale => turn.seat != 0 and sale.cheese.seat == turn.seat)
+      hints = sales.map(sale => Hint {
+        cheese: sale.cheese,
+        ripening: if sale.best_age < 8 { :early } else { :late },
+      })
+
+      board = game.as_it_was(count)
+      expect turn.move == strategy.choose(board, hints)
+      if turn.move != strategy.choose(board, []) { hints_have_mattered = true }
+    }
+
+    expect game.is_over() and hints_have_mattered
   })
 }
 

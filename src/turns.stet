@@ -30,11 +30,17 @@ export mutation push(
 
 // Makes a legal move, for whoever's turn it is.
 pub fn play_turn(edit db: State, now: Moment, id: Str, cave: Cave, move: Move, is_automatic: Bool) {
+  claim last_move(db, id) == move
+
   var play = cave.play else panic("the game has started")
   best_age = access.best_age_for_sale(db, id, play.game, move.rack)
   play.game.push(move, best_age, is_automatic: is_automatic)
   play.turn_began = now
   db.caves.put(id, Cave { ..cave, play })
+}
+
+pub spec fn last_move(db: State, id: Str) -> Move? {
+  db.caves.row(id)?.play?.game.turns.last()?.move
 }
 
 table explain(foul: Foul) -> Str {

@@ -38,7 +38,7 @@ pub view Rules() {
       "Nothing leaves a rack except by a push. So once the hands are empty, you take turns pushing crates until every cheese is sold. The most points wins."
     </Rule>
     <Rule title="Play at your own pace">
-      "The host picks how long a turn may take. If yours runs out, the computer plays it for you, knowing only what you know."
+      "The host picks how long a turn may take. If yours runs out, the computer plays it for you. It isn't told your best ages, so its move can't give them away."
     </Rule>
   </ol>
 }
