@@ -6,7 +6,7 @@ import ./account { joined, signed_in }
 import ./dealing { started }
 import ./lobby { gathered, player_at }
 import ./main { play }
-import ./people { invited }
+import ./people { id_of, invited }
 import ./rematch
 import ./stand_in
 import ./turns { push_onto }
@@ -68,6 +68,10 @@ fn set_up_users(name: Str) -> Customer {
   ((clerk, _), (leaver, leaver_id)) =
     (invited("clerk-{name}", :staff), invited("left-{name}", :staff))
   use_caves(user, leaver)
+  admin.send(Server.people.invite("late-{name}", "late-{name}@example.com", :member))
+  latecomer = id_of(admin, "late-{name}")
+  admin.send(Server.people.set_role(latecomer, :staff))
+  admin.send(Server.people.withdraw(latecomer))
   Customer {
     people: [user],
     staff: [copy admin, copy clerk],  // They may see every user's data.

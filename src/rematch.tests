@@ -1,6 +1,11 @@
 import tasks
 import test_tabs { css }
+import server/access_test { Customer }
+import server/request_search
 import server/scenarios { becomes_true, wait }
+import ../share/cheese { Cheese, Variety }
+import ../share/game { Move }
+import ../share/rack { Load }
 import ./account { joined }
 import ./dealing { started }
 import ./lobby { gathered, names_in, player_at }
@@ -53,4 +58,35 @@ test "a rematch keeps the computer players, and doesn't let back in someone who 
     ann.send(Server.lobby.remove(next, player_at(ann, next, 2)))
     expect bo.send(Server.rematch.join(id)) != next and names_in(ann, next) == ["ann", "Pip"]
   })
+}
+
+// The search in access.tests seldom gets to the end of a game, so this one has little else to do.
+test "no request breaks a rule or crashes, once a game is over" (seed: request_search.Seed) {
+  set_time_limit(5m)
+  request_search.run(play, seed, set_up_rivals, except: account_routes, requests: 150)
+}
+
+// These are left to the search in access.tests, which has staff.
+const account_routes: [Str] = [
+  "POST /_calls/people/invite",
+  "POST /_calls/people/set_disabled",
+  "POST /_calls/people/set_role",
+  "POST /_calls/people/withdraw",
+  "POST /_calls/reset/set_password",
+]
+
+// The search replays these requests but none of the waits between them, so a game that's left to
+// the computer wouldn't be over in time. Eleven pushes onto one rack end it.
+fn set_up_rivals(name: Str) -> Customer {
+  rivals = [joined(name), joined("rival-{name}")]
+  id = started(rivals[0], rivals[1..])
+  for turn in 0..11 {
+    cheese = Cheese { seat: turn % 2, variety: Variety.all[turn / 2] }
+    load: Load = if turn < 8 { :cheese(cheese) } else { :crate }
+    rivals[turn % 2].send(Server.turns.push(id, turn, Move { load, rack: :warm }))
+  }
+
+  next = rivals.map(rival => rival.send(Server.rematch.join(id)))
+  rivals[1].send(Server.lobby.leave(next[1]))
+  Customer { people: rivals }
 }
