@@ -28,7 +28,9 @@ pub type Foul = game_over | not_in_hand | hand_not_empty | nothing_to_clear
 
 pub fn Game.new(players: PlayerCount, hand_size: HandSize) -> Game {
   claim result == Game { players, hand_size, in_hand: result.in_hand }
-  claim result.in_hand.size == players * hand_size
+  claim every seat in 0..players {
+    result.in_hand.count(cheese => cheese.seat == seat) == hand_size
+  }
 
   // Each player has one cheese of each of the first few varieties.
   claim every cheese: Cheese {
@@ -39,7 +41,18 @@ pub fn Game.new(players: PlayerCount, hand_size: HandSize) -> Game {
 
   var in_hand = List<Cheese>()
   for seat in 0..players {
-    for variety in Variety.all[..hand_size] { in_hand.push(Cheese { seat, variety }) }
+    invariant every other: Int {
+      in_hand.count(it => it.seat == other) == if 0 <= other < seat { hand_size } else { 0 }
+    }
+
+    for dealt, variety in Variety.all[..hand_size] {
+      invariant every other: Int {
+        in_hand.count(it => it.seat == other)
+          == if 0 <= other < seat { hand_size } else if other == seat { dealt } else { 0 }
+      }
+
+      in_hand.push(Cheese { seat, variety })
+    }
   }
 
   Game { players, hand_size, in_hand }
@@ -64,6 +77,10 @@ pub fn Game.round(self) -> Int { @turns.size / @players + 1 }
 pub fn Game.hand(self, seat: Int) -> List<Cheese> { @in_hand.filter(cheese => cheese.seat == seat) }
 
 pub fn Game.is_over(self) -> Bool {
+  claim result
+    == (@in_hand.is_empty()
+      and every rack: Rack { spec_pieces(self, rack).all(it => it.load is :crate) })
+
   @in_hand.is_empty() and not Rack.all.any(it => rack.has_cheese(@shelf(it)))
 }
 
@@ -72,6 +89,13 @@ pub fn Game.foul(self, move: Move) -> Foul? {
   // A cheese can go on any rack, but only from the hand of the player whose turn it is.
   claim if move.load is :cheese(cheese) {
     (result is none) == (cheese.seat == @turns.size % @players and @in_hand.has(cheese))
+  }
+
+  // A crate needs an empty hand, and a rack that still has a cheese.
+  claim if move.load is :crate {
+    (result is none)
+      == (@in_hand.all(cheese => cheese.seat != @turns.size % @players)
+        and spec_pieces(self, move.rack).any(piece => piece.load is :cheese(_)))
   }
 
   if @is_over() { return :game_over }
@@ -88,6 +112,9 @@ pub fn Game.foul(self, move: Move) -> Foul? {
 
 // The piece that the next push onto this rack will drop, if the rack is full.
 pub fn Game.at_the_edge(self, rack: Rack) -> Piece? {
+  spec shelf = spec_pieces(self, rack)
+  claim result == if shelf.size > @players { shelf.last() } else { none }
+
   if @shelf(rack).size >= @room() { @shelf(rack).last() } else { none }
 }
 
@@ -102,6 +129,12 @@ pub fn Game.push(edit self, move: Move, best_age: BestAge?, is_automatic: Bool =
   claim @cool == spec_shelf(before, move, :cool, steps: 1)
   claim @mild == spec_shelf(before, move, :mild, steps: 2)
   claim @warm == spec_shelf(before, move, :warm, steps: 3)
+
+  // The cheese that's pushed leaves its hand, and no other does.
+  claim every cheese: Cheese {
+    @in_hand.count(it => it == cheese)
+      == before.in_hand.count(it => it == cheese) - if move.load == :cheese(cheese) { 1 } else { 0 }
+  }
 
   // No cheese is lost, copied or sold twice.
   claim every cheese: Cheese { copies(self, cheese) == copies(before, cheese) }
@@ -181,13 +214,35 @@ pub fn Game.as_it_was(self, count: Int) -> Game {
 }
 
 pub fn Game.legal_moves(self) -> List<Move> {
+  claim every move: Move { result.has(move) == (@foul(move) is none) }
+
   loads = @hand(@seat_to_move()).map(cheese => Load.cheese(cheese)) + [Load.crate]
   moves = loads.flat_map(load => Rack.all.map(rack => Move { load, rack }))
+  prove every move: Move {
+    if @foul(move) is none { loads.has(move.load) }
+  }
+
+  prove every move: Move {
+    Rack.all.map(rack => Move { load: move.load, rack })[Int(move.rack)] == move
+  }
+
+  prove every move: Move {
+    if loads.has(move.load) { moves.has(move) }
+  }
+
   moves.filter(move => @foul(move) is none)
 }
 
 // ## What the claims mean
 // These are never run. They say in another way what a push does, so that a slip in one is noticed.
+
+pub spec fn spec_pieces(game: Game, rack: Rack) -> [Piece] {
+  match rack {
+    :cool => game.cool
+    :mild => game.mild
+    :warm => game.warm
+  }
+}
 
 spec fn spec_turn(game: Game, move: Move, best_age: BestAge?, is_automatic: Bool) -> Turn {
   sale = spec_sale(game, move.rack, best_age)
@@ -195,8 +250,8 @@ spec fn spec_turn(game: Game, move: Move, best_age: BestAge?, is_automatic: Bool
 }
 
 spec fn spec_sale(game: Game, rack: Rack, best_age: BestAge?) -> Sale? {
-  shelf = game.shelf(rack)
-  if shelf.size < game.room() { return none }
+  shelf = spec_pieces(game, rack)
+  if shelf.size <= game.players { return none }
   farthest = shelf[shelf.size - 1]
   :cheese(cheese) = farthest.load else return none
   Sale { cheese, age: farthest.age, best_age: try best_age }
@@ -204,8 +259,8 @@ spec fn spec_sale(game: Game, rack: Rack, best_age: BestAge?) -> Sale? {
 
 // What's on `rack` after a move, if it ages its pieces by `steps` in a round.
 spec fn spec_shelf(game: Game, move: Move, rack: Rack, steps: Int) -> [Piece] {
-  shelf = game.shelf(rack)
-  kept = if shelf.size >= game.room() { shelf[..shelf.size - 1] } else { shelf }
+  shelf = spec_pieces(game, rack)
+  kept = if shelf.size > game.players { shelf[..shelf.size - 1] } else { shelf }
   pushed = if move.rack == rack {
     [Piece { turn: game.turns.size, load: move.load }] + kept
   } else {
