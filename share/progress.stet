@@ -38,7 +38,12 @@ pub fn a_new_game_is_sound(players: PlayerCount, hand_size: HandSize) -> ProofOn
   proof_only(is_sound(Game(players, hand_size)))
 }
 
-pub fn a_push_brings_the_end_nearer(edit game: Game, move: Move, best_age: BestAge?, is_automatic: Bool) {
+pub fn a_push_brings_the_end_nearer(
+  edit game: Game,
+  move: Move,
+  best_age: BestAge?,
+  is_automatic: Bool,
+) {
   proved require is_sound(game)
   claim is_sound(game)
   claim 0 <= turns_left(game) < turns_left(old game)

@@ -89,6 +89,28 @@ pub fn respects_host(was: Cave?, now: Cave?, user_id: Str) -> Bool {
 
   me = Player.person(user_id)
   (before.play is none) == (after.play is none)
-    and after.players.all(player => player == me or before.players.has(player))
-    and before.players.all(player => player == me or after.players.has(player))
+    and after.setup == before.setup
+    and after.invitation == before.invitation
+    and after.players.filter(player => player != me)
+      == before.players.filter(player => player != me)
+}
+
+// A second seat would give someone two turns in a round, and two hands of secrets.
+pub fn seats_fairly(was: Cave?, now: Cave?, user_id: Str) -> Bool {
+  after = now else return true
+  before = was?.players else List<Player>()
+  after.players.all(player => {
+    had = before.count(it => it == player)
+    allowed = if player == :person(user_id) { max(had, 1) } else { had }
+    player is :computer(_) or after.players.count(it => it == player) <= allowed
+  })
+}
+
+pub fn keeps_host_first(was: Cave?, now: Cave?) -> Bool {
+  has_host_first(now) or not has_host_first(was)
+}
+
+fn has_host_first(saved: Cave?) -> Bool {
+  cave = saved else return true
+  cave.players.first() == :person(cave.host_id)
 }

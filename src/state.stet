@@ -117,6 +117,18 @@ pub State is saved_state.Stored {
     )
     proved require kept_by_host
 
+    fair_seats = caves.all_changes(
+      before.caves,
+      (_, was, now) => cave_rules.seats_fairly(was, now, tx.user_id),
+    )
+    kept_fair_seats = tx.keeps_rule("a person takes their own seat, and nobody has two", fair_seats)
+    proved require kept_fair_seats
+
+    host_first =
+      caves.all_changes(before.caves, (_, was, now) => cave_rules.keeps_host_first(was, now))
+    kept_host_first = tx.keeps_rule("the host keeps the first seat", host_first)
+    proved require kept_host_first
+
     ages_are_fixed = best_ages.all_old_rows(before.best_ages, _ => false)
     kept_ages_are_fixed = tx.keeps_rule("a best age never changes", ages_are_fixed)
     proved require kept_ages_are_fixed

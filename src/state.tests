@@ -165,7 +165,8 @@ test "only the host starts or closes a cave, or changes someone else's seat" {
   for now in [
     none,
     some(playing(pushed(0))),
-    some(Cave { ..lobby, players: [:person("bo")] }),
+    some(Cave { ..lobby, setup: Setup { ..lobby.setup, pace: :live } }),
+    some(Cave { ..lobby, invitation: "another" }),
     some(Cave { ..lobby, players: lobby.players + [Player.computer(:pip)] }),
   ] {
     expect broken_by_saving("ann", lobby, now) == ""
@@ -173,6 +174,31 @@ test "only the host starts or closes a cave, or changes someone else's seat" {
   }
 
   expect broken_by_saving("bo", lobby, Cave { ..lobby, players: [:person("ann")] }) == ""
+  expect broken_by_saving("bo", lobby, Cave { ..lobby, players: [:person("bo")] })
+    .contains("only the host")
   expect broken_by_saving("bo", lobby, Cave { ..lobby, host_id: "bo" }).contains("only the host")
   expect broken_by("bo", State {}, db => db.caves.put("1", lobby)).contains("only the host")
+}
+
+fn seating(names: [Str]) -> Cave {
+  Cave { ..lobby, players: names.map(name => Player.person(name)) }
+}
+
+test "a guest can't change the order of the other players" {
+  (was, now) = (seating(["ann", "bo", "cy", "di"]), seating(["ann", "bo", "di", "cy"]))
+  expect broken_by_saving("bo", was, now).contains("only the host")
+}
+
+test "a person takes their own seat, and nobody has two" {
+  expect broken_by_saving("cy", lobby, seating(["ann", "bo", "cy"])) == ""
+  expect broken_by_saving("ann", lobby, seating(["ann", "bo", "cy"])).contains("their own seat")
+  expect broken_by_saving("bo", lobby, seating(["ann", "bo", "bo"])).contains("nobody has two")
+  expect broken_by("ann", State {}, db => db.caves.put("1", seating(["ann"]))) == ""
+  expect broken_by("ann", State {}, db => db.caves.put("1", lobby)).contains("their own seat")
+}
+
+test "the host keeps the first seat" {
+  expect broken_by_saving("ann", lobby, seating(["ann"])) == ""
+  expect broken_by_saving("ann", lobby, seating(["bo"])).contains("first seat")
+  expect broken_by_saving("bo", lobby, seating(["bo", "ann"])).contains("first seat")
 }

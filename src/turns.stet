@@ -16,6 +16,22 @@ export mutation push(
   turns_seen: Int,
   move: Move,
 ) {
+  // Every legal push is accepted, if it's from the player whose turn it is and they saw this board.
+  claim succeeds
+    == ((old db).caves.row(id) is some(was)
+      and was.play is some(play)
+      and was.seat_of(user.id) == play.game.turns.size % was.players.size
+      and turns_seen == play.game.turns.size
+      and play.game.foul(move) is none)
+
+  // It's saved as it was asked for, and the count of turns moves on, so it can't be made twice.
+  claim if succeeds {
+    db.caves.row(id)?.play is some(play)
+      and play.game.turns.size == turns_seen + 1
+      and play.game.turns[turns_seen].move == move
+      and not play.game.turns[turns_seen].is_automatic
+  }
+
   (cave, seat) = access.seated(db, user, id)
   game = cave.started().game
   if game.is_over() { fail calls.invalid(explain(:game_over)) }
