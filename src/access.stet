@@ -13,6 +13,8 @@ import ./state { State }
 
 // The user's caves that are waiting or being played, with their ids, newest first.
 pub fn unfinished_caves(db: State, user: User) -> List<(Text, Cave)> {
+  claim every (_, cave) in result { cave.players.has(:person(user.id)) }
+
   db.caves.all_with_key(it => it.unfinished, user.id).reversed().to_list()
 }
 
@@ -40,6 +42,10 @@ pub fn hosted(db: State, user: User, id: Str) -> Cave {
 
 // Returns the cave that a code invites people to, with its id. Having the code is all it takes.
 pub fn by_invitation(db: State, code: Str) -> (Text, Cave) {
+  claim if succeeds {
+    db.caves.row(result.0) == result.1 and result.1.invitation == code.lower_ascii()
+  }
+
   db.caves.find(it => it.invitation, code.lower_ascii())
     else fail calls.not_found("That invitation doesn't work. Ask the host for a new one.")
 }

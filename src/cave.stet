@@ -92,6 +92,15 @@ pub data CaveIndexes {
 
 pub CaveIndexes is store.Indexes<Text, Cave> {
   fn add_keys(edit self, _id: Text, cave: Cave) {
+    claim every code: Text {
+      @invitation.has(code) == ((old @invitation).has(code) or code == cave.invitation)
+    }
+
+    claim every id: Text {
+      @unfinished.has(id)
+        == ((old @unfinished).has(id) or (cave.players.has(:person(id)) and not cave.is_finished()))
+    }
+
     @invitation.add_unique(cave.invitation)
     @due.add(cave.deadline())
     for player in cave.players {

@@ -15,6 +15,12 @@ pub type Status = gathering | my_turn(deadline: Moment) | their_turn(name: Text)
 pub data Summary { key id: Text, setup: Setup, seats: List<Seat>, status: Status }
 
 export query mine(user: User, db: State) -> List<Summary> {
+  claim if succeeds {
+    every shown in result {
+      db.caves.row(shown.id) is some(cave) and cave.players.has(:person(user.id))
+    }
+  }
+
   access.unfinished_caves(db, user)
     .map(((id, cave)) => summary(id, cave, seats.of(db, cave), cave.seat_of(user.id)))
 }

@@ -66,6 +66,12 @@ fn seating_refusal(cave: Cave) -> Text? {
 }
 
 export mutation join(user: User, edit db: State, code: Text) -> Text {
+  claim if succeeds {
+    db.caves.row(result) is some(cave)
+      and cave.invitation == code.lower_ascii()
+      and cave.players.has(:person(user.id))
+  }
+
   take_seat(edit db, user, code)
 }
 

@@ -14,6 +14,9 @@ import server/private_rows
 import server/saved_state
 import ../share/progress
 import ./access
+import ./cave_rules
+import ./caves
+import ./dealing
 import ./people
 import ./routes
 import ./secrecy
@@ -29,6 +32,13 @@ claim never uses private_rows.read_as except [
   access.hints_for_mover,
 ]
 
+// Otherwise code could guess at a best age, by comparing its row with one that it has made up.
+claim never uses private_rows.Private.new except [dealing.Deal.save, cave_rules.sells_as_dealt]
+
+// Each way to a best age ends at a function that has a proof in secrecy.stet. Give a new one its
+// own.
+claim never uses access.own_secret except [caves.one]
+claim never uses turns.play_turn except [turns.push, stand_in.play_due_turn]
 claim never uses access.best_age_for_sale except [turns.play_turn]
 claim never uses access.hints_for_mover except [stand_in.play_due_turn]
 

@@ -75,7 +75,47 @@ pub fn hidden_in_recent_games(edit db: State, user: User, swap: Swap) -> ProofOn
   hides(edit db, user, swap, it => record.recent(user, it))
 }
 
+// ## Strangers
+
+// Asking for someone else's cave gets the same answer as asking for one that doesn't exist.
+pub fn a_cave_is_hidden_from_strangers(edit db: State, user: User, id: Text) -> ProofOnly<Bool>
+    fails nothing {
+  claim result
+
+  cave = db.caves.get(id) else return proof_only(true)
+  if cave.players.has(:person(user.id)) { return proof_only(true) }
+
+  before = outcome(() => caves.one(user, db, id))
+  db.caves.remove(id)
+  after = outcome(() => caves.one(user, db, id))
+  proof_only(identical(before, after))
+}
+
 // ## Turns
+
+// No best age makes a difference to whether a push is refused, or why.
+pub fn hidden_in_refused_pushes(
+  db: State,
+  user: User,
+  edit tx: Tx,
+  swap: Swap,
+  id: Text,
+  turns_seen: Int,
+  move: Move,
+) -> ProofOnly<Bool> fails nothing {
+  claim result
+
+  secret = db.best_ages.get(swap.key) else return proof_only(true)
+  var one = copy db, other = copy db
+
+  // allow(lost-edit): these copies are only compared
+  other.best_ages.put(swap.key, Private(secret.owner, swap.best_age))
+
+  // allow(lost-edit): these copies are only compared
+  first = outcome(() => turns.push(user, edit one, edit tx, id, turns_seen, move))
+  second = outcome(() => turns.push(user, edit other, edit tx, id, turns_seen, move))
+  proof_only(identical(first, second))
+}
 
 // A turn changes its cave in the same way whatever the best age of any cheese but the one it sells.
 pub fn a_turn_reveals_only_its_sale(
