@@ -1,0 +1,220 @@
+// Runs generated actions on the server and on a plain model of NOTES.md, and compares the two.
+import calls { CallError }
+import server/scenarios { TestClient, kill, start }
+import ../share/player { Player }
+import ./account { joined, signed_in }
+import ./dealing
+import ./lobby { code_of, friday }
+import ./main { play }
+import ./record
+import ./rematch
+import ./stand_in { played_out }
+
+type Person = ann | bo | cy | admin
+
+// Picks a cave, a seat or an invitation, counting back from the last.
+type Pick = Int where 0 <= it <= 2
+
+type Request = leave | add_computer | remove(seat: Pick) | close | start | rematch
+type Action = open(Person) | join(Person, Pick) | ask(Person, Pick, Request) | finish(Pick) | crash
+type Actions = List<Action> where it.size <= 30
+
+type Phase = waiting | playing | finished | closed
+
+// `names` is in turn order, so the host's comes first. `rematch` is an invitation.
+data ModelCave {
+  id: Text,
+  names: List<Text>,
+  code: Text,
+  phase: Phase = :waiting,
+  rematch: Text = "",
+}
+
+// `codes` has every invitation so far, whether or not it still works.
+data Model { clients: List<TestClient>, caves: List<ModelCave> = [], codes: List<Text> = [] }
+
+const mice: [Str] = ["Pip", "Nibbles", "Crumb", "Squeak"]
+
+fn Person.shown(self) -> Text {
+  if self is :admin { "Admin" } else { @name }
+}
+
+fn picked(size: Int, pick: Pick) -> Int { (size - 1 - pick).floor_mod(size) }
+
+// Returns how a call ended, as "ok" or the kind of its refusal.
+fn ending(call: fn() fails CallError) -> Text {
+  call() catch refusal { return refusal.kind.name }
+  "ok"
+}
+
+fn Model.add_cave(edit self, host: Person, id: Text, computers: List<Text>) {
+  expect not @caves.any(cave => cave.id == id)
+  code = @new_code(host, id)
+  @caves.push(ModelCave { id, names: [host.shown()] + computers, code })
+}
+
+fn Model.new_code(edit self, host: Person, id: Str) -> Text {
+  code = code_of(@clients[Int(host)], id)
+  expect not @codes.has(code)
+  @codes.push(code)
+  code
+}
+
+// `send` is the call that should seat them, and returns the cave's id.
+fn Model.join(edit self, person: Person, code: Str, send: fn() -> Text fails CallError) {
+  index = @caves.find_where(cave => cave.code == code and cave.phase != :closed) else {
+    expect send() fails e and e.kind is :not_found
+    return
+  }
+
+  edit cave = @caves[index]
+  if cave.names.has(person.shown()) or (cave.phase == :waiting and cave.names.size < 5) {
+    expect send() == cave.id
+    if not cave.names.has(person.shown()) { cave.names.push(person.shown()) }
+  } else {
+    expect send() fails e and e.kind is :invalid
+  }
+}
+
+// How a request should end, if it isn't for a rematch that's already open.
+fn verdict(cave: ModelCave, person: Person, request: Request) -> Str {
+  if cave.phase == :closed or not cave.names.has(person.shown()) { return "not_found" }
+  is_host = cave.names[0] == person.shown()
+  if not is_host and request is not (:leave | :rematch) { return "forbidden" }
+
+  is_waiting = cave.phase == :waiting
+  is_allowed = match request {
+    :leave => is_waiting and not is_host
+    :add_computer => is_waiting and cave.names.size < 5
+    :remove(seat) => is_waiting and picked(cave.names.size, seat) != 0
+    :close => is_waiting
+    :start => is_waiting and cave.names.size >= 2
+    :rematch => cave.phase == :finished
+  }
+
+  if is_allowed { "ok" } else { "invalid" }
+}
+
+fn Model.send(self, person: Person, cave: ModelCave, request: Request) {
+  (client, id) = (@clients[Int(person)], cave.id)
+  match request {
+    :leave => client.send(Server.lobby.leave(id))
+    :add_computer => client.send(Server.lobby.add_computer(id))
+    :remove(seat) => client.send(Server.lobby.remove(id, @player(cave, seat)))
+    :close => client.send(Server.lobby.close(id))
+    :start => client.send(Server.dealing.start(id))
+    :rematch => _ = client.send(Server.rematch.join(id))
+  }
+}
+
+fn Model.people_in(self, cave: ModelCave) -> List<TestClient> {
+  Person.all.filter(it => cave.names.has(it.shown())).map(it => @clients[Int(it)])
+}
+
+fn Model.player(self, cave: ModelCave, seat: Pick) -> Player {
+  if cave.phase == :closed { return :computer(:pip) }
+  @people_in(cave)[0].send(Server.caves.one(cave.id)).seats[picked(cave.names.size, seat)].player
+}
+
+fn Model.ask(edit self, person: Person, index: Int, request: Request) {
+  cave = copy @caves[index]
+  expected = verdict(cave, person, request)
+  if request is :rematch and expected == "ok" { return @rematch(person, index) }
+
+  expect ending(() => @send(person, cave, request)) == expected
+  if expected != "ok" { return }
+  match request {
+    :leave => @caves[index].names.retain(name => name != person.shown())
+    :add_computer => @caves[index].names.push(mice.filter(name => not cave.names.has(name))[0])
+    :remove(seat) => {
+      removed = @caves[index].names.remove(picked(cave.names.size, seat))
+      if not mice.has(removed) { @caves[index].code = @new_code(person, cave.id) }
+    }
+    :close => @caves[index].phase = :closed
+    :start => @caves[index].phase = :playing
+    :rematch => never
+  }
+}
+
+fn Model.rematch(edit self, person: Person, index: Int) {
+  (client, cave) = (copy @clients[Int(person)], copy @caves[index])
+  if @caves.any(next => next.code == cave.rematch and next.phase == :waiting) {
+    return @join(person, cave.rematch, () => client.send(Server.rematch.join(cave.id)))
+  }
+
+  id = client.send(Server.rematch.join(cave.id))
+  @add_cave(person, id, cave.names.filter(name => mice.has(name)))
+  @caves[index].rematch = @codes[@codes.size - 1]
+}
+
+fn Model.act(edit self, action: Action) {
+  match action {
+    :open(host) => @add_cave(host, @clients[Int(host)].send(Server.lobby.open(friday)), [])
+    :join(person, pick) => {
+      (client, code) = (copy @clients[Int(person)], copy @codes[picked(@codes.size, pick)])
+      @join(person, code, () => client.send(Server.lobby.join(code)))
+    }
+    :ask(person, pick, request) => @ask(person, picked(@caves.size, pick), request)
+    :finish(pick) => {
+      index = picked(@caves.size, pick)
+      if @caves[index].phase != :playing { return }
+      expect played_out(@people_in(@caves[index]), @caves[index].id).is_over()
+      @caves[index].phase = :finished
+    }
+    :crash => {
+      kill()
+      start([])
+    }
+  }
+}
+
+fn Model.check(self) {
+  for person in Person.all {
+    client = @clients[Int(person)]
+    theirs = @caves.reversed().filter(cave => cave.names.has(person.shown()))
+    expect client.send(Server.caves.mine())
+        .map(it => (it.id, it.seats.map(seat => seat.name), it.status is :gathering))
+      == theirs
+        .filter(cave => cave.phase is :waiting | :playing)
+        .map(cave => (cave.id, cave.names, cave.phase == :waiting))
+    expect client.send(Server.record.all()).map(it => it.id).sorted()
+      == theirs.filter(cave => cave.phase == :finished).map(cave => cave.id).sorted()
+  }
+}
+
+// Every run starts just after Ann and Bo have finished a game with a computer player.
+fn agrees_with_model(actions: [Action]) {
+  opening: [Action] = [
+    :open(:ann),
+    :join(:bo, 0),
+    :ask(:ann, 0, :add_computer),
+    :ask(:ann, 0, :start),
+    :finish(0),
+  ]
+
+  play(() => {
+    var model = Model { clients: [joined("ann"), joined("bo"), joined("cy"), signed_in("admin")] }
+    for action in opening { model.act(action) }
+    for action in actions {
+      model.act(action)
+      model.check()
+    }
+  })
+}
+
+test "seats, invitations and rematches match a plain model" (actions: Actions) with scenarios {
+  set_time_limit(2m)
+  agrees_with_model(actions)
+}
+
+test "once a rematch has started, closed or had a person removed, the next to ask opens another"
+    with scenarios {
+  agrees_with_model([
+    :ask(:ann, 0, :rematch),
+    :join(:cy, 0),
+    :ask(:ann, 0, each(Request.start, :close, :remove(0), :remove(1), :add_computer)),
+    :ask(:bo, 1, :rematch),
+    :ask(:ann, 2, :rematch),
+    :join(:admin, 1),
+  ])
+}
