@@ -26,6 +26,10 @@ export query mine(user: User, db: State) -> List<Summary> {
 }
 
 fn summary(id: Str, cave: Cave, all_seats: List<Seat>, my_seat: Int?) -> Summary {
+  claim result.id == id
+  claim (result.status is :my_turn(_))
+    == (cave.play is some(play) and not play.game.is_over() and my_seat == play.game.seat_to_move())
+
   status: Status = match (cave.play?.game.seat_to_move(), cave.deadline()) {
     (some(seat), some(deadline)) if seat == my_seat => :my_turn(deadline)
     (some(seat), _) => :their_turn(all_seats[seat].name)

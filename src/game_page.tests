@@ -143,6 +143,24 @@ test "with an empty hand, a crate can only go onto a rack that has cheese" {
   })
 }
 
+test "all through a game, the push that's saved is the one that was picked" {
+  play(() => {
+    (ann, bo) = (joined("ann"), joined("bo"))
+    id = started(ann, [copy bo])
+    tabs = [ann.open_tab("/caves/{id}"), bo.open_tab("/caves/{id}")]
+    loop {
+      game = table_of(ann, id).game
+      if game.is_over() { break }
+      (turn, moves) = (game.turns.size, game.legal_moves())
+      (tab, move) = (tabs[turn % 2], moves[turn * 7 % moves.size])
+      expect becomes_true(5s, () => tab.has_text(css(".prompt"), "Your turn"))
+      if move.load is :cheese(cheese) { pick(tab, cheese.variety.title) }
+      tab.click("Push onto the {move.rack.title} rack")
+      expect table_of(ann, id).game.turns[turn].move == move
+    }
+  })
+}
+
 test "a push is made once, whatever the network does" {
   play(() => {
     ann = joined("ann")

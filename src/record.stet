@@ -29,12 +29,13 @@ fn outcomes(db: State, user: User, limit: Size) -> List<Outcome> {
 }
 
 fn outcome(db: State, user: User, id: Str, cave: Cave) -> Outcome? {
-  // The record shows the user's own score and place.
+  // The record shows the user's own score and place, and the time of the last push.
   claim if result is some(shown) {
     cave.play is some(play)
       and cave.seat_of(user.id) is some(seat)
       and shown.score == play.game.score(seat)
       and shown.place == play.game.place(seat)
+      and shown.ended == play.turn_began
   }
 
   (play, seat) = (try cave.play, try cave.seat_of(user.id))

@@ -6,11 +6,13 @@ import server/scenarios { becomes_true, wait }
 import ../share/cheese { Cheese, Variety }
 import ../share/game { Move }
 import ../share/rack { Load }
+import ../share/setup { Setup }
 import ./account { joined }
+import ./caves
 import ./dealing { started }
 import ./lobby { gathered, names_in, player_at }
 import ./main { play }
-import ./stand_in
+import ./stand_in { played_out }
 import ./turns { play_to_end }
 
 with scenarios
@@ -60,6 +62,26 @@ test "a rematch keeps the computer players, and doesn't let back in someone who 
   })
 }
 
+test "a rematch has the same settings, and needs room among a player's twenty caves" {
+  play(() => {
+    (ann, bo) = (joined("ann"), joined("bo"))
+    setup = Setup { name: "Sunday", length: :classic, pace: :weekly }
+    id = gathered(ann, [copy bo], setup: setup)
+    ann.send(Server.lobby.add_computer(id))
+    ann.send(Server.dealing.start(id))
+    _ = played_out([copy ann, copy bo], id)
+
+    // The finished game doesn't count as one of Bo's twenty.
+    others = List.filled_by(20, _ => gathered(bo, []))
+    expect bo.send(Server.rematch.join(id)) fails e and e.message.contains("20 caves already")
+    next = ann.send(Server.rematch.join(id))
+    expect bo.send(Server.rematch.join(id)) fails e and e.message.contains("20 caves already")
+    bo.send(Server.lobby.close(others[0]))
+    expect bo.send(Server.rematch.join(id)) == next
+    expect bo.send(Server.caves.one(next)).setup == setup
+  })
+}
+
 // The search in access.tests seldom gets to the end of a game, so this one has little else to do.
 test "no request breaks a rule or crashes, once a game is over" (seed: request_search.Seed) {
   set_time_limit(5m)
@@ -88,5 +110,7 @@ fn set_up_rivals(name: Str) -> Customer {
 
   next = rivals.map(rival => rival.send(Server.rematch.join(id)))
   rivals[1].send(Server.lobby.leave(next[1]))
+  rivals[0].send(Server.lobby.add_computer(next[0]))
+  rivals[0].send(Server.lobby.remove(next[0], :computer(:pip)))
   Customer { people: rivals }
 }

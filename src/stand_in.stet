@@ -23,6 +23,13 @@ pub fn play_due_turn(edit db: State, edit tx: Tx, id: Str) {
 }
 
 export mutation set_away(user: User, edit db: State, id: Text, is_away: Bool) {
+  claim if succeeds {
+    db.caves.row(id) is some(saved)
+      and saved.play is some(play)
+      and saved.seat_of(user.id) is some(seat)
+      and play.away.has(seat) == is_away
+  }
+
   (cave, seat) = access.seated(db, user, id)
   var play = cave.started()
   play.away.retain(other => other != seat)
