@@ -51,7 +51,9 @@ test "only staff can tell what a member's email address is" with scenarios {
 
 test "no request breaks a rule or crashes" (seed: request_search.Seed) with scenarios {
   set_time_limit(5m)
-  request_search.run(play, seed, set_up_users, requests: 300)
+
+  // A rematch needs a whole game first, so rematch.tests has a search of its own.
+  request_search.run(play, seed, set_up_users, except: ["POST /_calls/rematch/join"], requests: 300)
 }
 
 // List what a lower role may use after `except`, so that a route that's added later is refused too.

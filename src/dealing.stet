@@ -11,9 +11,11 @@ import ./state { State }
 // The transaction can't draw random numbers, so this draws enough for the largest game. Each is
 // drawn by itself, so no hand or sale tells anything about another cheese.
 export mutation start(_user: User, id: Text) -> After<Deal, ()> {
+  // Each of the forty has a draw of its own, among all ten ages.
   claim before Random.below(choices) { choices == 10 }
   claim if succeeds {
-    result.value.best_ages.size == Random.below.calls.size
+    result.value.id == id
+      and result.value.best_ages.size == Random.below.calls.size == 40
       and every i, draw in Random.below.calls { draw.result == result.value.best_ages[i] - 3 }
   }
 
