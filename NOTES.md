@@ -21,6 +21,7 @@ The brief leaves these open. Each has been decided as it says here.
 - Players push in turn, once each, and only from their own hand. Nobody else can push for them, apart from the computer when they're away or out of time.
 - A push is never made twice, or on a board that the player hasn't seen.
 - Until the game is over, the player whose turn it is has a move.
+- A person only gets a seat by asking for it, and never has two in one cave.
 - Once a game has started, its players stay the same, and it can't be deleted.
 
 ### Who may see and do what

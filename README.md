@@ -11,27 +11,38 @@ A host opens a cave and sends a link. Play live or a turn a day, fill spare seat
 Create an account with any address. `stet run` prints the code that it would mail you. Then press **Play the computer** to try a game alone. A built server needs mail settings before anyone can join (see below), or `SMTP=log` to print its mail.
 
 ## What's proved
-These hold for every input, given that Stet's store works as it says.
+These hold for every input, given that Stet's store and its random numbers work as they say. They're about calls that return, so that no request crashes is only tested.
 
-- **Scoring.** A sale earns ten points minus the difference between the two ages, and never less than zero. The points go to the cheese's owner.
-- **A push** puts its piece on the near end of one rack, and drops the farthest only if that rack was full. The racks age by one, two and three steps when a round ends, and at no other time. No cheese is lost, copied or sold twice. A player can push any cheese in their hand onto any rack, and no other cheese.
+- **Scoring.** A sale earns ten points minus the difference between the two ages, and never less than zero. A player's score is the sum of their own cheeses' sales, whoever pushed them out. Places and standings follow the scores, and a person's record has their own score and place.
+- **The deal.** Each player gets a hand of the chosen size. Each cheese's best age is a random draw of its own, from 3 to 12, and is saved as its player's.
+- **A push** puts its piece on the near end of one rack, and drops the farthest only if that rack was full. The racks age by one, two and three steps when a round ends, and at no other time. No cheese is lost, copied or sold twice. A player can push any cheese in their hand onto any rack, and no other cheese. A crate needs an empty hand, and a rack that has a cheese.
+- **A game ends.** Until the last cheese is sold, the player whose turn it is has a move, and each push brings the end nearer.
 - **Every saved change,** including any that's added later, leaves a started game as it was or moves it on by one legal push. A sale uses the best age that was dealt, and a best age never changes. A started game keeps its players and can't be deleted.
-- **Turns.** A push is made by the player whose turn it is, or is marked as the computer's once that turn is due. A player who isn't away gets the host's full time limit, and nobody else can mark them as away.
-- **The host.** Nobody else can start or close a cave, or add or remove another player.
-- **Secrets.** None of the five queries about caves depends on a best age that belongs to someone else, until a sale copies it into the game. A turn copies only the best age of the cheese that it sells. The computer's move doesn't depend on any person's best ages, even when it plays for them. A computer player's move depends only on whether each of its own cheeses is best before 8.
+- **Turns.** The server accepts a push exactly when it's legal, comes from the player whose turn it is, and names the current turn. It saves that very move, so the same push can't be accepted twice. Any other push is marked as the computer's.
+- **Time.** The computer never plays for a person who isn't away until their full 2 minutes, day or week has passed, by the server's clock. Only they can say that they're away, or back.
+- **Seats.** Only the host can start or close a cave, add a computer player or remove someone else. The host keeps the first seat. A person is only seated by their own request, and never twice. Joining by a code only works if it's the cave's current one.
+- **Strangers.** Asking to see a cave without a seat in it gets the same answer as for one that doesn't exist. A person's list of unfinished caves has none that they aren't in.
+- **Secrets.** None of the five queries about caves depends on a best age that belongs to someone else, until a sale copies it into the game. Nor does a refused push. A turn changes its cave by no best age but that of the cheese which it sells.
+- **The computer's moves** don't depend on any person's best ages, even when it plays for them. A computer player's depend only on whether each of its own cheeses is best before 8.
+
+### Where the proofs stop
+- **A rival can work out whether a computer player's cheese is early (3 to 7) or late (8 to 12),** but no more than that. A person's own moves can hint at their best ages too.
+- The proofs about secrets say nothing of how long a reply takes, and whoever can read the server's data folder can read every best age.
+- They cover the queries above, pushes and the computer's turns. The compiler stops any other code from reading a best age, or comparing one with a guess. Such code could still compare two saved ones, so give a new query its own proof.
+- The rules about saved changes are also checked on every change. They don't cover rows that another release saved.
+- Nothing is proved about the page.
 
 ## What's only tested
-- The deal: that hands and racks have the right sizes, and that each best age is saved as its player's.
-- Crates, that there's always a move, that every game ends, and who comes in which place.
-- That a stranger or an admin can't see a cave, and how invitations and rematches work.
-- That a push from an old screen is refused, and that one which is sent twice is made once. The tests include races, lost replies and crashes.
-- That the computer moves when it should, and beats random play.
-- Everything that the page shows. test/largest_game.py also plays a five-player game through the built server, and checks each sale.
-
-Whoever can read the server's data folder can read every best age.
+- That the computer does move once a turn is due, goes by its hints, and beats random play.
+- That a player is shown all of their own best ages and caves, and the rest of their record.
+- How invitations and rematches work, what each refusal in the lobby is, and the limit of 20 caves. src/caves.tests compares the server with a plain model, on generated actions.
+- That an invitation can't be guessed, and that the other routes show a stranger or an admin nothing of a cave.
+- Races, lost replies and crashes, including a push that races the computer. Two searches send generated requests, and one of them plays on to a rematch. Neither can follow a mailed link, and they seldom withdraw a staff invitation.
+- Accounts, and everything that the page shows and sends, including which turn it says that the player saw.
+- test/largest_game.py plays a five-player game through the built server, and checks each sale.
 
 ## Where things are
-- share/ has the game itself, in game.stet, rack.stet and cheese.stet. The server and the page both use it.
+- share/ has the game itself, in game.stet, rack.stet and cheese.stet. The server and the page both use it. progress.stet has the proofs that a game ends.
 - src/ is the server. state.stet and cave_rules.stet have the saved data and its rules, access.stet says who may see and do what, and secrecy.stet has the proofs about secrets.
 - site/ is the page, which starts in site/src/app.stet. It uses Stet's look, data tables, dialogs, tabs, toasts and tooltips. It leaves out extra/sortable, which lets a row be dropped anywhere in a list, since a cheese can only go on a rack's near end.
 - NOTES.md has the rules that must hold, and what was decided where the brief is silent.
