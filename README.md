@@ -18,7 +18,7 @@ These hold for every input, given that Stet's store and its random numbers work 
 - **A push** puts its piece on the near end of one rack, and drops the farthest only if that rack was full. The racks age by one, two and three steps when a round ends, and at no other time. No cheese is lost, copied or sold twice. A player can push any cheese in their hand onto any rack, and no other cheese. A crate needs an empty hand, and a rack that has a cheese.
 - **A game ends.** Until the last cheese is sold, the player whose turn it is has a move, and each push brings the end nearer.
 - **Every saved change,** including any that's added later, leaves a started game as it was or moves it on by one legal push. A sale uses the best age that was dealt, and a best age never changes. A started game keeps its players and can't be deleted.
-- **Turns.** The server accepts a push exactly when it's legal, comes from the player whose turn it is, and names the current turn. It saves that very move, so the same push can't be accepted twice. Any other push is marked as the computer's.
+- **Turns.** The server accepts a push exactly when it's legal, comes from the player whose turn it is, and names the current turn. It saves that very move, so the same push can't be accepted twice. A push that the player didn't send is marked as the computer's.
 - **Time.** The computer never plays for a person who isn't away until their full 2 minutes, day or week has passed, by the server's clock. Only they can say that they're away, or back.
 - **Seats.** Only the host can start or close a cave, add a computer player or remove someone else. The host keeps the first seat. A person is only seated by their own request, and never twice. Joining by a code only works if it's the cave's current one.
 - **Strangers.** Asking to see a cave without a seat in it gets the same answer as for one that doesn't exist. A person's list of unfinished caves has none that they aren't in.
@@ -37,7 +37,7 @@ These hold for every input, given that Stet's store and its random numbers work 
 - That a player is shown all of their own best ages and caves, and the rest of their record.
 - How invitations and rematches work, what each refusal in the lobby is, and the limit of 20 caves. src/caves.tests compares the server with a plain model, on generated actions.
 - That an invitation can't be guessed, and that the other routes show a stranger or an admin nothing of a cave.
-- Races, lost replies and crashes, including a push that races the computer. Two searches send generated requests, and one of them plays on to a rematch. Neither can follow a mailed link, and they seldom withdraw a staff invitation.
+- Races, lost replies and crashes, including a push that races the computer. Two searches send generated requests, and one of them plays on to a rematch. Neither gets to set a password by a mailed link, or to withdraw an invitation to the site, so those have only plain tests.
 - Accounts, and everything that the page shows and sends, including which turn it says that the player saw.
 - test/largest_game.py plays a five-player game through the built server, and checks each sale.
 

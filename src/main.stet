@@ -34,6 +34,7 @@ claim never uses private_rows.read_as except [
 
 // Otherwise code could guess at a best age, by comparing its row with one that it has made up.
 claim never uses private_rows.Private.new except [dealing.Deal.save, cave_rules.sells_as_dealt]
+claim never uses cave_rules.sells_as_dealt except [state.State.rules]
 
 // Each way to a best age ends at a function that has a proof in secrecy.stet. Give a new one its
 // own.

@@ -58,3 +58,16 @@ test "an admin can disable another, even the first, but not themselves" with sce
     expect ann.send(Server.people.set_disabled(ann_id, true)) fails e and e.kind is :forbidden
   })
 }
+
+test "a withdrawn invitation's link stops working, and an accepted one can't be withdrawn"
+    with scenarios {
+  play(() => {
+    ((_, bo_id), admin, since) = (invited("bo"), signed_in("admin"), checkpoint())
+    admin.send(Server.people.invite("ann", "ann@example.com", :member))
+    code = mailed_code("ann", since)
+    admin.send(Server.people.withdraw(id_of(admin, "ann")))
+    expect anonymous().send(Server.reset.set_password(code, "a-password")) fails _
+    expect admin.send(Server.people.withdraw(bo_id)) fails _
+    expect admin.send(Server.people.list()).map(it => it.name).sorted() == ["Admin", "bo"]
+  })
+}
