@@ -1,9 +1,10 @@
 // The lobby, through the page.
 import test_tabs { css, open_tab }
-import server/scenarios { becomes_true }
+import server/scenarios { becomes_true, wait }
 import ./account { join_by_form, joined }
 import ./lobby { code_of, gathered, names_in }
 import ./main { play }
+import ./caves
 
 with scenarios, test_tabs
 
@@ -68,5 +69,23 @@ test "the host fills the cave, removes a friend and closes it" {
     host.click("Close the cave")
     host.click("Close it")
     expect host.is_visible("You aren't in a cave right now")
+  })
+}
+
+test "the game doesn't start if a stranger takes a seat while the host's press is on its way" {
+  play(() => {
+    (ann, bo, eve) = (joined("ann"), joined("bo"), joined("eve"))
+    id = gathered(ann, [bo])
+    (host, code) = (ann.open_tab("/caves/{id}"), code_of(ann, id))
+    host.set_network(:late_request(2s))
+    host.click("Start the game")
+    _ = eve.send(Server.lobby.join(code))
+    wait(10s)
+    expect ann.send(Server.caves.one(id)).stage is :waiting(_)
+    expect host.has_text(css("body"), "The players have changed")
+
+    host.set_network(:ok)
+    host.click("Start the game")
+    expect host.texts(css(".scores .seat-name")) == ["ann (you)", "bo", "eve"]
   })
 }
