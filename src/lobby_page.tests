@@ -2,7 +2,7 @@
 import test_tabs { css, open_tab }
 import server/scenarios { becomes_true, wait }
 import ./account { join_by_form, joined }
-import ./lobby { code_of, gathered, names_in }
+import ./lobby { code_of, gathered, names_in, player_at }
 import ./main { play }
 import ./caves
 
@@ -87,5 +87,38 @@ test "the game doesn't start if a stranger takes a seat while the host's press i
     host.set_network(:ok)
     host.click("Start the game")
     expect host.texts(css(".scores .seat-name")) == ["ann (you)", "bo", "eve"]
+  })
+}
+
+// What can happen to the seats behind the host's back. The last two are from their other device.
+type SeatChange = bo_joins | bo_leaves | cy_joins | cy_leaves | add_computer | remove_last
+type SeatChanges = List<SeatChange> where it.size <= 4
+
+test "a game starts exactly when its players are still those that the host was shown" (
+  changes: SeatChanges,
+) {
+  set_time_limit(2m)
+  play(() => {
+    (ann, bo, cy) = (joined("ann"), joined("bo"), joined("cy"))
+    id = gathered(ann, [copy bo])
+    ann.send(Server.lobby.add_computer(id))
+    host = ann.open_tab("/caves/{id}")
+    shown = host.texts(css(".seat-name"))
+    host.set_network(:late_request(3s))
+    host.click("Start the game")
+    for change in changes {
+      (code, last) = (code_of(ann, id), player_at(ann, id, names_in(ann, id).size - 1))
+      _ = match change {
+        :bo_joins => bo.post_call(Server.lobby.join(code))
+        :bo_leaves => bo.post_call(Server.lobby.leave(id))
+        :cy_joins => cy.post_call(Server.lobby.join(code))
+        :cy_leaves => cy.post_call(Server.lobby.leave(id))
+        :add_computer => ann.post_call(Server.lobby.add_computer(id))
+        :remove_last => ann.post_call(Server.lobby.remove(id, last))
+      }
+    }
+
+    wait(10s)
+    expect (ann.send(Server.caves.one(id)).stage is :playing(_)) == (names_in(ann, id) == shown)
   })
 }
