@@ -22,6 +22,7 @@ The brief leaves these open. Each has been decided as it says here.
 - A push is never made twice, or on a board that the player hasn't seen.
 - Until the game is over, the player whose turn it is has a move.
 - A person only gets a seat by asking for it, and never has two in one cave.
+- A game only starts with the players that its host was shown, in that order.
 - Once a game has started, its players stay the same, and it can't be deleted.
 
 ### Who may see and do what

@@ -3,7 +3,7 @@ import server/request_search
 import server/scenarios { TestClient, anonymous, wait }
 import server/two_worlds
 import ./account { joined, signed_in }
-import ./dealing { started }
+import ./dealing { started, starting }
 import ./lobby { gathered, player_at }
 import ./main { play }
 import ./people { id_of, invited }
@@ -91,6 +91,12 @@ fn use_caves(user: TestClient, friend: TestClient) {
   user.send(Server.lobby.leave(gathered(friend, [copy user])))
   _ = gathered(friend, [copy user])
   push_onto(user, started(user, [copy friend]), :cool)
+
+  // The search can't replay a start that names the friend, so this one has only a computer player.
+  practice = gathered(user, [])
+  user.send(Server.lobby.add_computer(practice))
+  user.send(starting(user, practice))
+  push_onto(user, practice, :cool)
 
   finished = started(user, [copy friend])
   for player in [copy user, copy friend] { player.send(Server.stand_in.set_away(finished, true)) }

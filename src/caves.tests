@@ -1,5 +1,5 @@
 // Runs generated actions on the server and on a plain model of NOTES.md, and compares the two.
-import calls { CallError }
+import calls { CallError, Seen }
 import server/scenarios { TestClient, kill, start }
 import ../share/player { Player }
 import ./account { joined, signed_in }
@@ -100,9 +100,10 @@ fn Model.send(self, person: Person, cave: ModelCave, request: Request) {
   match request {
     :leave => client.send(Server.lobby.leave(id))
     :add_computer => client.send(Server.lobby.add_computer(id))
-    :remove(seat) => client.send(Server.lobby.remove(id, @player(cave, seat)))
+    :remove(seat) =>
+      client.send(Server.lobby.remove(id, @players(cave)[picked(cave.names.size, seat)]))
     :close => client.send(Server.lobby.close(id))
-    :start => client.send(Server.dealing.start(id))
+    :start => client.send(Server.dealing.start(id, Seen.of(@players(cave))))
     :rematch => _ = client.send(Server.rematch.join(id))
   }
 }
@@ -111,9 +112,9 @@ fn Model.people_in(self, cave: ModelCave) -> List<TestClient> {
   Person.all.filter(it => cave.names.has(it.shown())).map(it => @clients[Int(it)])
 }
 
-fn Model.player(self, cave: ModelCave, seat: Pick) -> Player {
-  if cave.phase == :closed { return :computer(:pip) }
-  @people_in(cave)[0].send(Server.caves.one(cave.id)).seats[picked(cave.names.size, seat)].player
+fn Model.players(self, cave: ModelCave) -> List<Player> {
+  if cave.phase == :closed { return cave.names.map(_ => Player.computer(:pip)) }
+  @people_in(cave)[0].send(Server.caves.one(cave.id)).seats.map(seat => seat.player)
 }
 
 fn Model.ask(edit self, person: Person, index: Int, request: Request) {

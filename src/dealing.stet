@@ -1,36 +1,43 @@
 // Starting a game, which gives each cheese its secret.
-import calls
+import calls { Seen }
 import server/backend { After, Tx, User }
 import server/private_rows { Private }
 import ../share/cheese { BestAge, Variety, oldest_best, youngest_best }
 import ../share/game { Game, HandSize, PlayerCount, max_players }
+import ../share/player { Player }
 import ./access
 import ./cave { Play }
 import ./state { State }
 
 // The transaction can't draw random numbers, so this draws enough for the largest game. Each is
 // drawn by itself, so no hand or sale tells anything about another cheese.
-export mutation start(_user: User, id: Text) -> After<Deal, ()> {
+export mutation start(_user: User, id: Text, players: Seen<List<Player>>) -> After<Deal, ()> {
   // Each of the forty has a draw of its own, among all ten ages.
   claim before Random.below(choices) { choices == 10 }
   claim if succeeds {
     result.value.id == id
+      and result.value.players.value == players.value
       and result.value.best_ages.size == Random.below.calls.size == 40
       and every i, draw in Random.below.calls { draw.result == result.value.best_ages[i] - 3 }
   }
 
   best_ages = List.filled_by(max_players * Variety.all.size, _ => draw_best_age())
-  After(Deal { id, best_ages })
+  After(Deal { id, players, best_ages })
 }
 
 fn draw_best_age() -> BestAge {
   youngest_best + Random.below(oldest_best - youngest_best + 1)
 }
 
-data Deal { id: Text, best_ages: List<BestAge> }
+const players_changed = "The players have changed, so the game hasn't started. Check who is here."
+
+data Deal { id: Text, players: Seen<List<Player>>, best_ages: List<BestAge> }
 
 Deal is backend.Change {
   fn save(self, user: User, edit db: State, edit tx: Tx) {
+    // A game can't be undone, so it's only played by those whom the host saw, in that order.
+    claim if succeeds { db.caves.row(@id)?.players == @players.value }
+
     // No two cheeses share a draw, or one's best age would give away the other's.
     claim if succeeds {
       db.caves.row(@id) is some(started)
@@ -43,6 +50,7 @@ Deal is backend.Change {
 
     var cave = access.hosted(db, user, @id)
     cave.check_waiting()
+    @players.check_unchanged(cave.players, message: players_changed)
     players = PlayerCount.of(cave.players.size) else fail calls.invalid(
       "A game takes two players. Invite a friend, or add a computer player."
     )

@@ -6,13 +6,20 @@ import ./caves { Table }
 import ./lobby { code_of, friday, gathered, player_at }
 import ./main { play }
 import ./turns { best_ages_of }
+import ./rematch
 
 with scenarios
+
+// The call that starts a game with the players who are in the cave now.
+pub fn starting(viewer: TestClient, id: Str) -> calls.ExportCall<()> {
+  cave = viewer.send(Server.caves.mine()).first_where(it => it.id == id) else panic("not listed")
+  Server.dealing.start(id, Seen.of(cave.seats.map(seat => seat.player)))
+}
 
 // Returns the id of a cave whose game has begun. The host moves first.
 pub fn started(host: TestClient, guests: [TestClient], setup: Setup = friday) -> Text {
   id = gathered(host, guests, setup: setup)
-  host.send(Server.dealing.start(id))
+  host.send(starting(host, id))
   id
 }
 
@@ -25,12 +32,12 @@ test "only the host starts a game, with two players or more, and only once" {
   play(() => {
     (ann, bo) = (joined("ann"), joined("bo"))
     id = gathered(ann, [])
-    expect ann.send(Server.dealing.start(id)) fails e and e.message.contains("takes two players")
+    expect ann.send(starting(ann, id)) fails e and e.message.contains("takes two players")
     _ = bo.send(Server.lobby.join(code_of(ann, id)))
-    expect bo.send(Server.dealing.start(id)) fails e and e.kind is :forbidden
-    ann.send(Server.dealing.start(id))
+    expect bo.send(starting(ann, id)) fails e and e.kind is :forbidden
+    ann.send(starting(ann, id))
     dealt = table_of(ann, id)
-    expect ann.send(Server.dealing.start(id)) fails e and e.message.contains("already started")
+    expect ann.send(starting(ann, id)) fails e and e.message.contains("already started")
     expect table_of(ann, id) == dealt
   })
 }
@@ -78,7 +85,7 @@ test "the seats are fixed once the game has started" {
     (ann, bo) = (joined("ann"), joined("bo"))
     id = gathered(ann, [copy bo])
     code = code_of(ann, id)
-    ann.send(Server.dealing.start(id))
+    ann.send(starting(ann, id))
     expect joined("cy").send(Server.lobby.join(code)) fails e
       and e.message.contains("already started")
     expect bo.send(Server.lobby.join(code)) == id
@@ -99,11 +106,11 @@ test "a stranger or an admin can't tell whether a cave has started its game" {
     (ann, outsiders) = (joined("ann"), [joined("bo"), signed_in("admin"), anonymous()])
     id = ann.send(Server.lobby.open(friday))
     ann.send(Server.lobby.add_computer(id))
-    _ = worlds.secretly(
-      owner: ann,
-      outsiders: outsiders,
-      () => ann.post_call(Server.dealing.start(id)),
-    )
-    for outsider in outsiders { _ = outsider.post_call(Server.lobby.leave(id)) }
+    call = starting(ann, id)
+    _ = worlds.secretly(owner: ann, outsiders: outsiders, () => ann.post_call(call))
+    for outsider in outsiders {
+      _ = outsider.post_call(Server.lobby.leave(id))
+      _ = outsider.post_call(Server.rematch.join(id))
+    }
   })
 }

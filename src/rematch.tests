@@ -9,7 +9,7 @@ import ../share/rack { Load }
 import ../share/setup { Setup }
 import ./account { joined }
 import ./caves
-import ./dealing { started }
+import ./dealing { started, starting }
 import ./lobby { gathered, names_in, player_at }
 import ./main { play }
 import ./stand_in { played_out }
@@ -51,7 +51,7 @@ test "a rematch keeps the computer players, and doesn't let back in someone who 
     (ann, bo) = (joined("ann"), joined("bo"))
     id = gathered(ann, [copy bo])
     ann.send(Server.lobby.add_computer(id))
-    ann.send(Server.dealing.start(id))
+    ann.send(starting(ann, id))
     for player in [copy ann, copy bo] { player.send(Server.stand_in.set_away(id, true)) }
     wait(2m)
 
@@ -68,7 +68,7 @@ test "a rematch has the same settings, and needs room among a player's twenty ca
     setup = Setup { name: "Sunday", length: :classic, pace: :weekly }
     id = gathered(ann, [copy bo], setup: setup)
     ann.send(Server.lobby.add_computer(id))
-    ann.send(Server.dealing.start(id))
+    ann.send(starting(ann, id))
     _ = played_out([copy ann, copy bo], id)
 
     // The finished game doesn't count as one of Bo's twenty.

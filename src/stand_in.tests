@@ -4,7 +4,7 @@ import ../share/game { Game, Move }
 import ../share/setup { Pace, Setup }
 import ./account { joined }
 import ./caves { Table }
-import ./dealing { started, table_of }
+import ./dealing { started, starting, table_of }
 import ./hint { Hint }
 import ./lobby { friday, gathered }
 import ./main { play }
@@ -24,7 +24,7 @@ test "computer players take their turns, and then wait for the person" {
     ann = joined("ann")
     id = gathered(ann, [])
     for _ in 0..2 { ann.send(Server.lobby.add_computer(id)) }
-    ann.send(Server.dealing.start(id))
+    ann.send(starting(ann, id))
     push_onto(ann, id, :cool)
     wait(1m)
     expect automatic(ann, id) == [false, true, true]
@@ -147,7 +147,7 @@ test "a computer player goes by which of its cheeses are early and late, and by 
     ann = joined("ann")
     id = gathered(ann, [], setup: Setup { ..friday, length: :long })
     for _ in 0..2 { ann.send(Server.lobby.add_computer(id)) }
-    ann.send(Server.dealing.start(id))
+    ann.send(starting(ann, id))
     game = played_out([ann], id)
 
     var hints_have_mattered = false

@@ -67,7 +67,8 @@ def start_game(people):
     cave = host.call("lobby/open", setup={"name": "Largest", "length": "long", "pace": "daily"})
     for guest in people[1:]:
         guest.call("lobby/join", code=host.stage(cave)["waiting"])
-    host.call("dealing/start", id=cave)
+    seats = host.call("caves/one", id=cave)["seats"]
+    host.call("dealing/start", id=cave, players=[seat["player"] for seat in seats])
     return cave
 
 

@@ -1,4 +1,5 @@
 // The first screen has a person's caves, and the form that opens another.
+import calls { Seen }
 import icons { Icon }
 import router
 import ../../share/setup { Length, Pace, Setup }
@@ -52,7 +53,10 @@ action practice() {
 
   id = await Server.lobby.open(Setup { name: "Practice", length: :quick, pace: :daily })
   for _ in 0..2 { await Server.lobby.add_computer(id) }
-  await Server.dealing.start(id)
+  cave = await Server.caves.one(id)
+
+  // allow(unchecked-edit): nobody else has had this cave's invitation
+  await Server.dealing.start(id, Seen.of(cave.seats.map(seat => seat.player)))
   router.push("/caves/{id}")
 }
 

@@ -1,5 +1,6 @@
 // A cave before its game starts.
 import browser { window }
+import calls { Seen }
 import icons { Icon }
 import router
 import widgets/dialog
@@ -95,7 +96,14 @@ view InvitationCard(invitation: Str) {
 view HostButtons(cave: CaveView) {
   live is_alone = cave.seats.size < min_players
 
-  <button class="primary" disabled={@is_alone} on.click={await Server.dealing.start(cave.id)}>
+  // allow(unchecked-edit): the host is here to watch people arrive
+  live players = Seen.of(cave.seats.map(seat => seat.player))
+
+  <button
+    class="primary"
+    disabled={@is_alone}
+    on.click={await Server.dealing.start(cave.id, @players)}
+  >
     "Start the game"
   </button>
   if @is_alone {
