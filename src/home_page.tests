@@ -2,7 +2,7 @@ import test_tabs { css, open_tab }
 import server/scenarios { becomes_true, wait }
 import ../share/setup { Setup }
 import ./account { join_by_form, joined }
-import ./dealing { started }
+import ./dealing { started, table_of }
 import ./lobby { friday, gathered }
 import ./main { play }
 import ./results_page { play_on_warm, scores_on_warm }
@@ -85,5 +85,34 @@ test "a visitor can read the rules, and their example matches its picture"
     expect tab.is_visible("Next push sells Bo's Brie at age 9")
     expect tab.texts(css(".rack-mild .piece .sr-only"))
       == ["Bo's Stilton, age 2", "your Brie, age 6"]
+  })
+}
+
+// In each of two games, whoever's turn it is may push, or everyone may let the time run out.
+type Happening = push_in_first | push_in_second | time_runs_out
+type Happenings = List<Happening> where it.size <= 5
+
+test "every hidden tab's title says whether it's your turn, within twenty seconds" (
+  happenings: Happenings,
+) with scenarios, test_tabs {
+  set_time_limit(2m)
+  play(() => {
+    players = [joined("ann"), joined("bo")]
+    ids = List.filled_by(2, _ => started(players[0], players[1..], Setup { ..friday, pace: :live }))
+    tabs = ["/", "/caves/{ids[0]}", "/caves/{ids[1]}"].map(address => players[1].open_tab(address))
+    for tab in tabs { tab.hide() }
+    for happening in happenings {
+      if happening is :time_runs_out {
+        wait(2m)
+      } else {
+        id = ids[Int(happening)]
+        push_onto(players[table_of(players[0], id).game.seat_to_move()], id, :cool)
+      }
+
+      expect becomes_true(20s, () => {
+        is_bos = ids.map(id => table_of(players[0], id).game.seat_to_move() == 1)
+        tabs.map(tab => tab.title().starts_with("Your turn")) == [is_bos.has(true)] + is_bos
+      })
+    }
   })
 }
