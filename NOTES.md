@@ -41,6 +41,7 @@ The brief leaves these open. Each has been decided as it says here.
 - Equal scores share a place, and a shared first place counts as a win.
 - The computer takes two seconds over a turn. After an outage, it plays just the turn that's overdue, and the next player gets their full time.
 - A push that arrives after the time limit still counts if the computer hasn't moved yet.
+- A tab's title says when it's your turn. One that's in the background checks every ten seconds, or as often as its browser allows.
 - Nobody can be in more than 20 caves that are waiting or being played.
 - The host can't leave a cave, but can close it before the start.
 - Removing a person changes the cave's invitation, and the old one stops working for everyone.

@@ -8,10 +8,14 @@ import ./cave_screen
 import ./home_screen
 import ./how_to_play
 import ./join_screen
+import ./keep_up
 import ./people_screen
 import ./record_screen
 import ./reset_screens
 import ./welcome { Welcome }
+
+// By itself, this would leave a hidden tab behind.
+claim never uses Server.follow_changes except [keep_up.KeepUp]
 
 // The page's settings.
 const config = site.Config {}

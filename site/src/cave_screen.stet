@@ -1,6 +1,7 @@
 // One cave, from its lobby to its final scores.
 import ../../src/caves
 import ./game_table { GameTable }
+import ./keep_up { KeepUp }
 import ./layout { Shell }
 import ./results { Results }
 import ./waiting_room { WaitingRoom }
@@ -13,8 +14,7 @@ view CaveScreen(id: Text) at "/caves/{id}" in Shell {
     and not table.game.is_over()
     and table.game.seat_to_move() == @cave.my_seat
 
-  task live { await Server.follow_changes() }
-
+  <KeepUp/>
   <title>{@cave.setup.name}</title>
   if @is_my_turn { <title>"Your turn · {@cave.setup.name}"</title> }
   <hgroup class="cave-title">

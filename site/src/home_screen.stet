@@ -8,14 +8,14 @@ import ../../src/dealing
 import ../../src/lobby
 import ../../src/record
 import ./cave_cards { CaveCard, FinishedCard }
+import ./keep_up { KeepUp }
 import ./layout { Field, Shell }
 
 view HomeScreen() at "/" in Shell {
   live mine = await Server.caves.mine()
   live recent = await Server.record.recent()
 
-  task live { await Server.follow_changes() }
-
+  <KeepUp/>
   if @mine.any(cave => cave.status is :my_turn(_)) { <title>"Your turn · The Cheese Cave"</title> }
   <header>
     <h1>"Your caves"</h1>
