@@ -1,4 +1,40 @@
+import test_server { Server, TestRequest, TestResponse, event_stream }
+import test_tabs { css, open_tab, wait }
+
 test "the time that's left is given in a unit that suits it" {
   expect time_left(-5s) == "0:00" and time_left(65s) == "1:05" and time_left(10m) == "10 min"
   expect time_left(90m) == "1 h 30 min" and time_left(24h) == "24 h" and time_left(100h) == "4 days"
+}
+
+// In a scene, a tab shares the server's clock. This server's is `ahead` of the tab's, and has one
+// cave, where it's the reader's turn.
+data OtherClock { ahead: Duration, deadline: Moment }
+
+OtherClock is Server {
+  fn handle(self, request: TestRequest) -> TestResponse? {
+    setup = `{"name": "Friday", "length": "quick", "pace": "live"}`
+    status = "\{\"my_turn\": \"{@deadline}\"}"
+    body: Text = match request.path.cut('?').0 {
+      "/_calls/account/my_name" => `"ann"`
+      "/_calls/caves/mine" =>
+        "[\{\"id\": \"1\", \"setup\": {setup}, \"seats\": [], \"status\": {status}}]"
+      "/_calls/record/recent" => "[]"
+      else => return event_stream()
+    }
+
+    TestResponse { status: 200, body, headers: [("content-type", "application/json")] }
+  }
+}
+
+// What the page says ten seconds into a turn of two minutes.
+fn shown_when_server_is(ahead: Duration) -> List<Text> {
+  with Server = OtherClock { ahead, deadline: Clock.now() + ahead + 2m } {
+    tab = open_tab("/")
+    wait(10.5s)
+    tab.texts(css(".time-left"))
+  }
+}
+
+test "a device whose clock is slow doesn't promise time that the player hasn't got" with test_tabs {
+  expect shown_when_server_is(each(0s, 90s)) == ["1:50 left"]
 }
