@@ -38,3 +38,8 @@ fn shown_when_server_is(ahead: Duration) -> List<Text> {
 test "a device whose clock is slow doesn't promise time that the player hasn't got" with test_tabs {
   expect shown_when_server_is(each(0s, 90s)) == ["1:50 left"]
 }
+
+test "the time that's left is the server's, however wrong the device's clock is" (seconds: i32)
+    with test_tabs {
+  expect shown_when_server_is(1s * (Int(seconds) / 4)) == ["1:50 left"]
+}
