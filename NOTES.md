@@ -40,6 +40,7 @@ The brief leaves these open. Each has been decided as it says here.
 - A crate can only be pushed once the player's hand is empty, and onto a rack that still has a cheese. It earns nothing.
 - Equal scores share a place, and a shared first place counts as a win.
 - The computer takes two seconds over a turn. After an outage, it plays just the turn that's overdue, and the next player gets their full time.
+- The time that's shown for a turn goes by the server's clock, even if the device's is wrong.
 - A push that arrives after the time limit still counts if the computer hasn't moved yet.
 - A tab's title says when it's your turn. One that's in the background checks every ten seconds, or as often as its browser allows.
 - Nobody can be in more than 20 caves that are waiting or being played.

@@ -10,6 +10,7 @@ import ./people
 import ./record
 import ./rematch
 import ./reset
+import ./server_time
 import ./stand_in
 import ./state { database }
 import ./turns
@@ -31,6 +32,7 @@ pub fn add(edit router: backend.Router) {
   record.add_routes(edit router)
   rematch.add_routes(edit router)
   reset.add_routes(edit router)
+  server_time.add_routes(edit router)
   stand_in.add_routes(edit router)
   turns.add_routes(edit router)
   backend.add_sign_out(edit router, database)

@@ -1,4 +1,24 @@
 // How long is left for a turn.
+import ../../src/server_time
+
+// How far the server's clock is ahead of this device's.
+var server_lead = 0s
+
+action compare_clocks() {
+  skip if running
+
+  asked = Clock.now()
+
+  // The page already reports an outage, and the next turn asks again.
+  told = await Server.server_time.now() catch _ { return }
+  @server_lead = lead(asked, told, Clock.now())
+}
+
+// The server read its clock at some time between the question and the answer. This is the least
+// difference that explains what it said, so a slow reply doesn't move a clock that's right.
+fn lead(asked: Moment, told: Moment, answered: Moment) -> Duration {
+  if told > answered { told - answered } else { min(told - asked, 0s) }
+}
 
 pub view Countdown(deadline: Moment) {
   var now = Clock.now()
@@ -6,13 +26,14 @@ pub view Countdown(deadline: Moment) {
   task tick {
     restart on deadline
 
+    compare_clocks()
     loop {
       @now = Clock.now()
       await sleep(1s)
     }
   }
 
-  <span class="time-left" role="timer">"{time_left(deadline - @now)} left"</span>
+  <span class="time-left" role="timer">"{time_left(deadline - (@now + @server_lead))} left"</span>
 }
 
 fn time_left(time: Duration) -> Text {

@@ -6,6 +6,13 @@ test "the time that's left is given in a unit that suits it" {
   expect time_left(90m) == "1 h 30 min" and time_left(24h) == "24 h" and time_left(100h) == "4 days"
 }
 
+test "a slow reply doesn't move a clock that's right" {
+  asked = Clock.now()
+  expect lead(asked, asked + each(0s, 2s, 5s), asked + 5s) == 0s
+  expect lead(asked, asked + 95s, asked + 5s) == 90s
+    and lead(asked, asked - 90s, asked + 5s) == -90s
+}
+
 // In a scene, a tab shares the server's clock. This server's is `ahead` of the tab's, and has one
 // cave, where it's the reader's turn.
 data OtherClock { ahead: Duration, deadline: Moment }
@@ -19,6 +26,7 @@ OtherClock is Server {
       "/_calls/caves/mine" =>
         "[\{\"id\": \"1\", \"setup\": {setup}, \"seats\": [], \"status\": {status}}]"
       "/_calls/record/recent" => "[]"
+      "/_calls/server_time/now" => "\"{Clock.now() + @ahead}\""
       else => return event_stream()
     }
 
