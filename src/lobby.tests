@@ -2,7 +2,9 @@ import tasks
 import server/scenarios { TestClient, anonymous, kill, start }
 import ./account { joined, signed_in }
 import ./caves
+import ./dealing { starting }
 import ./main { play }
+import ./stand_in
 
 with scenarios
 
@@ -110,5 +112,19 @@ test "four friends race for the last two seats, and exactly two get one" {
       expect ann.send(Server.lobby.add_computer(id)) fails e and e.kind is :invalid
       expect names_in(ann, id).size == 5
     })
+  })
+}
+
+test "someone who left before the start can't use the invitation to see who is away" {
+  play(() => {
+    (ann, bo, cy) = (joined("ann"), joined("bo"), joined("cy"))
+    id = gathered(ann, [copy bo, copy cy])
+    code = code_of(cy, id)
+    cy.send(Server.lobby.leave(id))
+    ann.send(starting(ann, id))
+    before = cy.send(Server.lobby.preview(code))
+    bo.send(Server.stand_in.set_away(id, true))
+    expect cy.send(Server.lobby.preview(code)) == before
+    expect before.seats.map(seat => seat.name) == ["ann", "bo"]
   })
 }
