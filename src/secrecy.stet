@@ -5,7 +5,7 @@ import server/private_rows { Private }
 import ../share/cheese { BestAge }
 import ../share/game { Move }
 import ./access
-import ./cave { Cave }
+import ./cave { Cave, NextCave, Play }
 import ./caves
 import ./lobby
 import ./record
@@ -88,6 +88,25 @@ pub fn a_cave_is_hidden_from_strangers(edit db: State, user: User, id: Text) -> 
   before = outcome(() => caves.one(user, db, id))
   db.caves.remove(id)
   after = outcome(() => caves.one(user, db, id))
+  proof_only(identical(before, after))
+}
+
+// An invitation shows that a game has started, and nothing about how it's going.
+pub fn a_game_is_hidden_from_the_invited(
+  edit db: State,
+  user: User,
+  code: Text,
+  other_play: Play,
+  other_rematch: NextCave?,
+) -> ProofOnly<Bool> fails nothing {
+  claim result
+
+  (id, cave) = access.by_invitation(db, code) catch _ { return proof_only(true) }
+  if cave.play is none or other_play.game.players != cave.players.size { return proof_only(true) }
+
+  before = outcome(() => lobby.preview(user, db, code))
+  db.caves.put(id, Cave { ..cave, play: other_play, rematch: other_rematch })
+  after = outcome(() => lobby.preview(user, db, code))
   proof_only(identical(before, after))
 }
 
