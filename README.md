@@ -21,7 +21,7 @@ These hold for every input, given that Stet's store and its random numbers work 
 - **Turns.** The server accepts a push exactly when it's legal, comes from the player whose turn it is, and names the current turn. It saves that very move, so the same push can't be accepted twice. A push that the player didn't send is marked as the computer's.
 - **Time.** The computer never plays for a person who isn't away until their full 2 minutes, day or week has passed, by the server's clock. Only they can say that they're away, or back.
 - **Seats.** Only the host can start or close a cave, add a computer player or remove someone else. A game only starts if its players are those that the host's request lists. The host keeps the first seat. A person is only seated by their own request, and never twice. Joining by a code only works if it's the cave's current one.
-- **Strangers.** Asking to see a cave without a seat in it gets the same answer as for one that doesn't exist. A person's list of unfinished caves has none that they aren't in.
+- **Strangers.** Asking to see a cave without a seat in it gets the same answer as for one that doesn't exist. A person's list of unfinished caves has none that they aren't in. An invitation shows that a game has started, and nothing about how it's going.
 - **Secrets.** None of the five queries about caves depends on a best age that belongs to someone else, until a sale copies it into the game. Nor does a refused push. A turn changes its cave by no best age but that of the cheese which it sells.
 - **The computer's moves** don't depend on any person's best ages, even when it plays for them. A computer player's depend only on whether each of its own cheeses is best before 8.
 

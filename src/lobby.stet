@@ -54,7 +54,7 @@ export query preview(user: User, db: State, code: Text) -> Invitation {
   (id, cave) = access.by_invitation(db, code)
   Invitation {
     setup: cave.setup,
-    seats: seats.of(db, cave),
+    seats: seats.of(db, Cave { ..cave, play: none }),  // Who is away is for its players to know.
     my_cave: if cave.seat_of(user.id) is none { none } else { id },
     refusal: seating_refusal(cave),
   }
