@@ -1,4 +1,5 @@
 // Who can sit at a cave.
+import ./name { ShownName }
 
 // The computer's players are the mice that live there.
 pub table Mouse | title: Str {
@@ -11,7 +12,7 @@ pub table Mouse | title: Str {
 pub type Player = person(id: Text) | computer(Mouse)
 
 // A player, as the page shows them.
-pub data Seat { key player: Player, name: Text, is_host: Bool, is_away: Bool }
+pub data Seat { key player: Player, name: ShownName, is_host: Bool, is_away: Bool }
 
 // Whom a player's private rows belong to. No account has the computer's id.
 pub fn Player.owner_id(self) -> Text {

@@ -174,7 +174,7 @@ fn Model.check(self) {
     client = @clients[Int(person)]
     theirs = @caves.reversed().filter(cave => cave.names.has(person.shown()))
     expect client.send(Server.caves.mine())
-        .map(it => (it.id, it.seats.map(seat => seat.name), it.status is :gathering))
+        .map(it => (it.id, it.seats.map(seat => Text(seat.name)), it.status is :gathering))
       == theirs
         .filter(cave => cave.phase is :waiting | :playing)
         .map(cave => (cave.id, cave.names, cave.phase == :waiting))

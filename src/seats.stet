@@ -1,4 +1,5 @@
 // The players in a cave, as the page shows them.
+import ../share/name { ShownName }
 import ../share/player { Player, Seat }
 import ./account
 import ./cave { Cave }
@@ -13,7 +14,7 @@ pub fn of(db: State, cave: Cave) -> List<Seat> {
   })
 }
 
-fn name_of(db: State, player: Player) -> Text {
+fn name_of(db: State, player: Player) -> ShownName {
   match player {
     :person(id) => account.name_of(db, id)
     :computer(mouse) => mouse.title
