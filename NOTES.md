@@ -43,6 +43,7 @@ The brief leaves these open. Each has been decided as it says here.
 - The time that's shown for a turn goes by the server's clock, even if the device's is wrong.
 - A push that arrives after the time limit still counts if the computer hasn't moved yet.
 - A tab's title says when it's your turn. One that's in the background checks every ten seconds, or as often as its browser allows.
+- A person's name is shown without any invisible characters that would change the direction of the text after it.
 - Nobody can be in more than 20 caves that are waiting or being played.
 - The host can't leave a cave, but can close it before the start.
 - Removing a person changes the cave's invitation, and the old one stops working for everyone.

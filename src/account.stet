@@ -2,14 +2,14 @@
 import calls
 import server/backend { Password, Session, User }
 import ../share/joining { anyone_may_join }
-import ../share/name { ShownName }
+import ../share/name { ShownName, shown }
 import ./account_mail
 import ./roles { Role }
 import ./state { database, State }
 
 pub type UserName = state.UserName
 
-pub fn name_of(db: State, user_id: Str) -> ShownName { db.names.get(user_id) else "" }
+pub fn name_of(db: State, user_id: Str) -> ShownName { shown(db.names.get(user_id) else "") }
 
 export query my_name(user: User, db: State) -> Text { name_of(db, user.id) }
 
