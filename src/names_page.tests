@@ -17,3 +17,12 @@ test "a rival's name can't make the rest of a sentence read backwards" {
     expect tab.texts(css(".rack-warm .forecast")) == ["Next push sells Eve's Brie at age 3"]
   })
 }
+
+test "a phone still fits the game while it's waiting for someone with a long name" {
+  play(() => {
+    (eve, bo) = (joined_as("W".repeat(100)), joined("bo"))
+    tab = bo.open_tab("/caves/{started(eve, [copy bo])}")
+    tab.resize(390, 800)
+    expect not tab.overflows_horizontally(css("html"))
+  })
+}
