@@ -1,10 +1,12 @@
 // A person chooses their own name, and it's drawn on other people's screens.
 import test_tabs { css }
-import server/scenarios
-import ./account { joined, joined_as }
-import ./dealing { started }
+import server/scenarios { TestClient }
+import ../share/setup { Setup }
+import ./account { joined, joined_as, signed_in }
+import ./dealing { started, starting }
+import ./lobby { code_of, friday, gathered }
 import ./main { play }
-import ./turns { push_onto }
+import ./turns { play_to_end, push_onto }
 
 with scenarios, test_tabs
 
@@ -24,5 +26,40 @@ test "a phone still fits the game while it's waiting for someone with a long nam
     tab = bo.open_tab("/caves/{started(eve, [copy bo])}")
     tab.resize(390, 800)
     expect not tab.overflows_horizontally(css("html"))
+  })
+}
+
+fn expect_fits(viewer: TestClient, addresses: [Text]) {
+  for address in addresses {
+    tab = viewer.open_tab(address)
+    for width in [320, 1280] {
+      tab.resize(width, 800)
+      expect not tab.overflows_horizontally(css("html"))
+    }
+
+    tab.close()
+  }
+}
+
+test "every screen fits, at each stage of a game, with the longest names there can be" {
+  set_time_limit(3m)
+  play(() => {
+    (eve, bo) = (joined_as("W".repeat(100)), joined("bo"))
+    id = gathered(eve, [], setup: Setup { ..friday, name: "W".repeat(40) })
+    expect_fits(bo, ["/join/{code_of(eve, id)}"])
+    _ = bo.send(Server.lobby.join(code_of(eve, id)))
+    screens: [Text] = ["/", "/caves/{id}"]
+    for viewer in [copy eve, copy bo] { expect_fits(viewer, screens) }
+
+    eve.send(starting(eve, id))
+    for turn in 0..4 {
+      push_onto(if turn % 2 == 0 { eve } else { bo }, id, :warm)
+    }
+
+    for viewer in [copy eve, copy bo] { expect_fits(viewer, screens) }
+
+    play_to_end([copy eve, copy bo], id)
+    expect_fits(bo, screens + ["/record"])
+    expect_fits(signed_in("admin"), ["/people"])
   })
 }
