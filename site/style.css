@@ -14,6 +14,7 @@
 
 .brand { font-family: var(--font-heading); font-size: 1.2rem }
 .account { display: flex; gap: 0.5rem; align-items: center; color: inherit; text-decoration: none }
+.account .wide-only { max-width: 12rem; overflow: hidden; text-overflow: ellipsis; white-space: nowrap }
 .short-form { max-width: 28rem }
 
 .sign-in { width: 100%; max-width: 24rem; margin-inline: auto }

@@ -12,3 +12,4 @@ a::after { content: ""; position: absolute; inset: 0 }
 .tokens { font-size: 0.85rem; white-space: nowrap }
 .tokens > :global(*) { margin-inline-start: 0.2rem; vertical-align: middle }
 .state { display: grid; gap: 0.15rem; justify-items: end; min-width: 7.5rem; max-width: 100% }
+.state .badge { white-space: normal; overflow-wrap: anywhere }

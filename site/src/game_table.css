@@ -9,7 +9,7 @@
   background: var(--muted);
 }
 
-.prompt p { margin: 0; font-weight: 600 }
+.prompt p { margin: 0; font-weight: 600; overflow-wrap: anywhere }
 .prompt .row { font-variant-numeric: tabular-nums }
 .prompt.my-turn { background: var(--gold); color: var(--rind) }
 
