@@ -1,6 +1,6 @@
 // A person chooses their own name, and it's drawn on other people's screens.
 import test_tabs { css }
-import server/scenarios { TestClient }
+import server/scenarios { TestClient, wait }
 import ../share/setup { Setup }
 import ./account { joined, joined_as, signed_in }
 import ./dealing { started, starting }
@@ -61,5 +61,18 @@ test "every screen fits, at each stage of a game, with the longest names there c
     play_to_end([copy eve, copy bo], id)
     expect_fits(bo, screens + ["/record"])
     expect_fits(signed_in("admin"), ["/people"])
+  })
+}
+
+test "a name that reads from right to left doesn't split the time that follows it" {
+  play(() => {
+    (eve, bo, cy) = (joined_as("דנה"), joined("bo"), joined("cy"))
+    for rival in [eve, cy] {
+      play_to_end([copy bo, copy rival], started(bo, [copy rival]))
+    }
+
+    wait(5m)
+    [after_cy, after_eve] = bo.open_tab("/").bounding_boxes(css(".finished time")) else never
+    expect (after_eve.width - after_cy.width).abs() < 1.0
   })
 }
