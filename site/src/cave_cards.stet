@@ -33,7 +33,7 @@ pub view FinishedCard(outcome: Outcome) {
     <div>
       <h3><a href="/caves/{outcome.id}">{outcome.name}</a></h3>
       <p class="muted">
-        "Against {outcome.rivals.join(", ")} · "
+        "Against " <bdi>{outcome.rivals.join(", ")}</bdi> " · "
         <RelativeTime at={outcome.ended} is_past={true}/>
       </p>
     </div>
