@@ -114,3 +114,16 @@ fn has_host_first(saved: Cave?) -> Bool {
   cave = saved else return true
   cave.players.first() == :person(cave.host_id)
 }
+
+// A finished game is kept for good, so one person mustn't be able to add them without end.
+pub const max_games_a_day = 500
+
+pub fn has_played_enough(db: State, person_id: Str, time: Moment) -> Bool {
+  today = db.caves.all_by(it => it.finished).under(person_id).after((person_id, time - 24h))
+  today.count() >= max_games_a_day
+}
+
+pub fn opens_within_limit(db: State, was: Cave?, now: Cave?, time: Moment) -> Bool {
+  (none, some(opened)) = (was, now) else return true
+  not has_played_enough(db, opened.host_id, time)
+}

@@ -129,6 +129,13 @@ pub State is saved_state.Stored {
     kept_host_first = tx.keeps_rule("the host keeps the first seat", host_first)
     proved require kept_host_first
 
+    within_limit = caves.all_changes(
+      before.caves,
+      (_, was, now) => cave_rules.opens_within_limit(before, was, now, tx.now),
+    )
+    kept_within_limit = tx.keeps_rule("nobody opens a cave after 500 games in a day", within_limit)
+    proved require kept_within_limit
+
     ages_are_fixed = best_ages.all_old_rows(before.best_ages, _ => false)
     kept_ages_are_fixed = tx.keeps_rule("a best age never changes", ages_are_fixed)
     proved require kept_ages_are_fixed

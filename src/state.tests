@@ -202,3 +202,22 @@ test "the host keeps the first seat" {
   expect broken_by_saving("ann", lobby, seating(["bo"])).contains("first seat")
   expect broken_by_saving("bo", lobby, seating(["bo", "ann"])).contains("first seat")
 }
+
+test "nobody opens a cave after 500 games in a day, and only their own from that day count" {
+  var db = State {}
+  ended = playing(pushed(11))
+  expect ended.is_finished()
+  for number in 0..500 {
+    db.caves.insert("{number}", Cave { ..ended, invitation: "{number}" })
+    if number == 498 { expect broken_by_opening("ann", db, began) == "" }
+  }
+
+  expect broken_by_opening(each("ann", "bo"), db, began + 24h - 1ms).contains("500 games")
+  expect broken_by_opening("ann", db, began + 24h) == ""
+  expect broken_by_opening(each("al", "cy"), db, began) == ""
+}
+
+fn broken_by_opening(host_id: Str, before: State, at: Moment) -> Text {
+  opened = Cave { ..seating([host_id]), host_id }
+  broken_by(host_id, before, at: at, db => db.caves.insert("new", opened))
+}
