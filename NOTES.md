@@ -45,6 +45,7 @@ The brief leaves these open. Each has been decided as it says here.
 - A tab's title says when it's your turn. One that's in the background checks every ten seconds, or as often as its browser allows.
 - A person's name is shown without any invisible characters that would change the direction of the text after it.
 - Nobody can be in more than 20 caves that are waiting or being played.
+- Someone who has finished 500 games in the last 24 hours can't open a cave or host a rematch, but can join one.
 - The host can't leave a cave, but can close it before the start.
 - Removing a person changes the cave's invitation, and the old one stops working for everyone.
 - The first player to ask for a rematch hosts it, with the same settings and computer players. Others who ask join it, unless it has started, closed or had a person removed. They then open one of their own.

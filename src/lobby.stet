@@ -5,11 +5,13 @@ import ../share/player { Mouse, Player, Seat }
 import ../share/setup { Setup }
 import ./access
 import ./cave { Cave, already_started }
+import ./cave_rules { max_games_a_day }
 import ./invitation
 import ./seats
 import ./state { State }
 
-// This keeps one person from filling the server, and their list short enough to read.
+// This keeps a person's list short enough to read. With `max_games_a_day`, it limits how fast they
+// can fill the server.
 const max_unfinished = 20
 
 fn check_may_take_seat(db: State, user: User) {
@@ -41,6 +43,10 @@ pub fn open_cave(
   computers: [Player],
 ) -> Text {
   check_may_take_seat(db, host)
+  if cave_rules.has_played_enough(db, host.id, tx.now) {
+    fail calls.invalid("You've played {max_games_a_day} games in a day. Open another tomorrow.")
+  }
+
   id = tx.new_id()
   players = [Player.person(host.id)] + computers
   db.caves.insert(id, Cave { setup, host_id: host.id, invitation: code, players })
