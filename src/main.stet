@@ -32,6 +32,9 @@ claim never uses private_rows.read_as except [
   access.hints_for_mover,
 ]
 
+// An index can read a row with no Reader, and any query can search an index.
+claim never uses private_rows.Private.read_for_index
+
 // Otherwise code could guess at a best age, by comparing its row with one that it has made up.
 claim never uses private_rows.Private.new except [dealing.Deal.save, cave_rules.sells_as_dealt]
 claim never uses cave_rules.sells_as_dealt except [state.State.rules]
@@ -42,6 +45,10 @@ claim never uses access.own_secret except [caves.one]
 claim never uses turns.play_turn except [turns.push, stand_in.play_due_turn]
 claim never uses access.best_age_for_sale except [turns.play_turn]
 claim never uses access.hints_for_mover except [stand_in.play_due_turn]
+
+// Otherwise code could play a turn on a copy of the data, and read the sale without making it.
+claim never uses turns.push except [turns.add_routes]
+claim never uses stand_in.play_due_turn except [stand_in.play_due_turns]
 
 fn main() {
   system.private_file_modes()  // so that this machine's other users can't read what it saves
