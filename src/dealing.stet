@@ -6,8 +6,8 @@ import ../share/cheese { BestAge, Variety, oldest_best, youngest_best }
 import ../share/game { Game, HandSize, PlayerCount, max_players }
 import ../share/player { Player }
 import ./access
-import ./cave { Play }
-import ./state { State }
+import ./cave { Cave, Play }
+import ./state { CheeseKey, State }
 
 // The transaction can't draw random numbers, so this draws enough for the largest game. Each is
 // drawn by itself, so no hand or sale tells anything about another cheese.
@@ -47,6 +47,25 @@ Deal is backend.Change {
             == Private(started.players[cheese.seat].owner_id(), @best_ages[index])
         }
     }
+
+    // The draws go nowhere else. A copy of one, in the cave or in a rival's row, wouldn't be
+    // secret.
+    claim if succeeds {
+      (old db).caves.row(@id) is some(was)
+        and db.caves.row(@id) is some(started)
+        and started == Cave { ..was, play: started.play }
+        and every key: CheeseKey {
+          db.best_ages.row(key) == (old db).best_ages.row(key)
+            or (started.play is some(play)
+              and any cheese in play.game.in_hand { key == state.key_of(@id, cheese) })
+        }
+    }
+
+    claim every other: Text {
+      other == @id or db.caves.row(other) == (old db).caves.row(other)
+    }
+
+    claim identical(db.names, (old db).names)
 
     var cave = access.hosted(db, user, @id)
     cave.check_waiting()

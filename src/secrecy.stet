@@ -136,7 +136,8 @@ pub fn hidden_in_refused_pushes(
   proof_only(identical(first, second))
 }
 
-// A turn changes its cave in the same way whatever the best age of any cheese but the one it sells.
+// A turn leaves every cave and name the same, whatever the best age of any cheese that it doesn't
+// sell.
 pub fn a_turn_reveals_only_its_sale(
   db: State,
   now: Moment,
@@ -145,6 +146,7 @@ pub fn a_turn_reveals_only_its_sale(
   move: Move,
   is_automatic: Bool,
   swap: Swap,
+  any_id: Text,
 ) -> ProofOnly<Bool> fails nothing {
   claim result
 
@@ -162,7 +164,9 @@ pub fn a_turn_reveals_only_its_sale(
   // allow(lost-edit): these copies are only compared
   turns.play_turn(edit one, now, id, cave, move, is_automatic)
   turns.play_turn(edit other, now, id, cave, move, is_automatic)
-  proof_only(identical(one.caves.get(id), other.caves.get(id)))
+  proof_only(
+    identical(one.caves.get(any_id), other.caves.get(any_id)) and identical(one.names, other.names)
+  )
 }
 
 // The computer makes the same move whether a cheese is best at one age or at another. The only
