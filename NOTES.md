@@ -6,7 +6,9 @@ The brief leaves these open. Each has been decided as it says here.
 - **How does a game end, if a cheese can only leave by being pushed?** Once the hands are empty, the players go on taking turns, and push empty crates until the last cheese is sold. So every cheese is scored, and none is taken off a rack in any other way.
 - **Who picks a cheese's best age?** The server draws each one at random, from 3 to 12. A cheese's name says nothing about it, and nor do the other cheeses.
 - **What if a friend stops playing?** Each turn has a time limit, which the host picks. When it runs out, the computer plays that one turn for them.
-- **How much may the computer know, when its moves give away whatever it knows?** Secrecy comes before strength. When it plays for a person, it isn't told their best ages, which costs them about eight points in fifty if it plays their whole game. A computer player is told only whether each of its own cheeses is early (3 to 7) or late (8 to 12), which costs it about one. A rival can work that much out from its moves, as they might guess from a person's. With no hints at all, it would be a far weaker opponent.
+- **How much may the computer know, when its moves give away whatever it knows?** Secrecy comes before strength. When it plays for a person, it isn't told their best ages, which costs them about eight points in fifty if it plays their whole game. A computer player is told only whether each of its own cheeses is early (3 to 7) or late (8 to 12), which costs it about one. A rival can work that much out from its moves, and not only now and then: in a trial, a script knew it for 359 of 360 cheeses before they were sold. With no hints at all, it would be a far weaker opponent.
+- **Should the host always go first?** They do, and it's the worst seat. In games between computer players, the first seat averages two to six points in forty-five fewer than the last. The alternative is to draw the order at the start.
+- **How long is a finished game kept?** For good, so that records and replays are whole. To keep one account from filling the server, it can't open a cave after 500 games in a day. Many accounts together still could. The alternatives are to drop old games, or to let people join only by invitation.
 
 ## Rules that must always hold
 
@@ -35,7 +37,7 @@ The brief leaves these open. Each has been decided as it says here.
 ## Other rules
 - A cave seats two to five players. Each rack holds one more piece than there are players.
 - A hand has 4, 6 or 8 cheeses, all dealt at the start. A turn's limit is 2 minutes, 1 day or 1 week.
-- Turns go in the order that the players joined, with the host first. In games between computer players, the first seat averages about two points in forty-five fewer than the last.
+- Turns go in the order that the players joined, with the host first.
 - A cheese that's sold by a round's last push is sold before that round's ageing.
 - A crate can only be pushed once the player's hand is empty, and onto a rack that still has a cheese. It earns nothing.
 - Equal scores share a place, and a shared first place counts as a win.
@@ -48,4 +50,4 @@ The brief leaves these open. Each has been decided as it says here.
 - Someone who has finished 500 games in the last 24 hours can't open a cave or host a rematch, but can join one.
 - The host can't leave a cave, but can close it before the start.
 - Removing a person changes the cave's invitation, and the old one stops working for everyone.
-- The first player to ask for a rematch hosts it, with the same settings and computer players. Others who ask join it, unless it has started, closed or had a person removed. They then open one of their own.
+- The first player to ask for a rematch hosts it, with the same settings and computer players. Others who ask join it, unless it has started, closed or had a person removed. They then open one of their own. While it's full, they're refused.

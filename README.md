@@ -14,21 +14,22 @@ Create an account with any address. `stet run` prints the code that it would mai
 These hold for every input, given that Stet's store and its random numbers work as they say. They're about calls that return, so that no request crashes is only tested.
 
 - **Scoring.** A sale earns ten points minus the difference between the two ages, and never less than zero. A player's score is the sum of their own cheeses' sales, whoever pushed them out. Places and standings follow the scores, and a person's record has their own score and place.
-- **The deal.** Each player gets a hand of the chosen size. Each cheese's best age is a random draw of its own, from 3 to 12, and is saved as its player's.
+- **The deal.** Each player gets a hand of the chosen size. Each cheese's best age is a random draw of its own, from 3 to 12, and is saved as its player's. The deal saves no other copy of it.
 - **A push** puts its piece on the near end of one rack, and drops the farthest only if that rack was full. The racks age by one, two and three steps when a round ends, and at no other time. No cheese is lost, copied or sold twice. A player can push any cheese in their hand onto any rack, and no other cheese. A crate needs an empty hand, and a rack that has a cheese.
 - **A game ends.** Until the last cheese is sold, the player whose turn it is has a move, and each push brings the end nearer.
 - **Every saved change,** including any that's added later, leaves a started game as it was or moves it on by one legal push. A sale uses the best age that was dealt, and a best age never changes. A started game keeps its players and can't be deleted.
 - **Turns.** The server accepts a push exactly when it's legal, comes from the player whose turn it is, and names the current turn. It saves that very move, so the same push can't be accepted twice. A push that the player didn't send is marked as the computer's.
 - **Time.** The computer never plays for a person who isn't away until their full 2 minutes, day or week has passed, by the server's clock. Only they can say that they're away, or back.
 - **Seats.** Only the host can start or close a cave, add a computer player or remove someone else. A game only starts if its players are those that the host's request lists. The host keeps the first seat. A person is only seated by their own request, and never twice. Joining by a code only works if it's the cave's current one.
+- **A day's games.** No cave is opened by someone who is found to have finished 500 games in the last 24 hours. Counting them is only tested.
 - **Strangers.** Asking to see a cave without a seat in it gets the same answer as for one that doesn't exist. A person's list of unfinished caves has none that they aren't in. An invitation shows that a game has started, and nothing about how it's going.
-- **Secrets.** None of the five queries about caves depends on a best age that belongs to someone else, until a sale copies it into the game. Nor does a refused push. A turn changes its cave by no best age but that of the cheese which it sells.
+- **Secrets.** None of the five queries about caves depends on a best age that belongs to someone else, until a sale copies it into the game. Nor does a refused push. What a turn saves in any cave depends on no best age but that of the cheese which it sells.
 - **The computer's moves** don't depend on any person's best ages, even when it plays for them. A computer player's depend only on whether each of its own cheeses is best before 8.
 
 ### Where the proofs stop
 - **A rival can work out whether a computer player's cheese is early (3 to 7) or late (8 to 12),** but no more than that. A person's own moves can hint at their best ages too.
-- The proofs about secrets say nothing of how long a reply takes, and whoever can read the server's data folder can read every best age.
-- They cover the queries above, pushes and the computer's turns. The compiler stops any other code from reading a best age, or comparing one with a guess. Such code could still compare two saved ones, so give a new query its own proof.
+- The proofs about secrets say nothing of how long a reply takes or how large it looks on the network, and whoever can read the server's data folder can read every best age.
+- They cover the queries above, pushes and the computer's turns. The compiler stops other code from reading a best age, indexing it, comparing it with a guess, or trying out a turn on a copy of the data. It would still let code compare two saved ones, and let a new export in src/turns.stet try out a push. So give a new export its own proof.
 - The rules about saved changes are also checked on every change. They don't cover rows that another release saved.
 - Nothing is proved about the page.
 
@@ -38,8 +39,8 @@ These hold for every input, given that Stet's store and its random numbers work 
 - How invitations and rematches work, what each refusal in the lobby is, and the limit of 20 caves. src/caves.tests compares the server with a plain model, on generated actions.
 - That an invitation can't be guessed, and that the other routes show a stranger or an admin nothing of a cave.
 - Races, lost replies and crashes, including a push that races the computer. Two searches send generated requests, and one of them plays on to a rematch. Neither gets to set a password by a mailed link, or to withdraw an invitation to the site, so those have only plain tests.
-- Accounts, and everything that the page shows and sends, including which turn it says that the player saw.
-- test/largest_game.py plays a five-player game through the built server, and checks each sale.
+- Accounts, and everything that the page shows and sends, including which turn and which players it says that the person saw. That covers a hidden tab's title, a device whose clock is wrong, and names that are long or read from right to left. That a shown name has no direction controls is also checked on every call.
+- test/largest_game.py plays a five-player game through the built server, and checks each sale. test/busiest_day.py plays 500 games in a row.
 
 ## Where things are
 - share/ has the game itself, in game.stet, rack.stet and cheese.stet. The server and the page both use it. progress.stet has the proofs that a game ends.
@@ -55,5 +56,6 @@ For a hosting service, run `stet release --verify --target x86_64-linux-gnu` and
 - HOST=0.0.0.0 serves other machines, and PORT is 8080 by default. HOSTS lists the names that people call it by, separated by commas, such as notes.example.com or a router's nas.lan or nas.fritz.box. The server refuses any other, apart from an address or a local name such as localhost.
 - STET_BEHIND_PROXY=https says that a proxy in front of it handles TLS. With no proxy, as on a local network, set it to `none`. Passwords and cookies then travel unencrypted.
 - DATA is the folder that it saves in, which has to be on a disk that lasts. After the first start, set DATA_THERE=1, so that it won't start empty if that disk is missing. Back it up with `out/backup --from FOLDER --to NEW_FOLDER`, and never with cp.
+- Finished games are kept in memory for good, at a few KB each. An account can add about 500 a day, and anyone can create one, so watch the memory that it uses. Near STET_MEMORY, the server refuses changes that add data.
 - ADMIN_EMAIL and ADMIN_PASSWORD add an admin. Use an address that's yours, since its mail can reset the password. If no admin can sign in, a new address adds another.
 - SMTP is the mail relay's HOST:PORT, and SMTP_LOGIN is user:password@HOST if it needs a login. MAIL_FROM is the sender's address, and SITE_URL is where a mail's links lead.
