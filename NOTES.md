@@ -7,7 +7,7 @@ The brief leaves these open. Each has been decided as it says here.
 - **Who picks a cheese's best age?** The server draws each one at random, from 3 to 12. A cheese's name says nothing about it, and nor do the other cheeses.
 - **What if a friend stops playing?** Each turn has a time limit, which the host picks. When it runs out, the computer plays that one turn for them.
 - **How much may the computer know, when its moves give away whatever it knows?** Secrecy comes before strength. When it plays for a person, it isn't told their best ages, which costs them about eight points in fifty if it plays their whole game. A computer player is told only whether each of its own cheeses is early (3 to 7) or late (8 to 12), which costs it about one. A rival can work that much out from its moves, and not only now and then: in a trial, a script knew it for 359 of 360 cheeses before they were sold. With no hints at all, it would be a far weaker opponent.
-- **Should the host always go first?** They do, and it's the worst seat. In games between computer players, the first seat averages two to six points in forty-five fewer than the last. The alternative is to draw the order at the start.
+- **Should the host always go first?** They do, and it's the worst seat. In games between computer players, the first seat averages fewer points than the last: about one in forty-five with two players, six with three, and two with five. The alternative is to draw the order at the start.
 - **How long is a finished game kept?** For good, so that records and replays are whole. To keep one account from filling the server, it can't open a cave after 500 games in a day. Many accounts together still could. The alternatives are to drop old games, or to let people join only by invitation.
 
 ## Rules that must always hold
