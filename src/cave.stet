@@ -14,7 +14,8 @@ pub data Play { game: Game, turn_began: Moment, away: List<Int> = [] }
 // A rematch, with the invitation that it had when it was opened.
 pub data NextCave { id: Text, invitation: Text }
 
-// `players` is in the order of their turns, and `play` is none until the game starts.
+// Until the game starts, `play` is none and `players` is in the order that they joined. From then
+// on it's in the order of their turns.
 pub data Cave {
   setup: Setup,
   host_id: Text,

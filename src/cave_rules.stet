@@ -66,6 +66,17 @@ pub fn sells_as_dealt(db: State, id: Str, was: Cave?, now: Cave?) -> Bool {
   dealt == Private(dealt.owner, sale.best_age)
 }
 
+pub fn starts_with_its_players(was: Cave?, now: Cave?) -> Bool {
+  (some(before), some(after)) = (was, now) else return true
+  not is_start(was, now)
+    or (after.players.size == before.players.size
+      and before.players.all(player => after.players.has(player)))
+}
+
+fn is_start(was: Cave?, now: Cave?) -> Bool {
+  was is some(waiting) and waiting.play is none and now?.play is not none
+}
+
 pub fn keeps_its_players(was: Cave?, now: Cave?) -> Bool {
   was?.play is none or (now?.players == was?.players and now?.setup == was?.setup)
 }
@@ -107,7 +118,7 @@ pub fn seats_fairly(was: Cave?, now: Cave?, user_id: Str) -> Bool {
 }
 
 pub fn keeps_host_first(was: Cave?, now: Cave?) -> Bool {
-  has_host_first(now) or not has_host_first(was)
+  has_host_first(now) or not has_host_first(was) or is_start(was, now)
 }
 
 fn has_host_first(saved: Cave?) -> Bool {

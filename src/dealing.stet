@@ -1,4 +1,4 @@
-// Starting a game, which gives each cheese its secret.
+// Starting a game, which draws the order of play and gives each cheese its secret.
 import calls { Seen }
 import server/backend { After, Tx, User }
 import server/private_rows { Private }
@@ -7,22 +7,29 @@ import ../share/game { Game, HandSize, PlayerCount, max_players }
 import ../share/player { Player }
 import ./access
 import ./cave { Cave, Play }
+import ./order
 import ./state { CheeseKey, State }
 
 // The transaction can't draw random numbers, so this draws enough for the largest game. Each is
-// drawn by itself, so no hand or sale tells anything about another cheese.
+// drawn by itself, so no hand, sale or order of play tells anything about another cheese.
 export mutation start(_user: User, id: Text, players: Seen<List<Player>>) -> After<Deal, ()> {
-  // Each of the forty has a draw of its own, among all ten ages.
-  claim before Random.below(choices) { choices == 10 }
+  // Each of the forty cheeses has a draw of its own, among all ten ages. The last is for the order.
   claim if succeeds {
     result.value.id == id
       and result.value.players.value == players.value
-      and result.value.best_ages.size == Random.below.calls.size == 40
-      and every i, draw in Random.below.calls { draw.result == result.value.best_ages[i] - 3 }
+      and result.value.best_ages.size == 40
+      and Random.below.calls.size == 41
+      and every i, draw in Random.below.calls {
+        if i < 40 {
+          draw.args.n == 10 and draw.result == result.value.best_ages[i] - 3
+        } else {
+          draw.args.n == 120 and draw.result == result.value.order_draw
+        }
+      }
   }
 
   best_ages = List.filled_by(max_players * Variety.all.size, _ => draw_best_age())
-  After(Deal { id, players, best_ages })
+  After(Deal { id, players, best_ages, order_draw: Random.below(order.draw_count) })
 }
 
 fn draw_best_age() -> BestAge {
@@ -31,12 +38,24 @@ fn draw_best_age() -> BestAge {
 
 const players_changed = "The players have changed, so the game hasn't started. Check who is here."
 
-data Deal { id: Text, players: Seen<List<Player>>, best_ages: List<BestAge> }
+data Deal {
+  id: Text,
+  players: Seen<List<Player>>,
+  best_ages: List<BestAge>,
+  order_draw: order.Draw,
+}
 
 Deal is backend.Change {
   fn save(self, user: User, edit db: State, edit tx: Tx) {
-    // A game can't be undone, so it's only played by those whom the host saw, in that order.
-    claim if succeeds { db.caves.row(@id)?.players == @players.value }
+    // A game can't be undone, so it's only played by those whom the host saw, each once.
+    claim if succeeds {
+      db.caves.row(@id) is some(started) and is_permutation(started.players, @players.value)
+    }
+
+    // Their order comes from its own draw, and from no best age.
+    claim if succeeds {
+      db.caves.row(@id)?.players == order.drawn(@players.value, @order_draw)
+    }
 
     // No two cheeses share a draw, or one's best age would give away the other's.
     claim if succeeds {
@@ -53,7 +72,7 @@ Deal is backend.Change {
     claim if succeeds {
       (old db).caves.row(@id) is some(was)
         and db.caves.row(@id) is some(started)
-        and started == Cave { ..was, play: started.play }
+        and started == Cave { ..was, players: started.players, play: started.play }
         and every key: CheeseKey {
           db.best_ages.row(key) == (old db).best_ages.row(key)
             or (started.play is some(play)
@@ -74,6 +93,8 @@ Deal is backend.Change {
       "A game takes two players. Invite a friend, or add a computer player."
     )
 
+    // Everything in a game goes by seat, so the players take their seats before the deal.
+    cave.players = order.drawn(cave.players, @order_draw)
     game = Game(players, cave.setup.length.hand_size)
     for index, cheese in game.in_hand {
       owner = cave.players[cheese.seat].owner_id()

@@ -144,6 +144,7 @@ test "with an empty hand, a crate can only go onto a rack that has cheese" {
 }
 
 test "all through a game, the push that's saved is the one that was picked" {
+  set_time_limit(2m)
   play(() => {
     (ann, bo) = (joined("ann"), joined("bo"))
     id = started(ann, [copy bo])

@@ -17,3 +17,20 @@ test "every order of the players comes from the same number of draws" {
   orders = [2, 6, 24, 120][players.size - 2]
   expect times.size == orders and times.all((_, count) => count * orders == draw_count)
 }
+
+// Random numbers for a test that chooses the order of play. All the others are left to chance.
+pub data FixedOrder { draw: Draw }
+
+pub FixedOrder is Random {
+  fn below(self, n: Int) -> Int {
+    if n == draw_count { @draw } else { Random.below(n) }
+  }
+
+  fn bytes(self, n: Int) -> List<u8> { Random.bytes(n) }
+}
+
+pub const as_joined: Draw = 0
+pub const guest_first: Draw = 1
+
+expect drawn(everyone, as_joined) == everyone
+expect drawn(everyone[..2], guest_first) == everyone[..2].reversed()

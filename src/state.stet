@@ -102,9 +102,15 @@ pub State is saved_state.Stored {
     kept_as_dealt = tx.keeps_rule("a sale is scored by the best age that was dealt", as_dealt)
     proved require kept_as_dealt
 
+    all_drawn =
+      caves.all_changes(before.caves, (_, was, now) => cave_rules.starts_with_its_players(was, now))
+    kept_all_drawn = tx.keeps_rule("a game starts with the players who were waiting", all_drawn)
+    proved require kept_all_drawn
+
     same_players =
       caves.all_changes(before.caves, (_, was, now) => cave_rules.keeps_its_players(was, now))
-    kept_same_players = tx.keeps_rule("a game keeps its players and its settings", same_players)
+    kept_same_players =
+      tx.keeps_rule("a game keeps its players, their order and its settings", same_players)
     proved require kept_same_players
 
     by_host = caves.all_changes(
@@ -126,7 +132,7 @@ pub State is saved_state.Stored {
 
     host_first =
       caves.all_changes(before.caves, (_, was, now) => cave_rules.keeps_host_first(was, now))
-    kept_host_first = tx.keeps_rule("the host keeps the first seat", host_first)
+    kept_host_first = tx.keeps_rule("the host keeps the first seat until the start", host_first)
     proved require kept_host_first
 
     within_limit = caves.all_changes(

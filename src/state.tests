@@ -157,8 +157,10 @@ test "a sale is scored by the best age that was dealt" {
 test "a game keeps its players and its settings" {
   was = playing(pushed(0))
   swapped = Cave { ..was, players: [:person("ann"), :person("cy")] }
+  drawn_again = Cave { ..was, players: was.players.reversed() }
   hurried = Cave { ..was, setup: Setup { ..was.setup, pace: :live } }
-  expect broken_by_saving("ann", was, each(swapped, hurried)).contains("keeps its players")
+  expect broken_by_saving("ann", was, each(swapped, drawn_again, hurried))
+    .contains("keeps its players")
 }
 
 test "only the host starts or closes a cave, or changes someone else's seat" {
@@ -201,6 +203,29 @@ test "the host keeps the first seat" {
   expect broken_by_saving("ann", lobby, seating(["ann"])) == ""
   expect broken_by_saving("ann", lobby, seating(["bo"])).contains("first seat")
   expect broken_by_saving("bo", lobby, seating(["bo", "ann"])).contains("first seat")
+  expect broken_by_saving("ann", lobby, seating(["bo", "ann"])).contains("first seat")
+}
+
+test "a game starts with the players who were waiting, in any order" {
+  expect broken_by_starting(["ann", "bo"]) == "" and broken_by_starting(["bo", "ann"]) == ""
+  expect broken_by_starting(["ann", "pip"]).contains("who were waiting")
+  expect broken_by_starting(["pip", "bo"]).contains("who were waiting")
+  expect broken_by_starting(["bo", "bo"]).contains("who were waiting")
+  expect broken_by_starting(["bo", "pip", "ann"]).contains("who were waiting")
+}
+
+// Ann and Bo are waiting, and Ann starts a game with these players.
+fn broken_by_starting(names: [Str]) -> Text {
+  players = names.map(name => if name == "pip" { Player.computer(:pip) } else { :person(name) })
+  game = Game(players.size, 4)
+  var waiting = State {}
+  waiting.caves.insert("1", lobby)
+  broken_by("ann", waiting, db => {
+    db.caves.put("1", Cave { ..lobby, players, play: Play { game, turn_began: began } })
+    for cheese in game.in_hand {
+      db.best_ages.insert(key_of("1", cheese), Private(players[cheese.seat].owner_id(), 7))
+    }
+  })
 }
 
 test "nobody opens a cave after 500 games in a day, and only their own from that day count" {

@@ -6,7 +6,7 @@ That's a game every three minutes for a whole day, so nobody who is really playi
 import json
 import urllib.error
 
-from largest_game import Person, start_server, wait_for_server
+from largest_game import Person, in_turn_order, start_server, wait_for_server
 
 SETUP = {"name": "Again", "length": "quick", "pace": "daily"}
 VARIETIES = ["brie", "gouda", "stilton", "comte"]
@@ -18,11 +18,12 @@ def play(host, guest):
     guest.call("lobby/join", code=host.stage(cave)["waiting"])
     seats = host.call("caves/one", id=cave)["seats"]
     host.call("dealing/start", id=cave, players=[seat["player"] for seat in seats])
+    players = in_turn_order([host, guest], cave)
     for turn in range(11):
         seat = turn % 2
         load = {"cheese": {"seat": seat, "variety": VARIETIES[turn // 2]}} if turn < 8 else "crate"
         move = {"load": load, "rack": "warm"}
-        (host, guest)[seat].call("turns/push", id=cave, turns_seen=turn, move=move)
+        players[seat].call("turns/push", id=cave, turns_seen=turn, move=move)
     return cave
 
 

@@ -62,6 +62,10 @@ class Person:
         return self.call("caves/one", id=cave)["stage"]
 
 
+def in_turn_order(people, cave):
+    return sorted(people, key=lambda person: person.call("caves/one", id=cave)["my_seat"])
+
+
 def start_game(people):
     host = people[0]
     cave = host.call("lobby/open", setup={"name": "Largest", "length": "long", "pace": "daily"})
@@ -117,8 +121,10 @@ def main():
 
     try:
         wait_for_server()
-        people = [Person(f"player{seat}") for seat in range(PLAYERS)]
-        scores = play(people, start_game(people), restart)
+        people = [Person(f"player{number}") for number in range(PLAYERS)]
+        cave = start_game(people)
+        people = in_turn_order(people, cave)
+        scores = play(people, cave, restart)
         for person, score in zip(people, scores):
             [outcome] = person.call("record/all")
             assert (outcome["score"], outcome["sales"]) == (score, 8), outcome
