@@ -4,8 +4,8 @@ import server/scenarios { TestClient, kill, start }
 import ../share/player { Player }
 import ./account { joined, signed_in }
 import ./dealing
-import ./lobby { code_of, friday }
-import ./main { play }
+import ./lobby { code_of, friday, names_in }
+import ./main { play_by_chance }
 import ./record
 import ./rematch
 import ./stand_in { played_out }
@@ -21,9 +21,10 @@ type Actions = List<Action> where it.size <= 30
 
 type Phase = waiting | playing | finished | closed
 
-// `names` is in turn order, so the host's comes first. `rematch` is an invitation.
+// `names` is as they joined, and from the start as they were drawn. `rematch` is an invitation.
 data ModelCave {
   id: Text,
+  host: Person,
   names: List<Text>,
   code: Text,
   phase: Phase = :waiting,
@@ -50,7 +51,7 @@ fn ending(call: fn() fails CallError) -> Text {
 fn Model.add_cave(edit self, host: Person, id: Text, computers: List<Text>) {
   expect not @caves.any(cave => cave.id == id)
   code = @new_code(host, id)
-  @caves.push(ModelCave { id, names: [host.shown()] + computers, code })
+  @caves.push(ModelCave { id, host, names: [host.shown()] + computers, code })
 }
 
 fn Model.new_code(edit self, host: Person, id: Str) -> Text {
@@ -79,7 +80,7 @@ fn Model.join(edit self, person: Person, code: Str, send: fn() -> Text fails Cal
 // How a request should end, if it isn't for a rematch that's already open.
 fn verdict(cave: ModelCave, person: Person, request: Request) -> Str {
   if cave.phase == :closed or not cave.names.has(person.shown()) { return "not_found" }
-  is_host = cave.names[0] == person.shown()
+  is_host = cave.host == person
   if not is_host and request is not (:leave | :rematch) { return "forbidden" }
 
   is_waiting = cave.phase == :waiting
@@ -132,7 +133,11 @@ fn Model.ask(edit self, person: Person, index: Int, request: Request) {
       if not mice.has(removed) { @caves[index].code = @new_code(person, cave.id) }
     }
     :close => @caves[index].phase = :closed
-    :start => @caves[index].phase = :playing
+    :start => {
+      drawn = names_in(@clients[Int(person)], cave.id)
+      expect drawn.sorted() == cave.names.sorted()
+      @caves[index] = ModelCave { ..cave, names: drawn, phase: :playing }
+    }
     :rematch => never
   }
 }
@@ -144,7 +149,7 @@ fn Model.rematch(edit self, person: Person, index: Int) {
   }
 
   id = client.send(Server.rematch.join(cave.id))
-  @add_cave(person, id, cave.names.filter(name => mice.has(name)))
+  @add_cave(person, id, mice.filter(name => cave.names.has(name)).map(name => Text(name)))
   @caves[index].rematch = @codes[@codes.size - 1]
 }
 
@@ -193,7 +198,7 @@ fn agrees_with_model(actions: [Action]) {
     :finish(0),
   ]
 
-  play(() => {
+  play_by_chance(() => {
     var model = Model { clients: [joined("ann"), joined("bo"), joined("cy"), signed_in("admin")] }
     for action in opening { model.act(action) }
     for action in actions {

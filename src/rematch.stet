@@ -1,6 +1,7 @@
 // Playing again. The first player to ask hosts a new cave, and the others join it by asking too.
 import calls
 import server/backend { After, Tx, User }
+import ../share/player { Mouse, Player }
 import ./access
 import ./cave { Cave, NextCave }
 import ./invitation
@@ -20,7 +21,8 @@ Rematch is backend.Change {
     if not cave.is_finished() { fail calls.invalid("Finish this game first.") }
     if waiting_invitation(db, cave) is some(code) { return lobby.take_seat(edit db, user, code) }
 
-    computers = cave.players.filter(player => player is :computer(_))
+    // The last game's draw doesn't carry over to the new waiting room.
+    computers = Mouse.all.map(mouse => Player.computer(mouse)).filter(it => cave.players.has(it))
     id = lobby.open_cave(edit db, edit tx, user, cave.setup, @invitation, computers)
     db.caves.put(@id, Cave { ..cave, rematch: NextCave { id, invitation: @invitation } })
     id

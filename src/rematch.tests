@@ -11,7 +11,7 @@ import ./account { joined }
 import ./caves
 import ./dealing { started, starting }
 import ./lobby { gathered, names_in, player_at }
-import ./main { play }
+import ./main { play, play_by_chance }
 import ./stand_in { played_out }
 import ./turns { play_to_end }
 
@@ -59,6 +59,25 @@ test "a rematch keeps the computer players, and doesn't let back in someone who 
     expect bo.send(Server.rematch.join(id)) == next and names_in(ann, next) == ["ann", "Pip", "bo"]
     ann.send(Server.lobby.remove(next, player_at(ann, next, 2)))
     expect bo.send(Server.rematch.join(id)) != next and names_in(ann, next) == ["ann", "Pip"]
+  })
+}
+
+// By chance, all ten games would have the same order once in ten million runs.
+test "each rematch waits with its host first, and then has a draw of its own" {
+  set_time_limit(2m)
+  play_by_chance(() => {
+    ann = joined("ann")
+    var id = gathered(ann, []), orders = Set<List<Text>>()
+    for _ in 0..2 { ann.send(Server.lobby.add_computer(id)) }
+    for _ in 0..10 {
+      expect names_in(ann, id) == ["ann", "Pip", "Nibbles"]
+      ann.send(starting(ann, id))
+      orders.add(names_in(ann, id))
+      _ = played_out([copy ann], id)
+      id = ann.send(Server.rematch.join(id))
+    }
+
+    expect orders.size > 1
   })
 }
 
