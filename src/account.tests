@@ -15,11 +15,11 @@ pub fn joined(name: Str) -> TestClient {
   as_user(name).with_login(post_join(name, mailed_code(name, since)))
 }
 
-// Returns eve@example.com, who goes by a name of her choosing.
-pub fn joined_as(chosen: UserName) -> TestClient {
+// Returns someone who goes by a name of their choosing.
+pub fn joined_as(chosen: UserName, user: Str = "eve") -> TestClient {
   since = checkpoint()
-  _ = post_join("eve", none, chosen: chosen)
-  as_user("eve").with_login(post_join("eve", mailed_code("eve", since), chosen: chosen))
+  _ = post_join(user, none, chosen: chosen)
+  as_user(user).with_login(post_join(user, mailed_code(user, since), chosen: chosen))
 }
 
 fn post_join(name: Str, code: Text?, chosen: UserName? = none) -> Reply {

@@ -4,9 +4,10 @@ import ../share/setup { Setup }
 import ./account { join_by_form, joined }
 import ./dealing { started, table_of }
 import ./lobby { friday, gathered }
-import ./main { play }
+import ./main { play, play_dealt }
 import ./results_page { play_on_warm, scores_on_warm }
 import ./turns { push_onto }
+import ./caves
 
 test "a newcomer opens a cave, which needs a name" with scenarios, test_tabs {
   play(() => {
@@ -77,11 +78,40 @@ test "one press starts a game against the computer" with scenarios, test_tabs {
   })
 }
 
+test "a practice game follows its draw, when that puts a computer player first"
+    with scenarios, test_tabs {
+  nibbles_ann_pip = 2
+  play_dealt(nibbles_ann_pip, [3, 3, 3, 3, 5, 6, 7, 8, 12, 12, 12, 12], () => {
+    ann = joined("ann")
+    tab = ann.open_tab("/")
+    tab.click("Play the computer")
+    id = ann.send(Server.caves.mine())[0].id
+    expect tab.texts(css(".scores .seat-name")) == ["Nibbles", "ann (you)", "Pip"]
+    expect tab.texts(css(".journal p"))[0] == "Order of play: Nibbles, ann, Pip"
+    expect table_of(ann, id).secrets.map(secret => Int(secret.best_age)) == [5, 6, 7, 8]
+    expect tab.is_visible("Brie, best at 5") and tab.count(css(".hand button")) == 4
+
+    wait(1s)
+    expect tab.is_visible("Waiting for Nibbles")
+    expect becomes_true(1500ms, () => table_of(ann, id).game.turns.size == 1)
+    expect table_of(ann, id).deadline is some(deadline) and deadline > Clock.now() + 24h - 1s
+    expect becomes_true(5s, () => tab.title() == "Your turn · Practice")
+    tab.click(css(".hand .variety", text: "Brie"))
+    tab.click("Push onto the Cool rack")
+    expect tab.texts(css(".piece .wheel b")) == ["0", "0"]
+    expect becomes_true(4s, () => tab.is_visible("Round 2 of 4"))
+    expect tab.texts(css(".pushed"))[0].starts_with("Pip pushed")
+    expect tab.texts(css(".rack-cool .piece .sr-only")).has("your Brie, age 1")
+    expect tab.texts(css(".tag")) == ["best 5"]
+  })
+}
+
 test "a visitor can read the rules, and their example matches its picture"
     with scenarios, test_tabs {
   play(() => {
     expect open_tab("/rules", browser: "phone").is_visible("Sell at the right time")
     tab = joined("ann").open_tab("/rules")
+    expect tab.has_text(css(".rules"), "The order of play is drawn when the game starts.")
     expect tab.is_visible("Next push sells Bo's Brie at age 9")
     expect tab.texts(css(".rack-mild .piece .sr-only"))
       == ["Bo's Stilton, age 2", "your Brie, age 6"]

@@ -21,6 +21,7 @@ test "a newcomer follows the host's link, signs up and takes a seat" {
     join_by_form(guest, "bo")
     guest.click("Take a seat")
     expect guest.texts(css(".seat-name")) == ["ann", "bo"]
+    expect guest.is_visible("The order of play will be drawn when the game starts.")
     expect not guest.is_visible("Add a computer player") and not guest.is_visible("Remove bo")
     expect becomes_true(5s, () => host.is_visible("3 free seats"))
 

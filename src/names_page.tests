@@ -76,3 +76,12 @@ test "a name that reads from right to left doesn't split the time that follows i
     expect (after_eve.width - after_cy.width).abs() < 1.0
   })
 }
+
+test "two names that read from right to left keep their places in the order of play" {
+  play(() => {
+    (dana, omar) = (joined_as("דנה"), joined_as("عمر", user: "omar"))
+    tab = dana.open_tab("/caves/{started(dana, [omar])}")
+    [first, second] = tab.bounding_boxes(css(".order bdi")) else never
+    expect first.x < second.x
+  })
+}

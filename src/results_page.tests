@@ -3,24 +3,25 @@ import test_tabs { css }
 import server/scenarios { TestClient, becomes_true }
 import ./account { joined }
 import ./dealing { started }
-import ./main { play }
+import ./main { play, play_dealt }
+import ./order { guest_first }
 import ./turns { best_ages_of, push_onto }
 
 with scenarios, test_tabs
 
-// Both players only ever use the warm rack, which takes eleven turns. Each of the host's cheeses is
-// sold by the guest at age 3, and each of the guest's by the host at age 6.
-pub fn play_on_warm(host: TestClient, guest: TestClient, id: Str) {
+// Both players only ever use the warm rack, which takes eleven turns. Each of the first player's
+// cheeses is sold by the second at age 3, and each of the second's by the first at age 6.
+pub fn play_on_warm(first: TestClient, second: TestClient, id: Str) {
   for turn in 0..11 {
-    push_onto(if turn % 2 == 0 { host } else { guest }, id, :warm)
+    push_onto(if turn % 2 == 0 { first } else { second }, id, :warm)
   }
 }
 
-// What `play_on_warm` earns the host and the guest.
-pub fn scores_on_warm(host: TestClient, guest: TestClient, id: Str) -> (Int, Int) {
+// What `play_on_warm` earns each of them.
+pub fn scores_on_warm(first: TestClient, second: TestClient, id: Str) -> (Int, Int) {
   (
-    best_ages_of(host, id).sum(best => 13 - best),
-    best_ages_of(guest, id).sum(best => 10 - (best - 6).abs()),
+    best_ages_of(first, id).sum(best => 13 - best),
+    best_ages_of(second, id).sum(best => 10 - (best - 6).abs()),
   )
 }
 
@@ -61,5 +62,21 @@ test "the replay shows an earlier turn, with everyone's best ages" {
     tab.type("Turn", "11")
     (anns, bos) = scores_on_warm(ann, bo, id)
     expect tab.texts(css(".score")) == ["{anns}", "{bos}"] and tab.is_disabled("Next turn")
+  })
+}
+
+test "the standings go by points, and the replay lists the players as they were drawn" {
+  play_dealt(guest_first, [3, 5, 8, 12, 6, 4, 9, 12], () => {
+    (ann, bo) = (joined("ann"), joined("bo"))
+    id = started(ann, [copy bo])
+    play_on_warm(bo, ann, id)
+    tab = ann.open_tab("/caves/{id}")
+    expect tab.is_visible("You win with 29 points!")
+    expect tab.texts(css(".standings .seat-name")) == ["ann", "bo"]
+    tab.click("Replay")
+    tab.type("Turn", "11")
+    expect tab.texts(css(".scores .seat-name")) == ["bo", "ann (you)"]
+    expect tab.texts(css(".score")) == ["24", "29"]
+    expect tab.texts(css(".journal p"))[0] == "Order of play: bo, ann"
   })
 }

@@ -26,7 +26,7 @@ pub view Rules() {
       "{min_players} to {max_players} players each get a hand of cheeses. Every cheese has a best age, from {youngest_best} to {oldest_best}, which only its owner knows until it's sold."
     </Rule>
     <Rule title="Push one in">
-      "On your turn, slide a cheese onto the near end of a rack. If the rack is full, its farthest cheese drops off to market, whoever owns it."
+      "The order of play is drawn when the game starts. On your turn, slide a cheese onto the near end of a rack. If the rack is full, its farthest cheese drops off to market, whoever owns it."
     </Rule>
     <Rule title="Let them ripen">
       "When everyone has pushed, the round ends. Cheeses age by 1 on the Cool rack, 2 on the Mild and 3 on the Warm."

@@ -1,6 +1,7 @@
 .journal { padding: 0.9rem 1rem; font-size: 0.875rem }
 h2 { margin: 0 0 0.5rem; font-size: 1.1rem }
 p { margin: 0; overflow-wrap: anywhere }
+.order { margin-bottom: 0.5rem }
 .entries { display: grid; gap: 0.5rem; max-height: 19rem; overflow-y: auto }
 
 .pushed::before {

@@ -1,10 +1,17 @@
-// What has happened so far, newest first.
+// The order of play, and then what has happened so far, newest first.
 import ../../share/game { Game, Turn }
 import ./words { Company }
 
 pub view Journal(game: Game, company: Company) {
   <section class="card journal">
     <h2>"Cave journal"</h2>
+    <p class="order">
+      "Order of play: "
+      for number, seat in company.seats {
+        if number > 0 { ", " }
+        <bdi>{seat.name}</bdi>  // Otherwise two names that read from right to left would swap.
+      }
+    </p>
     if game.turns.is_empty() {
       <p class="muted">"Each push and sale will be written here."</p>
     }
