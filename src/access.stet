@@ -59,10 +59,10 @@ pub fn own_secrets(db: State, user: User, id: Str, seat: Int) -> List<Secret> {
 }
 
 pub fn own_secret(db: State, user: User, id: Str, cheese: Cheese) -> Secret? {
-  claim if result is not none { db.best_ages.row(state.key_of(id, cheese))?.owner == user.id }
+  claim if result is not none { db.best_age_row(state.key_of(id, cheese))?.owner == user.id }
 
-  stored = try db.best_ages.get(state.key_of(id, cheese))
-  Secret { cheese, best_age: try stored.read(private_rows.read_as(user.id)) }
+  best_age = try db.best_age(state.key_of(id, cheese), private_rows.read_as(user.id))
+  Secret { cheese, best_age }
 }
 
 // The best age of the cheese that a push onto this rack sells, if it sells one. Only a push may
@@ -83,8 +83,8 @@ pub fn hints_for_mover(db: State, id: Str, cave: Cave) -> List<Hint> {
 }
 
 fn hint_about(db: State, id: Str, cheese: Cheese) -> Hint? {
-  claim (result is none) == (db.best_ages.row(state.key_of(id, cheese)) is none)
-  claim if result is some(hint) and db.best_ages.row(state.key_of(id, cheese)) is some(stored) {
+  claim (result is none) == (db.best_age_row(state.key_of(id, cheese)) is none)
+  claim if result is some(hint) and db.best_age_row(state.key_of(id, cheese)) is some(stored) {
     hint.cheese == cheese and every age: BestAge {
       if stored == Private(stored.owner, age) { (hint.ripening is :early) == (age < 8) }
     }
@@ -94,6 +94,6 @@ fn hint_about(db: State, id: Str, cheese: Cheese) -> Hint? {
 }
 
 fn any_secret(db: State, id: Str, cheese: Cheese) -> Secret? {
-  stored = try db.best_ages.get(state.key_of(id, cheese))
-  Secret { cheese, best_age: try stored.read(private_rows.read_as(stored.owner)) }
+  key = state.key_of(id, cheese)
+  Secret { cheese, best_age: try db.best_age(key, private_rows.read_as(try db.owner_of(key))) }
 }

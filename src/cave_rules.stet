@@ -55,15 +55,15 @@ pub fn deals_to_its_players(db: State, id: Str, was: Cave?, now: Cave?) -> Bool 
   (none, some(cave), some(play)) = (was?.play, now, now?.play) else return true
   play.game.hand_size == cave.setup.length.hand_size and play.game.in_hand.all(cheese => {
     cave.players.get(cheese.seat) is some(player)
-      and db.best_ages.get(state.key_of(id, cheese))?.owner == player.owner_id()
+      and db.owner_of(state.key_of(id, cheese)) == player.owner_id()
   })
 }
 
 // Two private rows can be compared without looking inside either.
 pub fn sells_as_dealt(db: State, id: Str, was: Cave?, now: Cave?) -> Bool {
   sale = new_turn(was, now)?.sale else return true
-  dealt = db.best_ages.get(state.key_of(id, sale.cheese)) else return false
-  dealt == Private(dealt.owner, sale.best_age)
+  key = state.key_of(id, sale.cheese)
+  db.owner_of(key) is some(owner) and db.has_best_age(key, Private(owner, sale.best_age))
 }
 
 pub fn starts_with_its_players(was: Cave?, now: Cave?) -> Bool {

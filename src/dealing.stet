@@ -62,7 +62,7 @@ Deal is backend.Change {
       db.caves.row(@id) is some(started)
         and started.play is some(play)
         and every index, cheese in play.game.in_hand {
-          db.best_ages.row(state.key_of(@id, cheese))
+          db.best_age_row(state.key_of(@id, cheese))
             == Private(started.players[cheese.seat].owner_id(), @best_ages[index])
         }
     }
@@ -74,7 +74,7 @@ Deal is backend.Change {
         and db.caves.row(@id) is some(started)
         and started == Cave { ..was, players: started.players, play: started.play }
         and every key: CheeseKey {
-          db.best_ages.row(key) == (old db).best_ages.row(key)
+          db.best_age_row(key) == (old db).best_age_row(key)
             or (started.play is some(play)
               and any cheese in play.game.in_hand { key == state.key_of(@id, cheese) })
         }
@@ -98,12 +98,12 @@ Deal is backend.Change {
     game = Game(players, cave.setup.length.hand_size)
     for index, cheese in game.in_hand {
       owner = cave.players[cheese.seat].owner_id()
-      db.best_ages.insert(state.key_of(@id, cheese), Private(owner, @best_ages[index]))
+      db.add_best_age(state.key_of(@id, cheese), Private(owner, @best_ages[index]))
     }
 
     prove every cheese in game.in_hand {
       cave.players.get(cheese.seat) is some(player)
-        and db.best_ages.row(state.key_of(@id, cheese))?.owner == player.owner_id()
+        and db.best_age_row(state.key_of(@id, cheese))?.owner == player.owner_id()
     }
 
     cave.play = Play { game, turn_began: tx.now }

@@ -30,11 +30,11 @@ fn hides<T: Owned, E: Owned>(
   swap: Swap,
   ask: fn(State) -> T fails E,
 ) -> ProofOnly<Bool> {
-  secret = db.best_ages.get(swap.key) else return proof_only(true)
-  if secret.owner == user.id { return proof_only(true) }
+  owner = db.owner_of(swap.key) else return proof_only(true)
+  if owner == user.id { return proof_only(true) }
 
   before = outcome(() => ask(db))
-  db.best_ages.put(swap.key, Private(secret.owner, swap.best_age))
+  db.swap_best_age(swap.key, Private(owner, swap.best_age))
   after = outcome(() => ask(db))
   proof_only(identical(before, after))
 }
@@ -124,11 +124,11 @@ pub fn hidden_in_refused_pushes(
 ) -> ProofOnly<Bool> fails nothing {
   claim result
 
-  secret = db.best_ages.get(swap.key) else return proof_only(true)
+  owner = db.owner_of(swap.key) else return proof_only(true)
   var one = copy db, other = copy db
 
   // allow(lost-edit): these copies are only compared
-  other.best_ages.put(swap.key, Private(secret.owner, swap.best_age))
+  other.swap_best_age(swap.key, Private(owner, swap.best_age))
 
   // allow(lost-edit): these copies are only compared
   first = outcome(() => turns.push(user, edit one, edit tx, id, turns_seen, move))
@@ -150,7 +150,7 @@ pub fn a_turn_reveals_only_its_sale(
 ) -> ProofOnly<Bool> fails nothing {
   claim result
 
-  (some(play), some(secret)) = (cave.play, db.best_ages.get(swap.key)) else return proof_only(true)
+  (some(play), some(owner)) = (cave.play, db.owner_of(swap.key)) else return proof_only(true)
   leaving = play.game.at_the_edge(move.rack)?.load
   if leaving is some(:cheese(sold)) and state.key_of(id, sold) == swap.key {
     return proof_only(true)
@@ -159,7 +159,7 @@ pub fn a_turn_reveals_only_its_sale(
   var one = copy db, other = copy db
 
   // allow(lost-edit): these copies are only compared
-  other.best_ages.put(swap.key, Private(secret.owner, swap.best_age))
+  other.swap_best_age(swap.key, Private(owner, swap.best_age))
 
   // allow(lost-edit): these copies are only compared
   turns.play_turn(edit one, now, id, cave, move, is_automatic)
@@ -180,8 +180,7 @@ pub fn the_computer_neither_peeks_nor_tells(
 ) -> ProofOnly<Bool> fails nothing {
   claim result
 
-  (some(cave), some(secret)) =
-    (db.caves.get(id), db.best_ages.get(swap.key)) else return proof_only(true)
+  (some(cave), some(owner)) = (db.caves.get(id), db.owner_of(swap.key)) else return proof_only(true)
   seat = cave.play?.game.seat_to_move() else return proof_only(true)
   is_its_own = cave.players[seat] is :computer(_) and swap.key.0 == id and swap.key.1 == seat
   if is_its_own and (swap.best_age < 8) != (other_age < 8) { return proof_only(true) }
@@ -189,10 +188,10 @@ pub fn the_computer_neither_peeks_nor_tells(
   var one = copy db, other = copy db
 
   // allow(lost-edit): these copies are only compared
-  one.best_ages.put(swap.key, Private(secret.owner, swap.best_age))
+  one.swap_best_age(swap.key, Private(owner, swap.best_age))
 
   // allow(lost-edit): these copies are only compared
-  other.best_ages.put(swap.key, Private(secret.owner, other_age))
+  other.swap_best_age(swap.key, Private(owner, other_age))
   prove access.hints_for_mover(one, id, cave) == access.hints_for_mover(other, id, cave)
   stand_in.play_due_turn(edit one, edit tx, id)
   stand_in.play_due_turn(edit other, edit tx, id)

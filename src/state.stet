@@ -1,7 +1,7 @@
 // What the server saves, and the rules that it follows. Rows are held in memory, and each change is
 // synced to a log on disk before the reply is sent.
 import server/members
-import server/private_rows { Private }
+import server/private_rows { Private, Reader }
 import server/saved_state
 import server/store
 import ../share/cheese { BestAge, Cheese, Variety }
@@ -29,11 +29,37 @@ pub type State {
   pub names: store.Table<Text, UserName> = store.Table(),
   pub caves: store.Table<Text, Cave, store.InMemory, CaveIndexes> = store.Table(),  // by id
 
-  // The game's only secrets. Just access.stet can look inside these rows.
-  pub best_ages: store.Table<CheeseKey, Private<BestAge>> = store.Table(),
+  // The game's only secrets. Code that has two of these rows can compare them, so none may leave
+  // this file.
+  best_ages: store.Table<CheeseKey, Private<BestAge>> = store.Table(),
 }
 
 pub State is store.Tables
+
+// Returns none unless the reader is for the cheese's owner.
+pub fn State.best_age(self, key: CheeseKey, reader: Reader) -> BestAge? {
+  stored = try @best_ages.get(key)
+  try stored.read(reader)
+}
+
+pub fn State.owner_of(self, key: CheeseKey) -> Text? { @best_ages.get(key)?.owner }
+
+pub fn State.add_best_age(edit self, key: CheeseKey, row: Private<BestAge>) {
+  @best_ages.insert(key, row)
+}
+
+// This tests a guess, so main.stet limits who can make a row to ask about.
+pub fn State.has_best_age(self, key: CheeseKey, row: Private<BestAge>) -> Bool {
+  @best_ages.get(key) == row
+}
+
+// For the proofs in secrecy.stet. `State.rules` stops this from being saved.
+pub fn State.swap_best_age(edit self, key: CheeseKey, row: Private<BestAge>) {
+  @best_ages.put(key, row)
+}
+
+// Only claims can call this.
+pub spec fn State.best_age_row(self, key: CheeseKey) -> Private<BestAge>? { @best_ages.row(key) }
 
 pub const database = saved_state.Database<State>.new()
 
