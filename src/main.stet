@@ -47,7 +47,7 @@ claim never uses access.best_age_for_sale except [turns.play_turn]
 claim never uses access.hints_for_mover except [stand_in.play_due_turn]
 
 // Otherwise code could play a turn on a copy of the data, and read the sale without making it.
-claim never uses turns.push except [turns.add_routes]
+// package.stet does the same for `turns.push`.
 claim never uses stand_in.play_due_turn except [stand_in.play_due_turns]
 
 fn main() {

@@ -112,7 +112,8 @@ pub fn a_game_is_hidden_from_the_invited(
 
 // ## Turns
 
-// No best age makes a difference to whether a push is refused, or why.
+// No best age makes a difference to whether a push is refused, or why. No code may call
+// `turns.push`, so this calls the function that it's proved to be the same as.
 pub fn hidden_in_refused_pushes(
   db: State,
   user: User,
@@ -131,8 +132,8 @@ pub fn hidden_in_refused_pushes(
   other.swap_best_age(swap.key, Private(owner, swap.best_age))
 
   // allow(lost-edit): these copies are only compared
-  first = outcome(() => turns.push(user, edit one, edit tx, id, turns_seen, move))
-  second = outcome(() => turns.push(user, edit other, edit tx, id, turns_seen, move))
+  first = outcome(() => turns.push_if_legal(user, edit one, edit tx, id, turns_seen, move))
+  second = outcome(() => turns.push_if_legal(user, edit other, edit tx, id, turns_seen, move))
   proof_only(identical(first, second))
 }
 

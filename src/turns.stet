@@ -1,5 +1,6 @@
 // Taking turns.
 import calls
+import error
 import server/backend { Tx, User }
 import ../share/game { Foul, Move }
 import ./access
@@ -32,6 +33,15 @@ export mutation push(
       and not play.game.turns[turns_seen].is_automatic
   }
 
+  claim same as push_if_legal
+
+  push_if_legal(user, edit db, edit tx, id, turns_seen, move)
+}
+
+// This is apart from `push` for the proof in secrecy.stet, since package.stet lets no code call
+// that.
+pub fn push_if_legal(user: User, edit db: State, edit tx: Tx, id: Text, turns_seen: Int, move: Move)
+    fails calls.CallError | error.Error {
   (cave, seat) = access.seated(db, user, id)
   game = cave.started().game
   if game.is_over() { fail calls.invalid(explain(:game_over)) }

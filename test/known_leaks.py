@@ -10,6 +10,17 @@ import tempfile
 
 PROJECT = pathlib.Path(__file__).resolve().parent.parent
 
+
+def trial(push):
+    return """
+export mutation try_out(user: User, edit db: State, edit tx: Tx, id: Text, seen: Int, move: Move) -> Int? {
+  var other = copy db
+  %s
+  other.caves.get(id)?.play?.game.turns.last()?.sale?.best_age
+}
+""" % push
+
+
 # Each is a file, the error that it should get, and the code to add to it.
 LEAKS = [
     ("src/caves.stet", "private-field", """
@@ -21,6 +32,17 @@ export query twins(user: User, db: State, id: Text, seat: Int) -> Bool {
     ("src/caves.stet", "proof-only-function", """
 export query twins(_user: User, db: State, id: Text, seat: Int) -> Bool {
   db.best_age_row((id, seat, "brie")) == db.best_age_row((id, seat, "cheddar"))
+}
+"""),
+    ("src/turns.stet", "over-limits", trial("push(user, edit other, edit tx, id, seen, move)")),
+    ("src/turns.stet", "other-route", trial("push_if_legal(user, edit other, edit tx, id, seen, move)")),
+    ("src/turns.stet", "other-route",
+        trial("play_turn(edit other, tx.now, id, access.seated(db, user, id).0, move, false)")),
+    # This one needs no copy, since a refusal undoes the push.
+    ("src/turns.stet", "over-limits", """
+export mutation regret(user: User, edit db: State, edit tx: Tx, id: Text, seen: Int, move: Move) {
+  push(user, edit db, edit tx, id, seen, move)
+  fail calls.invalid("{db.caves.get(id)?.play?.game.turns.last()?.sale?.best_age else 0}")
 }
 """),
 ]
