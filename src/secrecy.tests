@@ -1,0 +1,39 @@
+import server/scenarios
+import server/two_worlds
+import ../share/setup { Setup }
+import ./account { joined, signed_in }
+import ./dealing { starting }
+import ./lobby { friday, gathered }
+import ./main { play_dealt }
+import ./order { as_joined }
+import ./rematch
+import ./turns { push_onto }
+
+// The proofs cover the exports that they name. This finds every export by itself.
+test "no export tells a rival or an admin anything of an unsold best age" with scenarios {
+  set_time_limit(5m)
+
+  // These are two deals. Every cheese is best at 10, except for Ann's Brie in the second.
+  best_ages = List.filled_by(80, index => if index == 40 { 12 } else { 10 })
+  two_worlds.run(
+    scene => play_dealt(as_joined, best_ages, scene),
+    worlds => {
+      (ann, bo, admin) = (joined("ann"), joined("bo"), signed_in("admin"))
+      id = gathered(ann, [copy bo], setup: Setup { ..friday, length: :long })
+      (start, refused_start) = (starting(ann, id), starting(ann, gathered(ann, [])))
+      _ = worlds.secretly_either(
+        owner: ann,
+        outsiders: [copy bo, copy admin],
+        () => ann.post_call(start),
+        () => {
+          _ = ann.post_call(refused_start)  // This uses up the first deal.
+          ann.post_call(start)
+        },
+      )
+
+      // It's then Bo's turn, and he could sell her Brie.
+      for player in [copy ann, copy bo, copy ann] { push_onto(player, id, :cool) }
+    },
+    except: ["POST /_calls/turns/push"],
+  )
+}
