@@ -5,7 +5,7 @@ import ./dealing { FixedAges }
 import ./order { Draw, FixedOrder, as_joined }
 
 // Starts the server and runs a scene. Put any settings that the server needs here, as in "LIMIT=5".
-fn play_on(server: concurrent fn() -> u8, scene: fn()) {
+fn play_on(server: concurrent fn() -> u8, files: [(Str, [u8])] = [], scene: fn()) {
   settings: [Str] = [
     "ADMIN_EMAIL=admin@example.com",
     "ADMIN_PASSWORD=a-password",
@@ -14,11 +14,11 @@ fn play_on(server: concurrent fn() -> u8, scene: fn()) {
     "SITE_URL=https://app.example",
   ]
 
-  scenarios.run(server, settings: settings, scene)
+  scenarios.run(server, settings: settings, files: files, scene)
 }
 
 // A scene in which every draw is left to chance.
-pub fn play_by_chance(scene: fn()) { play_on(main, scene) }
+pub fn play_by_chance(files: [(Str, [u8])] = [], scene: fn()) { play_on(main, files: files, scene) }
 
 // Most scenes need to know whose turn it is, so here the players are always drawn as they joined.
 pub fn play(scene: fn()) { play_drawn(as_joined, scene) }

@@ -1,0 +1,2 @@
+
+362492367 24570 34 2 4972
