@@ -97,6 +97,8 @@ Deal is backend.Change {
     cave.players = order.drawn(cave.players, @order_draw)
     game = Game(players, cave.setup.length.hand_size)
     for index, cheese in game.in_hand {
+      invariant index <= @best_ages.size
+
       owner = cave.players[cheese.seat].owner_id()
       db.add_best_age(state.key_of(@id, cheese), Private(owner, @best_ages[index]))
     }

@@ -49,6 +49,7 @@ pub fn open_cave(
 
   id = tx.new_id()
   players = [Player.person(host.id)] + computers
+  prove not cave_rules.has_played_enough(db, host.id, tx.now)
   db.caves.insert(id, Cave { setup, host_id: host.id, invitation: code, players })
   id
 }

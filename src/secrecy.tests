@@ -6,7 +6,6 @@ import ./dealing { starting }
 import ./lobby { friday, gathered }
 import ./main { play_dealt }
 import ./order { as_joined }
-import ./rematch
 import ./turns { push_onto }
 
 // The proofs cover the exports that they name. This finds every export by itself.
