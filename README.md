@@ -2,7 +2,7 @@
 
 A shelf-pushing game for two to five players, in the browser. Friends take turns pushing cheeses onto three racks, which age them at different speeds. A full rack drops its farthest cheese off to market, where it earns up to ten points for being near its best age. Only its owner knows that age.
 
-A host opens a cave and sends a link. Play live or a turn a day, fill spare seats with computer players, and replay a finished game with every secret showing.
+A host opens a cave and sends a link, and the order of play is drawn at the start. Play live or a turn a day, fill spare seats with computer players, and replay a finished game with every secret showing.
 
     stet run --watch       # serves it at http://127.0.0.1:8081, with no settings
     stet test --scripts    # runs the tests, which need Node 22.15 or later, Chromium and Python 3
@@ -14,13 +14,14 @@ Create an account with any address. `stet run` prints the code that it would mai
 These hold for every input, given that Stet's store and its random numbers work as they say. They're about calls that return, so that no request crashes is only tested.
 
 - **Scoring.** A sale earns ten points minus the difference between the two ages, and never less than zero. A player's score is the sum of their own cheeses' sales, whoever pushed them out. Places and standings follow the scores, and a person's record has their own score and place.
+- **The order.** A game starts with exactly the players who were waiting, each once. Their order comes from a random draw of its own, which no best age shares.
 - **The deal.** Each player gets a hand of the chosen size. Each cheese's best age is a random draw of its own, from 3 to 12, and is saved as its player's. The deal saves no other copy of it.
 - **A push** puts its piece on the near end of one rack, and drops the farthest only if that rack was full. The racks age by one, two and three steps when a round ends, and at no other time. No cheese is lost, copied or sold twice. A player can push any cheese in their hand onto any rack, and no other cheese. A crate needs an empty hand, and a rack that has a cheese.
 - **A game ends.** Until the last cheese is sold, the player whose turn it is has a move, and each push brings the end nearer.
-- **Every saved change,** including any that's added later, leaves a started game as it was or moves it on by one legal push. A sale uses the best age that was dealt, and a best age never changes. A started game keeps its players and can't be deleted.
+- **Every saved change,** including any that's added later, leaves a started game as it was or moves it on by one legal push. A sale uses the best age that was dealt, and a best age never changes. A started game keeps its players and their order, and can't be deleted.
 - **Turns.** The server accepts a push exactly when it's legal, comes from the player whose turn it is, and names the current turn. It saves that very move, so the same push can't be accepted twice. A push that the player didn't send is marked as the computer's.
 - **Time.** The computer never plays for a person who isn't away until their full 2 minutes, day or week has passed, by the server's clock. Only they can say that they're away, or back.
-- **Seats.** Only the host can start or close a cave, add a computer player or remove someone else. A game only starts if its players are those that the host's request lists. The host keeps the first seat. A person is only seated by their own request, and never twice. Joining by a code only works if it's the cave's current one.
+- **Seats.** Only the host can start or close a cave, add a computer player or remove someone else. A game only starts if its players are those that the host's request lists. The host is listed first until the start, and is always the person who opened the cave. A person is only seated by their own request, and never twice. Joining by a code only works if it's the cave's current one.
 - **A day's games.** No cave is opened by someone who is found to have finished 500 games in the last 24 hours. Counting them is only tested.
 - **Strangers.** Asking to see a cave without a seat in it gets the same answer as for one that doesn't exist. A person's list of unfinished caves has none that they aren't in. An invitation shows that a game has started, and nothing about how it's going.
 - **Secrets.** None of the five queries about caves depends on a best age that belongs to someone else, until a sale copies it into the game. Nor does a refused push. What a turn saves in any cave depends on no best age but that of the cheese which it sells.
@@ -29,11 +30,15 @@ These hold for every input, given that Stet's store and its random numbers work 
 ### Where the proofs stop
 - **A rival can work out whether a computer player's cheese is early (3 to 7) or late (8 to 12),** but no more than that. A person's own moves can hint at their best ages too.
 - The proofs about secrets say nothing of how long a reply takes or how large it looks on the network, and whoever can read the server's data folder can read every best age.
-- They cover the queries above, pushes and the computer's turns. The compiler stops other code from reading a best age, indexing it, comparing it with a guess, or trying out a turn on a copy of the data. It would still let code compare two saved ones, and let a new export in src/turns.stet try out a push. So give a new export its own proof.
+- They cover the queries above, pushes and the computer's turns. The compiler stops other code from reading a best age, indexing it, making up a row to compare it with, or trying out a push or a turn, even in src/turns.stet. Outside src/state.stet, it stops code from getting at the saved rows at all, so two can't be compared.
+- **Still permitted:** new code in src/state.stet could compare two rows, or hand them out. Only src/secrecy.tests would notice, and only if that shows in a reply in its one game. The functions that src/main.stet lists may read best ages, and are held only by their proofs. So give a new export its own proof.
 - The rules about saved changes are also checked on every change. They don't cover rows that another release saved.
 - Nothing is proved about the page.
 
 ## What's only tested
+- That every order is equally likely. src/order.tests tries every draw for every size of game, and src/dealing.tests counts the orders of 300 starts. Most other scenes fix the draw, so that they know whose turn it is.
+- That games from before there were draws are unchanged, on data which that release saved.
+- That no other export, even a new one, tells a rival or an admin about an unsold best age. src/secrecy.tests plays a game twice with one age changed, and compares their replies from every route but the push that would sell it. test/known_leaks.py adds a comparison or a trial push to a copy of the code, and expects the compiler to refuse each.
 - That the computer does move once a turn is due, goes by its hints, and beats random play.
 - That a player is shown all of their own best ages and caves, and the rest of their record.
 - How invitations and rematches work, what each refusal in the lobby is, and the limit of 20 caves. src/caves.tests compares the server with a plain model, on generated actions.
