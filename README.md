@@ -14,7 +14,7 @@ Create an account with any address. `stet run` prints the code that it would mai
 These hold for every input, given that Stet's store and its random numbers work as they say. They're about calls that return, so that no request crashes is only tested.
 
 - **Scoring.** A sale earns ten points minus the difference between the two ages, and never less than zero. A player's score is the sum of their own cheeses' sales, whoever pushed them out. Places and standings follow the scores, and a person's record has their own score and place.
-- **The order.** A game starts with exactly the players who were waiting, each once. Their order comes from a random draw of its own, which no best age shares.
+- **The order.** A game starts with exactly the players who were waiting, each once. Their order depends only on how they were listed and on one random draw, which no best age shares. That the draw is fair is only tested.
 - **The deal.** Each player gets a hand of the chosen size. Each cheese's best age is a random draw of its own, from 3 to 12, and is saved as its player's. The deal saves no other copy of it.
 - **A push** puts its piece on the near end of one rack, and drops the farthest only if that rack was full. The racks age by one, two and three steps when a round ends, and at no other time. No cheese is lost, copied or sold twice. A player can push any cheese in their hand onto any rack, and no other cheese. A crate needs an empty hand, and a rack that has a cheese.
 - **A game ends.** Until the last cheese is sold, the player whose turn it is has a move, and each push brings the end nearer.
