@@ -22,10 +22,19 @@ None.
 - Whatever the order, a player's hand, best ages, turns and points are their own.
 - Once a game has started, its players and their order stay the same, and it can't be deleted.
 
+### A match
+- Every rule of a game holds in each game of a match. Its players and settings are fixed at the start, and its order is drawn just once.
+- It has one game for each player, and each player has each place in the order exactly once.
+- A player's total is the sum of their own cheeses' sales in its games.
+- It always goes on to its end. No game is skipped, dealt twice, or started early while a person is neither ready nor away. No limit holds it up.
+- Only a person can say that they're ready. That can't be taken back, and counts only for the break in which they pressed it.
+- Nobody sees even their own best ages before their game starts, and no game reveals anything about another's.
+- A finished game never changes.
+
 ### Who may see and do what
 - **A visitor** can read how to play, create an account and sign in.
 - **Anyone who is signed in** can open a cave. With a cave's invitation, they can see its name, its settings and who is in it, and take a free seat before it starts. Without one, they can't tell that it exists.
-- **A player** sees their cave's racks, turns, sales and scores, and their own best ages. They can pass on the invitation, leave before the start, push on their turn, and have the computer play for them while they're away.
+- **A player** sees their cave's racks, turns, sales and scores, and their own best ages. They can pass on the invitation, leave before the start, push on their turn, press Ready in a break, open any finished game of their match, and have the computer play for them while they're away.
 - **The host** is the player who opened the cave, wherever they're drawn. Only they can add a computer player, remove a player, close the cave or start the game. After the start, they're a player like any other.
 - **Staff and admins** look after accounts. They have no more rights in a cave than anyone else.
 
@@ -35,7 +44,7 @@ None.
 - The server draws each best age at random, from 3 to 12. A cheese's name says nothing about it, and nor do the other cheeses.
 - Computer players are in the draw for the order. A rematch and a practice game each have a draw of their own. A game that was started before there were draws keeps its order.
 - A round ends after the last player in the order has pushed. The first gets their full time from the start.
-- Before the start, players are listed as they joined, with the host first. From then on they're listed in the order of play, on an invitation too. The journal gives that order at its top, above the newest turn.
+- Before the start, players are listed as they joined, with the host first. From then on they're listed as they were drawn, on an invitation too. A game's scores and journal follow that game's own order, which the journal gives at its top, above the newest turn.
 - A cheese that's sold by a round's last push is sold before that round's ageing.
 - Crates end the game. Once the hands are empty, the players go on taking turns until the last cheese is sold.
 - A crate can only be pushed once the player's hand is empty, and onto a rack that still has a cheese. It earns nothing.
@@ -45,12 +54,26 @@ None.
 - The computer takes two seconds over a turn. After an outage, it plays just the turn that's overdue, and the next player gets their full time.
 - The time that's shown for a turn goes by the server's clock, even if the device's is wrong.
 - A push that arrives after the time limit still counts if the computer hasn't moved yet.
-- A tab's title says when it's your turn. One that's in the background checks every ten seconds, or as often as its browser allows.
+- A tab's title says when it's your turn, and when a match is waiting for your Ready. One that's in the background checks every ten seconds, or as often as its browser allows.
+- Each player in a cave has a color, and a badge with a symbol that nobody else there has. Both are theirs from the start to the cave's last sale.
+- A full waiting room says so, and shows its invitation again when a seat is free.
 - A person's name is shown without any invisible characters that would change the direction of the text after it.
-- Nobody can be in more than 20 caves that are waiting or being played.
+- Nobody can be in more than 20 caves that are waiting or being played. A match is one of them until its last sale.
 - Finished games are kept for good, and anyone may sign up. README.md warns about the memory that this takes.
-- Someone who has finished 500 games in the last 24 hours can't open a cave or host a rematch, but can join one.
+- Someone who has finished 500 games in the last 24 hours can't open a cave or host a rematch, but can join one. Each game of a match counts from when it ends.
 - The host can't leave a cave, but can close it before the start.
 - Removing a person changes the cave's invitation, and the old one stops working for everyone.
 - The first player to ask for a rematch hosts it, with the same settings and computer players. Others who ask join it, unless it has started, closed or had a person removed. They then open one of their own. While it's full, they're refused.
 - A rematch's waiting room lists its computer players after the host, as Pip, Nibbles, Crumb and Squeak, however the last game was drawn.
+
+### Matches
+- A cave holds one game unless its host chooses a match. Caves from before there were matches hold one game.
+- For each later game, the player who went first goes last, and the others move up.
+- Each game starts with empty racks and best ages of its own. The server draws them all when the match starts, and keeps each game's hidden until it begins.
+- A break ends as soon as every person is ready or away, or else one turn's time after the last sale. The next game's first player gets their full time from when it really starts.
+- Being away lasts from game to game. Someone who comes back during a break is waited for, unless they've pressed Ready.
+- A Ready that arrives outside its own break is refused, and so is a push that was meant for another game.
+- Places go by total, and then by games won. Players who are still equal share a place, and a shared first place counts as a win, of a game or of a match.
+- A page that's showing a break moves on to the next game. One on which a finished game was opened stays there, and says when the player is needed.
+- A match is one card on the home screen, even once it's over. The record has each game as it ends, and the match after its last sale.
+- Play again is only offered after the last game, and opens another match.
