@@ -9,11 +9,15 @@ pub const max_players = 5
 pub type PlayerCount = Int where min_players <= it <= max_players
 pub type HandSize = Int where 1 <= it <= 8
 
+// Which game of a match this is. A single game is number 1.
+pub type GameNumber = Int where 1 <= it <= max_players
+
 pub data Move { load: Load, rack: Rack }
 
 // `is_automatic` says that the computer chose the move.
 pub data Turn { seat: Int, move: Move, sale: Sale?, is_automatic: Bool }
 
+// Players keep their seats all through a match, and each game starts one seat further on.
 pub data Game {
   players: PlayerCount,
   hand_size: HandSize,
@@ -22,12 +26,13 @@ pub data Game {
   mild: Shelf = [],
   warm: Shelf = [],
   turns: List<Turn> = [],
+  number: GameNumber = 1,
 }
 
 pub type Foul = game_over | not_in_hand | hand_not_empty | nothing_to_clear
 
-pub fn Game.new(players: PlayerCount, hand_size: HandSize) -> Game {
-  claim result == Game { players, hand_size, in_hand: result.in_hand }
+pub fn Game.new(players: PlayerCount, hand_size: HandSize, number: GameNumber = 1) -> Game {
+  claim result == Game { players, hand_size, in_hand: result.in_hand, number }
   claim every seat in 0..players {
     result.in_hand.count(cheese => cheese.seat == seat) == hand_size
   }
@@ -55,7 +60,7 @@ pub fn Game.new(players: PlayerCount, hand_size: HandSize) -> Game {
     }
   }
 
-  Game { players, hand_size, in_hand }
+  Game { players, hand_size, in_hand, number }
 }
 
 // How many pieces fit on a rack. With more players it's longer, or nothing would have time to age.
@@ -69,7 +74,18 @@ pub fn Game.shelf(self, rack: Rack) -> edit Shelf {
   }
 }
 
-pub fn Game.seat_to_move(self) -> Int { @turns.size % @players }
+pub fn Game.seat_to_move(self) -> Int {
+  claim result == spec_mover(self)
+
+  (@number - 1 + @turns.size) % @players
+}
+
+// The seats, in the order of their turns in a game with this number.
+pub fn turn_order(players: PlayerCount, number: GameNumber) -> List<Int> {
+  List.filled_by(players, place => (number - 1 + place) % players)
+}
+
+pub fn Game.order(self) -> List<Int> { turn_order(@players, @number) }
 
 // Rounds count from 1.
 pub fn Game.round(self) -> Int { @turns.size / @players + 1 }
@@ -88,13 +104,13 @@ pub fn Game.is_over(self) -> Bool {
 pub fn Game.foul(self, move: Move) -> Foul? {
   // A cheese can go on any rack, but only from the hand of the player whose turn it is.
   claim if move.load is :cheese(cheese) {
-    (result is none) == (cheese.seat == @turns.size % @players and @in_hand.has(cheese))
+    (result is none) == (cheese.seat == spec_mover(self) and @in_hand.has(cheese))
   }
 
   // A crate needs an empty hand, and a rack that still has a cheese.
   claim if move.load is :crate {
     (result is none)
-      == (@in_hand.all(cheese => cheese.seat != @turns.size % @players)
+      == (@in_hand.all(cheese => cheese.seat != spec_mover(self))
         and spec_pieces(self, move.rack).any(piece => piece.load is :cheese(_)))
   }
 
@@ -124,7 +140,7 @@ pub fn Game.push(edit self, move: Move, best_age: BestAge?, is_automatic: Bool =
   require if @at_the_edge(move.rack)?.load is some(:cheese(_)) { best_age is not none }
 
   spec before = old self
-  claim @players == before.players and @hand_size == before.hand_size
+  claim @players == before.players and @hand_size == before.hand_size and @number == before.number
   claim @turns == before.turns + [spec_turn(before, move, best_age, is_automatic)]
   claim @cool == spec_shelf(before, move, :cool, steps: 1)
   claim @mild == spec_shelf(before, move, :mild, steps: 2)
@@ -154,7 +170,7 @@ pub fn Game.push(edit self, move: Move, best_age: BestAge?, is_automatic: Bool =
   dropped = rack.slide(edit @shelf(move.rack), room, piece)
   @turns.push(Turn { seat: @seat_to_move(), move, sale: sale_of(dropped, best_age), is_automatic })
   prove every cheese: Cheese { copies(self, cheese) == copies(before, cheese) }
-  if @seat_to_move() == 0 { @age_racks() }
+  if @turns.size % @players == 0 { @age_racks() }
 }
 
 fn sale_of(dropped: Piece?, best_age: BestAge?) -> Sale? {
@@ -205,7 +221,7 @@ pub fn Game.standings(self) -> List<Int> {
 
 // The game as it stood after its first `count` turns.
 pub fn Game.as_it_was(self, count: Int) -> Game {
-  var earlier = Game(@players, @hand_size)
+  var earlier = Game(@players, @hand_size, number: @number)
   for turn in @turns[..count] {
     earlier.push(turn.move, turn.sale?.best_age, is_automatic: turn.is_automatic)
   }
@@ -236,6 +252,8 @@ pub fn Game.legal_moves(self) -> List<Move> {
 // ## What the claims mean
 // These are never run. They say in another way what a push does, so that a slip in one is noticed.
 
+pub spec fn spec_mover(game: Game) -> Int { (game.turns.size + game.number - 1) % game.players }
+
 pub spec fn spec_pieces(game: Game, rack: Rack) -> [Piece] {
   match rack {
     :cool => game.cool
@@ -246,7 +264,7 @@ pub spec fn spec_pieces(game: Game, rack: Rack) -> [Piece] {
 
 spec fn spec_turn(game: Game, move: Move, best_age: BestAge?, is_automatic: Bool) -> Turn {
   sale = spec_sale(game, move.rack, best_age)
-  Turn { seat: game.turns.size % game.players, move, sale, is_automatic }
+  Turn { seat: spec_mover(game), move, sale, is_automatic }
 }
 
 spec fn spec_sale(game: Game, rack: Rack, best_age: BestAge?) -> Sale? {

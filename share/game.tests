@@ -23,6 +23,21 @@ test "the racks age by one, two and three steps, when the last player has pushed
   expect game.round() == 2 and game.seat_to_move() == 0
 }
 
+test "in each later game, the player who went first goes last, and the others move up" {
+  expect turn_order(3, 1) == [0, 1, 2]
+  expect turn_order(3, 2) == [1, 2, 0]
+  expect turn_order(3, 3) == [2, 0, 1]
+}
+
+test "a later game's round ends after the last player in its own order" {
+  var game = Game(3, 4, number: 2)
+  for _ in 0..2 { push_next(edit game, :warm) }
+  expect ages(game.warm) == [0, 0] and game.round() == 1
+  push_next(edit game, :warm)
+  expect ages(game.warm) == [3, 3, 3] and game.round() == 2
+  expect game.turns.map(turn => turn.seat) == [1, 2, 0] and game.seat_to_move() == 1
+}
+
 test "a full rack sells its farthest cheese for its owner, before the round's ageing" {
   var game = Game(2, 4)
   for _ in 0..3 { push_next(edit game, :warm) }
@@ -62,8 +77,13 @@ test "crates clear the racks, and equal scores share a place" {
 }
 
 // Plays random moves to the end, and draws each best age as it's needed.
-pub fn random_game(players: PlayerCount, hand_size: HandSize, seed: Int) -> Game {
-  var game = Game(players, hand_size), rng = random.new(seed)
+pub fn random_game(
+  players: PlayerCount,
+  hand_size: HandSize,
+  seed: Int,
+  number: GameNumber = 1,
+) -> Game {
+  var game = Game(players, hand_size, number: number), rng = random.new(seed)
   while not game.is_over() {
     move = rng.choice(game.legal_moves()) else panic("there's always a move")
     game.push(move, BestAge.of(rng.between(3, 12)))
@@ -76,8 +96,9 @@ test "every game ends, with each cheese sold once" (
   players: PlayerCount,
   hand_size: HandSize,
   seed: Int,
+  number: GameNumber,
 ) {
-  game = random_game(players, hand_size, seed)
+  game = random_game(players, hand_size, seed, number: number)
   expect game.turns.size <= players * hand_size + 3 * game.room()
   expect game.sales().size == players * hand_size
   expect Game(players, hand_size).in_hand.all(cheese => game.sales().any(it => it.cheese == cheese))
@@ -89,8 +110,9 @@ test "sales match a model that only counts pushes" (
   players: PlayerCount,
   hand_size: HandSize,
   seed: Int,
+  number: GameNumber,
 ) {
-  turns = random_game(players, hand_size, seed).turns
+  turns = random_game(players, hand_size, seed, number: number).turns
   room = [3, 4, 5, 6][players - 2]
   for rack_index, rack in Rack.all {
     var pushes = List<Int>()
@@ -112,8 +134,9 @@ test "scores and places match a model that takes off a point for each step" (
   players: PlayerCount,
   hand_size: HandSize,
   seed: Int,
+  number: GameNumber,
 ) {
-  game = random_game(players, hand_size, seed)
+  game = random_game(players, hand_size, seed, number: number)
   var scores = List.filled(players, 0)
   for Sale { cheese, age, best_age } in game.sales() {
     steps = max(age, best_age) - min(age, best_age)
@@ -131,7 +154,9 @@ test "replaying every turn gives the same game" (
   players: PlayerCount,
   hand_size: HandSize,
   seed: Int,
+  number: GameNumber,
 ) {
-  game = random_game(players, hand_size, seed)
-  expect game.as_it_was(game.turns.size) == game and game.as_it_was(0) == Game(players, hand_size)
+  game = random_game(players, hand_size, seed, number: number)
+  expect game.as_it_was(game.turns.size) == game
+    and game.as_it_was(0) == Game(players, hand_size, number: number)
 }

@@ -1,7 +1,7 @@
 // The proofs that a game never gets stuck, and always ends. Nothing calls them. `State.rules` has
 // every saved game start as a new one and move on by legal pushes, so each of those is sound.
 import ./cheese { BestAge }
-import ./game { Game, HandSize, Move, PlayerCount, spec_pieces }
+import ./game { Game, GameNumber, HandSize, Move, PlayerCount, spec_pieces }
 import ./rack { Piece, Rack }
 
 // No rack is overfull, and everyone has pushed a cheese on each of their turns while they had any.
@@ -16,7 +16,8 @@ spec fn is_sound(game: Game) -> Bool {
 spec fn held(game: Game, seat: Int) -> Int { game.in_hand.count(cheese => cheese.seat == seat) }
 
 spec fn turns_taken(game: Game, seat: Int) -> Int {
-  game.turns.size / game.players + if seat < game.turns.size % game.players { 1 } else { 0 }
+  place = (seat - (game.number - 1)).floor_mod(game.players)
+  game.turns.size / game.players + if place < game.turns.size % game.players { 1 } else { 0 }
 }
 
 // No more turns than this are left. A cheese takes one push to leave its hand, and up to six more
@@ -32,10 +33,10 @@ spec fn pushes_to_clear(shelf: [Piece], room: Int) -> Int {
   if shelf.find_where(piece => piece.load is :cheese(_)) is some(slot) { room - slot } else { 0 }
 }
 
-pub fn a_new_game_is_sound(players: PlayerCount, hand_size: HandSize) -> ProofOnly<Bool> {
+pub fn a_new_game_is_sound(players: PlayerCount, hand_size: HandSize, number: GameNumber) -> ProofOnly<Bool> {
   claim result
 
-  proof_only(is_sound(Game(players, hand_size)))
+  proof_only(is_sound(Game(players, hand_size, number: number)))
 }
 
 pub fn a_push_brings_the_end_nearer(

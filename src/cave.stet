@@ -1,7 +1,7 @@
 // A cave as it's saved.
 import calls
 import server/store
-import ../share/game { Game, max_players }
+import ../share/game { Game, max_players, spec_mover }
 import ../share/player { Player }
 import ../share/setup { Setup }
 
@@ -74,7 +74,7 @@ pub fn Cave.is_due(self, now: Moment) -> Bool {
 // Someone who is there gets all the time that the host chose. This spells out each time, so that a
 // slip in the table of paces is noticed too.
 spec fn spec_time_allowed(cave: Cave, play: Play) -> Duration {
-  seat = play.game.turns.size % cave.players.size
+  seat = spec_mover(play.game)
   if cave.players[seat] is not :person(_) or play.away.has(seat) { return 2s }
   match cave.setup.pace {
     :live => 120s

@@ -2,7 +2,7 @@
 import calls
 import error
 import server/backend { Tx, User }
-import ../share/game { Foul, Move }
+import ../share/game { Foul, Move, spec_mover }
 import ./access
 import ./cave { Cave }
 import ./state { State }
@@ -21,7 +21,7 @@ export mutation push(
   claim succeeds
     == ((old db).caves.row(id) is some(was)
       and was.play is some(play)
-      and was.seat_of(user.id) == play.game.turns.size % was.players.size
+      and was.seat_of(user.id) == spec_mover(play.game)
       and turns_seen == play.game.turns.size
       and play.game.foul(move) is none)
 
