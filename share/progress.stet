@@ -33,7 +33,11 @@ spec fn pushes_to_clear(shelf: [Piece], room: Int) -> Int {
   if shelf.find_where(piece => piece.load is :cheese(_)) is some(slot) { room - slot } else { 0 }
 }
 
-pub fn a_new_game_is_sound(players: PlayerCount, hand_size: HandSize, number: GameNumber) -> ProofOnly<Bool> {
+pub fn a_new_game_is_sound(
+  players: PlayerCount,
+  hand_size: HandSize,
+  number: GameNumber,
+) -> ProofOnly<Bool> {
   claim result
 
   proof_only(is_sound(Game(players, hand_size, number: number)))

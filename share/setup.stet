@@ -18,4 +18,17 @@ pub table Pace | title: Str  | limit: Duration {
   weekly       | "1 week"    | 168h
 }
 
-pub data Setup { name: CaveName, length: Length, pace: Pace }
+pub table Format | title: Str {
+  one_game       | "One game"
+  whole_match    | "A match: everyone goes first once"
+}
+
+pub data Setup { name: CaveName, length: Length, pace: Pace, format: Format = :one_game }
+
+pub fn Setup.is_match(self) -> Bool { @format is :whole_match }
+
+pub fn Setup.game_count(self, players: Int) -> Int {
+  claim result == if @format is :one_game { 1 } else { players }
+
+  if @is_match() { players } else { 1 }
+}

@@ -52,16 +52,18 @@ pub fn by_invitation(db: State, code: Str) -> (Text, Cave) {
 
 // ## Best ages
 
-// The best ages of the cheeses that were dealt to a seat, if it's the user's.
-pub fn own_secrets(db: State, user: User, id: Str, seat: Int) -> List<Secret> {
-  secrets = Variety.all.map(variety => own_secret(db, user, id, Cheese { seat, variety }))
+// The best ages of the cheeses that were dealt to a seat in this game, if it's the user's.
+pub fn own_secrets(db: State, user: User, id: Str, game: Game, seat: Int) -> List<Secret> {
+  secrets = Variety.all.map(variety => own_secret(db, user, id, game, Cheese { seat, variety }))
   secrets.filter_map(secret => secret)
 }
 
-pub fn own_secret(db: State, user: User, id: Str, cheese: Cheese) -> Secret? {
-  claim if result is not none { db.best_age_row(state.key_of(id, cheese))?.owner == user.id }
+pub fn own_secret(db: State, user: User, id: Str, game: Game, cheese: Cheese) -> Secret? {
+  claim if result is not none {
+    db.best_age_row(state.key_of(id, game.number, cheese))?.owner == user.id
+  }
 
-  best_age = try db.best_age(state.key_of(id, cheese), private_rows.read_as(user.id))
+  best_age = try db.best_age(state.key_of(id, game.number, cheese), private_rows.read_as(user.id))
   Secret { cheese, best_age }
 }
 
@@ -69,31 +71,33 @@ pub fn own_secret(db: State, user: User, id: Str, cheese: Cheese) -> Secret? {
 // ask.
 pub fn best_age_for_sale(db: State, id: Str, game: Game, rack: Rack) -> BestAge? {
   :cheese(cheese) = try game.at_the_edge(rack)?.load else return none
-  any_secret(db, id, cheese)?.best_age else panic("every cheese is dealt a best age")
+  any_secret(db, id, game.number, cheese)?.best_age else panic("every cheese is dealt a best age")
 }
 
 // What the computer may know when it plays a turn. Everyone sees the move that it makes, so it's
 // told nothing about a person's cheeses, even when it plays for them.
 pub fn hints_for_mover(db: State, id: Str, cave: Cave) -> List<Hint> {
-  seat = cave.play?.game.seat_to_move() else return []
+  game = cave.play?.game else return []
+  seat = game.seat_to_move()
   if cave.players[seat] is :person(_) { return [] }
 
-  hints = Variety.all.map(variety => hint_about(db, id, Cheese { seat, variety }))
+  hints = Variety.all.map(variety => hint_about(db, id, game.number, Cheese { seat, variety }))
   hints.filter_map(hint => hint)
 }
 
-fn hint_about(db: State, id: Str, cheese: Cheese) -> Hint? {
-  claim (result is none) == (db.best_age_row(state.key_of(id, cheese)) is none)
-  claim if result is some(hint) and db.best_age_row(state.key_of(id, cheese)) is some(stored) {
+fn hint_about(db: State, id: Str, number: Int, cheese: Cheese) -> Hint? {
+  spec row = db.best_age_row(state.key_of(id, number, cheese))
+  claim (result is none) == (row is none)
+  claim if result is some(hint) and row is some(stored) {
     hint.cheese == cheese and every age: BestAge {
       if stored == Private(stored.owner, age) { (hint.ripening is :early) == (age < 8) }
     }
   }
 
-  Hint.of(try any_secret(db, id, cheese))
+  Hint.of(try any_secret(db, id, number, cheese))
 }
 
-fn any_secret(db: State, id: Str, cheese: Cheese) -> Secret? {
-  key = state.key_of(id, cheese)
+fn any_secret(db: State, id: Str, number: Int, cheese: Cheese) -> Secret? {
+  key = state.key_of(id, number, cheese)
   Secret { cheese, best_age: try db.best_age(key, private_rows.read_as(try db.owner_of(key))) }
 }

@@ -42,6 +42,8 @@ pub fn Cave.started(self) -> Play {
   @play else fail calls.invalid("This cave's game hasn't started yet.")
 }
 
+pub fn Cave.game_count(self) -> Int { @setup.game_count(@players.size) }
+
 pub fn Cave.is_finished(self) -> Bool { @play is some(play) and play.game.is_over() }
 
 pub fn Cave.is_full(self) -> Bool { @players.size >= max_players }

@@ -5,6 +5,7 @@ import ../share/game { Game, Turn }
 import ../share/player { Player }
 import ./cave { Cave }
 import ./state { State }
+import ../share/cheese { Cheese }
 
 // The turn that a change has played, if any.
 fn new_turn(was: Cave?, now: Cave?) -> Turn? {
@@ -55,14 +56,22 @@ pub fn deals_to_its_players(db: State, id: Str, was: Cave?, now: Cave?) -> Bool 
   (none, some(cave), some(play)) = (was?.play, now, now?.play) else return true
   play.game.hand_size == cave.setup.length.hand_size and play.game.in_hand.all(cheese => {
     cave.players.get(cheese.seat) is some(player)
-      and db.owner_of(state.key_of(id, cheese)) == player.owner_id()
+      and owns_in_every_game(db, id, cave.game_count(), player, cheese)
   })
+}
+
+fn owns_in_every_game(db: State, id: Str, games: Int, player: Player, cheese: Cheese) -> Bool {
+  for number in 1..=games {
+    if db.owner_of(state.key_of(id, number, cheese)) != player.owner_id() { return false }
+  }
+
+  true
 }
 
 // Two private rows can be compared without looking inside either.
 pub fn sells_as_dealt(db: State, id: Str, was: Cave?, now: Cave?) -> Bool {
-  sale = new_turn(was, now)?.sale else return true
-  key = state.key_of(id, sale.cheese)
+  (some(play), some(sale)) = (was?.play, new_turn(was, now)?.sale) else return true
+  key = state.key_of(id, play.game.number, sale.cheese)
   db.owner_of(key) is some(owner) and db.has_best_age(key, Private(owner, sale.best_age))
 }
 

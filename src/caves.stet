@@ -65,7 +65,7 @@ export query one(user: User, db: State, id: Text) -> CaveView {
       none => :waiting(cave.invitation)
       some(play) => :playing(Table {
         game: play.game,
-        secrets: access.own_secrets(db, user, id, my_seat),
+        secrets: access.own_secrets(db, user, id, play.game, my_seat),
         deadline: cave.deadline(),
         has_rematch: rematch.waiting_invitation(db, cave) is not none,
       })

@@ -1,4 +1,5 @@
-// Starting a game, which draws the order of play and gives each cheese its secret.
+// Starting a game or a match, which draws the order of play and gives each cheese its secret. All
+// of a match's games are dealt now, so that a later one can begin in any change, and can't fail to.
 import calls { Seen }
 import server/backend { After, Tx, User }
 import server/private_rows { Private }
@@ -10,17 +11,19 @@ import ./cave { Cave, Play }
 import ./order
 import ./state { CheeseKey, State }
 
-// The transaction can't draw random numbers, so this draws enough for the largest game. Each is
-// drawn by itself, so no hand, sale or order of play tells anything about another cheese.
+const draws_for_a_game = max_players * Variety.all.size
+
+// The transaction can't draw random numbers, so this draws enough for the largest match. Each is
+// drawn by itself, so no game, hand, sale or order of play tells anything about another cheese.
 export mutation start(_user: User, id: Text, players: Seen<List<Player>>) -> After<Deal, ()> {
-  // Each of the forty cheeses has a draw of its own, among all ten ages. The last is for the order.
+  // Each of the 200 cheeses has a draw of its own, among all ten ages. The last is for the order.
   claim if succeeds {
     result.value.id == id
       and result.value.players.value == players.value
-      and result.value.best_ages.size == 40
-      and Random.below.calls.size == 41
+      and result.value.best_ages.size == 200
+      and Random.below.calls.size == 201
       and every i, draw in Random.below.calls {
-        if i < 40 {
+        if i < 200 {
           draw.args.n == 10 and draw.result == result.value.best_ages[i] - 3
         } else {
           draw.args.n == 120 and draw.result == result.value.order_draw
@@ -28,7 +31,7 @@ export mutation start(_user: User, id: Text, players: Seen<List<Player>>) -> Aft
       }
   }
 
-  best_ages = List.filled_by(max_players * Variety.all.size, _ => draw_best_age())
+  best_ages = List.filled_by(max_players * draws_for_a_game, _ => draw_best_age())
   After(Deal { id, players, best_ages, order_draw: Random.below(order.draw_count) })
 }
 
@@ -61,9 +64,13 @@ Deal is backend.Change {
     claim if succeeds {
       db.caves.row(@id) is some(started)
         and started.play is some(play)
-        and every index, cheese in play.game.in_hand {
-          db.best_age_row(state.key_of(@id, cheese))
-            == Private(started.players[cheese.seat].owner_id(), @best_ages[index])
+        and every number in 1..=started.game_count() {
+          every index, cheese in play.game.in_hand {
+            db.best_age_row(state.key_of(@id, number, cheese)) == Private(
+              started.players[cheese.seat].owner_id(),
+              @best_ages[(number - 1) * 40 + index],
+            )
+          }
         }
     }
 
@@ -76,7 +83,8 @@ Deal is backend.Change {
         and every key: CheeseKey {
           db.best_age_row(key) == (old db).best_age_row(key)
             or (started.play is some(play)
-              and any cheese in play.game.in_hand { key == state.key_of(@id, cheese) })
+              and 1 <= key.1 <= started.game_count()
+              and any cheese in play.game.in_hand { key == state.key_of(@id, key.1, cheese) })
         }
     }
 
@@ -96,16 +104,12 @@ Deal is backend.Change {
     // Everything in a game goes by seat, so the players take their seats before the deal.
     cave.players = order.drawn(cave.players, @order_draw)
     game = Game(players, cave.setup.length.hand_size)
-    for index, cheese in game.in_hand {
-      invariant index <= @best_ages.size
-
-      owner = cave.players[cheese.seat].owner_id()
-      db.add_best_age(state.key_of(@id, cheese), Private(owner, @best_ages[index]))
-    }
-
-    prove every cheese in game.in_hand {
-      cave.players.get(cheese.seat) is some(player)
-        and db.best_age_row(state.key_of(@id, cheese))?.owner == player.owner_id()
+    for number in 1..=cave.game_count() {
+      for index, cheese in game.in_hand {
+        owner = cave.players[cheese.seat].owner_id()
+        best_age = @best_ages[(number - 1) * draws_for_a_game + index]
+        db.add_best_age(state.key_of(@id, number, cheese), Private(owner, best_age))
+      }
     }
 
     cave.play = Play { game, turn_began: tx.now }

@@ -153,7 +153,7 @@ pub fn a_turn_reveals_only_its_sale(
 
   (some(play), some(owner)) = (cave.play, db.owner_of(swap.key)) else return proof_only(true)
   leaving = play.game.at_the_edge(move.rack)?.load
-  if leaving is some(:cheese(sold)) and state.key_of(id, sold) == swap.key {
+  if leaving is some(:cheese(sold)) and state.key_of(id, play.game.number, sold) == swap.key {
     return proof_only(true)
   }
 
@@ -171,7 +171,8 @@ pub fn a_turn_reveals_only_its_sale(
 }
 
 // The computer makes the same move whether a cheese is best at one age or at another. The only
-// exception is a computer player's own cheese, when one of the ages is under 8 and the other isn't.
+// exception is a computer player's own cheese in this game, when one of the ages is under 8 and the
+// other isn't.
 pub fn the_computer_neither_peeks_nor_tells(
   db: State,
   edit tx: Tx,
@@ -182,8 +183,12 @@ pub fn the_computer_neither_peeks_nor_tells(
   claim result
 
   (some(cave), some(owner)) = (db.caves.get(id), db.owner_of(swap.key)) else return proof_only(true)
-  seat = cave.play?.game.seat_to_move() else return proof_only(true)
-  is_its_own = cave.players[seat] is :computer(_) and swap.key.0 == id and swap.key.1 == seat
+  game = cave.play?.game else return proof_only(true)
+  seat = game.seat_to_move()
+  is_its_own = cave.players[seat] is :computer(_)
+    and swap.key.0 == id
+    and swap.key.1 == game.number
+    and swap.key.2 == seat
   if is_its_own and (swap.best_age < 8) != (other_age < 8) { return proof_only(true) }
 
   var one = copy db, other = copy db

@@ -13,7 +13,7 @@ test "no export tells a rival or an admin anything of an unsold best age" with s
   set_time_limit(5m)
 
   // These are two deals. Every cheese is best at 10, except for Ann's Brie in the second.
-  best_ages = List.filled_by(80, index => if index == 40 { 12 } else { 10 })
+  best_ages = List.filled_by(400, index => if index == 200 { 12 } else { 10 })
   two_worlds.run(
     scene => play_dealt(as_joined, best_ages, scene),
     worlds => {

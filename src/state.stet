@@ -13,15 +13,15 @@ import ./roles { Role }
 pub type UserName = Text
   where not it.is_blank() and it.char_count() <= 100, "Enter a name of up to 100 characters."
 
-// A cave's id, a seat and a variety's name.
-pub type CheeseKey = (Text, Int, Text)
+// A cave's id, a game's number, a seat and a variety's name.
+pub type CheeseKey = (Text, Int, Int, Text)
 
-pub fn key_of(cave_id: Str, cheese: Cheese) -> CheeseKey {
+pub fn key_of(cave_id: Str, number: Int, cheese: Cheese) -> CheeseKey {
   // No two cheeses have the same key.
-  claim result.0 == cave_id and result.1 == cheese.seat
-  claim every variety: Variety { (result.2 == variety.name) == (variety == cheese.variety) }
+  claim result.0 == cave_id and result.1 == number and result.2 == cheese.seat
+  claim every variety: Variety { (result.3 == variety.name) == (variety == cheese.variety) }
 
-  (cave_id, cheese.seat, cheese.variety.name)
+  (cave_id, number, cheese.seat, cheese.variety.name)
 }
 
 pub type State {
@@ -34,7 +34,10 @@ pub type State {
   best_ages: store.Table<CheeseKey, Private<BestAge>> = store.Table(),
 }
 
-pub State is store.Tables
+pub State is store.Tables { best_ages as store.key_version(2, by: in_first_game) }
+
+// Before there were matches, a key had no game's number.
+fn in_first_game(key: (Text, Int, Text)) -> CheeseKey? { (key.0, 1, key.1, key.2) }
 
 // Returns none unless the reader is for the cheese's owner.
 pub fn State.best_age(self, key: CheeseKey, reader: Reader) -> BestAge? {

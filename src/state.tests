@@ -28,14 +28,21 @@ const lobby = Cave {
   players: [:person("ann"), :person("bo")],
 }
 
-const anns_brie = key_of("1", Cheese { seat: 0, variety: :brie })
+const match_setup = Setup { ..lobby.setup, format: :whole_match }
 
-// A State in which every cheese is best at 7.
+const anns_brie = key_of("1", 1, Cheese { seat: 0, variety: :brie })
+
+// A State in which every cheese is best at 7, or at 8 in a match's second game.
 fn holding(cave: Cave) -> State {
   var db = State {}
   db.caves.insert("1", cave)
-  for cheese in Game(2, 4).in_hand {
-    db.best_ages.insert(key_of("1", cheese), Private(["ann", "bo"][cheese.seat], 7))
+  for number in 1..=cave.game_count() {
+    for cheese in Game(2, 4).in_hand {
+      db.best_ages.insert(
+        key_of("1", number, cheese),
+        Private(["ann", "bo"][cheese.seat], 6 + number),
+      )
+    }
   }
 
   db
@@ -149,6 +156,21 @@ test "each player is dealt a full hand, whose best ages are theirs" {
     .contains("are theirs")
 }
 
+test "a match is dealt a full hand for each of its games" {
+  waiting = Cave { ..lobby, setup: match_setup }
+  var dealt = holding(waiting)
+  start = Cave { ..playing(Game(2, 4)), setup: match_setup }
+  expect broken_by("ann", dealt, db => db.caves.put("1", start)) == ""
+
+  in_last_game = key_of("1", 2, Cheese { seat: 1, variety: :comte })
+  match each("missing", "a rival's") {
+    "missing" => dealt.best_ages.remove(in_last_game)
+    else => dealt.best_ages.put(in_last_game, Private("ann", 7))
+  }
+
+  expect broken_by("ann", dealt, db => db.caves.put("1", start)).contains("are theirs")
+}
+
 test "a sale is scored by the best age that was dealt" {
   expect broken_by_saving("bo", playing(pushed(3)), playing(pushed(4, best_age: 12)))
     .contains("that was dealt")
@@ -223,7 +245,7 @@ fn broken_by_starting(names: [Str]) -> Text {
   broken_by("ann", waiting, db => {
     db.caves.put("1", Cave { ..lobby, players, play: Play { game, turn_began: began } })
     for cheese in game.in_hand {
-      db.best_ages.insert(key_of("1", cheese), Private(players[cheese.seat].owner_id(), 7))
+      db.best_ages.insert(key_of("1", 1, cheese), Private(players[cheese.seat].owner_id(), 7))
     }
   })
 }

@@ -26,12 +26,12 @@ LEAKS = [
     ("src/caves.stet", "private-field", """
 export query twins(user: User, db: State, id: Text, seat: Int) -> Bool {
   _ = access.seated(db, user, id)
-  db.best_ages.get((id, seat, "brie")) == db.best_ages.get((id, seat, "cheddar"))
+  db.best_ages.get((id, 1, seat, "brie")) == db.best_ages.get((id, 1, seat, "cheddar"))
 }
 """),
     ("src/caves.stet", "proof-only-function", """
 export query twins(_user: User, db: State, id: Text, seat: Int) -> Bool {
-  db.best_age_row((id, seat, "brie")) == db.best_age_row((id, seat, "cheddar"))
+  db.best_age_row((id, 1, seat, "brie")) == db.best_age_row((id, 1, seat, "cheddar"))
 }
 """),
     ("src/turns.stet", "over-limits", trial("push(user, edit other, edit tx, id, seen, move)")),
