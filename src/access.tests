@@ -2,8 +2,10 @@ import server/access_test { Customer }
 import server/request_search
 import server/scenarios { TestClient, anonymous, wait }
 import server/two_worlds
+import ../share/setup { Setup }
 import ./account { joined, signed_in }
-import ./dealing { started, starting }
+import ./breaks { in_first_break, live_match }
+import ./dealing { started, starting, table_of }
 import ./lobby { gathered, player_at }
 import ./main { play }
 import ./people { id_of, invited }
@@ -15,7 +17,7 @@ import ./turns { push_onto }
 // each export by itself, so list here only what the app is meant to share.
 test "each route keeps users apart" with scenarios {
   set_time_limit(5m)
-  access_test.run(play, set_up_users, [
+  access_test.run(play, name => set_up_users(name, has_match: true), [
     :shared("/_calls/account/join"),
     :shared("/_calls/reset/*"),
 
@@ -46,14 +48,16 @@ test "only staff can tell what a member's email address is" with scenarios {
     push_onto(bo, id, :cool)
     bo.send(Server.stand_in.set_away(id, false))
     _ = bo.post_call(Server.rematch.join(id))
+    bo.send(Server.breaks.ready(in_first_break([copy bo, copy admin]), 1))
   })
 }
 
 test "no request breaks a rule or crashes" (seed: request_search.Seed) with scenarios {
   set_time_limit(5m)
 
-  // A rematch needs a whole game first, so rematch.tests has a search of its own.
-  request_search.run(play, seed, set_up_users, except: ["POST /_calls/rematch/join"], requests: 300)
+  // These need a whole game first, so rematch.tests has a search of its own.
+  after_a_game: [Str] = ["POST /_calls/rematch/join", "POST /_calls/breaks/ready"]
+  request_search.run(play, seed, name => set_up_users(name), except: after_a_game, requests: 300)
 }
 
 // List what a lower role may use after `except`, so that a route that's added later is refused too.
@@ -64,12 +68,13 @@ const only_for_admins = """
 
 // This is called for each of two users, on one server. If the test can't make an export work, it
 // prints a line to add here, and a release waits for that.
-fn set_up_users(name: Str) -> Customer {
+fn set_up_users(name: Str, has_match: Bool = false) -> Customer {
   (user, signed_out, admin) = (joined(name), joined("old-{name}"), signed_in("admin"))
   expect signed_out.post("/_calls/sign_out", "").status() == 204
   ((clerk, _), (leaver, leaver_id)) =
     (invited("clerk-{name}", :staff), invited("left-{name}", :staff))
   use_caves(user, leaver)
+  if has_match { press_ready(user, leaver) }
   admin.send(Server.people.invite("late-{name}", "late-{name}@example.com", :member))
   latecomer = id_of(admin, "late-{name}")
   admin.send(Server.people.set_role(latecomer, :staff))
@@ -81,6 +86,14 @@ fn set_up_users(name: Str) -> Customer {
     refused: [(signed_out, "/_calls/account/my_name"), (clerk, only_for_admins)],
     leavers: [(leaver, admin.new_call(Server.people.set_disabled(leaver_id, true)))],
   }
+}
+
+// The first game ends by everyone's time running out, and the break then waits for the friend.
+fn press_ready(user: TestClient, friend: TestClient) {
+  _ = gathered(user, [], setup: Setup { ..live_match, length: :long, pace: :weekly })
+  id = started(user, [copy friend], setup: live_match)
+  while not table_of(user, id).game.is_over() { wait(1m) }
+  user.send(Server.breaks.ready(id, 1))
 }
 
 // Sends the requests that the test can't make up by itself.
@@ -97,6 +110,7 @@ fn use_caves(user: TestClient, friend: TestClient) {
   user.send(Server.lobby.add_computer(practice))
   user.send(starting(user, practice))
   push_onto(user, practice, :cool)
+  user.send(Server.stand_in.set_away(practice, false))
 
   finished = started(user, [copy friend])
   for player in [copy user, copy friend] { player.send(Server.stand_in.set_away(finished, true)) }

@@ -1,21 +1,38 @@
 // A cave as it's saved.
 import calls
 import server/store
-import ../share/game { Game, max_players, spec_mover }
+import ../share/game { Game, GameNumber, max_players, spec_mover }
 import ../share/player { Player }
 import ../share/setup { Setup }
 
 // The computer waits this long, so that people can follow one push before the next.
 const thinking_time = 2s
 
-// `away` has the seats of the people who have asked the computer to play for them.
-pub data Play { game: Game, turn_began: Moment, away: List<Int> = [] }
+// A game that's over, with the time of its last sale.
+pub data Ended { game: Game, at: Moment }
+
+// A press of Ready, which only counts for the break that follows this game.
+pub data Ready { after_game: GameNumber, seat: Int }
+
+// `game` is the latest to have started, and once that's over, `turn_began` is the time of its last
+// sale. `away` has the seats of the people who have asked the computer to play for them.
+pub data Play {
+  game: Game,
+  turn_began: Moment,
+  away: List<Int> = [],
+  earlier: List<Ended> = [],
+  ready: List<Ready> = [],
+} where game.number == earlier.size + 1
+
+pub fn Play.numbered(self, number: Int) -> Game? {
+  if number == @game.number { @game } else { @earlier.get(number - 1)?.game }
+}
 
 // A rematch, with the invitation that it had when it was opened.
 pub data NextCave { id: Text, invitation: Text }
 
 // Until the game starts, `play` is none and `players` is in the order that they joined. From then
-// on it's in the order of their turns.
+// on it's in the order of their turns in the first game.
 pub data Cave {
   setup: Setup,
   host_id: Text,
@@ -44,21 +61,64 @@ pub fn Cave.started(self) -> Play {
 
 pub fn Cave.game_count(self) -> Int { @setup.game_count(@players.size) }
 
-pub fn Cave.is_finished(self) -> Bool { @play is some(play) and play.game.is_over() }
+pub fn Cave.is_finished(self) -> Bool {
+  @play is some(play) and play.game.is_over() and play.game.number >= @game_count()
+}
+
+pub fn Cave.is_in_break(self) -> Bool {
+  @play is some(play) and play.game.is_over() and play.game.number < @game_count()
+}
+
+// The seats of the people whom a break is waiting for.
+pub fn Cave.awaited(self) -> List<Int> {
+  claim every seat: Int { result.has(seat) == (@is_in_break() and spec_is_awaited(self, seat)) }
+
+  play = @play else return []
+  if not @is_in_break() { return [] }
+  List.filled_by(@players.size, seat => seat).filter(seat => {
+    @players[seat] is :person(_)
+      and not play.away.has(seat)
+      and not play.ready.has(Ready { after_game: play.game.number, seat })
+  })
+}
+
+spec fn spec_is_awaited(cave: Cave, seat: Int) -> Bool {
+  cave.play is some(play)
+    and cave.players.get(seat) is some(:person(_))
+    and play.away.all(other => other != seat)
+    and play.ready.all(press => press.seat != seat or press.after_game != play.game.number)
+}
+
+// The cave with this play, and with its next game begun if there's nothing left to wait for.
+pub fn Cave.going_on(self, play: Play, now: Moment) -> Cave {
+  cave = Cave { ..self, play }
+  if not cave.is_in_break() or not (cave.awaited().is_empty() or cave.is_due(now)) { return cave }
+
+  last = play.game
+  next = Play {
+    ..play,
+    game: Game(last.players, last.hand_size, number: last.number + 1),
+    turn_began: now,
+    earlier: play.earlier + [Ended { game: last, at: play.turn_began }],
+  }
+
+  Cave { ..self, play: next }
+}
 
 pub fn Cave.is_full(self) -> Bool { @players.size >= max_players }
 
-// When the computer will play the current turn, if nobody has by then.
+// When the computer will play the current turn, or a break will end, if nobody has acted by then.
 pub fn Cave.deadline(self) -> Moment? {
   claim result
-    == if @play is some(play) and not play.game.is_over() {
+    == if @play is some(play) and not @is_finished() {
       some(play.turn_began + spec_time_allowed(self, play))
     } else {
       none
     }
 
   play = try @play
-  if play.game.is_over() { return none }
+  if @is_finished() { return none }
+  if @is_in_break() { return play.turn_began + @setup.pace.limit }
   seat = play.game.seat_to_move()
   is_automatic = @players[seat] is :computer(_) or play.away.has(seat)
   play.turn_began + if is_automatic { thinking_time } else { @setup.pace.limit }
@@ -67,7 +127,7 @@ pub fn Cave.deadline(self) -> Moment? {
 pub fn Cave.is_due(self, now: Moment) -> Bool {
   claim result
     == (@play is some(play)
-      and not play.game.is_over()
+      and not @is_finished()
       and now >= play.turn_began + spec_time_allowed(self, play))
 
   @deadline() is some(deadline) and deadline <= now
@@ -77,7 +137,8 @@ pub fn Cave.is_due(self, now: Moment) -> Bool {
 // slip in the table of paces is noticed too.
 spec fn spec_time_allowed(cave: Cave, play: Play) -> Duration {
   seat = spec_mover(play.game)
-  if cave.players[seat] is not :person(_) or play.away.has(seat) { return 2s }
+  is_automatic = cave.players[seat] is not :person(_) or play.away.has(seat)
+  if is_automatic and not play.game.is_over() { return 2s }
   match cave.setup.pace {
     :live => 120s
     :daily => 24h
@@ -108,7 +169,7 @@ pub CaveIndexes is store.Indexes<Text, Cave> {
     @due.add(cave.deadline())
     for player in cave.players {
       :person(id) = player else continue
-      if cave.play is some(play) and play.game.is_over() {
+      if cave.play is some(play) and cave.is_finished() {
         @finished.add((id, play.turn_began))
       } else {
         @unfinished.add(id)

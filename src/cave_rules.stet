@@ -7,9 +7,16 @@ import ./cave { Cave }
 import ./state { State }
 import ../share/cheese { Cheese }
 
+// The game that was being played, as a change has left it. The next may have begun in that change.
+fn same_game(was: Cave?, now: Cave?) -> Game? { now?.play?.numbered(try was?.play?.game.number) }
+
+fn begins_next_game(was: Cave?, now: Cave?) -> Bool {
+  was?.play is some(before) and now?.play is some(after) and after.game.number != before.game.number
+}
+
 // The turn that a change has played, if any.
 fn new_turn(was: Cave?, now: Cave?) -> Turn? {
-  (before, after) = (try was?.play?.game, try now?.play?.game)
+  (before, after) = (try was?.play?.game, try same_game(was, now))
   if after.turns.size == before.turns.size { none } else { after.turns.last() }
 }
 
@@ -18,7 +25,7 @@ pub fn only_moves_by_pushing(was: Cave?, now: Cave?) -> Bool {
     (none, none) => true
     (none, some(first)) => first == Game(first.players, first.hand_size)
     (some(_), none) => false
-    (some(before), some(after)) => after == before or is_one_push(before, after)
+    (some(before), some(_)) => same_game(was, now) is some(after) and (after == before or is_one_push(before, after))
   }
 }
 
@@ -94,7 +101,7 @@ pub fn keeps_its_players(was: Cave?, now: Cave?) -> Bool {
 pub fn leaves_time_to_move(was: Cave?, now: Cave?, user_id: Str, time: Moment) -> Bool {
   (some(cave), some(after)) = (was, now?.play) else return true
   before = cave.play else return after.turn_began == time and after.away.is_empty()
-  turn_began = if new_turn(was, now) is none { before.turn_began } else { time }
+  turn_began = if new_turn(was, now) is none and not begins_next_game(was, now) { before.turn_began } else { time }
   me = Player.person(user_id)
   after.turn_began == turn_began
     and after.away.all(seat => before.away.has(seat) or cave.players.get(seat) == me)

@@ -39,8 +39,9 @@ fn summary(id: Str, cave: Cave, all_seats: List<Seat>, my_seat: Int?) -> Summary
   Summary { id, setup: cave.setup, seats: all_seats, status }
 }
 
-// `secrets` has the best ages of the user's own cheeses.
-pub data Table { game: Game, secrets: List<Secret>, deadline: Moment?, has_rematch: Bool }
+// `secrets` has the best ages of the user's own cheeses in `game`, and `earlier` a match's games
+// before that one. `awaited` has the seats of those whom a break is waiting for.
+pub data Table { game: Game, secrets: List<Secret>, deadline: Moment?, has_rematch: Bool, earlier: List<Game>, awaited: List<Int> }
 
 pub type Stage = waiting(invitation: Text) | playing(Table)
 
@@ -68,6 +69,8 @@ export query one(user: User, db: State, id: Text) -> CaveView {
         secrets: access.own_secrets(db, user, id, play.game, my_seat),
         deadline: cave.deadline(),
         has_rematch: rematch.waiting_invitation(db, cave) is not none,
+        earlier: play.earlier.map(ended => ended.game),
+        awaited: cave.awaited(),
       })
     },
   }

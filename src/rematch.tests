@@ -2,15 +2,16 @@ import tasks
 import test_tabs { css }
 import server/access_test { Customer }
 import server/request_search
-import server/scenarios { becomes_true, wait }
+import server/scenarios { TestClient, becomes_true, wait }
 import ../share/cheese { Cheese, Variety }
 import ../share/game { Move }
 import ../share/rack { Load }
 import ../share/setup { Setup }
 import ./account { joined }
+import ./breaks
 import ./caves
 import ./dealing { started, starting }
-import ./lobby { gathered, names_in, player_at }
+import ./lobby { friday, gathered, names_in, player_at }
 import ./main { play, play_by_chance }
 import ./stand_in { played_out }
 import ./turns { play_to_end }
@@ -118,15 +119,22 @@ const account_routes: [Str] = [
 
 // The search replays these requests but none of the waits between them, so a game that's left to
 // the computer wouldn't be over in time. Eleven pushes onto one rack end it.
-fn set_up_rivals(name: Str) -> Customer {
-  rivals = [joined(name), joined("rival-{name}")]
-  id = started(rivals[0], rivals[1..])
+fn end_first_game(rivals: [TestClient], id: Str) {
   for turn in 0..11 {
     cheese = Cheese { seat: turn % 2, variety: Variety.all[turn / 2] }
     load: Load = if turn < 8 { :cheese(cheese) } else { :crate }
     rivals[turn % 2].send(Server.turns.push(id, turn, Move { load, rack: :warm }))
   }
+}
 
+fn set_up_rivals(name: Str) -> Customer {
+  rivals = [joined(name), joined("rival-{name}")]
+  in_break = started(rivals[0], rivals[1..], setup: Setup { ..friday, format: :whole_match })
+  end_first_game(rivals, in_break)
+  rivals[0].send(Server.breaks.ready(in_break, 1))
+
+  id = started(rivals[0], rivals[1..])
+  end_first_game(rivals, id)
   next = rivals.map(rival => rival.send(Server.rematch.join(id)))
   rivals[1].send(Server.lobby.leave(next[1]))
   rivals[0].send(Server.lobby.add_computer(next[0]))

@@ -10,7 +10,7 @@ pub fn of(db: State, cave: Cave) -> List<Seat> {
     player: cave.players[seat],
     name: name_of(db, cave.players[seat]),
     is_host: cave.players[seat] == :person(cave.host_id),
-    is_away: cave.play is some(play) and not play.game.is_over() and play.away.has(seat),
+    is_away: cave.play is some(play) and not cave.is_finished() and play.away.has(seat),
   })
 }
 

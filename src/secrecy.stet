@@ -122,6 +122,7 @@ pub fn hidden_in_refused_pushes(
   id: Text,
   turns_seen: Int,
   move: Move,
+  game_seen: Int,
 ) -> ProofOnly<Bool> fails nothing {
   claim result
 
@@ -132,8 +133,10 @@ pub fn hidden_in_refused_pushes(
   other.swap_best_age(swap.key, Private(owner, swap.best_age))
 
   // allow(lost-edit): these copies are only compared
-  first = outcome(() => turns.push_if_legal(user, edit one, edit tx, id, turns_seen, move))
-  second = outcome(() => turns.push_if_legal(user, edit other, edit tx, id, turns_seen, move))
+  first =
+    outcome(() => turns.push_if_legal(user, edit one, edit tx, id, turns_seen, move, game_seen))
+  second =
+    outcome(() => turns.push_if_legal(user, edit other, edit tx, id, turns_seen, move, game_seen))
   proof_only(identical(first, second))
 }
 
@@ -201,5 +204,5 @@ pub fn the_computer_neither_peeks_nor_tells(
   prove access.hints_for_mover(one, id, cave) == access.hints_for_mover(other, id, cave)
   stand_in.play_due_turn(edit one, edit tx, id)
   stand_in.play_due_turn(edit other, edit tx, id)
-  proof_only(turns.last_move(one, id) == turns.last_move(other, id))
+  proof_only(turns.last_move(one, id, game.number) == turns.last_move(other, id, game.number))
 }

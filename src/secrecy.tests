@@ -2,6 +2,7 @@ import server/scenarios
 import server/two_worlds
 import ../share/setup { Setup }
 import ./account { joined, signed_in }
+import ./breaks { in_first_break }
 import ./dealing { starting }
 import ./lobby { friday, gathered }
 import ./main { play_dealt }
@@ -12,12 +13,18 @@ import ./turns { push_onto }
 test "no export tells a rival or an admin anything of an unsold best age" with scenarios {
   set_time_limit(5m)
 
-  // These are two deals. Every cheese is best at 10, except for Ann's Brie in the second.
-  best_ages = List.filled_by(400, index => if index == 200 { 12 } else { 10 })
+  // These are three deals. Every cheese is best at 10, except for Ann's Brie in the last.
+  best_ages = List.filled_by(600, index => if index == 400 { 12 } else { 10 })
   two_worlds.run(
     scene => play_dealt(as_joined, best_ages, scene),
     worlds => {
       (ann, bo, admin) = (joined("ann"), joined("bo"), signed_in("admin"))
+
+      // The test can't make up these calls.
+      bo.send(Server.lobby.leave(gathered(admin, [copy bo])))
+      bo.send(Server.lobby.remove(gathered(bo, []), :computer(:pip)))
+      bo.send(Server.breaks.ready(in_first_break([copy bo, copy admin]), 1))
+
       id = gathered(ann, [copy bo], setup: Setup { ..friday, length: :long })
       (start, refused_start) = (starting(ann, id), starting(ann, gathered(ann, [])))
       _ = worlds.secretly_either(
@@ -25,7 +32,7 @@ test "no export tells a rival or an admin anything of an unsold best age" with s
         outsiders: [copy bo, copy admin],
         () => ann.post_call(start),
         () => {
-          _ = ann.post_call(refused_start)  // This uses up the first deal.
+          _ = ann.post_call(refused_start)  // This uses up the second deal.
           ann.post_call(start)
         },
       )

@@ -1,5 +1,5 @@
 // The computer plays for its own seats, for people who are away, and for anyone whose time runs
-// out.
+// out. It also ends a break whose time is up.
 import server/backend { Tx, User }
 import server/jobs
 import ./access
@@ -17,12 +17,14 @@ pub fn play_due_turn(edit db: State, edit tx: Tx, id: Str) {
   cave = db.caves.get(id) else panic("a cave that's due is there")
   if not cave.is_due(tx.now) { panic("this only runs once a turn is due") }
 
-  game = cave.play?.game else never
-  move = strategy.choose(game, access.hints_for_mover(db, id, cave))
+  play = cave.play else never
+  if cave.is_in_break() { return db.caves.put(id, cave.going_on(play, tx.now)) }
+
+  move = strategy.choose(play.game, access.hints_for_mover(db, id, cave))
   turns.play_turn(edit db, tx.now, id, cave, move, is_automatic: true)
 }
 
-export mutation set_away(user: User, edit db: State, id: Text, is_away: Bool) {
+export mutation set_away(user: User, edit db: State, edit tx: Tx, id: Text, is_away: Bool) {
   claim if succeeds {
     db.caves.row(id) is some(saved)
       and saved.play is some(play)
@@ -34,5 +36,5 @@ export mutation set_away(user: User, edit db: State, id: Text, is_away: Bool) {
   var play = cave.started()
   play.away.retain(other => other != seat)
   if is_away { play.away.push(seat) }
-  db.caves.put(id, Cave { ..cave, play })
+  db.caves.put(id, cave.going_on(play, tx.now))
 }

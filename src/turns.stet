@@ -7,8 +7,8 @@ import ./access
 import ./cave { Cave }
 import ./state { State }
 
-// `turns_seen` is how many turns the player's screen showed. The racks may have changed since, and
-// the same push could then sell a different cheese.
+// `turns_seen` is how many turns the player's screen showed, and `game_seen` which game. The racks
+// may have changed since, and the same push could then sell a different cheese.
 export mutation push(
   user: User,
   edit db: State,
@@ -16,36 +16,38 @@ export mutation push(
   id: Text,
   turns_seen: Int,
   move: Move,
+  game_seen: Int = 1,
 ) {
   // Every legal push is accepted, if it's from the player whose turn it is and they saw this board.
   claim succeeds
     == ((old db).caves.row(id) is some(was)
       and was.play is some(play)
       and was.seat_of(user.id) == spec_mover(play.game)
+      and game_seen == play.game.number
       and turns_seen == play.game.turns.size
       and play.game.foul(move) is none)
 
   // It's saved as it was asked for, and the count of turns moves on, so it can't be made twice.
   claim if succeeds {
-    db.caves.row(id)?.play is some(play)
-      and play.game.turns.size == turns_seen + 1
-      and play.game.turns[turns_seen].move == move
-      and not play.game.turns[turns_seen].is_automatic
+    db.caves.row(id)?.play?.numbered(game_seen) is some(game)
+      and game.turns.size == turns_seen + 1
+      and game.turns[turns_seen].move == move
+      and not game.turns[turns_seen].is_automatic
   }
 
   claim same as push_if_legal
 
-  push_if_legal(user, edit db, edit tx, id, turns_seen, move)
+  push_if_legal(user, edit db, edit tx, id, turns_seen, move, game_seen)
 }
 
 // This is apart from `push` for the proof in secrecy.stet, since package.stet lets no code call
 // that.
-pub fn push_if_legal(user: User, edit db: State, edit tx: Tx, id: Text, turns_seen: Int, move: Move)
+pub fn push_if_legal(user: User, edit db: State, edit tx: Tx, id: Text, turns_seen: Int, move: Move, game_seen: Int)
     fails calls.CallError | error.Error {
   (cave, seat) = access.seated(db, user, id)
   game = cave.started().game
   if game.is_over() { fail calls.invalid(explain(:game_over)) }
-  if turns_seen != game.turns.size {
+  if game_seen != game.number or turns_seen != game.turns.size {
     fail calls.invalid("The game has moved on since you saw it, so nothing was pushed.")
   }
 
@@ -56,17 +58,17 @@ pub fn push_if_legal(user: User, edit db: State, edit tx: Tx, id: Text, turns_se
 
 // Makes a legal move, for whoever's turn it is.
 pub fn play_turn(edit db: State, now: Moment, id: Str, cave: Cave, move: Move, is_automatic: Bool) {
-  claim last_move(db, id) == move
+  claim cave.play is some(was) and last_move(db, id, was.game.number) == move
 
   var play = cave.play else panic("the game has started")
   best_age = access.best_age_for_sale(db, id, play.game, move.rack)
   play.game.push(move, best_age, is_automatic: is_automatic)
   play.turn_began = now
-  db.caves.put(id, Cave { ..cave, play })
+  db.caves.put(id, cave.going_on(play, now))
 }
 
-pub spec fn last_move(db: State, id: Str) -> Move? {
-  db.caves.row(id)?.play?.game.turns.last()?.move
+pub spec fn last_move(db: State, id: Str, number: Int) -> Move? {
+  db.caves.row(id)?.play?.numbered(number)?.turns.last()?.move
 }
 
 table explain(foul: Foul) -> Str {

@@ -18,7 +18,7 @@ pub fn push_onto(player: TestClient, id: Str, rack: Rack) {
   game = table_of(player, id).game
   next = game.hand(game.seat_to_move()).first()
   load = next.map(cheese => Load.cheese(cheese)) else :crate
-  player.send(Server.turns.push(id, game.turns.size, Move { load, rack }))
+  player.send(Server.turns.push(id, game.turns.size, Move { load, rack }, game_seen: game.number))
 }
 
 // The players take turns, and make the first move that they can, until the game is over.

@@ -35,7 +35,7 @@ export query twins(_user: User, db: State, id: Text, seat: Int) -> Bool {
 }
 """),
     ("src/turns.stet", "over-limits", trial("push(user, edit other, edit tx, id, seen, move)")),
-    ("src/turns.stet", "other-route", trial("push_if_legal(user, edit other, edit tx, id, seen, move)")),
+    ("src/turns.stet", "other-route", trial("push_if_legal(user, edit other, edit tx, id, seen, move, 1)")),
     ("src/turns.stet", "other-route",
         trial("play_turn(edit other, tx.now, id, access.seated(db, user, id).0, move, false)")),
     # This one needs no copy, since a refusal undoes the push.
