@@ -1,9 +1,9 @@
 // How a saved cave may change. `State.rules` asks each of these about every cave that a change
 // touches. `was` is none for a cave that's being added, and `now` for one that's being removed.
 import server/private_rows { Private }
-import ../share/game { Game, Turn }
+import ../share/game { Game, GameNumber, Turn }
 import ../share/player { Player }
-import ./cave { Cave }
+import ./cave { Cave, Ended, Play, Ready }
 import ./state { State }
 import ../share/cheese { Cheese }
 
@@ -106,6 +106,46 @@ pub fn leaves_time_to_move(was: Cave?, now: Cave?, user_id: Str, time: Moment) -
   after.turn_began == turn_began
     and after.away.all(seat => before.away.has(seat) or cave.players.get(seat) == me)
     and before.away.all(seat => after.away.has(seat) or cave.players.get(seat) == me)
+}
+
+// No game is skipped, added, begun again or forgotten, and each begins with empty racks.
+pub fn goes_game_by_game(was: Cave?, now: Cave?, time: Moment) -> Bool {
+  (some(cave), some(before), some(after)) = (was, was?.play, now?.play) else return true
+  if not begins_next_game(was, now) { return after.earlier == before.earlier }
+
+  last = same_game(was, now) else return false
+  at = if new_turn(was, now) is none { before.turn_began } else { time }
+  last.is_over()
+    and after.game.number == last.number + 1
+    and after.game.number <= cave.game_count()
+    and after.game == Game(last.players, last.hand_size, number: after.game.number)
+    and after.earlier == before.earlier + [Ended { game: last, at }]
+}
+
+// The server goes by `Cave.awaited` and `Cave.is_due`, so this uses neither.
+pub fn ends_break_on_time(was: Cave?, now: Cave?, time: Moment) -> Bool {
+  (some(cave), some(before), some(after)) = (now, was?.play, now?.play) else return true
+  is_time_up = before.game.is_over() and time >= before.turn_began + cave.setup.pace.limit
+  may_go_on = is_time_up or is_everyone_set(cave.players, after, before.game.number)
+  if begins_next_game(was, now) { may_go_on } else { not (cave.is_in_break() and may_go_on) }
+}
+
+fn is_everyone_set(players: [Player], play: Play, after_game: GameNumber) -> Bool {
+  for seat, player in players {
+    is_set = play.away.has(seat) or play.ready.has(Ready { after_game, seat })
+    if player is :person(_) and not is_set { return false }
+  }
+
+  true
+}
+
+pub fn is_ready_by_choice(was: Cave?, now: Cave?, user_id: Str) -> Bool {
+  after = now?.play else return true
+  (some(cave), some(before)) = (was, was?.play) else return after.ready.is_empty()
+  after.ready == before.ready
+    or (cave.is_in_break()
+      and cave.seat_of(user_id) is some(seat)
+      and after.ready == before.ready + [Ready { after_game: before.game.number, seat }])
 }
 
 pub fn respects_host(was: Cave?, now: Cave?, user_id: Str) -> Bool {

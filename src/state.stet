@@ -116,6 +116,30 @@ pub State is saved_state.Stored {
     )
     proved require kept_fair_time
 
+    game_by_game = caves.all_changes(
+      before.caves,
+      (_, was, now) => cave_rules.goes_game_by_game(was, now, tx.now),
+    )
+    kept_game_by_game =
+      tx.keeps_rule("a match plays each of its games once, in order", game_by_game)
+    proved require kept_game_by_game
+
+    on_time = caves.all_changes(
+      before.caves,
+      (_, was, now) => cave_rules.ends_break_on_time(was, now, tx.now),
+    )
+    kept_on_time =
+      tx.keeps_rule("a break ends once everyone is ready or away, or its time is up", on_time)
+    proved require kept_on_time
+
+    by_choice = caves.all_changes(
+      before.caves,
+      (_, was, now) => cave_rules.is_ready_by_choice(was, now, tx.user_id),
+    )
+    kept_by_choice =
+      tx.keeps_rule("only a player says that they're ready, in that break, and for good", by_choice)
+    proved require kept_by_choice
+
     dealt_right = caves.all_changes(
       before.caves,
       (id, was, now) => cave_rules.deals_to_its_players(after, id, was, now),

@@ -3,7 +3,7 @@
 import ../share/game { Game, push_next }
 import ../share/player { Player }
 import ../share/setup { Pace, Setup }
-import ./cave { Play }
+import ./cave { Ended, Play, Ready }
 
 const began = Moment.epoch()
 
@@ -59,8 +59,8 @@ fn playing(game: Game, turn_began: Moment = began, away: List<Int> = []) -> Cave
 }
 
 // The game after some pushes onto the warm rack. The fourth is Bo's, and sells Ann's Brie.
-fn pushed(times: Int, best_age: BestAge = 7) -> Game {
-  var game = Game(2, 4)
+fn pushed(times: Int, best_age: BestAge = 7, number: Int = 1) -> Game {
+  var game = Game(2, 4, number: number)
   for _ in 0..times { push_next(edit game, :warm, best_age: best_age) }
   game
 }
@@ -267,4 +267,88 @@ test "nobody opens a cave after 500 games in a day, and only their own from that
 fn broken_by_opening(host_id: Str, before: State, at: Moment) -> Text {
   opened = Cave { ..seating([host_id]), host_id }
   broken_by(host_id, before, at: at, db => db.caves.insert("new", opened))
+}
+
+// ## Matches
+
+fn in_match(play: Play) -> Cave { Cave { ..lobby, setup: match_setup, play } }
+
+fn presses(seats: [Int], after_game: Int = 1) -> List<Ready> {
+  seats.map(seat => Ready { after_game, seat })
+}
+
+fn first_break(ready: [Int] = [], away: List<Int> = []) -> Play {
+  Play { game: pushed(11), turn_began: began, away, ready: presses(ready) }
+}
+
+// The second game, just as it begins after a break in which these seats pressed Ready.
+fn second_game(ready: [Int], away: List<Int> = [], at: Moment = began) -> Play {
+  earlier = [Ended { game: pushed(11), at: began }]
+  Play { game: Game(2, 4, number: 2), turn_began: at, away, earlier, ready: presses(ready) }
+}
+
+fn broken_in_match(user_id: Str, was: Play, now: Play, at: Moment = began) -> Text {
+  broken_by_saving(user_id, in_match(was), in_match(now), at: at)
+}
+
+test "a game doesn't start early while someone is neither ready nor away" {
+  was = first_break(ready: [0])
+  expect broken_in_match("bo", was, second_game([0, 1])) == ""
+  expect broken_in_match("bo", was, second_game([0], away: [1])) == ""
+  expect broken_in_match(each("ann", "bo", ""), was, second_game([0])).contains("a break ends")
+
+  (early, due) = (began + 24h - 1ms, began + 24h)
+  expect broken_in_match("", was, second_game([0], at: early), at: early).contains("a break ends")
+  expect broken_in_match("", was, second_game([0], at: due), at: due) == ""
+  expect broken_in_match("", was, second_game([0]), at: due).contains("time short")
+}
+
+test "a break doesn't go on once everyone is ready or away" {
+  now = each(first_break(ready: [0, 1]), first_break(ready: [0], away: [1]))
+  expect broken_in_match("bo", first_break(ready: [0]), now).contains("a break ends")
+}
+
+test "only a player says that they're ready, during that break, and can't take it back" {
+  (nobody, ann) = (first_break(), first_break(ready: [0]))
+  expect broken_in_match("ann", nobody, ann) == ""
+
+  unfinished = Play { game: pushed(3), turn_began: began }
+  for (user_id, was, now) in [
+    ("bo", nobody, ann),
+    ("ann", ann, nobody),
+    ("ann", nobody, Play { ..nobody, ready: presses([0], after_game: 2) }),
+    ("ann", unfinished, Play { ..unfinished, ready: presses([0]) }),
+  ] {
+    expect broken_in_match(user_id, was, now).contains("they're ready")
+  }
+}
+
+test "a match's next game is a new one, after the last is over, and a single game has none" {
+  (was, next) = (first_break(away: [0, 1]), second_game([], away: [0, 1]))
+  expect broken_in_match("", was, next) == ""
+  expect broken_by_saving("", playing(pushed(11), away: [0, 1]), Cave { ..lobby, play: next })
+    .contains("each of its games once")
+
+  cut_short = Play { ..next, earlier: [Ended { game: pushed(3), at: began }] }
+  for (before, after) in [
+    (Play { ..was, game: pushed(3) }, cut_short),
+    (was, Play { ..next, game: pushed(1, number: 2) }),
+    (was, Play { ..next, game: Game(2, 3, number: 2) }),
+    (was, Play { ..next, game: Game(2, 4, number: 3), earlier: next.earlier + next.earlier }),
+    (was, Play { ..next, earlier: [Ended { game: pushed(11), at: began - 1h }] }),
+    (next, Play { ..next, earlier: [Ended { game: pushed(11, best_age: 3), at: began }] }),
+  ] {
+    expect broken_in_match("", before, after).contains("each of its games once")
+  }
+
+  expect broken_in_match("", next, was).contains("one legal push")
+  expect broken_by_saving("ann", Cave { ..lobby, setup: match_setup }, in_match(second_game([])))
+    .contains("one legal push")
+}
+
+test "a sale is scored by its own game's best age" {
+  was = Play { ..second_game([]), game: pushed(3, number: 2) }
+  (right, wrong) = (pushed(4, best_age: 8, number: 2), pushed(4, best_age: 7, number: 2))
+  expect broken_in_match("ann", was, Play { ..was, game: right }) == ""
+  expect broken_in_match("ann", was, Play { ..was, game: wrong }).contains("that was dealt")
 }
