@@ -8,7 +8,8 @@ import ./account { joined }
 import ./caves
 import ./dealing { started, starting, table_of }
 import ./lobby { friday, gathered, names_in }
-import ./main { play, play_drawn }
+import ./main { play, play_dealt, play_drawn }
+import ./order { guest_first }
 import ./stand_in
 import ./turns { best_ages_of, push_onto }
 
@@ -36,6 +37,12 @@ pub fn in_first_break(players: [TestClient]) -> Text {
 pub fn all_ready(players: [TestClient], id: Str) {
   number = number_of(players[0], id)
   for player in players { player.send(Server.breaks.ready(id, number)) }
+}
+
+// A scene in which the guest is drawn first. Each game's best ages begin with the guest's hand.
+pub fn play_match(first_game: List<Int>, second_game: List<Int>, scene: fn()) {
+  unused = List.filled(40 - first_game.size, 3)
+  play_dealt(guest_first, first_game + unused + second_game, scene)
 }
 
 pub fn number_of(player: TestClient, id: Str) -> Int { table_of(player, id).game.number }

@@ -4,6 +4,7 @@ import server/store
 import ../share/game { Game, GameNumber, max_players, spec_mover }
 import ../share/player { Player }
 import ../share/setup { Setup }
+import ../share/tally { Tally }
 
 // The computer waits this long, so that people can follow one push before the next.
 const thinking_time = 2s
@@ -26,6 +27,15 @@ pub data Play {
 
 pub fn Play.numbered(self, number: Int) -> Game? {
   if number == @game.number { @game } else { @earlier.get(number - 1)?.game }
+}
+
+// The games that are over, from the first.
+pub fn Play.ended(self) -> List<Ended> {
+  if @game.is_over() { @earlier + [Ended { game: @game, at: @turn_began }] } else { @earlier }
+}
+
+pub fn Play.tally(self) -> Tally {
+  Tally { players: @game.players, games: @earlier.map(ended => ended.game) + [@game] }
 }
 
 // A rematch, with the invitation that it had when it was opened.
@@ -147,10 +157,12 @@ spec fn spec_time_allowed(cave: Cave, play: Play) -> Duration {
 }
 
 // `unfinished` is by the id of each person in the cave, and `finished` by that and when it ended.
+// `played` is like `finished`, but has each game of a match, with its number.
 pub data CaveIndexes {
   invitation: store.Index<Text>,
   unfinished: store.Index<Text>,
   finished: store.Index<(Text, Moment)>,
+  played: store.Index<(Text, Moment, Int)>,
   due: store.Due,
 }
 
@@ -167,6 +179,7 @@ pub CaveIndexes is store.Indexes<Text, Cave> {
 
     @invitation.add_unique(cave.invitation)
     @due.add(cave.deadline())
+    games = cave.play?.ended() else []
     for player in cave.players {
       :person(id) = player else continue
       if cave.play is some(play) and cave.is_finished() {
@@ -174,6 +187,8 @@ pub CaveIndexes is store.Indexes<Text, Cave> {
       } else {
         @unfinished.add(id)
       }
+
+      for ended in games { @played.add((id, ended.at, ended.game.number)) }
     }
   }
 }

@@ -186,7 +186,7 @@ fn has_host_first(saved: Cave?) -> Bool {
 pub const max_games_a_day = 500
 
 pub fn has_played_enough(db: State, person_id: Str, time: Moment) -> Bool {
-  today = db.caves.all_by(it => it.finished).under(person_id).after((person_id, time - 24h))
+  today = db.caves.all_by(it => it.played).under(person_id).after((person_id, time - 24h))
   today.count() >= max_games_a_day
 }
 

@@ -1,7 +1,8 @@
 import test_tabs { css }
-import server/scenarios
+import server/scenarios { TestClient, wait }
 import ../share/setup { Setup }
 import ./account { joined }
+import ./breaks { all_ready, finish_game, in_first_break, live_match, play_match }
 import ./caves
 import ./dealing { started }
 import ./lobby { friday }
@@ -52,5 +53,53 @@ test "a game counts as a win only for whoever had the most points" {
       expect player.open_tab("/record").texts(css(".stats dd"))[1]
         == if has_won { "1" } else { "0" }
     }
+  })
+}
+
+test "a record has each game as it ends, and the match after its last sale" {
+  (bos_last, anns_place, bos_total) = each((5, 2, 62), (12, 1, 57))
+  play_match([3, 5, 8, 12, 6, 4, 9, 12], [6, 6, 7, bos_last, 3, 4, 7, 10], () => {
+    (ann, bo) = (joined("ann"), joined("bo"))
+    (id, by_seat) = (started(ann, [copy bo], setup: live_match), [copy bo, copy ann])
+    finish_game(by_seat, id)
+    expect record_of(ann) == [(:match_game(1, 2), 1, 29)]
+    all_ready(by_seat, id)
+    expect record_of(bo) == [(:match_game(1, 2), 2, 24)]
+    expect ann.send(Server.record.recent()).is_empty()
+
+    finish_game(by_seat, id)
+    expect record_of(ann)
+      == [(:whole_match, anns_place, 57), (:match_game(2, 2), 2, 28), (:match_game(1, 2), 1, 29)]
+    expect record_of(bo) == [
+      (:whole_match, 1, bos_total),
+      (:match_game(2, 2), 1, bos_total - 24),
+      (:match_game(1, 2), 2, 24),
+    ]
+
+    tab = ann.open_tab("/record")
+    expect tab.texts(css(".stats dd"))
+      == ["2", "1", "7.1", "2", "1", if anns_place == 1 { "1" } else { "0" }]
+    expect tab.texts(css("tbody .badge")) == ["Game 2 of 2", "Game 1 of 2"]
+    cells = tab.texts(css("tbody td")).filter(text => not text.is_empty())
+    expect cells.size == 15 and cells[3..5] == [if anns_place == 1 { "1st" } else { "2nd" }, "57"]
+    expect bo.open_tab("/").texts(css(".finished .badge")) == ["1st, {bos_total} points"]
+  })
+}
+
+fn record_of(player: TestClient) -> List<(Played, Int, Int)> {
+  player.send(Server.record.all()).map(it => (it.played, it.place, it.score))
+}
+
+test "a match's games are listed among the others, by when each ended" {
+  play(() => {
+    players = [joined("ann"), joined("bo")]
+    id = in_first_break(players)
+    wait(1s)
+    play_on_warm(players[0], players[1], started(players[0], players[1..]))
+    all_ready(players, id)
+    expect record_of(players[0]).map(it => it.0) == [:single_game, :match_game(1, 2)]
+    finish_game(players, id)
+    expect record_of(players[0]).map(it => it.0)
+      == [:whole_match, :match_game(2, 2), :single_game, :match_game(1, 2)]
   })
 }

@@ -7,11 +7,11 @@ import ../share/cheese { Cheese, Variety }
 import ../share/game { Move }
 import ../share/rack { Load }
 import ../share/setup { Setup }
-import ./account { joined }
-import ./breaks
+import ./account { joined, signed_in }
+import ./breaks { all_ready, finish_game, in_first_break, live_match }
 import ./caves
 import ./dealing { started, starting }
-import ./lobby { friday, gathered, names_in, player_at }
+import ./lobby { code_of, friday, gathered, names_in, player_at }
 import ./main { play, play_by_chance }
 import ./stand_in { played_out }
 import ./turns { play_to_end }
@@ -99,6 +99,30 @@ test "a rematch has the same settings, and needs room among a player's twenty ca
     bo.send(Server.lobby.close(others[0]))
     expect bo.send(Server.rematch.join(id)) == next
     expect bo.send(Server.caves.one(next)).setup == setup
+  })
+}
+
+test "a match is one of a player's twenty caves until its last sale, and its rematch is a match" {
+  play(() => {
+    players = [joined("ann"), joined("bo")]
+    (ann, id) = (players[0], in_first_break(players))
+    for _ in 0..19 { _ = gathered(ann, []) }
+    cys_cave = gathered(joined("cy"), [])
+    join = Server.lobby.join(code_of(signed_in("cy"), cys_cave))
+    for call in [Server.lobby.open(friday), copy join] {
+      expect ann.send(call) fails e and e.message.contains("20 caves already")
+    }
+
+    for player in players {
+      expect player.send(Server.rematch.join(id)) fails e
+        and e.message == "Finish this match first."
+    }
+
+    all_ready(players, id)
+    finish_game(players, id)
+    expect ann.send(join) == cys_cave
+    next = players[1].send(Server.caves.one(players[1].send(Server.rematch.join(id))))
+    expect next.setup == live_match and next.stage is :waiting(_)
   })
 }
 

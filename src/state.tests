@@ -264,6 +264,24 @@ test "nobody opens a cave after 500 games in a day, and only their own from that
   expect broken_by_opening(each("al", "cy"), db, began) == ""
 }
 
+test "each game of a match counts towards the 500 once it has ended, and none is held up by them" {
+  var db = holding(in_match(first_break()))
+  over = Play { ..second_game([]), game: pushed(11, number: 2) }
+  for number in 0..249 {
+    db.caves.insert("m{number}", Cave { ..in_match(over), invitation: "m{number}" })
+  }
+
+  db.caves.insert("unplayed", Cave { ..playing(pushed(10)), invitation: "unplayed" })
+  expect broken_by_opening("ann", db, began) == ""
+
+  db.caves.insert("playing", Cave { ..in_match(second_game([])), invitation: "playing" })
+  expect broken_by_opening("ann", db, began + 24h - 1ms).contains("500 games")
+  expect broken_by_opening("ann", db, began + 24h) == ""
+
+  db.caves.put("1", in_match(first_break(ready: [1])))
+  expect broken_by("ann", db, it => it.caves.put("1", in_match(second_game([1, 0])))) == ""
+}
+
 fn broken_by_opening(host_id: Str, before: State, at: Moment) -> Text {
   opened = Cave { ..seating([host_id]), host_id }
   broken_by(host_id, before, at: at, db => db.caves.insert("new", opened))

@@ -33,7 +33,8 @@ pub view FinishedCard(outcome: Outcome) {
     <div>
       <h3><a href="/caves/{outcome.id}">{outcome.name}</a></h3>
       <p class="muted">
-        "Against " <bdi>{outcome.rivals.join(", ")}</bdi> " · "
+        if outcome.played is :whole_match { "Match against " } else { "Against " }
+        <bdi>{outcome.rivals.join(", ")}</bdi> " · "
         <RelativeTime at={outcome.ended} is_past={true}/>
       </p>
     </div>

@@ -39,7 +39,7 @@ view HomeScreen() at "/" in Shell {
       if not @recent.is_empty() {
         <h2 class="recent">"Just finished"</h2>
         <ul class="cave-cards">
-          for outcome in @recent { <FinishedCard outcome={outcome}/> }
+          for outcome in @recent key outcome.id { <FinishedCard outcome={outcome}/> }
         </ul>
       }
     </div>
