@@ -1,34 +1,90 @@
 // One cave, from its lobby to its final scores.
-import ../../src/caves
+import ../../share/tally { Tally }
+import ../../src/caves { Table }
+import ./break_panel { BreakPanel }
 import ./game_table { GameTable }
 import ./keep_up { KeepUp }
 import ./layout { Shell }
-import ./results { Results }
+import ./match_table { MatchTable }
+import ./results { Finale, GameFinale, PlayAgain, SalesAndReplay }
 import ./waiting_room { WaitingRoom }
 import ./words
+import ./words { Company }
 
-view CaveScreen(id: Text) at "/caves/{id}" in Shell {
+// `game` is the number of a match's finished game, to show in place of what's happening now.
+view CaveScreen(id: Text, game: Int? = none) at "/caves/{id}" in Shell {
   live cave = await Server.caves.one(id)
-  live company = words.Company { seats: @cave.seats, my_seat: @cave.my_seat }
-  live is_my_turn = @cave.stage is :playing(table)
-    and not table.game.is_over()
-    and table.game.seat_to_move() == @cave.my_seat
+  live company = Company { seats: @cave.seats, my_seat: @cave.my_seat }
+  live playing = if @cave.stage is :playing(table) { some(table) } else { none }
+  live tally = if @cave.setup.is_match() { @playing.map(table => tally_of(table)) } else { none }
+  live opened = @tally?.games.first_where(it => it.number == game and it.is_over())
+  live call = if @playing is some(table) { call_for(table, @cave.my_seat) } else { none }
 
   <KeepUp/>
   <title>{@cave.setup.name}</title>
-  if @is_my_turn { <title>"Your turn · {@cave.setup.name}"</title> }
+  if @call is some(call) { <title>"{call} · {@cave.setup.name}"</title> }
   <hgroup class="cave-title">
     <h1>{@cave.setup.name}</h1>
+    if @tally is some(tally) {
+      <p class="badge primary">{words.game_of(@opened?.number else tally.games.size, tally.players)}</p>
+    }
     <p>{words.setup(@cave.setup)}</p>
   </hgroup>
-  match @cave.stage {
-    :waiting(invitation) => <WaitingRoom cave={@cave} invitation={invitation}/>
-    :playing(table) if table.game.is_over() => <Results
-      id={id}
-      game={table.game}
-      company={@company}
-      has_rematch={table.has_rematch}
-    />
-    :playing(table) => <GameTable id={id} table={table} company={@company}/>
+  match (@cave.stage, @tally) {
+    (:waiting(invitation), _) => <WaitingRoom cave={@cave} invitation={invitation}/>
+    (:playing(table), none) => <SingleGame id={id} table={table} company={@company}/>
+    (:playing(table), some(tally)) => if @opened is some(opened) {
+      <div class="game">
+        <GameFinale game={opened} company={@company} is_in_match={true}>
+          if @call is some(call) { <p class="badge primary" role="status">{call}</p> }
+          <a class="button primary" href="/caves/{id}">"Back to the match"</a>
+        </GameFinale>
+        <MatchTable id={id} tally={tally} company={@company}/>
+      </div>
+      <SalesAndReplay key={opened.number} game={opened} company={@company}/>
+    } else {
+      <Match key={table.game.number} id={id} table={table} tally={tally} company={@company}/>
+    }
   }
+}
+
+view SingleGame(id: Str, table: Table, company: Company) {
+  if table.game.is_over() {
+    <GameFinale game={table.game} company={company} is_in_match={false}>
+      <PlayAgain id={id} has_rematch={table.has_rematch}/>
+    </GameFinale>
+    <SalesAndReplay game={table.game} company={company}/>
+  } else {
+    <GameTable id={id} table={table} company={company}></GameTable>
+  }
+}
+
+view Match(id: Str, table: Table, tally: Tally, company: Company) {
+  if not table.game.is_over() {
+    <GameTable id={id} table={table} company={company}>
+      <MatchTable id={id} tally={tally} company={company}/>
+    </GameTable>
+  } else if table.game.number < tally.players {
+    <BreakPanel id={id} table={table} company={company}/>
+    <div class="game">
+      <GameFinale game={table.game} company={company} is_in_match={true}></GameFinale>
+      <MatchTable id={id} tally={tally} company={company}/>
+    </div>
+    <SalesAndReplay game={table.game} company={company}/>
+  } else {
+    <Finale tally={tally} contest="the match" company={company}>
+      <PlayAgain id={id} has_rematch={table.has_rematch}/>
+    </Finale>
+    <MatchTable id={id} tally={tally} company={company}/>
+  }
+}
+
+fn tally_of(table: Table) -> Tally {
+  Tally { players: table.game.players, games: table.earlier + [table.game] }
+}
+
+// What the cave is waiting for this player to do.
+fn call_for(table: Table, seat: Int) -> Text? {
+  if table.awaited.has(seat) { return words.ready }
+  if not table.game.is_over() and table.game.seat_to_move() == seat { "Your turn" } else { none }
 }

@@ -13,7 +13,8 @@ import ./racks { Racks }
 import ./scores { Scores }
 import ./words { Company }
 
-pub view GameTable(id: Str, table: Table, company: Company) {
+// `children` go under the scores.
+pub view GameTable(id: Str, table: Table, company: Company, children: view()) {
   var picked: Cheese? = none
   live game = table.game
   live hand = table.secrets.filter(secret => @game.in_hand.has(secret.cheese))
@@ -52,7 +53,7 @@ pub view GameTable(id: Str, table: Table, company: Company) {
             class="push"
             aria-label="Push onto the {rack.title} rack"
             disabled={not (@is_my_turn and move is some(it) and @game.foul(it) is none)}
-            on.click={if move is some(it) { await Server.turns.push(id, @game.turns.size, it) }}
+            on.click={if move is some(it) { await Server.turns.push(id, @game.turns.size, it, game_seen: @game.number) }}
           >
             <Icon name={icons.arrow_right}/>"Push"
           </button>
@@ -61,13 +62,14 @@ pub view GameTable(id: Str, table: Table, company: Company) {
     </div>
     <aside class="stack">
       <Scores game={@game} company={company}/>
+      children()
       <Journal game={@game} company={company}/>
       <AwaySwitch id={id} is_away={company.seats[company.my_seat].is_away}/>
     </aside>
   </div>
 }
 
-view AwaySwitch(id: Str, is_away: Bool) {
+pub view AwaySwitch(id: Str, is_away: Bool) {
   <label>
     <input
       type="checkbox"

@@ -7,9 +7,11 @@ pub view Journal(game: Game, company: Company) {
     <h2>"Cave journal"</h2>
     <p class="order">
       "Order of play: "
-      for number, seat in company.seats {
-        if number > 0 { ", " }
-        <bdi>{seat.name}</bdi>  // Otherwise two names that read from right to left would swap.
+      for place, seat in game.order() key seat {
+        if place > 0 { ", " }
+
+        // Without <bdi>, two names that read from right to left would swap.
+        <bdi>{company.seats[seat].name}</bdi>
       }
     </p>
     if game.turns.is_empty() {

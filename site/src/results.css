@@ -18,5 +18,7 @@ h2 { margin: 0; font-size: 1.9rem; line-height: 1.2; overflow-wrap: anywhere }
 li { display: flex; gap: 0.75rem; align-items: center; padding: 0.5rem 1rem; border-radius: 0.6rem; background: #ffffff12 }
 li.winner { background: var(--gold); color: var(--rind) }
 .place { flex: none; width: 1.8rem }
-.seat-name { flex: 1; font-weight: 600 }
+li > div { display: grid; flex: 1; min-width: 0; line-height: 1.3 }
+.seat-name { font-weight: 600 }
+small { color: inherit }
 b { font-size: 1.4rem }

@@ -7,7 +7,8 @@ pub view Scores(game: Game, company: Company) {
   <section class="card scores">
     <h2>"Scores"</h2>
     <ol>
-      for number, seat in company.seats {
+      for number in game.order() {
+        seat = company.seats[number]
         is_moving = not game.is_over() and game.seat_to_move() == number
         sold = game.sales().count(sale => sale.cheese.seat == number)
         <li class="seat-{number}" aria-current={if is_moving { "step" }}>
