@@ -18,9 +18,9 @@ pub table Pace | title: Str  | limit: Duration {
   weekly       | "1 week"    | 168h
 }
 
-pub table Format | title: Str {
-  one_game       | "One game"
-  whole_match    | "A match: everyone goes first once"
+pub table Format | noun: Str | title: Str {
+  one_game       | "game" | "One game"
+  whole_match    | "match" | "A match: everyone goes first once"
 }
 
 pub data Setup { name: CaveName, length: Length, pace: Pace, format: Format = :one_game }

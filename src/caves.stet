@@ -10,9 +10,10 @@ import ./rematch
 import ./seats
 import ./state { State }
 
-pub type Status = gathering | my_turn(deadline: Moment) | their_turn(name: Text)
+pub type Status = gathering | my_turn(deadline: Moment) | their_turn(name: Text) | my_ready(deadline: Moment) | between_games
 
-pub data Summary { key id: Text, setup: Setup, seats: List<Seat>, status: Status }
+// `game_number` is that of the latest game to have started.
+pub data Summary { key id: Text, setup: Setup, seats: List<Seat>, status: Status, game_number: Int? }
 
 export query mine(user: User, db: State) -> List<Summary> {
   claim if succeeds {
@@ -29,14 +30,17 @@ fn summary(id: Str, cave: Cave, all_seats: List<Seat>, my_seat: Int?) -> Summary
   claim result.id == id
   claim (result.status is :my_turn(_))
     == (cave.play is some(play) and not play.game.is_over() and my_seat == play.game.seat_to_move())
+  claim (result.status is :my_ready(_)) == (my_seat is some(seat) and cave.awaited().has(seat))
 
   status: Status = match (cave.play?.game.seat_to_move(), cave.deadline()) {
+    (_, some(deadline)) if cave.awaited().any(seat => seat == my_seat) => :my_ready(deadline)
+    _ if cave.is_in_break() => :between_games
     (some(seat), some(deadline)) if seat == my_seat => :my_turn(deadline)
     (some(seat), _) => :their_turn(all_seats[seat].name)
     (none, _) => :gathering
   }
 
-  Summary { id, setup: cave.setup, seats: all_seats, status }
+  Summary { id, setup: cave.setup, seats: all_seats, status, game_number: cave.play?.game.number }
 }
 
 // `secrets` has the best ages of the user's own cheeses in `game`, and `earlier` a match's games

@@ -112,6 +112,7 @@ test "a visitor can read the rules, and their example matches its picture"
     expect open_tab("/rules", browser: "phone").is_visible("Sell at the right time")
     tab = joined("ann").open_tab("/rules")
     expect tab.has_text(css(".rules"), "The order of play is drawn when the game starts.")
+    expect tab.has_text(css(".rules"), "A match has one game for each player")
     expect tab.is_visible("Next push sells Bo's Brie at age 9")
     expect tab.texts(css(".rack-mild .piece .sr-only"))
       == ["Bo's Stilton, age 2", "your Brie, age 6"]

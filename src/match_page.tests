@@ -4,10 +4,11 @@ import server/scenarios { becomes_true, wait }
 import ./account { joined }
 import ./breaks { all_ready, finish_game, in_first_break, live_match, play_match }
 import ./dealing { started, starting, table_of }
-import ./lobby { gathered }
+import ./lobby { code_of, gathered }
 import ./main { play, play_drawn }
 import ./stand_in
 import ./turns { push_onto }
+import ./caves
 
 with scenarios, test_tabs
 
@@ -18,6 +19,46 @@ fn points_in(tab: BrowserTab) -> List<Text> {
 
 fn listed(tab: BrowserTab, label: Str) -> List<Text> {
   tab.texts(css("[aria-label='{label}'] .seat-name"))
+}
+
+test "a host gets one game unless they choose a match, and the room and the invitation say which" {
+  play(() => {
+    (ann, is_match) = (joined("ann"), each(false, true))
+    tab = ann.open_tab("/")
+    tab.type("Cave name", "Friday")
+    if is_match { tab.type("Games", "whole_match") }
+    tab.click("Open the cave")
+
+    said: Str = if is_match { "A match: everyone goes first once" } else { "One game" }
+    code = code_of(ann, ann.send(Server.caves.mine())[0].id)
+    expect tab.is_visible(said) and joined("bo").open_tab("/join/{code}").is_visible(said)
+    tab.click("Add a computer player")
+    tab.click(if is_match { "Start the match" } else { "Start the game" })
+    expect tab.is_visible("Game 1 of 2") == is_match and tab.is_visible("The match") == is_match
+  })
+}
+
+test "a match is one card on the home screen, which asks for a Ready, as hidden tabs' titles do" {
+  set_time_limit(2m)
+  play(() => {
+    players = [joined("ann"), joined("bo")]
+    (ann, id) = (players[0], started(players[0], players[1..], setup: live_match))
+    _ = gathered(ann, [])
+    (home, cave) = (ann.open_tab("/"), ann.open_tab("/caves/{id}"))
+    for tab in [copy home, copy cave] { tab.hide() }
+    finish_game(players, id)
+    expect becomes_true(20s, () => home.title() == "Ready? · The Cheese Cave")
+    expect becomes_true(20s, () => cave.title() == "Ready? · Friday")
+    tab = ann.open_tab("/")
+    expect tab.texts(css(".cave-card .badge")) == ["Ready?", "Not started"]
+    expect tab.is_visible("Game 1 of 2")
+
+    _ = started(ann, players[1..])
+    expect becomes_true(5s, () => tab.title() == "Your turn · Ready? · The Cheese Cave")
+    ann.send(Server.breaks.ready(id, 1))
+    expect becomes_true(5s, () => tab.title() == "Your turn · The Cheese Cave")
+    expect tab.texts(css(".cave-card .badge")) == ["Your turn", "Not started", "Between games"]
+  })
 }
 
 test "two people play a match, and its table follows every sale" {

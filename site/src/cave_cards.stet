@@ -6,11 +6,16 @@ import ./countdown { Countdown }
 import ./token { Token }
 import ./words
 
+pub fn needs_me(cave: Summary) -> Bool { cave.status is :my_turn(_) | :my_ready(_) }
+
 pub view CaveCard(cave: Summary) {
-  <li class="card cave-card" class.my-turn={cave.status is :my_turn(_)}>
+  <li class="card cave-card" class.my-turn={needs_me(cave)}>
     <div>
       <h3><a href="/caves/{cave.id}">{cave.setup.name}</a></h3>
       <p class="muted">{cave.seats.map(seat => seat.name).join(", ")}</p>
+      if cave.setup.is_match() {
+        <p class="muted">{cave.game_number.map(it => words.game_of(it, cave.seats.size)) else "A match"}</p>
+      }
     </div>
     <span class="tokens wide-only">
       for number, seat in cave.seats { <Token seat={seat} number={number}/> }
@@ -19,8 +24,11 @@ pub view CaveCard(cave: Summary) {
       match cave.status {
         :gathering => <span class="badge">"Not started"</span>
         :their_turn(name) => <span class="badge">"Waiting for {name}"</span>
-        :my_turn(deadline) => {
-          <span class="badge primary">"Your turn"</span>
+        :between_games => <span class="badge">"Between games"</span>
+        :my_turn(deadline) | :my_ready(deadline) => {
+          <span class="badge primary">
+            if cave.status is :my_turn(_) { "Your turn" } else { {words.ready} }
+          </span>
           <small class="muted"><Countdown deadline={deadline}/></small>
         }
       }

@@ -2,21 +2,22 @@
 import calls { Seen }
 import icons { Icon }
 import router
-import ../../share/setup { Length, Pace, Setup }
-import ../../src/caves
+import ../../share/setup { Format, Length, Pace, Setup }
+import ../../src/caves { Summary }
 import ../../src/dealing
 import ../../src/lobby
 import ../../src/record
-import ./cave_cards { CaveCard, FinishedCard }
+import ./cave_cards { CaveCard, FinishedCard, needs_me }
 import ./keep_up { KeepUp }
 import ./layout { Field, Shell }
+import ./words
 
 view HomeScreen() at "/" in Shell {
   live mine = await Server.caves.mine()
   live recent = await Server.record.recent()
 
   <KeepUp/>
-  if @mine.any(cave => cave.status is :my_turn(_)) { <title>"Your turn · The Cheese Cave"</title> }
+  <title>{title(@mine)}</title>
   <header>
     <h1>"Your caves"</h1>
     <button on.click={practice()}><Icon name={icons.rat}/>"Play the computer"</button>
@@ -31,7 +32,7 @@ view HomeScreen() at "/" in Shell {
         </div>
       } else {
         <ul class="cave-cards">
-          for cave in @mine.sorted_by(it => it.status is not :my_turn(_)) {
+          for cave in @mine.sorted_by(it => not needs_me(it)) {
             <CaveCard cave={cave}/>
           }
         </ul>
@@ -45,6 +46,14 @@ view HomeScreen() at "/" in Shell {
     </div>
     <aside class="stack"><OpenForm/><CodeForm/></aside>
   </div>
+}
+
+fn title(mine: [Summary]) -> Text {
+  var parts = List<Text>()
+  if mine.any(cave => cave.status is :my_turn(_)) { parts.push("Your turn") }
+  if mine.any(cave => cave.status is :my_ready(_)) { parts.push(words.ready) }
+  parts.push("The Cheese Cave")
+  parts.join(" · ")
 }
 
 // If this is cut short, it leaves an ordinary cave that its host can start or close.
@@ -77,6 +86,12 @@ view OpenForm() {
       required
       autocomplete="off"
     />
+    <label>
+      "Games"
+      <select name="format" value="one_game">
+        for format in Format.all { <option value={format.name}>{format.title}</option> }
+      </select>
+    </label>
     <label>
       "Length"
       <select name="length" value="classic">

@@ -40,6 +40,15 @@ pub view Rules() {
     <Rule title="Play at your own pace">
       "The host picks how long a turn may take. If yours runs out, the computer plays it for you. It isn't told your best ages, so its move can't give them away."
     </Rule>
+    <Rule title="Make it a match">
+      "A match has one game for each player, with new best ages each time. Whoever went first goes last in the next game, and the others move up, so everyone goes first once."
+    </Rule>
+    <Rule title="Take a break">
+      "Between a match's games, press Ready. The next starts once everyone is ready or away, or else after one turn's time."
+    </Rule>
+    <Rule title="Add it all up">
+      "The highest total wins a match. If totals are equal, the player who won more games is ahead, and a shared first place counts as a win. Players who are still equal share a place."
+    </Rule>
   </ol>
 }
 

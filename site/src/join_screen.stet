@@ -13,6 +13,7 @@ view JoinScreen(code: Text) at "/join/{code}" in Shell {
     <hgroup>
       <p>"You're invited to"</p>
       <h1>{@invitation.setup.name}</h1>
+      <p>{@invitation.setup.format.title}</p>
       <p>{words.setup(@invitation.setup)}</p>
     </hgroup>
     <ul class="list">

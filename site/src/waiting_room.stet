@@ -18,7 +18,7 @@ pub view WaitingRoom(cave: CaveView, invitation: Str) {
   <div class="columns">
     <section class="card stack wide">
       <h2>"Players"</h2>
-      <p class="muted">"The order of play will be drawn when the game starts."</p>
+      <p class="muted">"The order of play will be drawn when the {cave.setup.format.noun} starts."</p>
       <ul class="list seats" tabindex="-1">
         for number, seat in cave.seats {
           <SeatRow seat={seat} number={number}>
@@ -105,7 +105,7 @@ view HostButtons(cave: CaveView) {
     disabled={@is_alone}
     on.click={await Server.dealing.start(cave.id, @players)}
   >
-    "Start the game"
+    "Start the {cave.setup.format.noun}"
   </button>
   if @is_alone {
     <p class="muted">"Invite a friend or add a computer player first."</p>
@@ -126,7 +126,7 @@ view HostButtons(cave: CaveView) {
 }
 
 view GuestButtons(cave: CaveView) {
-  <p class="status warning">"Waiting for the host to start the game"</p>
+  <p class="status warning">"Waiting for the host to start the {cave.setup.format.noun}"</p>
   <button
     class="ghost end"
     on.click={
