@@ -41,8 +41,9 @@ h1, h3, .seat-name { overflow-wrap: anywhere }
 
 /* A game has its racks on the left, and its scores and turns on the right. */
 .game { display: grid; grid-template-columns: minmax(0, 1fr) 19rem; gap: 1.5rem; align-items: start }
+.game:has(.match-table) { grid-template-columns: minmax(0, 1fr) 23rem }
 .game > .stack { --gap: 0.85rem }
 
 @media (width < 60rem) {
-  .game { grid-template-columns: minmax(0, 1fr) }
+  .game, .game:has(.match-table) { grid-template-columns: minmax(0, 1fr) }
 }

@@ -55,10 +55,12 @@ test "the host fills the cave, removes a friend and closes it" {
     (host, guest) = (ann.open_tab("/caves/{id}"), bo.open_tab("/caves/{id}"))
     for _ in 0..3 { host.click("Add a computer player") }
     expect not host.is_visible("Add a computer player")
+    expect host.is_visible("This cave is full") and not host.is_visible("Invite your friends")
     latecomer = joined("cy").open_tab("/join/{code_of(ann, id)}")
     expect latecomer.is_visible("Every seat in this cave is taken.")
 
     host.click("Remove Nibbles")
+    expect host.is_visible("Invite your friends") and not host.is_visible("This cave is full")
     host.click("Remove bo")
     host.click(css("dialog button", text: "Remove"))
     expect names_in(ann, id) == ["ann", "Pip", "Crumb"]

@@ -34,7 +34,8 @@ test "a host gets one game unless they choose a match, and the room and the invi
     expect tab.is_visible(said) and joined("bo").open_tab("/join/{code}").is_visible(said)
     tab.click("Add a computer player")
     tab.click(if is_match { "Start the match" } else { "Start the game" })
-    expect tab.is_visible("Game 1 of 2") == is_match and tab.is_visible("The match") == is_match
+    expect tab.is_visible("Game 1 of 2") == is_match
+      and tab.is_visible("Points in each game") == is_match
   })
 }
 

@@ -3,6 +3,7 @@ import test_tabs { css }
 import server/scenarios { TestClient, wait }
 import ../share/setup { Setup }
 import ./account { joined, joined_as, signed_in }
+import ./breaks { all_ready, finish_game, in_first_break }
 import ./dealing { started, starting }
 import ./lobby { code_of, friday, gathered }
 import ./main { play }
@@ -61,6 +62,19 @@ test "every screen fits, at each stage of a game, with the longest names there c
     play_to_end([copy eve, copy bo], id)
     expect_fits(bo, screens + ["/record"])
     expect_fits(signed_in("admin"), ["/people"])
+  })
+}
+
+test "a match's screens fit too, with the longest names there can be" {
+  set_time_limit(3m)
+  play(() => {
+    players = [joined_as("W".repeat(100)), joined("bo")]
+    (bo, id) = (players[1], in_first_break(players))
+    expect_fits(bo, ["/", "/caves/{id}"])
+    all_ready(players, id)
+    expect_fits(bo, ["/caves/{id}", "/caves/{id}?game=1"])
+    finish_game(players, id)
+    expect_fits(bo, ["/", "/caves/{id}", "/record"])
   })
 }
 

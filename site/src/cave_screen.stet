@@ -74,10 +74,12 @@ view Match(id: Str, table: Table, tally: Tally, company: Company) {
     </div>
     <SalesAndReplay game={table.game} company={company}/>
   } else {
-    <Finale tally={tally} contest="the match" company={company}>
-      <PlayAgain id={id} has_rematch={table.has_rematch}/>
-    </Finale>
-    <MatchTable id={id} tally={tally} company={company}/>
+    <div class="game">
+      <Finale tally={tally} contest="the match" company={company}>
+        <PlayAgain id={id} has_rematch={table.has_rematch}/>
+      </Finale>
+      <MatchTable id={id} tally={tally} company={company}/>
+    </div>
   }
 }
 

@@ -11,7 +11,7 @@ pub view Hand(cheeses: [Secret], chosen: Cheese?, on.choose: Cheese) {
         aria-pressed={secret.cheese == chosen}
         on.click={on.choose(secret.cheese)}
       >
-        <img src="/cheese.svg" alt="" width="30" height="30" class="wide-only"/>
+        <img src="/varieties/{secret.cheese.variety.name}.svg" alt="" width="32" height="32"/>
         <span class="variety">{secret.cheese.variety.title}</span>
         <span class="best">"best at " <b>"{secret.best_age}"</b></span>
       </button>

@@ -11,14 +11,14 @@ pub Line is fields.Fields
 
 pub view MatchTable(id: Str, tally: Tally, company: Company) {
   live lines = List.filled_by(tally.players, seat => Line { seat, name: company.seats[seat].name, total: tally.total(seat) })
-  live columns = [data_table.column("name", "Game", sortable: false, cell_class: "wrap")]
+  live columns = [data_table.column("name", "Player", sortable: false, cell_class: "wrap")]
     + List.filled_by(tally.players, index => game_column(index + 1))
     + [data_table.column("total", "Total", sortable: false)]
   live table = data_table.table(@lines, line => "{line.seat}", @columns)
   live finished = tally.games.filter(game => game.is_over())
 
   <section class="card match-table">
-    <h2>"The match"</h2>
+    <h2>"Points in each game"</h2>
     <data_table.Table table={@table} label="Points in each game" cards={false}>
       view cell(line, field) {
         match field {

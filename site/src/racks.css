@@ -82,7 +82,7 @@ h2 { display: flex; gap: 0.35rem; align-items: center; margin: 0; color: var(--c
 .tag.past { background: #ffb4a6 }
 
 .market { position: relative; display: grid; align-content: end; justify-items: center }
-.sold { position: relative; margin-bottom: -0.5rem; scale: 0.8; transform-origin: bottom }
+.sold { position: relative; margin-bottom: 0.3rem; scale: 0.8; transform-origin: bottom }
 
 .earned {
   position: absolute;
@@ -107,6 +107,22 @@ h2 { display: flex; gap: 0.35rem; align-items: center; margin: 0; color: var(--c
   font-weight: 600;
   line-height: 1.5rem;
   text-align: center;
+}
+
+/* On a phone, a long rack takes the whole width, and its button and market go above its ends. */
+@container (width < 32rem) {
+  .long .rack {
+    --piece: min(3.7rem, 86cqi / var(--room));
+    grid-template-columns: 3.5rem minmax(0, 1fr) 3.75rem;
+    column-gap: 0.6rem;
+  }
+
+  .long .near-end { grid-area: 1 / 1; padding-bottom: 0 }
+  .long .heading { grid-area: 1 / 2; align-content: end }
+  .long .market { grid-area: 1 / 3; min-height: calc(var(--piece) + 1.9rem) }
+  .long .shelf { grid-area: 2 / 1 / auto / -1 }
+  .long .forecast { width: 100%; margin: 0; line-height: 1.25 }
+  .long :is(.label, .tag) { font-size: min(0.75rem, 3.6cqi) }
 }
 
 @media (prefers-reduced-motion: no-preference) {

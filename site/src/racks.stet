@@ -15,7 +15,7 @@ pub view Racks(
   company: Company,
   button: view(Rack) = view(_rack) { <Icon name={icons.arrow_right} class="way-in"/> },
 ) {
-  <div class="racks" style.--room="{game.room()}">
+  <div class="racks" class.long={game.room() >= 5} style.--room="{game.room()}">
     for rack in Rack.all {
       <section class="rack rack-{rack.name}" aria-label="{rack.title} rack">
         <div class="heading">

@@ -1,12 +1,24 @@
-// The colored disc that stands for a player wherever they appear.
+// The badge that stands for a player wherever they appear.
 import icons { Icon }
 import unicode
 import ../../share/player { Seat }
 
 pub view Token(seat: Seat, number: Int) {
   <span class="token seat-{number}" aria-hidden="true">
+    <span class="symbol"><Symbol number={number}/></span>
     if seat.player is :computer(_) { <Icon name={icons.rat}/> } else { {initial(seat.name)} }
   </span>
+}
+
+// This goes by seat, so it tells players apart whatever their names, and without color.
+view Symbol(number: Int) {
+  match number {
+    0 => <Icon name={icons.heart}/>
+    1 => <Icon name={icons.star}/>
+    2 => <Icon name={icons.triangle}/>
+    3 => <Icon name={icons.moon}/>
+    else => <Icon name={icons.square}/>
+  }
 }
 
 fn initial(name: Str) -> Text {

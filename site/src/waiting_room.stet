@@ -35,7 +35,14 @@ pub view WaitingRoom(cave: CaveView, invitation: Str) {
         }
       </div>
     </section>
-    <InvitationCard invitation={invitation}/>
+    if @free_seats > 0 {
+      <InvitationCard invitation={invitation}/>
+    } else {
+      <section class="card stack">
+        <h2>"This cave is full"</h2>
+        <p class="muted">"Every seat is taken. Nobody else can join unless one is freed."</p>
+      </section>
+    }
   </div>
   <div class="row">
     if cave.is_host { <HostButtons cave={cave}/> } else { <GuestButtons cave={cave}/> }

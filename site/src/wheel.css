@@ -16,15 +16,16 @@
   color: var(--rind);
 }
 
-.wheel b { font: 700 calc(var(--piece) * 0.42) / 1 var(--font-sans) }
+.wheel b { margin-bottom: 0.3em; font: 700 calc(var(--piece) * 0.42) / 1 var(--font-sans) }
 
 .owner {
   position: absolute;
-  inset: auto -18% -10% auto;
+  inset: auto auto -0.65em 50%;
+  translate: -50%;
   display: flex;
-  border-radius: 50%;
+  border-radius: 0.8em;
   outline: 1.5px solid #fffc;
-  font-size: calc(var(--piece) * 0.17);
+  font-size: max(0.75rem, var(--piece) * 0.21);
 }
 
 .crate {

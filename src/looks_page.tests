@@ -1,0 +1,91 @@
+// Telling players and cheeses apart, even on a phone.
+import test_tabs { BrowserTab, css }
+import server/scenarios { TestClient, wait }
+import ../share/cheese { Variety }
+import ../share/setup { Setup }
+import ./account { joined, joined_as }
+import ./breaks { all_ready, finish_game, live_match }
+import ./dealing { started }
+import ./lobby { friday }
+import ./main { play }
+import ./turns { push_onto }
+
+with scenarios, test_tabs
+
+fn five_bs() -> List<TestClient> {
+  names = ["Bo", "Bartholomew", "Beatrice", "Bo", "Bo"]
+  List.filled_by(5, seat => joined_as(names[seat], user: "b{seat}"))
+}
+
+fn on_a_phone(player: TestClient, id: Str) -> BrowserTab {
+  tab = player.open_tab("/caves/{id}")
+  tab.resize(390, 800)
+  wait(1s)
+  tab
+}
+
+// What's drawn for the symbol on the badge inside this element.
+fn symbol_in(tab: BrowserTab, selector: Str) -> Text? {
+  tab.attribute(css("{selector} .symbol svg > :first-child"), "d")
+}
+
+test "with five players on a phone, badges differ and are large, and cheeses' names stay apart" {
+  set_time_limit(2m)
+  play(() => {
+    players = five_bs()
+    id = started(players[0], players[1..], setup: Setup { ..friday, length: :classic })
+    for turn in 0..25 {
+      push_onto(players[turn % 5], id, if turn < 20 { :cool } else { :warm })
+    }
+
+    tab = on_a_phone(players[0], id)
+
+    on_cheeses = List.filled_by(5, seat => symbol_in(tab, ".rack-warm .wheel.seat-{seat}"))
+    expect Set.of(on_cheeses).size == 5
+    expect on_cheeses == List.filled_by(5, seat => symbol_in(tab, ".scores li.seat-{seat}"))
+    expect tab.bounding_boxes(css(".piece .token"))
+      .all(it => it.height >= 18.0 and it.width >= 30.0)
+
+    labels = css(".rack-warm .label")
+    expect tab.texts(labels) == List.filled(5, Text("Cheddar"))
+    boxes = tab.bounding_boxes(labels)
+    for index in 1..5 {
+      expect boxes[index].x - boxes[index - 1].x - boxes[index - 1].width >= 6.0
+    }
+  })
+}
+
+test "a five-player match's table fits a phone, with every name and number in full" {
+  set_time_limit(2m)
+  play(() => {
+    players = five_bs()
+    id = started(players[0], players[1..], setup: live_match)
+    for number in 1..=5 {
+      finish_game(players, id)
+      if number < 5 { all_ready(players, id) }
+    }
+
+    tab = on_a_phone(players[0], id)
+    totals = tab.bounding_boxes(css(".match-table tbody b"))
+    expect totals.size == 5 and totals.all(box => box.x + box.width < 390.0 - 16.0)
+    expect not tab.overflows_horizontally(css(".match-table .player:has(.seat-1) bdi"))
+    expect not tab.overflows_horizontally(css("html"))
+  })
+}
+
+test "each variety in the hand has a picture of its own, on a phone too" {
+  play(() => {
+    ann = joined("ann")
+    tab = on_a_phone(ann, started(ann, [joined("bo")], setup: Setup { ..friday, length: :long }))
+    var pictures = Set<List<u8>>()
+    for variety in Variety.all {
+      picture = css(".hand [aria-label^='{variety.title},'] img")
+      expect tab.bounding_box(picture).width >= 30.0
+      reply = ann.get(tab.attribute(picture, "src") else panic("it has a source"))
+      expect reply.status() == 200 and reply.contains("<svg")
+      pictures.add(reply.body)
+    }
+
+    expect pictures.size == 8
+  })
+}
