@@ -2,14 +2,15 @@
 import tasks
 import server/scenarios { TestClient, kill, start, wait }
 import ../share/cheese { Cheese }
-import ../share/game { Move }
+import ../share/game { GameNumber, Move }
 import ../share/setup { Setup }
-import ./account { joined }
+import ./account { joined, signed_in }
 import ./caves
 import ./dealing { started, starting, table_of }
-import ./lobby { friday, gathered, names_in }
+import ./lobby { code_of, friday, gathered, names_in }
 import ./main { play, play_dealt, play_drawn }
 import ./order { guest_first }
+import ./people { invited }
 import ./stand_in
 import ./turns { best_ages_of, push_onto }
 
@@ -199,5 +200,123 @@ test "a push is refused in a break, and in any game but the one that it was mean
     expect bo.send(Server.turns.push(id, 0, brie, game_seen: 1)) fails e
       and e.message.contains("moved on since you saw it")
     bo.send(Server.turns.push(id, 0, brie, game_seen: 2))
+  })
+}
+
+test "nobody is sent a best age of the next game until it starts, and then only their own" {
+  play_match([3, 5, 8, 12, 6, 4, 9, 12], [6, 6, 7, 5, 3, 4, 7, 10], () => {
+    (ann, bo) = (joined("ann"), joined("bo"))
+    (id, by_seat) = (started(ann, [copy bo], setup: live_match), [copy bo, copy ann])
+    finish_game(by_seat, id)
+    expect best_ages_of(bo, id) == [3, 5, 8, 12] and best_ages_of(ann, id) == [6, 4, 9, 12]
+    all_ready(by_seat, id)
+    expect best_ages_of(bo, id) == [6, 6, 7, 5] and best_ages_of(ann, id) == [3, 4, 7, 10]
+  })
+}
+
+test "someone with an invitation but no seat learns nothing of a match, and can't take part" {
+  play(() => {
+    (players, dee) = (["ann", "bo", "cy"].map(name => joined(name)), joined("dee"))
+    id = gathered(players[0], players[1..], setup: live_match)
+    code = code_of(players[0], id)
+    players[0].send(starting(players[0], id))
+    in_first_game = dee.send(Server.lobby.preview(code))
+    for stage in 0..3 {
+      if stage == 1 { finish_game(players, id) }
+      if stage == 2 { all_ready(players, id) }
+      expect dee.send(Server.lobby.preview(code)) == in_first_game
+      expect dee.send(Server.lobby.join(code)) fails e and e.message.contains("already started")
+      expect dee.send(Server.breaks.ready(id, 1)) fails e and e.kind is :not_found
+      expect dee.send(Server.caves.one(id)) fails e and e.kind is :not_found
+    }
+  })
+}
+
+test "a player whose account is disabled can't press Ready, and the match goes on without it" {
+  play(() => {
+    (ann, (bo, bos_id)) = (joined("ann"), invited("bo"))
+    id = in_first_break([copy ann, copy bo])
+    signed_in("admin").send(Server.people.set_disabled(bos_id, true))
+    expect bo.send(Server.breaks.ready(id, 1)) fails e and e.kind is :signed_out
+    wait(121s)
+    expect number_of(ann, id) == 2
+  })
+}
+
+// ## A plain model of the breaks, in a match for three
+
+type Seat = Int where 0 <= it <= 2
+
+type Step =
+  | ready(Seat)
+  | ready_for(Seat, after_game: GameNumber)
+  | go_away(Seat)
+  | come_back(Seat)
+  | finish
+  | idle
+  | crash
+
+type Steps = List<Step> where it.size <= 20
+
+// `seconds` is how long the break has lasted.
+data Model {
+  game: Int = 1,
+  is_over: Bool = true,
+  seconds: Int = 0,
+  is_ready: [Bool; 3] = [false; 3],
+  is_away: [Bool; 3] = [false; 3],
+}
+
+fn Model.is_in_break(self) -> Bool { @is_over and @game < 3 }
+
+fn Model.awaited(self) -> List<Int> {
+  [0, 1, 2].filter(seat => @is_in_break() and not @is_ready[seat] and not @is_away[seat])
+}
+
+fn Model.press(edit self, player: TestClient, id: Str, seat: Seat, after_game: Int) {
+  counts = @is_in_break() and after_game == @game
+  expect (player.post_call(Server.breaks.ready(id, after_game)).status() == 200) == counts
+  if counts { @is_ready[seat] = true }
+}
+
+fn Model.act(edit self, players: [TestClient], id: Str, step: Step) {
+  match step {
+    :ready(seat) => @press(players[seat], id, seat, copy @game)
+    :ready_for(seat, after_game) => @press(players[seat], id, seat, after_game)
+    :go_away(seat) | :come_back(seat) => {
+      @is_away[seat] = step is :go_away(_)
+      players[seat].send(Server.stand_in.set_away(id, @is_away[seat]))
+    }
+    :finish => {
+      finish_game(players, id)
+      @is_over = true
+    }
+    :idle => if @is_in_break() {
+      wait(70s)
+      @seconds += 70
+    }
+    :crash => {
+      kill()
+      start([])
+    }
+  }
+
+  if @is_in_break() and (@awaited().is_empty() or @seconds >= 120) {
+    self = Model { game: @game + 1, is_over: false, is_away: @is_away }
+  }
+}
+
+test "a match goes from game to game as a plain model does" (steps: Steps) {
+  set_time_limit(2m)
+  play(() => {
+    players = ["ann", "bo", "cy"].map(name => joined(name))
+    id = in_first_break(players)
+    var model = Model {}
+    for step in steps {
+      model.act(players, id, step)
+      table = table_of(players[0], id)
+      expect (table.game.number, table.game.is_over()) == (model.game, model.is_over)
+      expect table.awaited == model.awaited()
+    }
   })
 }

@@ -10,10 +10,21 @@ import ./rematch
 import ./seats
 import ./state { State }
 
-pub type Status = gathering | my_turn(deadline: Moment) | their_turn(name: Text) | my_ready(deadline: Moment) | between_games
+pub type Status =
+  | gathering
+  | my_turn(deadline: Moment)
+  | their_turn(name: Text)
+  | my_ready(deadline: Moment)
+  | between_games
 
 // `game_number` is that of the latest game to have started.
-pub data Summary { key id: Text, setup: Setup, seats: List<Seat>, status: Status, game_number: Int? }
+pub data Summary {
+  key id: Text,
+  setup: Setup,
+  seats: List<Seat>,
+  status: Status,
+  game_number: Int?,
+}
 
 export query mine(user: User, db: State) -> List<Summary> {
   claim if succeeds {
@@ -45,7 +56,14 @@ fn summary(id: Str, cave: Cave, all_seats: List<Seat>, my_seat: Int?) -> Summary
 
 // `secrets` has the best ages of the user's own cheeses in `game`, and `earlier` a match's games
 // before that one. `awaited` has the seats of those whom a break is waiting for.
-pub data Table { game: Game, secrets: List<Secret>, deadline: Moment?, has_rematch: Bool, earlier: List<Game>, awaited: List<Int> }
+pub data Table {
+  game: Game,
+  secrets: List<Secret>,
+  deadline: Moment?,
+  has_rematch: Bool,
+  earlier: List<Game>,
+  awaited: List<Int>,
+}
 
 pub type Stage = waiting(invitation: Text) | playing(Table)
 

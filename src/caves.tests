@@ -1,9 +1,10 @@
 // Runs generated actions on the server and on a plain model of NOTES.md, and compares the two.
 import calls { CallError, Seen }
-import server/scenarios { TestClient, kill, start }
+import server/scenarios { TestClient, kill, start, wait }
 import ../share/player { Player }
+import ../share/setup { Format, Setup }
 import ./account { joined, signed_in }
-import ./dealing
+import ./dealing { table_of }
 import ./lobby { code_of, friday, names_in }
 import ./main { play_by_chance }
 import ./record
@@ -16,7 +17,14 @@ type Person = ann | bo | cy | admin
 type Pick = Int where 0 <= it <= 2
 
 type Request = leave | add_computer | remove(seat: Pick) | close | start | rematch
-type Action = open(Person) | join(Person, Pick) | ask(Person, Pick, Request) | finish(Pick) | crash
+
+type Action =
+  | open(Person, Format)
+  | join(Person, Pick)
+  | ask(Person, Pick, Request)
+  | finish(Pick)
+  | crash
+
 type Actions = List<Action> where it.size <= 30
 
 type Phase = waiting | playing | finished | closed
@@ -27,6 +35,7 @@ data ModelCave {
   host: Person,
   names: List<Text>,
   code: Text,
+  format: Format,
   phase: Phase = :waiting,
   rematch: Text = "",
 }
@@ -48,10 +57,10 @@ fn ending(call: fn() fails CallError) -> Text {
   "ok"
 }
 
-fn Model.add_cave(edit self, host: Person, id: Text, computers: List<Text>) {
+fn Model.add_cave(edit self, host: Person, id: Text, format: Format, computers: List<Text>) {
   expect not @caves.any(cave => cave.id == id)
   code = @new_code(host, id)
-  @caves.push(ModelCave { id, host, names: [host.shown()] + computers, code })
+  @caves.push(ModelCave { id, host, names: [host.shown()] + computers, code, format })
 }
 
 fn Model.new_code(edit self, host: Person, id: Str) -> Text {
@@ -149,13 +158,21 @@ fn Model.rematch(edit self, person: Person, index: Int) {
   }
 
   id = client.send(Server.rematch.join(cave.id))
-  @add_cave(person, id, mice.filter(name => cave.names.has(name)).map(name => Text(name)))
+  @add_cave(
+    person,
+    id,
+    cave.format,
+    mice.filter(name => cave.names.has(name)).map(name => Text(name)),
+  )
   @caves[index].rematch = @codes[@codes.size - 1]
 }
 
 fn Model.act(edit self, action: Action) {
   match action {
-    :open(host) => @add_cave(host, @clients[Int(host)].send(Server.lobby.open(friday)), [])
+    :open(host, format) => {
+      id = @clients[Int(host)].send(Server.lobby.open(Setup { ..friday, format }))
+      @add_cave(host, id, format, [])
+    }
     :join(person, pick) => {
       (client, code) = (copy @clients[Int(person)], copy @codes[picked(@codes.size, pick)])
       @join(person, code, () => client.send(Server.lobby.join(code)))
@@ -164,7 +181,10 @@ fn Model.act(edit self, action: Action) {
     :finish(pick) => {
       index = picked(@caves.size, pick)
       if @caves[index].phase != :playing { return }
-      expect played_out(@people_in(@caves[index]), @caves[index].id).is_over()
+      (people, id) = (@people_in(@caves[index]), copy @caves[index].id)
+      _ = played_out(people, id)
+      if @caves[index].format is :whole_match { wait(6m) }
+      expect table_of(people[0], id).game.is_over()
       @caves[index].phase = :finished
     }
     :crash => {
@@ -184,14 +204,19 @@ fn Model.check(self) {
         .filter(cave => cave.phase is :waiting | :playing)
         .map(cave => (cave.id, cave.names, cave.phase == :waiting))
     expect client.send(Server.record.all()).map(it => it.id).sorted()
-      == theirs.filter(cave => cave.phase == :finished).map(cave => cave.id).sorted()
+      == theirs.filter(cave => cave.phase == :finished).flat_map(cave => in_record(cave)).sorted()
   }
 }
 
-// Every run starts just after Ann and Bo have finished a game with a computer player.
-fn agrees_with_model(actions: [Action]) {
+// A match is in the record once for each of its games, and once for itself.
+fn in_record(cave: ModelCave) -> List<Text> {
+  List.filled(if cave.format is :one_game { 1 } else { cave.names.size + 1 }, cave.id)
+}
+
+// Every run starts just after Ann and Bo have finished a game or a match with a computer player.
+fn agrees_with_model(format: Format, actions: [Action]) {
   opening: [Action] = [
-    :open(:ann),
+    :open(:ann, format),
     :join(:bo, 0),
     :ask(:ann, 0, :add_computer),
     :ask(:ann, 0, :start),
@@ -208,14 +233,15 @@ fn agrees_with_model(actions: [Action]) {
   })
 }
 
-test "seats, invitations and rematches match a plain model" (actions: Actions) with scenarios {
+test "seats, invitations and rematches match a plain model" (format: Format, actions: Actions)
+    with scenarios {
   set_time_limit(2m)
-  agrees_with_model(actions)
+  agrees_with_model(format, actions)
 }
 
 test "once a rematch has started, closed or had a person removed, the next to ask opens another"
     with scenarios {
-  agrees_with_model([
+  agrees_with_model(each(Format.one_game, :whole_match), [
     :ask(:ann, 0, :rematch),
     :join(:cy, 0),
     :ask(:ann, 0, each(Request.start, :close, :remove(0), :remove(1), :add_computer)),

@@ -22,13 +22,13 @@ test "games from before the draw keep their order, secrets, scores and replay"
   play_by_chance(files: files, () => {
     (ann, bo) = (signed_in("ann"), signed_in("bo"))
     [unfinished] = bo.send(Server.caves.mine()) else panic("one game is being played")
-    expect unfinished.status is :my_turn(_)
+    expect unfinished.status is :my_turn(_) and unfinished.setup.format is :one_game
     expect best_ages_of(ann, unfinished.id) == [7, 11, 10, 11]
     expect best_ages_of(bo, unfinished.id) == [6, 8, 10, 6]
     push_onto(bo, unfinished.id, :cool)
 
     [finished] = ann.send(Server.record.all()) else panic("one game is over")
-    expect finished.score == 29
+    expect finished.score == 29 and finished.played is :single_game
     tab = ann.open_tab("/caves/{finished.id}")
     tab.click("Replay")
     expect tab.texts(css(".pushed")) == ["You pushed Brie onto Warm"]
