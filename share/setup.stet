@@ -19,8 +19,8 @@ pub table Pace | title: Str  | limit: Duration {
 }
 
 pub table Format | noun: Str | title: Str {
-  one_game       | "game" | "One game"
-  whole_match    | "match" | "A match: everyone goes first once"
+  one_game       | "game"    | "One game"
+  whole_match    | "match"   | "A match: everyone goes first once"
 }
 
 pub data Setup { name: CaveName, length: Length, pace: Pace, format: Format = :one_game }

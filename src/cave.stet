@@ -81,7 +81,9 @@ pub fn Cave.is_in_break(self) -> Bool {
 
 // The seats of the people whom a break is waiting for.
 pub fn Cave.awaited(self) -> List<Int> {
-  claim every seat: Int { result.has(seat) == (@is_in_break() and spec_is_awaited(self, seat)) }
+  claim every seat: Int {
+    result.has(seat) == (@is_in_break() and spec_is_awaited(self, seat))
+  }
 
   play = @play else return []
   if not @is_in_break() { return [] }

@@ -25,7 +25,8 @@ pub fn only_moves_by_pushing(was: Cave?, now: Cave?) -> Bool {
     (none, none) => true
     (none, some(first)) => first == Game(first.players, first.hand_size)
     (some(_), none) => false
-    (some(before), some(_)) => same_game(was, now) is some(after) and (after == before or is_one_push(before, after))
+    (some(before), some(_)) =>
+      same_game(was, now) is some(after) and (after == before or is_one_push(before, after))
   }
 }
 
@@ -77,8 +78,8 @@ fn owns_in_every_game(db: State, id: Str, games: Int, player: Player, cheese: Ch
 
 // Two private rows can be compared without looking inside either.
 pub fn sells_as_dealt(db: State, id: Str, was: Cave?, now: Cave?) -> Bool {
-  (some(play), some(sale)) = (was?.play, new_turn(was, now)?.sale) else return true
-  key = state.key_of(id, play.game.number, sale.cheese)
+  (some(number), some(sale)) = (was?.play?.game.number, new_turn(was, now)?.sale) else return true
+  key = state.key_of(id, number, sale.cheese)
   db.owner_of(key) is some(owner) and db.has_best_age(key, Private(owner, sale.best_age))
 }
 
@@ -101,7 +102,12 @@ pub fn keeps_its_players(was: Cave?, now: Cave?) -> Bool {
 pub fn leaves_time_to_move(was: Cave?, now: Cave?, user_id: Str, time: Moment) -> Bool {
   (some(cave), some(after)) = (was, now?.play) else return true
   before = cave.play else return after.turn_began == time and after.away.is_empty()
-  turn_began = if new_turn(was, now) is none and not begins_next_game(was, now) { before.turn_began } else { time }
+  turn_began = if new_turn(was, now) is none and not begins_next_game(was, now) {
+    before.turn_began
+  } else {
+    time
+  }
+
   me = Player.person(user_id)
   after.turn_began == turn_began
     and after.away.all(seat => before.away.has(seat) or cave.players.get(seat) == me)
@@ -110,7 +116,9 @@ pub fn leaves_time_to_move(was: Cave?, now: Cave?, user_id: Str, time: Moment) -
 
 // No game is skipped, added, begun again or forgotten, and each begins with empty racks.
 pub fn goes_game_by_game(was: Cave?, now: Cave?, time: Moment) -> Bool {
-  (some(cave), some(before), some(after)) = (was, was?.play, now?.play) else return true
+  cave = was else return true
+  before = cave.play else return true
+  after = now?.play else return true
   if not begins_next_game(was, now) { return after.earlier == before.earlier }
 
   last = same_game(was, now) else return false
@@ -124,7 +132,9 @@ pub fn goes_game_by_game(was: Cave?, now: Cave?, time: Moment) -> Bool {
 
 // The server goes by `Cave.awaited` and `Cave.is_due`, so this uses neither.
 pub fn ends_break_on_time(was: Cave?, now: Cave?, time: Moment) -> Bool {
-  (some(cave), some(before), some(after)) = (now, was?.play, now?.play) else return true
+  cave = now else return true
+  before = was?.play else return true
+  after = cave.play else return true
   is_time_up = before.game.is_over() and time >= before.turn_began + cave.setup.pace.limit
   may_go_on = is_time_up or is_everyone_set(cave.players, after, before.game.number)
   if begins_next_game(was, now) { may_go_on } else { not (cave.is_in_break() and may_go_on) }
@@ -141,7 +151,8 @@ fn is_everyone_set(players: [Player], play: Play, after_game: GameNumber) -> Boo
 
 pub fn is_ready_by_choice(was: Cave?, now: Cave?, user_id: Str) -> Bool {
   after = now?.play else return true
-  (some(cave), some(before)) = (was, was?.play) else return after.ready.is_empty()
+  cave = was else return after.ready.is_empty()
+  before = cave.play else return after.ready.is_empty()
   after.ready == before.ready
     or (cave.is_in_break()
       and cave.seat_of(user_id) is some(seat)

@@ -18,7 +18,10 @@ data Rematch { id: Text, invitation: Text }
 Rematch is backend.Change {
   fn save(self, user: User, edit db: State, edit tx: Tx) -> Text {
     (cave, _) = access.seated(db, user, @id)
-    if not cave.is_finished() { fail calls.invalid("Finish this {cave.setup.format.noun} first.") }
+    if not cave.is_finished() {
+      fail calls.invalid("Finish this {cave.setup.format.noun} first.")
+    }
+
     if waiting_invitation(db, cave) is some(code) { return lobby.take_seat(edit db, user, code) }
 
     // The last game's draw doesn't carry over to the new waiting room.

@@ -3,7 +3,6 @@
 import server/backend { Tx, User }
 import server/jobs
 import ./access
-import ./cave { Cave }
 import ./state { database, State }
 import ./strategy
 import ./turns

@@ -42,8 +42,15 @@ export mutation push(
 
 // This is apart from `push` for the proof in secrecy.stet, since package.stet lets no code call
 // that.
-pub fn push_if_legal(user: User, edit db: State, edit tx: Tx, id: Text, turns_seen: Int, move: Move, game_seen: Int)
-    fails calls.CallError | error.Error {
+pub fn push_if_legal(
+  user: User,
+  edit db: State,
+  edit tx: Tx,
+  id: Text,
+  turns_seen: Int,
+  move: Move,
+  game_seen: Int,
+) fails calls.CallError | error.Error {
   (cave, seat) = access.seated(db, user, id)
   game = cave.started().game
   if game.is_over() { fail calls.invalid(explain(:game_over)) }

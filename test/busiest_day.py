@@ -1,7 +1,8 @@
 #!/usr/bin/env python3
 """Two people play 500 games in a row through the built server, and can't then open another cave.
 
-That's a game every three minutes for a whole day, so nobody who is really playing gets there.
+That's a game every three minutes for a whole day, so nobody who is really playing gets there. The
+last of them begins a match, which neither that limit nor the one of 20 caves may hold up.
 """
 import json
 import urllib.error
@@ -12,18 +13,22 @@ SETUP = {"name": "Again", "length": "quick", "pace": "daily"}
 VARIETIES = ["brie", "gouda", "stilton", "comte"]
 
 
-def play(host, guest):
-    """Eleven pushes onto one rack make the shortest game."""
-    cave = host.call("lobby/open", setup=SETUP)
+def start(host, guest, format="one_game"):
+    cave = host.call("lobby/open", setup={**SETUP, "format": format})
     guest.call("lobby/join", code=host.stage(cave)["waiting"])
     seats = host.call("caves/one", id=cave)["seats"]
     host.call("dealing/start", id=cave, players=[seat["player"] for seat in seats])
-    players = in_turn_order([host, guest], cave)
+    return cave
+
+
+def play(people, cave, number=1):
+    """Eleven pushes onto one rack make the shortest game."""
+    players = in_turn_order(people, cave)
     for turn in range(11):
-        seat = turn % 2
+        seat = (number - 1 + turn) % 2
         load = {"cheese": {"seat": seat, "variety": VARIETIES[turn // 2]}} if turn < 8 else "crate"
         move = {"load": load, "rack": "warm"}
-        players[seat].call("turns/push", id=cave, turns_seen=turn, move=move)
+        players[seat].call("turns/push", id=cave, turns_seen=turn, move=move, game_seen=number)
     return cave
 
 
@@ -40,13 +45,29 @@ def main():
     try:
         wait_for_server()
         ann, bo, cy = Person("ann"), Person("bo"), Person("cy")
-        caves = [play(ann, bo) for _ in range(500)]
+        caves = [play([ann, bo], start(ann, bo)) for _ in range(499)]
+        match = start(ann, bo, "whole_match")
+        others = [ann.call("lobby/open", setup=SETUP) for _ in range(19)]
+        play([ann, bo], match)
+
+        code = cy.stage(cy.call("lobby/open", setup=SETUP))["waiting"]
+        assert "20 caves" in refusal(ann, "lobby/open", setup=SETUP)
+        assert "20 caves" in refusal(ann, "lobby/join", code=code)
+        assert "Finish this match" in refusal(ann, "rematch/join", id=match)
+        assert "500 games" in refusal(bo, "lobby/open", setup=SETUP)
+        for person in ann, bo:
+            person.call("breaks/ready", id=match, after_game=1)
+        play([ann, bo], match, number=2)
+        ann.call("lobby/join", code=code)
+
+        ann.call("lobby/close", id=others[0])
         for said in refusal(ann, "lobby/open", setup=SETUP), refusal(ann, "rematch/join", id=caves[-1]):
             assert "500 games" in said, said
 
         # Someone else can still host her.
-        play(cy, ann)
-        assert len(ann.call("record/all")) == 501
+        play([cy, ann], start(cy, ann))
+        played = [outcome["played"] for outcome in ann.call("record/all")]
+        assert len(played) == 503 and played.count("whole_match") == 1
     finally:
         server.kill()
         server.wait()

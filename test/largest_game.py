@@ -1,5 +1,5 @@
 #!/usr/bin/env python3
-"""Plays the largest game through the built server, which starts with no data and prints its mail.
+"""Plays the largest game and match through the built server, which starts with no data and prints its mail.
 
 Five people sign up and play eight cheeses each, and the server is killed partway through. This
 script keeps racks of its own, and checks every sale against them.
@@ -66,9 +66,10 @@ def in_turn_order(people, cave):
     return sorted(people, key=lambda person: person.call("caves/one", id=cave)["my_seat"])
 
 
-def start_game(people):
+def start_game(people, format):
     host = people[0]
-    cave = host.call("lobby/open", setup={"name": "Largest", "length": "long", "pace": "daily"})
+    setup = {"name": "Largest", "length": "long", "pace": "daily", "format": format}
+    cave = host.call("lobby/open", setup=setup)
     for guest in people[1:]:
         guest.call("lobby/join", code=host.stage(cave)["waiting"])
     seats = host.call("caves/one", id=cave)["seats"]
@@ -76,11 +77,11 @@ def start_game(people):
     return cave
 
 
-def play(people, cave, restart):
+def play(people, cave, restart, number=1):
     """Makes random pushes until the game is over, and returns the scores that they should earn."""
     hands = [person.stage(cave)["playing"]["secrets"] for person in people]
     racks = {rack: [] for rack in SPEEDS}
-    scores, turn, chance = [0] * PLAYERS, 0, random.Random(1)
+    scores, turn, chance = [0] * PLAYERS, 0, random.Random(number)
 
     def racks_with_cheese():
         return [rack for rack, shelf in racks.items() if any(shelf)]
@@ -88,11 +89,12 @@ def play(people, cave, restart):
     while any(hands) or racks_with_cheese():
         if turn == 25:
             restart()
-        seat = turn % PLAYERS
+        seat = (number - 1 + turn) % PLAYERS
         piece = {**hands[seat].pop(), "age": 0} if hands[seat] else None  # None is a crate.
         rack = chance.choice(list(racks) if piece else racks_with_cheese())
         load = {"cheese": piece["cheese"]} if piece else "crate"
-        people[seat].call("turns/push", id=cave, turns_seen=turn, move={"load": load, "rack": rack})
+        move = {"load": load, "rack": rack}
+        people[seat].call("turns/push", id=cave, turns_seen=turn, move=move, game_seen=number)
 
         racks[rack].insert(0, piece)
         sold = racks[rack].pop() if len(racks[rack]) > ROOM else None
@@ -109,6 +111,26 @@ def play(people, cave, restart):
     return scores
 
 
+def play_match(people, restart):
+    cave = start_game(people, "whole_match")
+    people = in_turn_order(people, cave)
+    games = []
+    for number in range(1, PLAYERS + 1):
+        games.append(play(people, cave, restart, number))
+        for person in people if number < PLAYERS else []:
+            person.call("breaks/ready", id=cave, after_game=number)
+
+    ranks = [
+        (sum(scores[seat] for scores in games), sum(scores[seat] == max(scores) for scores in games))
+        for seat in range(PLAYERS)
+    ]
+    for seat, person in enumerate(people):
+        whole, *parts = [outcome for outcome in person.call("record/all") if outcome["id"] == cave]
+        assert [part["score"] for part in reversed(parts)] == [scores[seat] for scores in games], parts
+        assert whole["score"] == ranks[seat][0], whole
+        assert whole["place"] == 1 + sum(other > ranks[seat] for other in ranks), whole
+
+
 def main():
     server = start_server()
 
@@ -122,13 +144,14 @@ def main():
     try:
         wait_for_server()
         people = [Person(f"player{number}") for number in range(PLAYERS)]
-        cave = start_game(people)
+        cave = start_game(people, "one_game")
         people = in_turn_order(people, cave)
         scores = play(people, cave, restart)
         for person, score in zip(people, scores):
             [outcome] = person.call("record/all")
             assert (outcome["score"], outcome["sales"]) == (score, 8), outcome
             assert outcome["place"] == 1 + sum(other > score for other in scores), outcome
+        play_match(people, restart)
     finally:
         server.kill()
         server.wait()

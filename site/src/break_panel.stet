@@ -19,7 +19,11 @@ pub view BreakPanel(id: Str, table: Table, company: Company) {
         <span class="end"><Countdown deadline={deadline}/></span>
       }
     </div>
-    <Players label="Next order" seats={game.turn_order(table.game.players, @last + 1)} company={company}/>
+    <Players
+      label="Next order"
+      seats={game.turn_order(table.game.players, @last + 1)}
+      company={company}
+    />
     <Players label="Not ready yet" seats={table.awaited} company={company}/>
     if @is_awaited {
       <button class="primary" on.click={await Server.breaks.ready(id, @last)}>"Ready"</button>

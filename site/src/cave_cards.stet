@@ -14,7 +14,9 @@ pub view CaveCard(cave: Summary) {
       <h3><a href="/caves/{cave.id}">{cave.setup.name}</a></h3>
       <p class="muted">{cave.seats.map(seat => seat.name).join(", ")}</p>
       if cave.setup.is_match() {
-        <p class="muted">{cave.game_number.map(it => words.game_of(it, cave.seats.size)) else "A match"}</p>
+        <p class="muted">
+          {cave.game_number.map(it => words.game_of(it, cave.seats.size)) else "A match"}
+        </p>
       }
     </div>
     <span class="tokens wide-only">

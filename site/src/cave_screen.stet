@@ -26,7 +26,9 @@ view CaveScreen(id: Text, game: Int? = none) at "/caves/{id}" in Shell {
   <hgroup class="cave-title">
     <h1>{@cave.setup.name}</h1>
     if @tally is some(tally) {
-      <p class="badge primary">{words.game_of(@opened?.number else tally.games.size, tally.players)}</p>
+      <p class="badge primary">
+        {words.game_of(@opened?.number else tally.games.size, tally.players)}
+      </p>
     } else if @playing is none {
       <p class="badge">{@cave.setup.format.title}</p>
     }

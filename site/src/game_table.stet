@@ -53,7 +53,11 @@ pub view GameTable(id: Str, table: Table, company: Company, children: view()) {
             class="push"
             aria-label="Push onto the {rack.title} rack"
             disabled={not (@is_my_turn and move is some(it) and @game.foul(it) is none)}
-            on.click={if move is some(it) { await Server.turns.push(id, @game.turns.size, it, game_seen: @game.number) }}
+            on.click={
+              if move is some(it) {
+                await Server.turns.push(id, @game.turns.size, it, game_seen: @game.number)
+              }
+            }
           >
             <Icon name={icons.arrow_right}/>"Push"
           </button>

@@ -10,7 +10,12 @@ pub data Line { seat: Int, name: Text, total: Int }
 pub Line is fields.Fields
 
 pub view MatchTable(id: Str, tally: Tally, company: Company) {
-  live lines = List.filled_by(tally.players, seat => Line { seat, name: company.seats[seat].name, total: tally.total(seat) })
+  live lines = List.filled_by(tally.players, seat => Line {
+    seat,
+    name: company.seats[seat].name,
+    total: tally.total(seat),
+  })
+
   live columns = [data_table.column("name", "Player", sortable: false, cell_class: "wrap")]
     + List.filled_by(tally.players, index => game_column(index + 1))
     + [data_table.column("total", "Total", sortable: false)]

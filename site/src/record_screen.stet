@@ -45,7 +45,16 @@ view Totals(games: [Outcome], matches: [Outcome]) {
 }
 
 // `number` is a game's number in its match, and `part` says that in words.
-pub data GameRow { id: Text, number: Int?, part: Text, name: Text, ended: Moment, rivals: Text, place: Int, score: Int }
+pub data GameRow {
+  id: Text,
+  number: Int?,
+  part: Text,
+  name: Text,
+  ended: Moment,
+  rivals: Text,
+  place: Int,
+  score: Int,
+}
 
 pub GameRow is fields.Fields
 

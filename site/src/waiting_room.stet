@@ -18,7 +18,9 @@ pub view WaitingRoom(cave: CaveView, invitation: Str) {
   <div class="columns">
     <section class="card stack wide">
       <h2>"Players"</h2>
-      <p class="muted">"The order of play will be drawn when the {cave.setup.format.noun} starts."</p>
+      <p class="muted">
+        "The order of play will be drawn when the {cave.setup.format.noun} starts."
+      </p>
       <ul class="list seats" tabindex="-1">
         for number, seat in cave.seats {
           <SeatRow seat={seat} number={number}>
