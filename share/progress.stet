@@ -1,7 +1,8 @@
-// The proofs that a game never gets stuck, and always ends. Nothing calls them. `State.rules` has
-// every saved game start as a new one and move on by legal pushes, so each of those is sound.
+// The proofs that a game never gets stuck, and always ends, and that a match's order is fair.
+// Nothing calls them. `State.rules` has every saved game start as a new one and move on by legal
+// pushes, so each of those is sound.
 import ./cheese { BestAge }
-import ./game { Game, GameNumber, HandSize, Move, PlayerCount, spec_pieces }
+import ./game { Game, GameNumber, HandSize, Move, PlayerCount, spec_pieces, turn_order }
 import ./rack { Piece, Rack }
 
 // No rack is overfull, and everyone has pushed a cheese on each of their turns while they had any.
@@ -71,4 +72,26 @@ pub fn there_is_a_move(game: Game) -> Bool {
   prove if game.in_hand.size > 0 { held(game, game.in_hand[0].seat) > 0 }
   prove game.in_hand.is_empty()
   Rack.all.any(rack => moves.has(Move { load: :crate, rack }))
+}
+
+pub proof fn turns_follow_the_order(game: Game) {
+  claim game.order().get(game.turns.size % game.players) == game.seat_to_move()
+}
+
+pub proof fn the_first_goes_last(players: PlayerCount, number: GameNumber, next: GameNumber) {
+  spec order = turn_order(players, number)
+  claim turn_order(players, 1) == range_list(0, players)
+  claim if next == number + 1 { turn_order(players, next) == order[1..] + [order[0]] }
+}
+
+pub proof fn each_player_has_each_place_once(players: PlayerCount, seat: Int, place: Int) {
+  require 0 <= seat < players and 0 <= place < players
+
+  spec theirs = (seat - place).floor_mod(players) + 1
+  claim 1 <= theirs <= players
+  claim every number: GameNumber {
+    if number <= players {
+      (turn_order(players, number)[place] == seat) == (number == theirs)
+    }
+  }
 }

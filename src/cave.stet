@@ -179,6 +179,8 @@ pub CaveIndexes is store.Indexes<Text, Cave> {
         == ((old @unfinished).has(id) or (cave.players.has(:person(id)) and not cave.is_finished()))
     }
 
+    claim if cave.deadline() is some(deadline) { @due.index.has(deadline) }
+
     @invitation.add_unique(cave.invitation)
     @due.add(cave.deadline())
     games = cave.play?.ended() else []

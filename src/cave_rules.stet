@@ -69,6 +69,10 @@ pub fn deals_to_its_players(db: State, id: Str, was: Cave?, now: Cave?) -> Bool 
 }
 
 fn owns_in_every_game(db: State, id: Str, games: Int, player: Player, cheese: Cheese) -> Bool {
+  claim result == every number in 1..=games {
+    db.owner_of(state.key_of(id, number, cheese)) == player.owner_id()
+  }
+
   for number in 1..=games {
     if db.owner_of(state.key_of(id, number, cheese)) != player.owner_id() { return false }
   }
@@ -141,6 +145,10 @@ pub fn ends_break_on_time(was: Cave?, now: Cave?, time: Moment) -> Bool {
 }
 
 fn is_everyone_set(players: [Player], play: Play, after_game: GameNumber) -> Bool {
+  claim result == every seat, player in players {
+    player is :computer(_) or play.away.has(seat) or play.ready.has(Ready { after_game, seat })
+  }
+
   for seat, player in players {
     is_set = play.away.has(seat) or play.ready.has(Ready { after_game, seat })
     if player is :person(_) and not is_set { return false }

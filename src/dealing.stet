@@ -3,7 +3,7 @@
 import calls { Seen }
 import server/backend { After, Tx, User }
 import server/private_rows { Private }
-import ../share/cheese { BestAge, Variety, oldest_best, youngest_best }
+import ../share/cheese { BestAge, Cheese, Variety, oldest_best, youngest_best }
 import ../share/game { Game, HandSize, PlayerCount, max_players }
 import ../share/player { Player }
 import ./access
@@ -105,14 +105,55 @@ Deal is backend.Change {
     cave.players = order.drawn(cave.players, @order_draw)
     game = Game(players, cave.setup.length.hand_size)
     for number in 1..=cave.game_count() {
-      for index, cheese in game.in_hand {
-        owner = cave.players[cheese.seat].owner_id()
-        best_age = @best_ages[(number - 1) * draws_for_a_game + index]
-        db.add_best_age(state.key_of(@id, number, cheese), Private(owner, best_age))
+      invariant every done in 1..number {
+        every index, cheese in game.in_hand {
+          cave.players.get(cheese.seat) is some(player)
+            and db.best_age_row(state.key_of(@id, done, cheese))
+              == Private(player.owner_id(), @best_ages[(done - 1) * 40 + index])
+        }
       }
+
+      invariant every key: CheeseKey {
+        db.best_age_row(key) == (old db).best_age_row(key)
+          or (1 <= key.1 < number
+            and any cheese in game.in_hand { key == state.key_of(@id, key.1, cheese) })
+      }
+
+      invariant number - 1 <= 0 or (number - 2) * 40 + game.in_hand.size <= @best_ages.size
+
+      best_ages = @best_ages[(number - 1) * draws_for_a_game..]
+      deal_game(edit db, @id, number, cave.players, game.in_hand, best_ages)
     }
 
     cave.play = Play { game, turn_began: tx.now }
     db.caves.put(@id, cave)
+  }
+}
+
+fn deal_game(
+  edit db: State,
+  id: Str,
+  number: Int,
+  players: [Player],
+  cheeses: [Cheese],
+  best_ages: [BestAge],
+) {
+  claim cheeses.size <= best_ages.size
+  claim every index, cheese in cheeses {
+    players.get(cheese.seat) is some(player)
+      and db.best_age_row(state.key_of(id, number, cheese))
+        == Private(player.owner_id(), best_ages[index])
+  }
+
+  claim every key: CheeseKey {
+    db.best_age_row(key) == (old db).best_age_row(key)
+      or any cheese in cheeses { key == state.key_of(id, number, cheese) }
+  }
+
+  for index, cheese in cheeses {
+    invariant index <= best_ages.size
+
+    owner = players[cheese.seat].owner_id()
+    db.add_best_age(state.key_of(id, number, cheese), Private(owner, best_ages[index]))
   }
 }

@@ -27,8 +27,8 @@ const recent_count = 3
 // give the latest first.
 export query all(user: User, db: State) -> List<Outcome> {
   caves = access.unfinished_caves(db, user) + access.finished_caves(db, user, db.caves.size())
-  found = caves.flat_map(((id, cave)) => outcomes(user, id, cave, rivals_in(db, user, cave)))
-  found.sorted_by(it => -it.ended.ms())
+  found = caves.map(((id, cave)) => outcomes(user, id, cave, rivals_in(db, user, cave)))
+  latest_first(found)
 }
 
 // This has one outcome for each cave.
@@ -36,6 +36,10 @@ export query recent(user: User, db: State) -> List<Outcome> {
   caves = access.finished_caves(db, user, recent_count)
   found = caves.map(((id, cave)) => outcomes(user, id, cave, rivals_in(db, user, cave)))
   found.filter_map(it => it.first())
+}
+
+fn latest_first(found: [List<Outcome>]) -> List<Outcome> {
+  found.flat_map(it => it).sorted_by(it => -it.ended.ms())
 }
 
 fn rivals_in(db: State, user: User, cave: Cave) -> List<Text> {

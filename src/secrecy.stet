@@ -23,7 +23,8 @@ fn outcome<T, E>(ask: fn() -> T fails E) -> Outcome<T, E> {
 // Another best age for one cheese.
 pub data Swap { key: CheeseKey, best_age: BestAge }
 
-// Whether a swap of anyone else's best age makes no difference to what `ask` tells the user.
+// Whether a swap makes no difference to what `ask` tells the user, unless it's of their own cheese
+// in its cave's latest game.
 fn hides<T: Owned, E: Owned>(
   edit db: State,
   user: User,
@@ -31,7 +32,8 @@ fn hides<T: Owned, E: Owned>(
   ask: fn(State) -> T fails E,
 ) -> ProofOnly<Bool> {
   owner = db.owner_of(swap.key) else return proof_only(true)
-  if owner == user.id { return proof_only(true) }
+  is_in_latest_game = db.caves.get(swap.key.0)?.play?.game.number == swap.key.1
+  if owner == user.id and is_in_latest_game { return proof_only(true) }
 
   before = outcome(() => ask(db))
   db.swap_best_age(swap.key, Private(owner, swap.best_age))

@@ -13,6 +13,15 @@ pub fn play_due_turns() {
 }
 
 pub fn play_due_turn(edit db: State, edit tx: Tx, id: Str) {
+  // Once its deadline has come, a cave moves on by a turn or to its next game, whatever the limits.
+  claim (old db).caves.row(id)?.play?.game is some(was)
+    and db.caves.row(id)?.play is some(play)
+    and if was.is_over() {
+      play.game.number == was.number + 1
+    } else {
+      play.numbered(was.number)?.turns.size == was.turns.size + 1
+    }
+
   cave = db.caves.get(id) else panic("a cave that's due is there")
   if not cave.is_due(tx.now) { panic("this only runs once a turn is due") }
 
