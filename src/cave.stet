@@ -103,6 +103,28 @@ spec fn spec_is_awaited(cave: Cave, seat: Int) -> Bool {
 
 // The cave with this play, and with its next game begun if there's nothing left to wait for.
 pub fn Cave.going_on(self, play: Play, now: Moment) -> Cave {
+  spec is_all_set = every seat, player in @players {
+    player is :computer(_)
+      or play.away.has(seat)
+      or play.ready.has(Ready { after_game: play.game.number, seat })
+  }
+
+  spec begins = play.game.is_over()
+    and play.game.number < @game_count()
+    and (is_all_set or now >= play.turn_began + @setup.pace.limit)
+  claim if begins {
+    result.play is some(next)
+      and next.game.number == play.game.number + 1
+      and not next.game.is_over()
+  } else {
+    result.play == play
+  }
+
+  // The game that was being played is kept as it is.
+  claim result.play?.numbered(play.game.number) == play.game
+  claim result == Cave { ..self, play: result.play }
+  claim result.play is some(next) and next.away == play.away and next.ready == play.ready
+
   cave = Cave { ..self, play }
   if not cave.is_in_break() or not (cave.awaited().is_empty() or cave.is_due(now)) { return cave }
 

@@ -28,6 +28,7 @@ pub fn play_due_turn(edit db: State, edit tx: Tx, id: Str) {
   play = cave.play else never
   if cave.is_in_break() { return db.caves.put(id, cave.going_on(play, tx.now)) }
 
+  prove not play.game.is_over()
   move = strategy.choose(play.game, access.hints_for_mover(db, id, cave))
   turns.play_turn(edit db, tx.now, id, cave, move, is_automatic: true)
 }

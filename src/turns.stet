@@ -2,6 +2,7 @@
 import calls
 import error
 import server/backend { Tx, User }
+import server/private_rows { Private }
 import ../share/game { Foul, Move, spec_mover }
 import ./access
 import ./cave { Cave }
@@ -66,6 +67,14 @@ pub fn push_if_legal(
 // Makes a legal move, for whoever's turn it is.
 pub fn play_turn(edit db: State, now: Moment, id: Str, cave: Cave, move: Move, is_automatic: Bool) {
   claim cave.play is some(was) and last_move(db, id, was.game.number) == move
+
+  // A sale goes by the best age that was dealt for this very game.
+  claim cave.play is some(was)
+    and db.caves.row(id)?.play?.numbered(was.game.number) is some(game)
+    and if game.turns.last()?.sale is some(sale) {
+      (old db).best_age_row(state.key_of(id, was.game.number, sale.cheese)) is some(row)
+        and row == Private(row.owner, sale.best_age)
+    }
 
   var play = cave.play else panic("the game has started")
   best_age = access.best_age_for_sale(db, id, play.game, move.rack)
