@@ -211,14 +211,6 @@ pub fn Game.place(self, seat: Int) -> Int {
   place
 }
 
-// The seats, from the highest score to the lowest.
-pub fn Game.standings(self) -> List<Int> {
-  claim is_permutation(result, range_list(0, @players))
-  claim every i in 1..result.size { @score(result[i - 1]) >= @score(result[i]) }
-
-  List.filled_by(@players, seat => seat).sorted_by(seat => -@score(seat))
-}
-
 // The game as it stood after its first `count` turns.
 pub fn Game.as_it_was(self, count: Int) -> Game {
   var earlier = Game(@players, @hand_size, number: @number)

@@ -1,4 +1,5 @@
 import random
+import ./tally { Tally }
 
 // The player whose turn it is pushes their first cheese, or else a crate.
 pub fn push_next(edit game: Game, rack: Rack, best_age: BestAge? = none) {
@@ -144,7 +145,7 @@ test "scores and places match a model that takes off a point for each step" (
   }
 
   ranked = scores.sorted().reversed()
-  expect game.standings().map(seat => scores[seat]) == ranked
+  expect Tally { players, games: [game] }.standings().map(seat => scores[seat]) == ranked
   for seat, score in scores {
     expect game.score(seat) == score and ranked.find(score) == game.place(seat) - 1
   }

@@ -35,6 +35,9 @@ pub fn Play.ended(self) -> List<Ended> {
 }
 
 pub fn Play.tally(self) -> Tally {
+  claim result.players == @game.players and result.games.size == @game.number
+  claim every index, game in result.games { @numbered(index + 1) == game }
+
   Tally { players: @game.players, games: @earlier.map(ended => ended.game) + [@game] }
 }
 

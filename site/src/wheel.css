@@ -20,7 +20,7 @@
 
 .owner {
   position: absolute;
-  inset: auto auto -0.65em 50%;
+  inset: auto auto -0.5em 50%;
   translate: -50%;
   display: flex;
   border-radius: 0.8em;
