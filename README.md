@@ -4,6 +4,8 @@ A shelf-pushing game for two to five players, in the browser. Friends take turns
 
 A host opens a cave and sends a link, and the order of play is drawn at the start. Play live or a turn a day, fill spare seats with computer players, and replay a finished game with every secret showing.
 
+The draw matters, so a host can choose a **match** in place of one game. It has a game for each player, with new best ages each time, and whoever went first goes last in the next. Between games there's a break, which ends when everyone has pressed Ready or is away, or else after one turn's time. The highest total wins, and games won settle a tie. Each game goes in the players' records as it ends, and the match after its last sale.
+
     stet run --watch       # serves it at http://127.0.0.1:8081, with no settings
     stet test --scripts    # runs the tests, which need Node 22.15 or later, Chromium and Python 3
     stet prove             # proves the claims
@@ -15,47 +17,53 @@ These hold for every input, given that Stet's store and its random numbers work 
 
 - **Scoring.** A sale earns ten points minus the difference between the two ages, and never less than zero. A player's score is the sum of their own cheeses' sales, whoever pushed them out. Places and standings follow the scores, and a person's record has their own score and place.
 - **The order.** A game starts with exactly the players who were waiting, each once. Their order depends only on how they were listed and on one random draw, which no best age shares. That the draw is fair is only tested.
-- **The deal.** Each player gets a hand of the chosen size. Each cheese's best age is a random draw of its own, from 3 to 12, and is saved as its player's. The deal saves no other copy of it.
+- **The deal.** Each player gets a hand of the chosen size. In every game of a match, each cheese's best age is a random draw of its own, from 3 to 12, and is saved as its player's. The deal saves no other copy of it.
 - **A push** puts its piece on the near end of one rack, and drops the farthest only if that rack was full. The racks age by one, two and three steps when a round ends, and at no other time. No cheese is lost, copied or sold twice. A player can push any cheese in their hand onto any rack, and no other cheese. A crate needs an empty hand, and a rack that has a cheese.
 - **A game ends.** Until the last cheese is sold, the player whose turn it is has a move, and each push brings the end nearer.
-- **Every saved change,** including any that's added later, leaves a started game as it was or moves it on by one legal push. A sale uses the best age that was dealt, and a best age never changes. A started game keeps its players and their order, and can't be deleted.
-- **Turns.** The server accepts a push exactly when it's legal, comes from the player whose turn it is, and names the current turn. It saves that very move, so the same push can't be accepted twice. A push that the player didn't send is marked as the computer's.
+- **A match's order.** In each later game, the player who went first goes last and the others move up. Each player has each place in the order exactly once.
+- **A match's games** are played in order, from the first to one for each player. Each begins with empty racks and full hands, only once the last is over, and a finished one never changes. An unfinished match always has a deadline, and the step that's run at a deadline plays a turn or begins the next game. That the server runs that step is only tested.
+- **A break** ends in the very change that leaves every person ready or away, and otherwise not until one turn's time after the last sale. The next turn's time counts from that change. Ready is accepted exactly when it's from a player and names the current break. Nobody else can press it for them, and it's never taken back.
+- **A match's result.** A total is the sum of the player's own cheeses' sales in its games. Places go by total and then by games won, where a shared first place is a win. A match in a person's record has their own total and place.
+- **Every saved change,** including any that's added later, leaves a started game as it was or moves it on by one legal push. A sale uses the best age that was dealt for that game, and a best age never changes. A started game keeps its players and their order, and can't be deleted.
+- **Turns.** The server accepts a push exactly when it's legal, comes from the player whose turn it is, and names the current game and turn. It saves that very move, so the same push can't be accepted twice. A push that the player didn't send is marked as the computer's.
 - **Time.** The computer never plays for a person who isn't away until their full 2 minutes, day or week has passed, by the server's clock. Only they can say that they're away, or back.
 - **Seats.** Only the host can start or close a cave, add a computer player or remove someone else. A game only starts if its players are those that the host's request lists. The host is listed first until the start, and is always the person who opened the cave. A person is only seated by their own request, and never twice. Joining by a code only works if it's the cave's current one.
 - **A day's games.** No cave is opened by someone who is found to have finished 500 games in the last 24 hours. Counting them is only tested.
-- **Strangers.** Asking to see a cave without a seat in it gets the same answer as for one that doesn't exist. A person's list of unfinished caves has none that they aren't in. An invitation shows that a game has started, and nothing about how it's going.
-- **Secrets.** None of the five queries about caves depends on a best age that belongs to someone else, until a sale copies it into the game. Nor does a refused push. What a turn saves in any cave depends on no best age but that of the cheese which it sells.
-- **The computer's moves** don't depend on any person's best ages, even when it plays for them. A computer player's depend only on whether each of its own cheeses is best before 8.
+- **Strangers.** Asking to see a cave without a seat in it gets the same answer as for one that doesn't exist. A person's list of unfinished caves has none that they aren't in. An invitation shows that a game or a match has started, and nothing about how it's going.
+- **Secrets.** None of the five queries about caves depends on a best age that belongs to someone else, until a sale copies it into the game, or even on the person's own in a game that hasn't started. A refused push depends on none at all. What a turn saves in any cave depends on no best age but that of the cheese which it sells.
+- **The computer's moves** don't depend on any person's best ages, even when it plays for them. A computer player's depend only on whether each of its own cheeses in that game is best before 8.
 
 ### Where the proofs stop
 - **A rival can work out whether a computer player's cheese is early (3 to 7) or late (8 to 12),** but no more than that. A person's own moves can hint at their best ages too.
+- All of a match's best ages are drawn and saved when it starts, and a later game's stay hidden until it begins.
 - The proofs about secrets say nothing of how long a reply takes or how large it looks on the network, and whoever can read the server's data folder can read every best age.
 - They cover the queries above, pushes and the computer's turns. The compiler stops other code from reading a best age, indexing it, making up a row to compare it with, or trying out a push or a turn, even in src/turns.stet. Outside src/state.stet, it stops code from getting at the saved rows at all, so two can't be compared.
-- **Still permitted:** new code in src/state.stet could compare two rows, or hand them out. Only src/secrecy.tests would notice, and only if that shows in a reply in its one game. The functions that src/main.stet lists may read best ages, and are held only by their proofs. So give a new export its own proof.
+- **Still permitted:** new code in src/state.stet could compare two rows, or hand them out. Only src/secrecy.tests would notice, and only if that shows in a reply in its one game or its one match. The functions that src/main.stet lists may read best ages, and are held only by their proofs. So give a new export its own proof.
 - The rules about saved changes are also checked on every change. They don't cover rows that another release saved.
 - Nothing is proved about the page.
 
 ## What's only tested
 - That every order is equally likely. src/order.tests tries every draw for every size of game, and src/dealing.tests counts the orders of 300 starts. Most other scenes fix the draw, so that they know whose turn it is.
-- That games from before there were draws are unchanged, on data which that release saved.
-- That no other export, even a new one, tells a rival or an admin about an unsold best age. src/secrecy.tests plays a game twice with one age changed, and compares their replies from every route but the push that would sell it. test/known_leaks.py adds a comparison or a trial push to a copy of the code, and expects the compiler to refuse each.
+- That games from before there were draws or matches are unchanged, on data which that release saved.
+- That no other export, even a new one, tells a rival or an admin about an unsold best age. src/secrecy.tests plays a game twice with one age changed, and compares their replies from every route but the push that would sell it. It does the same for a match in its first break, with the next game's ages changed. test/known_leaks.py adds a comparison or a trial push to a copy of the code, and expects the compiler to refuse each.
 - That the computer does move once a turn is due, goes by its hints, and beats random play.
-- That a player is shown all of their own best ages and caves, and the rest of their record.
+- That a break does end when its time is up, even after an outage. src/breaks.tests also compares a match with a plain model, on generated actions.
+- That a player is shown all of their own best ages and caves, and the rest of their record, including that it lists every game and match.
 - How invitations and rematches work, what each refusal in the lobby is, and the limit of 20 caves. src/caves.tests compares the server with a plain model, on generated actions.
 - That an invitation can't be guessed, and that the other routes show a stranger or an admin nothing of a cave.
 - Races, lost replies and crashes, including a push that races the computer. Two searches send generated requests, and one of them plays on to a rematch. Neither gets to set a password by a mailed link, or to withdraw an invitation to the site, so those have only plain tests.
-- Accounts, and everything that the page shows and sends, including which turn and which players it says that the person saw. That covers a hidden tab's title, a device whose clock is wrong, and names that are long or read from right to left. That a shown name has no direction controls is also checked on every call.
-- test/largest_game.py plays a five-player game through the built server, and checks each sale. test/busiest_day.py plays 500 games in a row.
+- Accounts, and everything that the page shows and sends, including which turn and which players it says that the person saw. That covers a match's table, the badges and a phone's layout, a hidden tab's title, a device whose clock is wrong, and names that are long or read from right to left. That a shown name has no direction controls is also checked on every call.
+- test/largest_game.py plays a five-player game and a five-player match through the built server, and checks each sale. test/busiest_day.py plays 500 games in a row, and a match that runs into both limits.
 
 ## Where things are
-- share/ has the game itself, in game.stet, rack.stet and cheese.stet. The server and the page both use it. progress.stet has the proofs that a game ends.
-- src/ is the server. state.stet and cave_rules.stet have the saved data and its rules, access.stet says who may see and do what, and secrecy.stet has the proofs about secrets.
+- share/ has the game itself, in game.stet, rack.stet and cheese.stet, and a match's scoring in tally.stet. The server and the page both use it. progress.stet has the proofs that a game ends, and those about a match's order.
+- src/ is the server. state.stet and cave_rules.stet have the saved data and its rules, cave.stet and breaks.stet take a match from game to game, access.stet says who may see and do what, and secrecy.stet has the proofs about secrets.
 - site/ is the page, which starts in site/src/app.stet. It uses Stet's look, data tables, dialogs, tabs, toasts and tooltips. It leaves out extra/sortable, which lets a row be dropped anywhere in a list, since a cheese can only go on a rack's near end.
 - NOTES.md has the rules that must hold, and what was decided where the brief is silent.
 - Anyone can create an account. Admins give roles at /people, and can demote or disable each other. Staff can invite members and disable them.
 
 ## Putting it online
-Stet's pages are experimental. After a change to the saved types, run `stet accept` before a release.
+Stet's pages are experimental. After a change to the saved types, run `stet accept` before a release. Back up the data before the first release that has matches, since earlier ones can't open it afterwards.
 
 For a hosting service, run `stet release --verify --target x86_64-linux-gnu` and then `stet deploy docker`, which adds a Dockerfile and out/backup. Ship everything in out/, and give it these settings. `stet doc DEPLOY BACKUPS` has the rest.
 - HOST=0.0.0.0 serves other machines, and PORT is 8080 by default. HOSTS lists the names that people call it by, separated by commas, such as notes.example.com or a router's nas.lan or nas.fritz.box. The server refuses any other, apart from an address or a local name such as localhost.
