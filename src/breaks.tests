@@ -18,13 +18,14 @@ with scenarios
 
 pub const live_match = Setup { ..friday, pace: :live, format: :whole_match }
 
-// The players, who are listed by seat, use only the warm rack until this game is over.
+// The players, who are listed by seat, use the warm rack while they can, until this game is over.
 pub fn finish_game(players: [TestClient], id: Str) {
   number = number_of(players[0], id)
   loop {
     game = table_of(players[0], id).game
     if game.is_over() or game.number != number { return }
-    push_onto(players[game.seat_to_move()], id, :warm)
+    racks = game.legal_moves().map(move => move.rack)
+    push_onto(players[game.seat_to_move()], id, if racks.has(:warm) { :warm } else { racks[0] })
   }
 }
 
@@ -306,8 +307,7 @@ fn Model.act(edit self, players: [TestClient], id: Str, step: Step) {
   }
 }
 
-test "a match goes from game to game as a plain model does" (steps: Steps) {
-  set_time_limit(2m)
+fn agrees_with_model(steps: [Step]) {
   play(() => {
     players = ["ann", "bo", "cy"].map(name => joined(name))
     id = in_first_break(players)
@@ -319,4 +319,13 @@ test "a match goes from game to game as a plain model does" (steps: Steps) {
       expect table.awaited == model.awaited()
     }
   })
+}
+
+test "a match goes from game to game as a plain model does" (steps: Steps) {
+  set_time_limit(2m)
+  agrees_with_model(steps)
+}
+
+test "a break runs out, and the computer opens the next game for someone who went away in it" {
+  agrees_with_model([:go_away(1), :idle, :idle, :finish])
 }
