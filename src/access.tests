@@ -4,7 +4,7 @@ import server/scenarios { TestClient, anonymous, wait }
 import server/two_worlds
 import ../share/setup { Setup }
 import ./account { joined, signed_in }
-import ./breaks { in_first_break, live_match }
+import ./breaks { all_ready, finish_game, in_first_break, live_match }
 import ./dealing { started, starting, table_of }
 import ./lobby { gathered, player_at }
 import ./main { play }
@@ -47,8 +47,11 @@ test "only staff can tell what a member's email address is" with scenarios {
     id = started(bo, [copy admin])
     push_onto(bo, id, :cool)
     bo.send(Server.stand_in.set_away(id, false))
-    _ = bo.post_call(Server.rematch.join(id))
-    bo.send(Server.breaks.ready(in_first_break([copy bo, copy admin]), 1))
+    players = [copy bo, copy admin]
+    their_match = in_first_break(players)
+    all_ready(players, their_match)
+    finish_game(players, their_match)
+    _ = bo.send(Server.rematch.join(their_match))
   })
 }
 
