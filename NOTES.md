@@ -1,7 +1,7 @@
 # Notes
 
 ## Open questions
-None.
+- **Should a rival's worth be shown while a game is being played?** The ticket on worth asks for it on every cheese and every player's line. But a worth gives the best age away: "worth 7" at age 0 means best at 3, and a total does the same as it changes with each push. The rule that best ages stay secret outranks the ticket, so a player sees their own figures during a game, and everyone's in a replay. Showing more would mean giving up that rule.
 
 ## Rules that must always hold
 
@@ -12,6 +12,8 @@ None.
 - A cheese leaves a rack only when a push drops it off the far end of that rack, and only if the rack was full.
 - No cheese is lost, copied or sold twice.
 - A sale earns the cheese's owner ten points minus the difference between its age and its best age, and never less than zero.
+- A worth that's shown is exactly what that cheese would earn if the next push sold it. It's only shown to someone who could work it out from what they may already see.
+- Worth is never counted in a score, a match's total, a place or a record.
 - At the end of each round, the cheeses on the three racks age by one, two and three steps. They age at no other time.
 - Players push in turn, once each, and only from their own hand. Nobody else can push for them, apart from the computer when they're away or out of time.
 - A push is never made twice, or on a board that the player hasn't seen.
@@ -46,6 +48,8 @@ None.
 - A round ends after the last player in the order has pushed. The first gets their full time from the start.
 - Before the start, players are listed as they joined, with the host first. From then on they're listed as they were drawn, on an invitation too. A game's scores and journal follow that game's own order, which the journal gives at its top, above the newest turn.
 - A cheese that's sold by a round's last push is sold before that round's ageing.
+- A cheese on a rack shows its worth, and a player's line in the scores has the total of theirs, if they have any there. Crates and cheeses in the hand show none. A replay shows everyone's as they stood at each turn.
+- During a game, a rival's cheese shows no worth until age 22, from when it's worth 0 whatever its best age. A rival's line has a total only if all their cheeses on the racks are that old.
 - Crates end the game. Once the hands are empty, the players go on taking turns until the last cheese is sold.
 - A crate can only be pushed once the player's hand is empty, and onto a rack that still has a cheese. It earns nothing.
 - Equal scores share a place, and a shared first place counts as a win.
@@ -56,6 +60,7 @@ None.
 - A push that arrives after the time limit still counts if the computer hasn't moved yet.
 - A tab's title says when it's your turn, and when a match is waiting for your Ready. One that's in the background checks every ten seconds, or as often as its browser allows.
 - Each player in a cave has a color, and a badge with a symbol that nobody else there has. Both are theirs from the start to the cave's last sale.
+- The scores, the standings and a match's table mark the reader with "(you)". The table of sales has the badges of each cheese's owner and of who pushed it out.
 - A full waiting room says so, and shows its invitation again when a seat is free.
 - A person's name is shown without any invisible characters that would change the direction of the text after it.
 - Nobody can be in more than 20 caves that are waiting or being played. A match is one of them until its last sale.
