@@ -25,6 +25,10 @@ pub data Cheese { seat: Int, variety: Variety }
 // What only a cheese's owner knows.
 pub data Secret { cheese: Cheese, best_age: BestAge }
 
+pub fn best_age_in(secrets: [Secret], wanted: Cheese) -> BestAge? {
+  secrets.first_where(secret => secret.cheese == wanted)?.best_age
+}
+
 pub data Sale { cheese: Cheese, age: Age, best_age: BestAge }
 
 pub fn Sale.points(self) -> Int {

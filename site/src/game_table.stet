@@ -65,7 +65,7 @@ pub view GameTable(id: Str, table: Table, company: Company, children: view()) {
       </Racks>
     </div>
     <aside class="stack">
-      <Scores game={@game} company={company}/>
+      <Scores game={@game} secrets={table.secrets} company={company}/>
       children()
       <Journal game={@game} company={company}/>
       <AwaySwitch id={id} is_away={company.seats[company.my_seat].is_away}/>

@@ -13,9 +13,11 @@
 .rack {
   --piece: min(3.7rem, 80cqi / (var(--room) + 2));
   --plank: 1.25rem;
+  --worth: 1.25rem;
   display: grid;
   grid-template-columns: calc(var(--piece) * 1.25) minmax(0, 1fr) calc(var(--piece) * 1.3);
   column-gap: 1.5cqi;
+  padding-bottom: var(--worth);
 }
 
 .rack-cool { --climate: #8fd0f5 }
@@ -80,6 +82,17 @@ h2 { display: flex; gap: 0.35rem; align-items: center; margin: 0; color: var(--c
 
 .tag.perfect { background: #9be8a8; box-shadow: 0 0 0.7rem #9be8a8 }
 .tag.past { background: #ffb4a6 }
+
+/* It goes under the plank, clear of everything that's on the rack. */
+.worth {
+  position: absolute;
+  top: 100%;
+  font-size: min(0.75rem, 3.6cqi);
+  line-height: var(--worth);
+  white-space: nowrap;
+}
+
+.worth b { color: var(--gold) }
 
 .market { position: relative; display: grid; align-content: end; justify-items: center }
 .sold { position: relative; margin-bottom: 0.3rem; scale: 0.8; transform-origin: bottom }

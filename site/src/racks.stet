@@ -1,9 +1,10 @@
 // The cave's three racks, with the market at their far ends.
 import icons { Icon }
 import ../../share/cheese
-import ../../share/cheese { BestAge, Cheese, Secret }
+import ../../share/cheese { Secret, best_age_in }
 import ../../share/game { Game, Move }
 import ../../share/rack { Load, Piece, Rack }
+import ../../share/worth
 import ./wheel { Crate, Wheel }
 import ./words
 import ./words { Company }
@@ -63,6 +64,9 @@ view PieceFace(piece: Piece, secrets: [Secret], company: Company) {
         <Wheel cheese={cheese} age={piece.age} company={company}/>
       </span>
       <span class="label" aria-hidden="true">{cheese.variety.title}</span>
+      if worth.of_piece(piece, secrets) is some(points) {
+        <span class="worth">"worth " <b>"{points}"</b></span>
+      }
     }
   }
 }
@@ -85,10 +89,6 @@ view Market(game: Game, rack: Rack, company: Company) {
     }
     <span class="basket" aria-hidden="true">"Market"</span>
   </div>
-}
-
-fn best_age_in(secrets: [Secret], wanted: Cheese) -> BestAge? {
-  secrets.first_where(secret => secret.cheese == wanted)?.best_age
 }
 
 fn forecast(game: Game, rack: Rack, secrets: [Secret], company: Company) -> Text {

@@ -32,7 +32,7 @@ pub view Replay(game: Game, company: Company) {
       <Racks game={@then} secrets={@secrets} company={company}/>
     </div>
     <aside class="stack">
-      <Scores game={@then} company={company}/>
+      <Scores game={@then} secrets={@secrets} company={company}/>
       <Journal game={@then} company={company}/>
     </aside>
   </div>

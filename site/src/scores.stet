@@ -1,9 +1,12 @@
 // The players and their points, in turn order.
+import ../../share/cheese { Secret }
 import ../../share/game { Game }
+import ../../share/worth
 import ./token { Token }
 import ./words { Company }
 
-pub view Scores(game: Game, company: Company) {
+// `secrets` has the best ages that the reader may know.
+pub view Scores(game: Game, secrets: [Secret], company: Company) {
   <section class="card scores">
     <h2>"Scores"</h2>
     <ol>
@@ -19,6 +22,9 @@ pub view Scores(game: Game, company: Company) {
               if number == company.my_seat { " (you)" }
             </span>
             <small>"{game.hand(number).size} in hand · {sold} sold"</small>
+            if worth.on_the_racks(game, number, secrets) is some(total) {
+              <span class="racked">"{total} on the racks"</span>
+            }
           </div>
           if seat.is_away { <span class="badge">"Away"</span> }
           <b class="score">"{game.score(number)}"</b>

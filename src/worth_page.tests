@@ -1,0 +1,139 @@
+// What the cheeses on the racks are worth, through the page.
+import test_tabs { BrowserTab, css }
+import server/scenarios { TestClient, becomes_true, wait }
+import ../share/setup { Setup }
+import ./account { joined }
+import ./breaks { all_ready, live_match, play_match }
+import ./dealing { started }
+import ./lobby { friday }
+import ./main { play_dealt }
+import ./order { guest_first }
+import ./results_page { play_on_warm }
+import ./turns { push_onto }
+
+with scenarios, test_tabs
+
+// Bo goes first, so the first four are his.
+const best_ages: List<Int> = [3, 5, 8, 12, 6, 4, 9, 12]
+
+// Each piece on the racks, near end first, with its worth if it shows one.
+fn pieces(tab: BrowserTab) -> List<Text> { tab.texts(css(".piece :is(.label, .worth)")) }
+
+// A player's points, and then what they have on the racks if their line says.
+fn line(tab: BrowserTab, seat: Int) -> List<Text> {
+  tab.texts(css(".scores .seat-{seat} .score")) + tab.texts(css(".scores li.seat-{seat} .racked"))
+}
+
+// Pushes onto the warm rack, and gives open pages the time to follow.
+fn push_in_turn(players: [TestClient], id: Str) {
+  for player in players { push_onto(player, id, :warm) }
+  wait(2s)
+}
+
+test "a player's figures follow each push and ageing, apart from their points" {
+  play_dealt(guest_first, best_ages, () => {
+    (ann, bo) = (joined("ann"), joined("bo"))
+    id = started(ann, [copy bo])
+    (anns, bos) = (ann.open_tab("/caves/{id}"), bo.open_tab("/caves/{id}"))
+    expect not bos.screen().contains("worth") and not bos.screen().contains("on the racks")
+
+    push_in_turn([copy bo], id)
+    expect pieces(bos) == ["Brie", "worth 7"]
+    expect line(bos, 0) == ["0", "7 on the racks"] and line(bos, 1) == ["0"]
+    push_in_turn([copy ann], id)
+    expect pieces(bos) == ["Brie", "Brie", "worth 10"]
+    push_in_turn([copy bo], id)
+    expect pieces(bos) == ["Gouda", "worth 5", "Brie", "Brie", "worth 10"]
+    expect line(bos, 0) == ["0", "15 on the racks"]
+
+    push_in_turn([copy ann], id)
+    expect line(bos, 0) == ["10", "8 on the racks"]
+    expect pieces(anns) == ["Gouda", "worth 9", "Gouda", "Brie", "worth 10"]
+    expect line(anns, 1) == ["0", "19 on the racks"]
+
+    for _ in 0..3 { push_in_turn([copy bo, copy ann], id) }
+    expect pieces(anns) == ["Crate", "Crate", "Comté", "worth 4"]
+    expect line(anns, 1) == ["25", "4 on the racks"] and line(anns, 0) == ["24"]
+    push_in_turn([copy bo], id)
+    expect anns.texts(css(".standings b")) == ["29", "24"]
+  })
+}
+
+test "a replay shows everyone's figures as they stood at each turn" {
+  play_dealt(guest_first, best_ages, () => {
+    (ann, bo) = (joined("ann"), joined("bo"))
+    id = started(ann, [copy bo])
+    play_on_warm(bo, ann, id)
+    tab = [ann, bo][each(0, 1)].open_tab("/caves/{id}")
+    tab.click("Replay")
+    tab.type("Turn", "6")
+    expect pieces(tab) == ["Stilton", "worth 4", "Stilton", "worth 5", "Gouda", "worth 8"]
+    expect line(tab, 0) == ["18", "5 on the racks"] and line(tab, 1) == ["10", "12 on the racks"]
+    for turn in ["0", "11"] {
+      tab.type("Turn", turn)
+      expect not tab.screen().contains("on the racks")
+    }
+  })
+}
+
+// Bo's Brie stays alone on the warm rack, while everything else goes on the cool one.
+fn play_round(bo: TestClient, ann: TestClient, id: Str, round: Int) {
+  push_onto(bo, id, if round == 1 { :warm } else { :cool })
+  push_onto(ann, id, :cool)
+  wait(2s)
+}
+
+test "a cheese's worth falls to 0, and its owner's line then says so" {
+  play_dealt(guest_first, best_ages, () => {
+    (ann, bo) = (joined("ann"), joined("bo"))
+    id = started(ann, [copy bo])
+    tab = bo.open_tab("/caves/{id}")
+    for index, worth in [10, 7, 4, 1, 0] {
+      play_round(bo, ann, id, index + 1)
+      expect tab.texts(css(".rack-warm .worth")) == ["worth {worth}"]
+    }
+
+    expect tab.texts(css(".racked")) == ["0 on the racks"]
+  })
+}
+
+test "a rival is shown a cheese's worth only once it's too old for any best age" {
+  play_dealt(guest_first, best_ages, () => {
+    (ann, bo) = (joined("ann"), joined("bo"))
+    id = started(ann, [copy bo], setup: Setup { ..friday, length: :long })
+    tab = ann.open_tab("/caves/{id}")
+    (worths, total) = (css(".piece:has(.seat-0) .worth"), css(".scores li.seat-0 .racked"))
+    for round in 1..=7 {
+      play_round(bo, ann, id, round)
+      expect tab.count(worths) == 0 and tab.count(total) == 0
+    }
+
+    // The Brie is now aged 24. His line waits until his last cheese on the cool rack is sold.
+    play_round(bo, ann, id, 8)
+    expect tab.texts(worths) == ["worth 0"] and tab.count(total) == 0
+    play_round(bo, ann, id, 9)
+    expect tab.texts(total) == ["0 on the racks"]
+  })
+}
+
+test "each game of a match has figures of its own, which its totals leave out" {
+  play_match(best_ages, [6, 6, 7, 5, 3, 4, 7, 10], () => {
+    (ann, bo) = (joined("ann"), joined("bo"))
+    id = started(ann, [copy bo], setup: live_match)
+    tab = ann.open_tab("/caves/{id}")
+    play_on_warm(bo, ann, id)
+    all_ready([copy bo, copy ann], id)
+    expect becomes_true(5s, () => tab.is_visible("Game 2 of 2"))
+    expect line(tab, 0) == ["0"] and line(tab, 1) == ["0"]
+
+    push_in_turn([copy ann, copy bo, copy ann, copy bo], id)
+    expect line(tab, 1) == ["10", "9 on the racks"] and line(tab, 0) == ["0"]
+    expect tab.texts(css(".match-table tbody b")) == ["24", "39"]
+
+    // The first game's replay has its own best ages, and not those of the game in play.
+    tab.click("Game 1")
+    tab.click("Replay")
+    tab.type("Turn", "4")
+    expect line(tab, 0) == ["10", "8 on the racks"] and line(tab, 1) == ["0", "19 on the racks"]
+  })
+}
