@@ -2,12 +2,14 @@
 import test_tabs { BrowserTab, css }
 import server/scenarios { TestClient, wait }
 import ../share/cheese { Variety }
+import ../share/rack { Rack }
 import ../share/setup { Setup }
 import ./account { joined, joined_as }
 import ./breaks { all_ready, finish_game, live_match }
 import ./dealing { started }
 import ./lobby { friday }
-import ./main { play }
+import ./main { play, play_dealt }
+import ./order { as_joined }
 import ./turns { push_onto }
 
 with scenarios, test_tabs
@@ -52,6 +54,46 @@ test "with five players on a phone, badges differ and are large, and cheeses' na
     for index in 1..5 {
       expect boxes[index].x - boxes[index - 1].x - boxes[index - 1].width >= 6.0
     }
+  })
+}
+
+// Every worth is in full size and on the screen, and is clear of the others and of all else.
+fn expect_clear_worths(tab: BrowserTab, count: Int) {
+  wait(1s)  // The pieces slide into place.
+  worths = tab.bounding_boxes(css(".worth"))
+  others =
+    tab.bounding_boxes(css(".rack :is(.wheel, .token, .label, .tag, .heading, .market, .push)"))
+  expect worths.size == count and not tab.overflows_horizontally(css("html"))
+  for worth in worths {
+    expect worth.width >= 38.0 and worth.x >= 16.0 and worth.x + worth.width <= 390.0 - 16.0
+    expect worths.count(other => other.overlaps(worth)) == 1
+    expect not others.any(other => other.overlaps(worth))
+  }
+
+  totals = tab.bounding_boxes(css(".racked"))
+  beside = tab.bounding_boxes(css(".scores :is(.token, .seat-name, small, .score)"))
+  expect totals.all(total => total.height < 20.0 and not beside.any(it => it.overlaps(total)))
+}
+
+test "on a phone with full racks, the worths cover nothing, in a game or its replay" {
+  set_time_limit(2m)
+
+  // With these best ages, a whole round's cheeses on the warm rack are "worth 10", side by side.
+  play_dealt(as_joined, List.filled(40, 3), () => {
+    players = five_bs()[..each(3, 5)]
+    id = started(players[0], players[1..], setup: Setup { ..friday, length: :classic })
+    room = players.size + 1
+    for turn in 0..3 * room {
+      push_onto(players[turn % players.size], id, Rack.all[turn / room])
+    }
+
+    tab = on_a_phone(players[0], id)
+    expect_clear_worths(tab, 4)
+    finish_game(players, id)
+    tab.reload()
+    tab.click("Replay")
+    tab.type("Turn", "{3 * room}")
+    expect_clear_worths(tab, 3 * room)
   })
 }
 

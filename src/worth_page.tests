@@ -6,7 +6,7 @@ import ./account { joined }
 import ./breaks { all_ready, live_match, play_match }
 import ./dealing { started }
 import ./lobby { friday }
-import ./main { play_dealt }
+import ./main { play, play_dealt }
 import ./order { guest_first }
 import ./results_page { play_on_warm }
 import ./turns { push_onto }
@@ -135,5 +135,13 @@ test "each game of a match has figures of its own, which its totals leave out" {
     tab.click("Replay")
     tab.type("Turn", "4")
     expect line(tab, 0) == ["10", "8 on the racks"] and line(tab, 1) == ["0", "19 on the racks"]
+  })
+}
+
+test "how to play explains worth, and its example shows the reader's own" {
+  play(() => {
+    tab = joined("ann").open_tab("/rules")
+    expect tab.has_text(css(".rules"), "A cheese's worth is what it would earn if it were sold now")
+    expect tab.texts(css(".worth")) == ["worth 7", "worth 8", "worth 6"]
   })
 }
