@@ -5,7 +5,7 @@ import ../share/cheese { Variety }
 import ../share/rack { Rack }
 import ../share/setup { Setup }
 import ./account { joined, joined_as }
-import ./breaks { all_ready, finish_game, live_match }
+import ./breaks { all_ready, finish_game, in_first_break, live_match }
 import ./dealing { started }
 import ./lobby { friday }
 import ./main { play, play_dealt }
@@ -107,11 +107,49 @@ test "a five-player match's table fits a phone, with every name and number in fu
       if number < 5 { all_ready(players, id) }
     }
 
-    tab = on_a_phone(players[0], id)
-    totals = tab.bounding_boxes(css(".match-table tbody b"))
-    expect totals.size == 5 and totals.all(box => box.x + box.width < 390.0 - 16.0)
-    expect not tab.overflows_horizontally(css(".match-table .player:has(.seat-1) bdi"))
-    expect not tab.overflows_horizontally(css("html"))
+    // Bartholomew's own page has to fit "(you)" as well.
+    for viewer in players[..2] {
+      tab = on_a_phone(viewer, id)
+      totals = tab.bounding_boxes(css(".match-table tbody b"))
+      expect totals.size == 5 and totals.all(box => box.x + box.width < 390.0 - 16.0)
+      expect not tab.overflows_horizontally(css(".match-table .player:has(.seat-1) bdi"))
+      expect not tab.overflows_horizontally(css(".match-table .player"))
+      expect not tab.overflows_horizontally(css("html"))
+    }
+  })
+}
+
+test "two players with one name can tell which they are, and whose each sale was" {
+  set_time_limit(2m)
+  play_dealt(as_joined, [3, 5, 8, 12, 6, 4, 9, 12], () => {
+    players = [joined_as("Bo", user: "b0"), joined_as("Bo", user: "b1")]
+    (id, me) = (in_first_break(players), each(0, 1))
+    tab = on_a_phone(players[me], id)
+    for seat in 0..2 {
+      name: Text = if seat == me { "Bo (you)" } else { "Bo" }
+      expect tab.texts(css(".standings li:has(.seat-{seat}) .seat-name")) == [name]
+      expect tab.texts(css(".match-table .player:has(.seat-{seat}) .who")) == [name]
+    }
+
+    // They push out each other's cheeses, which are told apart here by their best ages.
+    tab.resize(1280, 2000)
+    for owner, best_ages in ["3 5 8 12", "6 4 9 12"] {
+      rows = "tr:has(td:nth-child(2) .seat-{owner}):has(td:nth-child(4) .seat-{1 - owner})"
+      expect tab.texts(css("{rows} td:nth-child(6)")).join(" ") == best_ages
+    }
+  })
+}
+
+test "a break's heading keeps the game's number beside the word, however long the winner's name" {
+  set_time_limit(2m)
+  play_dealt(as_joined, [3, 3, 3, 3, 12, 12, 12, 12], () => {
+    players = [joined_as(each("Ann", "Beatrice", "Bartholomew")), joined("bo")]
+    tab = on_a_phone(players[1], in_first_break(players))
+    expect tab.texts(css(".verdict .contest")) == ["game 1"]
+    for width in 320..=420 by 10 {
+      tab.resize(width, 800)
+      expect tab.bounding_box(css(".verdict .contest")).height < 45.0
+    }
   })
 }
 

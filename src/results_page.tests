@@ -35,14 +35,18 @@ test "the last push brings up the standings and every sale" {
 
     (anns, bos) = scores_on_warm(ann, bo, id)
     expect tab.texts(css(".standings b")) == ["{max(anns, bos)}", "{min(anns, bos)}"]
-    expect tab.texts(css(".standings .seat-name"))[0] == if anns >= bos { "ann" } else { "bo" }
+    expect tab.texts(css(".standings .seat-name"))[0]
+      == if anns >= bos { "ann (you)" } else { "bo" }
     expect tab.texts(css(".place")) == ["1st", if anns == bos { "1st" } else { "2nd" }]
 
     (brie, comte) = (best_ages_of(ann, id)[0], best_ages_of(bo, id)[3])
     cells = tab.texts(css("tbody td")).filter(text => not text.is_empty())
     expect cells.size == 8 * 7
-    expect cells[..7] == ["Brie", "ann", "Warm", "bo", "3", "{brie}", "{13 - brie}"]
-    expect cells[49..] == ["Comté", "bo", "Warm", "ann", "6", "{comte}", "{10 - (comte - 6).abs()}"]
+
+    // Each name comes after the initial on its badge.
+    expect cells[..7] == ["Brie", "A ann", "Warm", "B bo", "3", "{brie}", "{13 - brie}"]
+    expect cells[49..]
+      == ["Comté", "B bo", "Warm", "A ann", "6", "{comte}", "{10 - (comte - 6).abs()}"]
   })
 }
 
@@ -72,7 +76,7 @@ test "the standings go by points, and the replay lists the players as they were 
     play_on_warm(bo, ann, id)
     tab = ann.open_tab("/caves/{id}")
     expect tab.is_visible("You win with 29 points!")
-    expect tab.texts(css(".standings .seat-name")) == ["ann", "bo"]
+    expect tab.texts(css(".standings .seat-name")) == ["ann (you)", "bo"]
     tab.click("Replay")
     tab.type("Turn", "11")
     expect tab.texts(css(".scores .seat-name")) == ["bo", "ann (you)"]

@@ -2,14 +2,17 @@
 import fields
 import extra/data_table
 import ../../share/game { Game }
+import ./token { Token }
 import ./words { Company }
 
 pub data Entry {
   number: Int,
   owner: Text,
+  owner_seat: Int,
   cheese: Text,
   rack: Text,
   pusher: Text,
+  pusher_seat: Int,
   age: Int,
   best_age: Int,
   points: Int,
@@ -18,19 +21,35 @@ pub data Entry {
 pub Entry is fields.Fields
 
 pub view Ledger(game: Game, company: Company) {
+  // The names take the width that's left, since each has a badge beside it.
   live columns = [
-    data_table.column("cheese", "Cheese"),
+    data_table.column("cheese", "Cheese", width: 88),
     data_table.column("owner", "Owner"),
-    data_table.column("rack", "Rack"),
+    data_table.column("rack", "Rack", width: 72),
     data_table.column("pusher", "Pushed out by"),
-    data_table.column("age", "Sold at", numeric: true),
-    data_table.column("best_age", "Best at", numeric: true),
-    data_table.column("points", "Points", numeric: true),
+    data_table.column("age", "Sold at", width: 84, numeric: true),
+    data_table.column("best_age", "Best at", width: 84, numeric: true),
+    data_table.column("points", "Points", width: 80, numeric: true),
   ]
   live table =
     data_table.table(entries(game, company), entry => "{entry.number}", @columns, is_paged: false)
 
-  <data_table.Table table={@table} label="Sales"/>
+  <data_table.Table table={@table} label="Sales">
+    view cell(entry, field) {
+      match field {
+        "owner" => <Player seat={entry.owner_seat} company={company}/>
+        "pusher" => <Player seat={entry.pusher_seat} company={company}/>
+        else => "{@table.cell_text(entry, field)}"
+      }
+    }
+  </data_table.Table>
+}
+
+view Player(seat: Int, company: Company) {
+  <span class="player">
+    <Token seat={company.seats[seat]} number={seat}/>
+    <bdi>{company.seats[seat].name}</bdi>
+  </span>
 }
 
 fn entries(game: Game, company: Company) -> List<Entry> {
@@ -40,9 +59,11 @@ fn entries(game: Game, company: Company) -> List<Entry> {
     found.push(Entry {
       number,
       owner: company.seats[sale.cheese.seat].name,
+      owner_seat: sale.cheese.seat,
       cheese: sale.cheese.variety.title,
       rack: turn.move.rack.title,
       pusher: company.seats[turn.seat].name,
+      pusher_seat: turn.seat,
       age: sale.age,
       best_age: sale.best_age,
       points: sale.points(),

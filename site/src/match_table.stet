@@ -29,7 +29,10 @@ pub view MatchTable(id: Str, tally: Tally, company: Company) {
         match field {
           "name" => <span class="player">
             <Token seat={company.seats[line.seat]} number={line.seat}/>
-            <bdi>{line.name}</bdi>
+            <span class="who">
+              <bdi>{line.name}</bdi>
+              if line.seat == company.my_seat { <span>" (you)"</span> }
+            </span>
           </span>
           "total" => <b>"{line.total}"</b>
           else => "{points_in(tally, field, line.seat)}"

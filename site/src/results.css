@@ -13,6 +13,7 @@
 .verdict { display: grid; gap: 0.9rem; justify-items: center; text-align: center }
 .verdict > :global(svg) { width: 3.5rem; height: 3.5rem; color: var(--gold) }
 h2 { margin: 0; font-size: 1.9rem; line-height: 1.2; overflow-wrap: anywhere }
+.contest { white-space: nowrap }
 
 .standings { display: grid; gap: 0.4rem; margin: 0; padding: 0; list-style: none }
 li { display: flex; gap: 0.75rem; align-items: center; padding: 0.5rem 1rem; border-radius: 0.6rem; background: #ffffff12 }

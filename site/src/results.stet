@@ -29,10 +29,16 @@ pub view GameFinale(game: Game, company: Company, is_in_match: Bool, children: v
 
 // The verdict and the standings of one game or of several. `contest` is what was won.
 pub view Finale(tally: Tally, contest: Text?, company: Company, children: view()) {
+  live said = verdict(tally, contest, company)
+
   <section class="finale">
     <div class="verdict">
       <Icon name={icons.trophy}/>
-      <h2>{verdict(tally, contest, company)}</h2>
+      <h2>
+        {@said.before}
+        if contest is some(it) { " " <span class="contest">{it}</span> }
+        {@said.after}
+      </h2>
       children()
     </div>
     <ol class="standings">
@@ -41,7 +47,10 @@ pub view Finale(tally: Tally, contest: Text?, company: Company, children: view()
           <span class="place">{words.place(tally.place(seat))}</span>
           <Token seat={company.seats[seat]} number={seat}/>
           <div>
-            <span class="seat-name">{company.seats[seat].name}</span>
+            <span class="seat-name">
+              {company.seats[seat].name}
+              if seat == company.my_seat { " (you)" }
+            </span>
             if tally.games.size > 1 {
               <small>"{tally.wins(seat).with_noun("game", "games")} won"</small>
             }
@@ -85,13 +94,19 @@ pub view SalesAndReplay(game: Game, company: Company) {
   </tabs.Panel>
 }
 
-fn verdict(tally: Tally, contest: Text?, company: Company) -> Text {
+// The words on each side of the contest's name, which is kept on one line.
+data Verdict { before: Text, after: Text }
+
+fn verdict(tally: Tally, contest: Text?, company: Company) -> Verdict {
   winners = tally.standings().filter(seat => tally.place(seat) == 1)
-  points = words.points(tally.total(winners[0]))
-  (what, of_what) = (contest.map(it => " {it}") else "", contest.map(it => " in {it}") else "")
+  after = " with {words.points(tally.total(winners[0]))}"
+  share: Str = if contest is none { "share the win" } else { "share the win in" }
   match winners {
-    [only] if only == company.my_seat => "You win{what} with {points}!"
-    [only] => "{company.name(only)} wins{what} with {points}"
-    else => "{winners.map(seat => company.seats[seat].name).join(" and ")} share the win{of_what} with {points}"
+    [only] if only == company.my_seat => Verdict { before: "You win", after: "{after}!" }
+    [only] => Verdict { before: "{company.name(only)} wins", after }
+    else => Verdict {
+      before: "{winners.map(seat => company.seats[seat].name).join(" and ")} {share}",
+      after,
+    }
   }
 }

@@ -16,10 +16,15 @@ fn finished(anns_best: Int, bos_best: Int) -> Tally {
   Tally { players: 2, games: [game] }
 }
 
+fn heading(tally: Tally, contest: Text?, company: Company) -> Text {
+  said = verdict(tally, contest, company)
+  "{said.before}{contest.map(it => " {it}") else ""}{said.after}"
+}
+
 test "the verdict names the winner, or those who tie" {
-  expect verdict(finished(5, 4), none, company_of(0)) == "Bo wins with 10 points"
-  expect verdict(finished(5, 4), none, company_of(1)) == "You win with 10 points!"
-  expect verdict(finished(3, 5), none, company_of(0)) == "Ann and Bo share the win with 9 points"
+  expect heading(finished(5, 4), none, company_of(0)) == "Bo wins with 10 points"
+  expect heading(finished(5, 4), none, company_of(1)) == "You win with 10 points!"
+  expect heading(finished(3, 5), none, company_of(0)) == "Ann and Bo share the win with 9 points"
 }
 
 test "a match's verdict goes by games won when the totals are equal" {
@@ -28,7 +33,7 @@ test "a match's verdict goes by games won when the totals are equal" {
     games: [scoring([30, 25, 20]), scoring([30, 25, 20]), scoring([20, 30, 20])],
   }
 
-  expect verdict(tally, "the match", company_of(1)) == "Ann wins the match with 80 points"
-  expect verdict(finished(3, 5), "game 1", company_of(0))
+  expect heading(tally, "the match", company_of(1)) == "Ann wins the match with 80 points"
+  expect heading(finished(3, 5), "game 1", company_of(0))
     == "Ann and Bo share the win in game 1 with 9 points"
 }
