@@ -1,7 +1,6 @@
 // What the cheeses on the racks would earn if they were sold now. A worth gives a best age away, so
 // the page works it out from `secrets`, the best ages that its reader may already see.
-import ./cheese { Secret, oldest_best, points, spec_points, top_points }
-import ./cheese { BestAge, Cheese }
+import ./cheese { BestAge, Secret, best_age_in, oldest_best, points, spec_points, top_points }
 import ./game { Game, Move }
 import ./rack { Piece }
 
@@ -14,7 +13,7 @@ pub fn of_piece(piece: Piece, secrets: [Secret]) -> Int? {
 
   :cheese(racked) = piece.load else return none
   if piece.age >= spoiled_age { return 0 }
-  points(piece.age, try cheese.best_age_in(secrets, racked))
+  points(piece.age, try best_age_in(secrets, racked))
 }
 
 // Returns none if the player has no cheese on a rack, or has one whose worth isn't known.

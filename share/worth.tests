@@ -1,3 +1,4 @@
+import ./cheese { Cheese, Variety }
 import ./game { push_next }
 import ./rack { Rack }
 
@@ -22,7 +23,7 @@ test "a rival's cheese has no known worth until it's too old for any best age" {
 
 test "a total has a player's own cheeses on all three racks, and none from their hand" {
   secrets = List.filled_by(4, index => Secret {
-    cheese: Cheese { seat: 0, variety: cheese.Variety.all[index] },
+    cheese: Cheese { seat: 0, variety: Variety.all[index] },
     best_age: 4 + index,
   })
 
