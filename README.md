@@ -4,6 +4,8 @@ A shelf-pushing game for two to five players, in the browser. Friends take turns
 
 A host opens a cave and sends a link, and the order of play is drawn at the start. Play live or a turn a day, fill spare seats with computer players, and replay a finished game with every secret showing.
 
+A cheese on a rack shows its **worth**, which is what it would earn if it were sold now, and the scores add those up apart from the points. A worth gives a best age away, so during a game you see just your own, and a rival's only once it's 0 for any best age. A replay shows everyone's.
+
 The draw matters, so a host can choose a **match** in place of one game. It has a game for each player, with new best ages each time, and whoever went first goes last in the next. Between games there's a break, which ends when everyone has pressed Ready or is away, or else after one turn's time. The highest total wins, and games won settle a tie. Each game goes in the players' records as it ends, and the match after its last sale.
 
     stet run --watch       # serves it at http://127.0.0.1:8081, with no settings
@@ -16,6 +18,7 @@ Create an account with any address. `stet run` prints the code that it would mai
 These hold for every input, given that Stet's store and its random numbers work as they say. They're about calls that return, so that no request crashes is only tested.
 
 - **Scoring.** A sale earns ten points minus the difference between the two ages, and never less than zero. A player's score is the sum of their own cheeses' sales, whoever pushed them out. Places and standings follow the scores, and a person's record has their own score and place.
+- **Worth.** Given its best age, a cheese's worth is exactly what its owner gains if the next push sells it. Without that, it has one only if it's 0 for every best age, and a crate has none. A player's total is the sum for their cheeses on the three racks, and there is one exactly when they have a cheese there and each has a worth. Scores, totals, places and records count sales alone. That the page passes in the right best ages, and draws the answers, is only tested.
 - **The order.** A game starts with exactly the players who were waiting, each once. Their order depends only on how they were listed and on one random draw, which no best age shares. That the draw is fair is only tested.
 - **The deal.** Each player gets a hand of the chosen size. In every game of a match, each cheese's best age is a random draw of its own, from 3 to 12, and is saved as its player's. The deal saves no other copy of it.
 - **A push** puts its piece on the near end of one rack, and drops the farthest only if that rack was full. The racks age by one, two and three steps when a round ends, and at no other time. No cheese is lost, copied or sold twice. A player can push any cheese in their hand onto any rack, and no other cheese. A crate needs an empty hand, and a rack that has a cheese.
@@ -52,11 +55,11 @@ These hold for every input, given that Stet's store and its random numbers work 
 - How invitations and rematches work, what each refusal in the lobby is, and the limit of 20 caves. src/caves.tests compares the server with a plain model, on generated actions.
 - That an invitation can't be guessed, and that the other routes show a stranger or an admin nothing of a cave.
 - Races, lost replies and crashes, including a push that races the computer. Two searches send generated requests, and one of them plays on to a rematch. Neither gets to set a password by a mailed link, or to withdraw an invitation to the site, so those have only plain tests.
-- Accounts, and everything that the page shows and sends, including which turn and which players it says that the person saw. That covers a match's table, the badges and a phone's layout, a hidden tab's title, a device whose clock is wrong, and names that are long or read from right to left. That a shown name has no direction controls is also checked on every call.
+- Accounts, and everything that the page shows and sends, including which turn and which players it says that the person saw. That covers the worths in a game and in a replay, a match's table, the badges and a phone's layout, a hidden tab's title, a device whose clock is wrong, and names that are long or read from right to left. That a shown name has no direction controls is also checked on every call.
 - test/largest_game.py plays a five-player game and a five-player match through the built server, and checks each sale. test/busiest_day.py plays 500 games in a row, and a match that runs into both limits.
 
 ## Where things are
-- share/ has the game itself, in game.stet, rack.stet and cheese.stet, and a match's scoring in tally.stet. The server and the page both use it. progress.stet has the proofs that a game ends, and those about a match's order.
+- share/ has the game itself, in game.stet, rack.stet and cheese.stet, and a match's scoring in tally.stet. The server and the page both use it. Only the page uses worth.stet, so no worth is sent or saved. progress.stet has the proofs that a game ends, and those about a match's order.
 - src/ is the server. state.stet and cave_rules.stet have the saved data and its rules, cave.stet and breaks.stet take a match from game to game, access.stet says who may see and do what, and secrecy.stet has the proofs about secrets.
 - site/ is the page, which starts in site/src/app.stet. It uses Stet's look, data tables, dialogs, tabs, toasts and tooltips. It leaves out extra/sortable, which lets a row be dropped anywhere in a list, since a cheese can only go on a rack's near end.
 - NOTES.md has the rules that must hold, and what was decided where the brief is silent.

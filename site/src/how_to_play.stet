@@ -35,7 +35,7 @@ pub view Rules() {
       "A sale earns its owner 10 points, less 1 for each step that it's early or late, and never below 0. A cheese that's best at 8 and sold at 5 earns 7."
     </Rule>
     <Rule title="Know your worth">
-      "A cheese's worth is what it would earn if it were sold now, and the scores add up yours on the racks, apart from your points. A rival's stays hidden until the replay, for as long as it could give their best age away."
+      "A cheese's worth is what it would earn if it were sold now, and the scores add up yours on the racks, apart from your points. A rival's is hidden while it could give a best age away, but a replay shows everyone's."
     </Rule>
     <Rule title="Clear the racks">
       "Nothing leaves a rack except by a push. So once the hands are empty, you take turns pushing crates until every cheese is sold. The most points wins."
