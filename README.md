@@ -15,35 +15,34 @@ The draw matters, so a host can choose a **match** in place of one game. It has 
 Create an account with any address. `stet run` prints the code that it would mail you. Then press **Play the computer** to try a game alone. A built server needs mail settings before anyone can join (see below), or `SMTP=log` to print its mail.
 
 ## What's proved
-These hold for every input, given that Stet's store and its random numbers work as they say. They're about calls that return, so that no request crashes is only tested.
+These hold for every input, as long as Stet's store and random numbers work as they say, and the server has room to save. They're about the server, and the sums that the page uses. What the page puts into those sums and shows on the screen is only tested, and so is that no request crashes.
 
 - **Scoring.** A sale earns ten points minus the difference between the two ages, and never less than zero. A player's score is the sum of their own cheeses' sales, whoever pushed them out. Places and standings follow the scores, and a person's record has their own score and place.
-- **Worth.** Given its best age, a cheese's worth is exactly what its owner gains if the next push sells it. Without that, it has one only if it's 0 for every best age, and a crate has none. A player's total is the sum for their cheeses on the three racks, and there is one exactly when they have a cheese there and each has a worth. Scores, totals, places and records count sales alone. That the page passes in the right best ages, and draws the answers, is only tested.
-- **The order.** A game starts with exactly the players who were waiting, each once. Their order depends only on how they were listed and on one random draw, which no best age shares. That the draw is fair is only tested.
-- **The deal.** Each player gets a hand of the chosen size. In every game of a match, each cheese's best age is a random draw of its own, from 3 to 12, and is saved as its player's. The deal saves no other copy of it.
+- **Worth.** A cheese's worth is exactly what its owner gains if the next push sells it. To someone who doesn't know its best age, it has a worth only once that's 0 for any best age. A crate has none. A player's "on the racks" adds up all their cheeses there, and is left out if they have none or a worth is unknown. Worth never counts in a score, a match's total, a place or a record.
+- **The order.** A game starts with exactly the players who were waiting, each once. One random draw shuffles them, and has nothing to do with any best age. That the draw is fair is only tested.
+- **The deal.** Each player gets a hand of the chosen size. Every cheese, in every game of a match, has its best age drawn separately, from 3 to 12. That's saved as its owner's secret, and nowhere else.
 - **A push** puts its piece on the near end of one rack, and drops the farthest only if that rack was full. The racks age by one, two and three steps when a round ends, and at no other time. No cheese is lost, copied or sold twice. A player can push any cheese in their hand onto any rack, and no other cheese. A crate needs an empty hand, and a rack that has a cheese.
 - **A game ends.** Until the last cheese is sold, the player whose turn it is has a move, and each push brings the end nearer.
 - **A match's order.** In each later game, the player who went first goes last and the others move up. Each player has each place in the order exactly once.
-- **A match's games** are played in order, from the first to one for each player. Each begins with empty racks and full hands, only once the last is over, and a finished one never changes. An unfinished match always has a deadline, and the step that's run at a deadline plays a turn or begins the next game. That the server runs that step is only tested.
-- **A break** ends in the very change that leaves every person ready or away, and otherwise not until one turn's time after the last sale. The next turn's time counts from that change. Ready is accepted exactly when it's from a player and names the current break. Nobody else can press it for them, and it's never taken back.
+- **A match's games** are played in order, from the first to one for each player. Each begins with empty racks and full hands, only once the last is over, and a finished one never changes. From its start to its last sale, a match always has a deadline. When the server acts on one, it plays a turn or begins the next game. That it does act is only tested.
+- **A break** ends as soon as every person is ready or away, and otherwise not until one turn's time after the last sale. The next game's first player gets their full time. A player can press Ready during a break, for that break alone. Nobody else can press it for them, and it's never taken back.
 - **A match's result.** A total is the sum of the player's own cheeses' sales in its games. Places go by total and then by games won, where a shared first place is a win. A match in a person's record has their own total and place.
-- **Every saved change,** including any that's added later, leaves a started game as it was or moves it on by one legal push. A sale uses the best age that was dealt for that game, and a best age never changes. A started game keeps its players and their order, and can't be deleted.
+- **A started game** only changes by one legal push at a time, even through code that's added later. A sale uses the best age that was dealt for that game, and a best age never changes. The game keeps its players and their order, and can't be deleted.
 - **Turns.** The server accepts a push exactly when it's legal, comes from the player whose turn it is, and names the current game and turn. It saves that very move, so the same push can't be accepted twice. A push that the player didn't send is marked as the computer's.
-- **Time.** The computer never plays for a person who isn't away until their full 2 minutes, day or week has passed, by the server's clock. Only they can say that they're away, or back.
-- **Seats.** Only the host can start or close a cave, add a computer player or remove someone else. A game only starts if its players are those that the host's request lists. The host is listed first until the start, and is always the person who opened the cave. A person is only seated by their own request, and never twice. Joining by a code only works if it's the cave's current one.
+- **Time.** The computer never plays for a person who isn't away until their full 2 minutes, day or week has passed, by the server's clock. Time while the server is down counts too. Nobody else can say that a person is away, or back.
+- **Seats.** Only the host can start or close a cave, add a computer player or remove someone else. A game only starts if its players are still those that the host asked to start with. The host is listed first until the start, and is always the person who opened the cave. A person is only seated by their own request, and never twice. Joining by a code only works if it's the cave's current one. That someone who is removed can't come back with their old code is only tested.
 - **A day's games.** No cave is opened by someone who is found to have finished 500 games in the last 24 hours. Counting them is only tested.
 - **Strangers.** Asking to see a cave without a seat in it gets the same answer as for one that doesn't exist. A person's list of unfinished caves has none that they aren't in. An invitation shows that a game or a match has started, and nothing about how it's going.
-- **Secrets.** None of the five queries about caves depends on a best age that belongs to someone else, until a sale copies it into the game, or even on the person's own in a game that hasn't started. A refused push depends on none at all. What a turn saves in any cave depends on no best age but that of the cheese which it sells.
-- **The computer's moves** don't depend on any person's best ages, even when it plays for them. A computer player's depend only on whether each of its own cheeses in that game is best before 8.
+- **Secrets.** Until a cheese is sold, only its owner is told its best age, and not before its game starts. Apart from the moves that players choose, nothing else that you're shown of a cave, your list of caves, an invitation or your record depends on it. A push reveals just the best age of the cheese that it sells, and a refused push reveals none.
+- **The computer's moves** don't depend on any person's best ages, even when it plays for them. A computer player does go by whether each of its own cheeses is early (3 to 7) or late (8 to 12). A rival can work that much out from its moves, and no more.
 
 ### Where the proofs stop
-- **A rival can work out whether a computer player's cheese is early (3 to 7) or late (8 to 12),** but no more than that. A person's own moves can hint at their best ages too.
+- A person's own moves can hint at their best ages.
 - All of a match's best ages are drawn and saved when it starts, and a later game's stay hidden until it begins.
 - The proofs about secrets say nothing of how long a reply takes or how large it looks on the network, and whoever can read the server's data folder can read every best age.
-- They cover the queries above, pushes and the computer's turns. The compiler stops other code from reading a best age, indexing it, making up a row to compare it with, or trying out a push or a turn, even in src/turns.stet. Outside src/state.stet, it stops code from getting at the saved rows at all, so two can't be compared.
+- They cover the five queries about caves that there are today, pushes and the computer's turns. The compiler stops other code from reading a best age, indexing it, making up a row to compare it with, or trying out a push or a turn, even in src/turns.stet. Outside src/state.stet, it stops code from getting at the saved rows at all, so two can't be compared.
 - **Still permitted:** new code in src/state.stet could compare two rows, or hand them out. Only src/secrecy.tests would notice, and only if that shows in a reply in its one game or its one match. The functions that src/main.stet lists may read best ages, and are held only by their proofs. So give a new export its own proof.
-- The rules about saved changes are also checked on every change. They don't cover rows that another release saved.
-- Nothing is proved about the page.
+- The server also checks its rules about saved games whenever it saves. Neither that nor the proofs cover what another release saved.
 
 ## What's only tested
 - That every order is equally likely. src/order.tests tries every draw for every size of game, and src/dealing.tests counts the orders of 300 starts. Most other scenes fix the draw, so that they know whose turn it is.
