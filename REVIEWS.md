@@ -32,3 +32,38 @@ README.md or NOTES.md gives each of these as a rule or a gap. I saw each one hap
 ### Too small to count as bugs
 - "Everyone now pushes crates" appears as soon as your own hand is empty, while later players in that round still have a cheese.
 - A rival who is called "You" reads as the reader in the journal. One whose name is only U+202E has no name at all, as in "Sold 's Brie".
+
+## 2027-01-09, a second review, at 53966d0
+Two more bugs, both in the page, and again none in scoring, secrets, access or saved data. The code hasn't changed since the review above, so its two bugs are still open.
+
+### What I tried
+I looked where that review didn't. All of it was on the built server and in Chromium.
+- Upgrading from the releases before draws and before matches, with a game half played and its old page still open. Starting on a data file that's cut short or has a bit changed, which the server refuses.
+- Joining with odd addresses and bad passwords, accepting an invitation to the site, and signing in again in the middle of a game. A mail relay that's down over a restart, plain HTTP under a local name, and an ADMIN_EMAIL that's demoted, disabled, invited or a member's.
+- A 50-second outage with the tab showing and with it hidden, Back after signing out, and the time left after Back or on a slow network. Dialogs that go stale, odd `?game=` values, and sorting and paging the record and the sales.
+- Some 5,000 random clicks and keys by three people in four tabs, with no panic.
+- 800 five-player matches playing themselves at once, with three kills. The computer kept to its two seconds, and a push showed on a rival's screen in 0.3 seconds. Over another 600 matches, the draw, the deal and the wins were even between host and guest.
+- Large text, page zoom, dark mode, high contrast, and playing by keyboard.
+
+`stet release` passes. I couldn't try its `--verify`, `stet deploy docker` or out/backup, which need tools that weren't installed.
+
+### Bugs
+1. **On a phone with larger text, the owners' badges hide the cheeses' ages.**
+   - Input: open a three-player game with cheeses on the racks, 390 pixels wide, with the browser's text size at 150% (24 pixels). I set that by Chromium's `--blink-settings=defaultFontSize=24`. A width of 260, which is that phone at 150% page zoom, does the same.
+   - Right answer: every age can be read, as it can with that text size on a laptop. Each move depends on the ages, and nothing else on the screen gives a rival's until it's next to be sold.
+   - What it did: each badge covered about half of its cheese's age, with five players too. At 200%, no age showed at all, and the badges overlapped each other. They already clip the digits at 125%, or at the usual size on a phone 320 pixels wide.
+2. **A tab that's on How to play or Record never says that it's your turn.**
+   - Input: Bo takes a seat in a cave with 2-minute turns, and presses "How to play" while he waits. Ann starts the game, and his turn comes.
+   - Right answer: the title says "Your turn", as it does on the home screen. NOTES.md says that a tab's title says when it's your turn, and names no screens. If only the home screen and the cave's own were meant, that rule has to say so.
+   - What it did: 15 and 115 seconds into his turn, the title was still "How to play", and nothing on the page told him. The computer then played his turn. A second tab, on Record, was as silent.
+
+### For the owner to decide
+NOTES.md gives each of these as a rule. I saw each one happen.
+- **Someone who is removed from a rematch can take it over.** Ann opened one and removed Bo. Bo asked for a rematch again, which opened a cave of his own. Cy's request to join the rematch then seated him in Bo's cave, and not in Ann's, which was still waiting.
+- **A slip on "Let the computer play for me" costs the turn.** Three seconds into my turn, I switched it on, and off again 0.6 seconds later. The computer had already pushed my Brie, since its two seconds count from the start of the turn.
+- **A guest who leaves before being removed keeps a working invitation.** Only a removal changes the code, so the host can't shut them out until they've taken a seat again.
+
+### Too small to count as bugs
+- For someone who is away, the title says "Your turn" while the page says "The computer is playing for you."
+- In high contrast, the cheese that's picked in the hand loses its name.
+- After a push by keyboard, the focus is lost, and the next Tab goes to the journal, past the hand and the racks.
