@@ -2,7 +2,7 @@ import tasks
 import test_tabs { css }
 import server/access_test { Customer }
 import server/request_search
-import server/scenarios { TestClient, becomes_true, wait }
+import server/scenarios { TestClient, becomes_true, kill, start, wait }
 import ../share/cheese { Cheese, Variety }
 import ../share/game { Move }
 import ../share/rack { Load }
@@ -59,7 +59,85 @@ test "a rematch keeps the computer players, and doesn't let back in someone who 
     next = ann.send(Server.rematch.join(id))
     expect bo.send(Server.rematch.join(id)) == next and names_in(ann, next) == ["ann", "Pip", "bo"]
     ann.send(Server.lobby.remove(next, player_at(ann, next, 2)))
-    expect bo.send(Server.rematch.join(id)) != next and names_in(ann, next) == ["ann", "Pip"]
+    expect bo.send(Server.rematch.join(id)) fails e and e.message == removed_you
+    expect names_in(ann, next) == ["ann", "Pip"]
+  })
+}
+
+pub const removed_you = "The host removed you from this rematch."
+
+// `id` is the finished game's, and `next` is that of its rematch, which Ann hosts.
+data AfterRemoval { players: List<TestClient>, id: Text, next: Text, old_code: Text }
+
+fn remove_bo() -> AfterRemoval {
+  players = ["ann", "bo", "cy"].map(name => joined(name))
+  (ann, bo) = (players[0], players[1])
+  id = started(ann, players[1..])
+  play_to_end(players, id)
+  next = ann.send(Server.rematch.join(id))
+  old_code = code_of(bo, bo.send(Server.rematch.join(id)))
+  ann.send(Server.lobby.remove(next, player_at(ann, next, 1)))
+  AfterRemoval { players, id, next, old_code }
+}
+
+test "someone who is removed from a rematch is told so, and the others still join it"
+    with test_tabs {
+  play(() => {
+    AfterRemoval { players, id, next, .. } = remove_bo()
+    if each(false, true) {
+      kill()
+      start([])
+    }
+
+    [anns, bos, cys] = players.map(player => player.open_tab("/caves/{id}")) else never
+    bos.click(css(".verdict button"))
+    expect bos.is_visible(removed_you) and players[1].send(Server.caves.mine()).is_empty()
+    for tab in [cys, anns] {
+      tab.click("Join the rematch")
+      expect tab.address() == "/caves/{next}" and tab.texts(css(".seat-name")) == ["ann", "cy"]
+    }
+  })
+}
+
+test "only a rematch's new invitation seats someone who was removed from it" {
+  play(() => {
+    AfterRemoval { players, id, next, old_code } = remove_bo()
+    (ann, bo) = (players[0], players[1])
+    expect bo.send(Server.lobby.join(old_code)) fails e and e.kind is :not_found
+    expect bo.send(Server.lobby.join(code_of(ann, next))) == next
+    expect bo.send(Server.rematch.join(id)) == next and names_in(ann, next) == ["ann", "bo"]
+
+    bo.send(Server.lobby.leave(next))
+    expect bo.send(Server.rematch.join(id)) fails e and e.message == removed_you
+  })
+}
+
+test "once a rematch has closed, someone who was removed from it can host the next" {
+  play(() => {
+    AfterRemoval { players, id, next, .. } = remove_bo()
+    (ann, bo, cy) = (players[0], players[1], players[2])
+    ann.send(Server.lobby.close(next))
+    bos = bo.send(Server.rematch.join(id))
+    expect bo.send(Server.caves.one(bos)).is_host and cy.send(Server.rematch.join(id)) == bos
+  })
+}
+
+test "a removal keeps someone out of a rematch, even if they leave or ask at that moment" {
+  play(() => {
+    simulate(only: [], () => {
+      AfterRemoval { players, id, next, .. } = remove_bo()
+      (ann, cy) = (players[0], players[2])
+      _ = cy.send(Server.rematch.join(id))
+      removal = Server.lobby.remove(next, player_at(ann, next, 1))
+      _ = tasks.map_index(3, i => match i {
+        0 => ann.post_call(removal)
+        1 => cy.post_call(Server.lobby.leave(next))
+        else => cy.post_call(Server.rematch.join(id))
+      })
+
+      expect cy.send(Server.rematch.join(id)) fails e and e.message == removed_you
+      expect cy.send(Server.caves.mine()).is_empty() and names_in(ann, next) == ["ann"]
+    })
   })
 }
 
