@@ -201,6 +201,13 @@ fn has_host_first(saved: Cave?) -> Bool {
   cave.players.first() == :person(cave.host_id)
 }
 
+// Otherwise one player could draw the others away from it.
+pub fn keeps_waiting_rematch(db: State, was: Cave?, now: Cave?) -> Bool {
+  (some(next), some(cave)) = (was?.rematch, now) else return true
+  rematch = db.caves.get(next.id) else return true
+  rematch.play is not none or cave.rematch == next
+}
+
 // A finished game is kept for good, so one person mustn't be able to add them without end.
 pub const max_games_a_day = 500
 

@@ -8,7 +8,7 @@ import ./dealing { table_of }
 import ./lobby { code_of, friday, names_in }
 import ./main { play_by_chance }
 import ./record
-import ./rematch
+import ./rematch { removed_you }
 import ./stand_in { played_out }
 
 type Person = ann | bo | cy | admin
@@ -29,7 +29,7 @@ type Actions = List<Action> where it.size <= 30
 
 type Phase = waiting | playing | finished | closed
 
-// `names` is as they joined, and from the start as they were drawn. `rematch` is an invitation.
+// `names` is as they joined, and from the start as they were drawn. `rematch` is a cave's id.
 data ModelCave {
   id: Text,
   host: Person,
@@ -38,6 +38,7 @@ data ModelCave {
   format: Format,
   phase: Phase = :waiting,
   rematch: Text = "",
+  removed: List<Text> = [],
 }
 
 // `codes` has every invitation so far, whether or not it still works.
@@ -139,7 +140,9 @@ fn Model.ask(edit self, person: Person, index: Int, request: Request) {
     :add_computer => @caves[index].names.push(mice.filter(name => not cave.names.has(name))[0])
     :remove(seat) => {
       removed = @caves[index].names.remove(picked(cave.names.size, seat))
-      if not mice.has(removed) { @caves[index].code = @new_code(person, cave.id) }
+      if mice.has(removed) { return }
+      @caves[index].code = @new_code(person, cave.id)
+      @caves[index].removed.push(removed)
     }
     :close => @caves[index].phase = :closed
     :start => {
@@ -153,8 +156,14 @@ fn Model.ask(edit self, person: Person, index: Int, request: Request) {
 
 fn Model.rematch(edit self, person: Person, index: Int) {
   (client, cave) = (copy @clients[Int(person)], copy @caves[index])
-  if @caves.any(next => next.code == cave.rematch and next.phase == :waiting) {
-    return @join(person, cave.rematch, () => client.send(Server.rematch.join(cave.id)))
+  waiting = copy @caves.first_where(it => it.id == cave.rematch and it.phase == :waiting)
+  if waiting is some(next) {
+    if next.names.has(person.shown()) or not next.removed.has(person.shown()) {
+      return @join(person, next.code, () => client.send(Server.rematch.join(cave.id)))
+    }
+
+    expect client.send(Server.rematch.join(cave.id)) fails e and e.message == removed_you
+    return
   }
 
   id = client.send(Server.rematch.join(cave.id))
@@ -164,7 +173,7 @@ fn Model.rematch(edit self, person: Person, index: Int) {
     cave.format,
     mice.filter(name => cave.names.has(name)).map(name => Text(name)),
   )
-  @caves[index].rematch = @codes[@codes.size - 1]
+  @caves[index].rematch = id
 }
 
 fn Model.act(edit self, action: Action) {
@@ -239,7 +248,7 @@ test "seats, invitations and rematches match a plain model" (format: Format, act
   agrees_with_model(format, actions)
 }
 
-test "once a rematch has started, closed or had a person removed, the next to ask opens another"
+test "the next to ask joins a rematch, and only opens another once it has started or closed"
     with scenarios {
   agrees_with_model(each(Format.one_game, :whole_match), [
     :ask(:ann, 0, :rematch),
@@ -249,4 +258,26 @@ test "once a rematch has started, closed or had a person removed, the next to as
     :ask(:ann, 2, :rematch),
     :join(:admin, 1),
   ])
+}
+
+// The actions above seldom get as far as a removal from a rematch, so these begin with one.
+type Move = ask(Person) | use_code(Person, Pick) | leave(Person) | remove(seat: Pick)
+type Moves = List<Move> where it.size <= 12
+
+test "whoever is removed from a waiting rematch, it keeps them out and takes the others" (
+  moves: Moves,
+) with scenarios {
+  set_time_limit(2m)
+  opening: List<Action> = [
+    :ask(:ann, 0, :rematch), :ask(:bo, 1, :rematch), :ask(:ann, 0, :remove(0)),
+  ]
+  agrees_with_model(
+    :one_game,
+    opening + moves.map(move => match move {
+      :ask(person) => Action.ask(person, 1, :rematch)
+      :use_code(person, pick) => :join(person, pick)
+      :leave(person) => :ask(person, 0, :leave)
+      :remove(seat) => :ask(:ann, 0, :remove(seat))
+    }),
+  )
 }

@@ -188,6 +188,13 @@ pub State is saved_state.Stored {
     kept_host_first = tx.keeps_rule("the host keeps the first seat until the start", host_first)
     proved require kept_host_first
 
+    same_rematch = caves.all_changes(
+      before.caves,
+      (_, was, now) => cave_rules.keeps_waiting_rematch(before, was, now),
+    )
+    kept_same_rematch = tx.keeps_rule("a rematch isn't replaced while it's waiting", same_rematch)
+    proved require kept_same_rematch
+
     within_limit = caves.all_changes(
       before.caves,
       (_, was, now) => cave_rules.opens_within_limit(before, was, now, tx.now),

@@ -3,7 +3,7 @@
 import ../share/game { Game, push_next }
 import ../share/player { Player }
 import ../share/setup { Pace, Setup }
-import ./cave { Ended, Play, Ready }
+import ./cave { Ended, NextCave, Play, Ready }
 
 const began = Moment.epoch()
 
@@ -248,6 +248,20 @@ fn broken_by_starting(names: [Str]) -> Text {
       db.best_ages.insert(key_of("1", 1, cheese), Private(players[cheese.seat].owner_id(), 7))
     }
   })
+}
+
+test "a rematch isn't replaced or forgotten until it has started or closed" {
+  over = Cave { ..playing(pushed(11)), rematch: NextCave { id: "2", invitation: "first" } }
+  other: NextCave? = each(none, some(NextCave { id: "3", invitation: "third" }))
+  var db = holding(over)
+  expect broken_by("bo", db, it => it.caves.put("1", Cave { ..over, rematch: other })) == ""
+
+  db.caves.put("2", Cave { ..lobby, invitation: each("first", "second") })
+  expect broken_by("bo", db, it => it.caves.put("1", Cave { ..over, rematch: other }))
+    .contains("while it's waiting")
+
+  db.caves.put("2", Cave { ..playing(pushed(0)), invitation: "first" })
+  expect broken_by("bo", db, it => it.caves.put("1", Cave { ..over, rematch: other })) == ""
 }
 
 test "nobody opens a cave after 500 games in a day, and only their own from that day count" {
