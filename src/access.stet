@@ -7,7 +7,7 @@ import server/private_rows { Private }
 import ../share/cheese { BestAge, Cheese, Secret, Variety }
 import ../share/game { Game }
 import ../share/rack { Rack }
-import ./cave { Cave }
+import ./cave { Cave, NextCave }
 import ./hint { Hint }
 import ./state { State }
 
@@ -48,6 +48,21 @@ pub fn by_invitation(db: State, code: Str) -> (Text, Cave) {
 
   db.caves.find(it => it.invitation, code.lower_ascii())
     else fail calls.not_found("That invitation doesn't work. Ask the host for a new one.")
+}
+
+// A player of the last game needs no invitation to its rematch, unless they may have been removed.
+pub fn check_may_join_rematch(user: User, next: NextCave, rematch: Cave) {
+  if rematch.seat_of(user.id) is not none { return }
+  removed = rematch.removed()
+  if removed.person_ids.has(user.id) {
+    fail calls.forbidden("The host removed you from this rematch.")
+  }
+
+  if removed.since != next.invitation {
+    fail calls.forbidden(
+      "The host removed someone from this rematch, so ask for its new invitation."
+    )
+  }
 }
 
 // ## Best ages

@@ -44,6 +44,10 @@ pub fn Play.tally(self) -> Tally {
 // A rematch, with the invitation that it had when it was opened.
 pub data NextCave { id: Text, invitation: Text }
 
+// The people whom the host has removed since the invitation was `since`. Earlier releases kept no
+// such list, so if a cave had another invitation before that one, somebody is missing from it.
+pub data Removals { since: Text, person_ids: List<Text> = [] }
+
 // Until the game starts, `play` is none and `players` is in the order that they joined. From then
 // on it's in the order of their turns in the first game.
 pub data Cave {
@@ -53,6 +57,7 @@ pub data Cave {
   players: List<Player>,
   play: Play? = none,
   rematch: NextCave? = none,
+  removals: Removals? = none,
 } where players.size <= max_players and (play?.game.players else players.size) == players.size
 
 pub fn Cave.seat_of(self, person_id: Str) -> Int? {
@@ -61,6 +66,8 @@ pub fn Cave.seat_of(self, person_id: Str) -> Int? {
 
   @players.find(:person(person_id))
 }
+
+pub fn Cave.removed(self) -> Removals { @removals else Removals { since: @invitation } }
 
 pub const already_started = "This cave's game has already started."
 

@@ -201,6 +201,18 @@ fn has_host_first(saved: Cave?) -> Bool {
   cave.players.first() == :person(cave.host_id)
 }
 
+// Otherwise someone who was removed from a rematch could get back in by asking for it.
+pub fn remembers_removals(was: Cave?, now: Cave?, user_id: Str) -> Bool {
+  (some(before), some(after)) = (was, now) else return true
+  removed = after.removed()
+  (after.removals == before.removals or removed.since == before.removed().since)
+    and before.removed().person_ids.all(id => removed.person_ids.has(id))
+    and before.players.all(player => match player {
+      :person(id) => id == user_id or after.players.has(player) or removed.person_ids.has(id)
+      :computer(_) => true
+    })
+}
+
 // Otherwise one player could draw the others away from it.
 pub fn keeps_waiting_rematch(db: State, was: Cave?, now: Cave?) -> Bool {
   (some(next), some(cave)) = (was?.rematch, now) else return true

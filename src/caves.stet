@@ -90,7 +90,7 @@ export query one(user: User, db: State, id: Text) -> CaveView {
         game: play.game,
         secrets: access.own_secrets(db, user, id, play.game, my_seat),
         deadline: cave.deadline(),
-        has_rematch: rematch.waiting_invitation(db, cave) is not none,
+        has_rematch: rematch.waiting(db, cave) is not none,
         earlier: play.earlier.map(ended => ended.game),
         awaited: cave.awaited(),
       })

@@ -79,18 +79,16 @@ export mutation join(user: User, edit db: State, code: Text) -> Text {
       and cave.players.has(:person(user.id))
   }
 
-  take_seat(edit db, user, code)
+  (id, cave) = access.by_invitation(db, code)
+  take_seat(edit db, user, id, cave)
+  id
 }
 
-// Returns the cave's id.
-pub fn take_seat(edit db: State, user: User, code: Str) -> Text {
-  (id, cave) = access.by_invitation(db, code)
+pub fn take_seat(edit db: State, user: User, id: Str, cave: Cave) {
   if cave.seat_of(user.id) is none {
     check_may_take_seat(db, user)
     add_player(edit db, id, cave, :person(user.id))
   }
-
-  id
 }
 
 export mutation add_computer(user: User, edit db: State, id: Text) {
@@ -119,10 +117,18 @@ data Removal { id: Text, player: Player, new_invitation: Text }
 
 Removal is backend.Change {
   fn save(self, user: User, edit db: State, edit _tx: Tx) {
-    var cave = without(access.hosted(db, user, @id), @player)
+    was = access.hosted(db, user, @id)
+    var cave = without(was, @player)
 
-    // Someone who is removed still has the old invitation, and could walk straight back in.
-    if @player is :person(_) { cave.invitation = @new_invitation }
+    // Someone who is removed could walk straight back in, with the old invitation or by asking for
+    // a rematch. That goes for someone who has only just left too, but a made-up id isn't kept.
+    if @player is :person(id) {
+      var removals = was.removed()
+      is_real = was.players.has(@player) or db.names.has(id)
+      if is_real and not removals.person_ids.has(id) { removals.person_ids.push(id) }
+      cave = Cave { ..cave, invitation: @new_invitation, removals }
+    }
+
     db.caves.put(@id, cave)
   }
 }

@@ -22,7 +22,11 @@ Rematch is backend.Change {
       fail calls.invalid("Finish this {cave.setup.format.noun} first.")
     }
 
-    if waiting_invitation(db, cave) is some(code) { return lobby.take_seat(edit db, user, code) }
+    if cave.rematch is some(next) and waiting(db, cave) is some(rematch) {
+      access.check_may_join_rematch(user, next, rematch)
+      lobby.take_seat(edit db, user, next.id, rematch)
+      return next.id
+    }
 
     // The last game's draw doesn't carry over to the new waiting room.
     computers = Mouse.all.map(mouse => Player.computer(mouse)).filter(it => cave.players.has(it))
@@ -32,10 +36,35 @@ Rematch is backend.Change {
   }
 }
 
-// The invitation to a cave's rematch, if that game hasn't started. It stops working, as any
-// invitation does, if the host removes someone.
-pub fn waiting_invitation(db: State, cave: Cave) -> Text? {
-  NextCave { id, invitation: code } = try cave.rematch
-  next = try db.caves.get(id)
-  if next.play is none and next.invitation == code { code } else { none }
+// A cave's rematch, if that has neither started nor closed.
+pub fn waiting(db: State, cave: Cave) -> Cave? {
+  rematch = try db.caves.get(try cave.rematch?.id)
+  if rematch.play is none { rematch } else { none }
+}
+
+// Asking for a waiting rematch leads nowhere else, and gives no seat to anyone who was removed.
+// As a claim of `save`, this would hide its edits from the proofs of `State.rules`.
+pub fn asking_leads_only_to_the_waiting_rematch(
+  edit db: State,
+  user: User,
+  edit tx: Tx,
+  id: Text,
+  invitation: Text,
+) -> ProofOnly<Bool> fails nothing {
+  claim result
+
+  next = db.caves.get(id)?.rematch else return proof_only(true)
+  was = db.caves.get(next.id) else return proof_only(true)
+  if was.play is not none { return proof_only(true) }
+
+  me = Player.person(user.id)
+  led_to = Rematch { id, invitation }.save(user, edit db, edit tx) catch _ {
+    return proof_only(true)
+  }
+
+  proof_only(
+    led_to == next.id
+      and db.caves.get(next.id)?.players.has(me) == true
+      and (was.players.has(me) or was.removals?.person_ids.has(user.id) != true)
+  )
 }

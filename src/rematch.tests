@@ -2,7 +2,7 @@ import tasks
 import test_tabs { css }
 import server/access_test { Customer }
 import server/request_search
-import server/scenarios { TestClient, becomes_true, kill, start, wait }
+import server/scenarios { TestClient, becomes_true, count_files_containing, kill, start, wait }
 import ../share/cheese { Cheese, Variety }
 import ../share/game { Move }
 import ../share/rack { Load }
@@ -138,6 +138,15 @@ test "a removal keeps someone out of a rematch, even if they leave or ask at tha
       expect cy.send(Server.rematch.join(id)) fails e and e.message == removed_you
       expect cy.send(Server.caves.mine()).is_empty() and names_in(ann, next) == ["ann"]
     })
+  })
+}
+
+test "removing a person who doesn't exist keeps nobody out of a rematch, and isn't saved" {
+  play(() => {
+    AfterRemoval { players, id, next, .. } = remove_bo()
+    players[0].send(Server.lobby.remove(next, :person("made-up")))
+    expect players[2].send(Server.rematch.join(id)) == next
+    expect count_files_containing("made-up") == 0
   })
 }
 

@@ -188,6 +188,13 @@ pub State is saved_state.Stored {
     kept_host_first = tx.keeps_rule("the host keeps the first seat until the start", host_first)
     proved require kept_host_first
 
+    remembered = caves.all_changes(
+      before.caves,
+      (_, was, now) => cave_rules.remembers_removals(was, now, tx.user_id),
+    )
+    kept_remembered = tx.keeps_rule("a cave remembers whom its host removed", remembered)
+    proved require kept_remembered
+
     same_rematch = caves.all_changes(
       before.caves,
       (_, was, now) => cave_rules.keeps_waiting_rematch(before, was, now),

@@ -3,7 +3,7 @@
 import ../share/game { Game, push_next }
 import ../share/player { Player }
 import ../share/setup { Pace, Setup }
-import ./cave { Ended, NextCave, Play, Ready }
+import ./cave { Ended, NextCave, Play, Ready, Removals }
 
 const began = Moment.epoch()
 
@@ -221,8 +221,23 @@ test "a person takes their own seat, and nobody has two" {
   expect broken_by("ann", State {}, db => db.caves.put("1", lobby)).contains("their own seat")
 }
 
+const without_bo = Cave {
+  ..seating(["ann"]),
+  invitation: "new code",
+  removals: Removals { since: "code", person_ids: ["bo"] },
+}
+
+test "a cave remembers whom its host removed, and from which invitation on" {
+  expect broken_by_saving("ann", lobby, without_bo) == ""
+  expect broken_by_saving("ann", lobby, seating(["ann"])).contains("whom its host removed")
+  for removals in [Removals { since: "code" }, Removals { since: "new code", person_ids: ["bo"] }] {
+    expect broken_by_saving("ann", without_bo, Cave { ..without_bo, removals })
+      .contains("whom its host removed")
+  }
+}
+
 test "the host keeps the first seat" {
-  expect broken_by_saving("ann", lobby, seating(["ann"])) == ""
+  expect broken_by_saving("ann", lobby, without_bo) == ""
   expect broken_by_saving("ann", lobby, seating(["bo"])).contains("first seat")
   expect broken_by_saving("bo", lobby, seating(["bo", "ann"])).contains("first seat")
   expect broken_by_saving("ann", lobby, seating(["bo", "ann"])).contains("first seat")
