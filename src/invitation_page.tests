@@ -65,3 +65,77 @@ test "a code doesn't work with its last letter changed, or once the host has rem
     }
   })
 }
+
+table Gap | text: Str {
+  hyphen  | "-"
+  space   | " "
+  both    | " - "
+  nothing | ""
+}
+
+// What may follow a link's "?" or "#".
+type Tail = List<Scrap> where it.size <= 4
+
+type Form = code(Gap, Gap) | link(has_slash: Bool, is_fragment: Bool, tail: Tail?)
+
+table Scrap  | text: Str {
+  slash      | "/"
+  dot        | "."
+  space      | " "
+  hyphen     | "-"
+  query      | "?"
+  fragment   | "#"
+  percent    | "%"
+  backslash  | "\\"
+  semicolon  | ";"
+  accent     | "é"
+  group      | "k7qm"
+  site       | "https://app.example"
+  join       | "/join/"
+  other_code | "k7qm-2x9d-ht4b"
+}
+
+fn joined_up(scraps: [Scrap]) -> Text { scraps.map(scrap => scrap.text).join("") }
+
+fn written(code: Str, form: Form) -> Text {
+  match form {
+    :code(first, second) => "{code[..4]}{first.text}{code[5..9]}{second.text}{code[10..]}"
+    :link(has_slash, is_fragment, tail) => {
+      var link = link_to(code)
+      if has_slash { link.add("/") }
+      if tail is some(scraps) {
+        link.add("{if is_fragment { "#" } else { "?" }}{joined_up(scraps)}")
+      }
+
+      link
+    }
+  }
+}
+
+test "every way to write a cave's current code shows its invitation, and none works for an old one" (
+  form: Form,
+  is_upper: Bool,
+) {
+  set_time_limit(2m)
+  play(() => {
+    ann = joined("ann")
+    id = gathered(ann, [joined("cy")])
+    (text, tab) = (written(code_of(ann, id), form), ann.open_tab("/"))
+    typed = if is_upper { " {text.upper_ascii()} " } else { text }
+    expect answer_to(tab, typed) == ["Friday"]
+    ann.send(Server.lobby.remove(id, player_at(ann, id, 1)))
+    expect answer_to(tab, typed) == [doesnt_work]
+  })
+}
+
+type Scraps = List<Scrap> where 1 <= it.size <= 6
+
+test "anything else gets a sentence, and never breaks the page" (scraps: Scraps) {
+  set_time_limit(2m)
+  play(() => {
+    ann = joined("ann")
+    _ = gathered(ann, [])
+    [answer] = answer_to(ann.open_tab("/"), joined_up(scraps)) else panic("it says one thing")
+    expect [doesnt_work, enter_one, not_a_link, not_a_code].any(sentence => sentence == answer)
+  })
+}
