@@ -19,6 +19,7 @@
 - A push is never made twice, or on a board that the player hasn't seen.
 - Until the game is over, the player whose turn it is has a move.
 - A person only gets a seat by asking for it, and never has two in one cave.
+- Nothing that's typed in the invitation box breaks the page, and only a cave's current code shows its invitation.
 - Someone who is removed from a waiting rematch can't get back in without its new invitation, or draw the others away from it.
 - A game has exactly the players that its host was shown, each once.
 - The server draws the order of play at the start. Every order is equally likely, and it says nothing about any best age. Nobody can choose it, learn it before the start, or have it drawn again.
@@ -68,6 +69,7 @@
 - Finished games are kept for good, and anyone may sign up. README.md warns about the memory that this takes.
 - Someone who has finished 500 games in the last 24 hours can't open a cave or host a rematch, but can join one. Each game of a match counts from when it ends.
 - The host can't leave a cave, but can close it before the start.
+- The invitation box takes a code in either case, with hyphens, spaces or nothing between its groups. It takes a link with or without a final slash, and ignores anything from a "?" or "#" on. Anything else gets a sentence at the box. Twelve letters or digits that aren't a cave's code get "That invitation doesn't work."
 - Removing a person changes the cave's invitation, and the old one stops working for everyone.
 - The first player to ask for a rematch hosts it, with the same settings and computer players. While it's waiting, the others who ask join it, and are refused if it's full. Once it has started or closed, the next to ask opens another.
 - Someone who was removed from a waiting rematch and asks for it is told so, and no cave is opened. Its new invitation seats them, and asking then takes them to that seat. If they leave it, they need the invitation again. A removal counts even if they had just left.

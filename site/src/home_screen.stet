@@ -8,6 +8,7 @@ import ../../src/dealing
 import ../../src/lobby
 import ../../src/record
 import ./cave_cards { CaveCard, FinishedCard, needs_me }
+import ./code_form { CodeForm }
 import ./keep_up { KeepUp }
 import ./layout { Field, Shell }
 import ./words
@@ -108,27 +109,4 @@ view OpenForm() {
     </label>
     <button class="primary">"Open the cave"</button>
   </form>
-}
-
-view CodeForm() {
-  fn look_up(code: Text) { router.push("/join/{code_in(code)}") }
-
-  <form class="card" on.submit={look_up(form)}>
-    <h2>"Join a friend's"</h2>
-    <Field
-      label="Invitation code"
-      name="code"
-      placeholder="k7qm-2x9d-ht4b"
-      required
-      autocomplete="off"
-      autocapitalize="none"
-    />
-    <button>"Find the cave"</button>
-  </form>
-}
-
-// People paste the whole link too, or type spaces for the hyphens.
-fn code_in(typed: Str) -> Text {
-  (before, after) = typed.trim().cut_last('/')
-  (after else before).replace(" ", "-")
 }
