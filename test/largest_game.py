@@ -47,8 +47,8 @@ def mailed_code(address):
 
 class Person:
     def __init__(self, name):
-        cookies = urllib.request.HTTPCookieProcessor(http.cookiejar.CookieJar())
-        self.browser = urllib.request.build_opener(cookies)
+        self.cookies = http.cookiejar.CookieJar()
+        self.browser = urllib.request.build_opener(urllib.request.HTTPCookieProcessor(self.cookies))
         details = {"name": name, "email": f"{name}@example.com", "password": "a-long-password"}
         self.call("account/join", **details)
         self.call("account/join", code=eventually(lambda: mailed_code(details["email"])), **details)
@@ -66,9 +66,9 @@ def in_turn_order(people, cave):
     return sorted(people, key=lambda person: person.call("caves/one", id=cave)["my_seat"])
 
 
-def start_game(people, format):
+def start_game(people, format, pace="daily"):
     host = people[0]
-    setup = {"name": "Largest", "length": "long", "pace": "daily", "format": format}
+    setup = {"name": "Largest", "length": "long", "pace": pace, "format": format}
     cave = host.call("lobby/open", setup=setup)
     for guest in people[1:]:
         guest.call("lobby/join", code=host.stage(cave)["waiting"])

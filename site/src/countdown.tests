@@ -14,8 +14,20 @@ test "a slow reply doesn't move a clock that's right" {
 }
 
 // In a scene, a tab shares the server's clock. This server's is `ahead` of the tab's, and has one
-// cave, where it's the reader's turn.
-data OtherClock { ahead: Duration, deadline: Moment }
+// cave, where it's the reader's turn. At each of the `jumps`, it gets that much further ahead, just
+// as if the device's clocks had been put back, or had stopped while it slept.
+data OtherClock { ahead: Duration, deadline: Moment, jumps: List<Jump> = [] }
+
+data Jump { at: Moment, by: Duration }
+
+fn OtherClock.now(self) -> Moment {
+  var now = Clock.now() + @ahead
+  for jump in @jumps {
+    if jump.at <= Clock.now() { now += jump.by }
+  }
+
+  now
+}
 
 OtherClock is Server {
   fn handle(self, request: TestRequest) -> TestResponse? {
@@ -26,7 +38,7 @@ OtherClock is Server {
       "/_calls/caves/mine" =>
         "[\{\"id\": \"1\", \"setup\": {setup}, \"seats\": [], \"status\": {status}}]"
       "/_calls/record/recent" => "[]"
-      "/_calls/server_time/now" => "\"{Clock.now() + @ahead}\""
+      "/_calls/server_time/now" => "\"{@now()}\""
       else => return event_stream()
     }
 
@@ -50,4 +62,24 @@ test "a device whose clock is slow doesn't promise time that the player hasn't g
 test "the time that's left is the server's, however wrong the device's clock is" (seconds: i32)
     with test_tabs {
   expect shown_when_server_is(1s * (Int(seconds) / 4)) == ["1:50 left"]
+}
+
+test "the time that's left is right again after the device sets its clock, or sleeps"
+    with test_tabs {
+  (ahead, after, by, asleep) = each(
+    (-1h, 20s, 1h, 0s),
+    (1h, 20s, -1h, 0s),
+    (0s, 20s, 1h, 0s),
+    (0s, 20s, -1h, 0s),
+    (0s, 5s, 30s, 30s),
+  )
+
+  // A change to the device's clock moves the deadline too, as the device sees it.
+  began = Clock.now()
+  deadline = began + ahead + 2m + by - asleep
+  with Server = OtherClock { ahead, deadline, jumps: [Jump { at: began + after, by }] } {
+    tab = open_tab("/")
+    wait(43.5s - asleep)
+    expect tab.texts(css(".time-left")) == ["1:17 left"]
+  }
 }
