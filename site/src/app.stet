@@ -2,6 +2,7 @@
 // import that file here.
 import calls { CallError }
 import site
+import widgets/relative_time
 import ./layout { Layout }
 import ./account_screen
 import ./cave_screen
@@ -16,6 +17,10 @@ import ./welcome { Welcome }
 
 // By itself, this would leave a hidden tab behind.
 claim never uses Server.follow_changes except [keep_up.KeepUp]
+
+// The device's time of day may be wrong, and may change at any moment. Only the words for how long
+// ago a game ended go by it.
+claim never uses Clock.now except [relative_time.RelativeTime]
 
 // The page's settings.
 const config = site.Config {}

@@ -83,3 +83,41 @@ test "the time that's left is right again after the device sets its clock, or sl
     expect tab.texts(css(".time-left")) == ["1:17 left"]
   }
 }
+
+// The device's clocks stay as they are for five seconds and `quiet_ms`, and then jump.
+data Change { quiet_ms: QuietMs, by_ms: i32 }
+
+type QuietMs = Int where 0 <= it <= 5000
+type Changes = List<Change> where 1 <= it.size <= 4
+
+test "five seconds after any jump of the device's clocks, the time that's left is the server's" (
+  changes: Changes,
+  is_hidden_meanwhile: Bool,
+) with test_tabs {
+  var jumps = List<Jump>(), at = Clock.now()
+  for change in changes {
+    at += 5s + 1ms * change.quiet_ms
+    jumps.push(Jump { at, by: 1ms * Int(change.by_ms) })
+  }
+
+  // The deadline is a minute or so after the last jump, when the page shows every second.
+  server = OtherClock {
+    ahead: 0s,
+    deadline: at + 1m + 1ms * changes.sum(it => Int(it.by_ms)),
+    jumps,
+  }
+
+  with Server = copy server {
+    tab = open_tab("/")
+    if is_hidden_meanwhile { tab.hide() }
+    wait(at - Clock.now())
+    if is_hidden_meanwhile { tab.show() }
+    wait(5s)
+    for _ in 0..5 {
+      left = server.deadline - server.now()
+      [shown] = tab.texts(css(".time-left")) else panic("there's one cave")
+      expect [left, left + 1s].any(time => shown == "{time_left(time)} left")
+      wait(1700ms)
+    }
+  }
+}
