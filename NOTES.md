@@ -16,6 +16,7 @@
 - Worth is never counted in a score, a match's total, a place or a record.
 - At the end of each round, the cheeses on the three racks age by one, two and three steps. They age at no other time.
 - Players push in turn, once each, and only from their own hand. Nobody else can push for them, apart from the computer when they're away or out of time.
+- The time left that's shown, for a turn or a break, is the server's, whatever the device's clock does.
 - A push is never made twice, or on a board that the player hasn't seen.
 - Until the game is over, the player whose turn it is has a move.
 - A person only gets a seat by asking for it, and never has two in one cave.
@@ -58,7 +59,7 @@
 - When a turn's time runs out, the computer plays that one turn. It isn't told the best ages of a person whom it plays for.
 - A computer player is told only whether each of its own cheeses is early (3 to 7) or late (8 to 12). A rival may work that much out from its moves, and no more.
 - The computer takes two seconds over a turn. After an outage, it plays just the turn that's overdue, and the next player gets their full time.
-- The time that's shown for a turn goes by the server's clock, even if the device's is wrong.
+- The time left isn't shown until the server has told the page the time. Setting the device's clock makes no difference to it. After the device has slept, it's right again within five seconds, if the server can be reached.
 - A push that arrives after the time limit still counts if the computer hasn't moved yet.
 - A tab's title says when it's your turn, and when a match is waiting for your Ready. One that's in the background checks every ten seconds, or as often as its browser allows.
 - Each player in a cave has a color, and a badge with a symbol that nobody else there has. Both are theirs from the start to the cave's last sale.

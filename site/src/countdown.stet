@@ -1,17 +1,31 @@
-// How long is left for a turn.
+// How long is left for a turn or a break.
+import tab
 import ../../src/server_time
 
-// How far the server's clock is ahead of this device's.
-var server_lead = 0s
+// What the server's clock said at some time on the device's monotonic clock, which nobody can set.
+data Reading { server_time: Moment, at: MonotonicTime }
 
+fn Reading.time_at(self, now: MonotonicTime) -> Moment { @server_time + (now - @at) }
+
+var reading: Reading? = none
+
+// The monotonic clock may stop while the device sleeps, with no sign that it did, so each countdown
+// keeps calling this. However many there are, it asks once in two or three seconds.
 action compare_clocks() {
   skip if running
 
-  asked = Clock.now()
+  asked = Clock.monotonic()
 
-  // The page already reports an outage, and the next turn asks again.
+  // The page already reports an outage.
   told = await Server.server_time.now() catch _ { return }
-  @server_lead = lead(asked, told, Clock.now())
+  answered = Clock.monotonic()
+
+  // The first reading takes the reply to have been slow, so as not to promise time that isn't
+  // there.
+  last = @reading else Reading { server_time: told, at: asked }
+  correction = lead(last.time_at(asked), told, last.time_at(answered))
+  @reading = Reading { ..last, server_time: last.server_time + correction }
+  await sleep(2s)
 }
 
 // The server read its clock at some time between the question and the answer. This is the least
@@ -21,19 +35,22 @@ fn lead(asked: Moment, told: Moment, answered: Moment) -> Duration {
 }
 
 pub view Countdown(deadline: Moment) {
-  var now = Clock.now()
+  var now = Clock.monotonic()
 
   task tick {
     restart on deadline
 
     compare_clocks()
     loop {
-      @now = Clock.now()
+      @now = Clock.monotonic()
       await sleep(1s)
+      if tab.visible { compare_clocks() }
     }
   }
 
-  <span class="time-left" role="timer">"{time_left(deadline - (@now + @server_lead))} left"</span>
+  if @reading is some(reading) {
+    <span class="time-left" role="timer">"{time_left(deadline - reading.time_at(@now))} left"</span>
+  }
 }
 
 fn time_left(time: Duration) -> Text {
