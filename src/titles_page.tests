@@ -2,7 +2,7 @@
 import test_tabs { BrowserTab, css, open_tab }
 import server/scenarios { becomes_true, wait }
 import ../share/setup { Setup }
-import ./account { joined }
+import ./account { joined, signed_in }
 import ./breaks { finish_game, live_match }
 import ./dealing { started }
 import ./lobby { code_of, friday, gathered }
@@ -71,5 +71,56 @@ test "a visitor's tab on the rules is titled How to play, whoever's turn it is" 
     wait(20s)
     expect rules.title() == "How to play" and home.title() == "The Cheese Cave"
     expect rules.is_visible("Sign in") and rules.count(css(".mark")) == 0
+  })
+}
+
+// Each of the reader's two caves may be waiting for them.
+data Needs { turn: Bool, ready: Bool }
+
+// Every screen in the frame but a cave's own, with its title. The last two are refusals.
+fn screens(code: Str) -> List<(Text, Text)> {
+  [
+    ("/", "The Cheese Cave"),
+    ("/rules", "How to play"),
+    ("/record", "Your record"),
+    ("/account", "Your account"),
+    ("/people", "People"),
+    ("/join/{code}", "Join Friday"),
+    ("/join/aaaa-bbbb-cccc", "The Cheese Cave"),
+    ("/caves/closed", "The Cheese Cave"),
+  ]
+}
+
+table prefix(turn: Bool, ready: Bool) -> Str {
+  true  | true  => "Your turn · Ready? · "
+  true  | false => "Your turn · "
+  false | true  => "Ready? · "
+  false | false => ""
+}
+
+test "every screen's title and mark say what the reader is needed for, in sight or not" (
+  needs: Needs,
+  is_hidden: Bool,
+) {
+  set_time_limit(2m)
+  play(() => {
+    (ann, reader) = (joined("ann"), signed_in("admin"))
+    game = started(ann, [copy reader])
+    in_break = started(ann, [copy reader], setup: Setup { ..friday, format: :whole_match })
+    finish_game([copy ann, copy reader], in_break)
+    all = screens(code_of(ann, gathered(ann, [])))
+    tabs = all.map(screen => reader.open_tab(screen.0))
+    expect tabs.map(tab => tab.title()) == all.map(screen => "Ready? · {screen.1}")
+
+    for tab in tabs {
+      if is_hidden { tab.hide() }
+    }
+
+    if needs.turn { push_onto(ann, game, :cool) }
+    if not needs.ready { reader.send(Server.breaks.ready(in_break, 1)) }
+    wait(if is_hidden { 20s } else { 5s })
+    expect tabs.map(tab => tab.title())
+      == all.map(screen => "{prefix(needs.turn, needs.ready)}{screen.1}")
+    expect tabs.all(tab => is_marked(tab) == (needs.turn or needs.ready))
   })
 }
