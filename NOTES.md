@@ -1,7 +1,7 @@
 # Notes
 
 ## Open questions
-- **Should a rival's worth be shown while a game is being played?** The ticket on worth asks for it on every cheese and every player's line. But a worth gives the best age away: "worth 7" at age 0 means best at 3, and a total does the same as it changes with each push. The rule that best ages stay secret outranks the ticket, so a player sees their own figures during a game, and everyone's in a replay. Showing more would mean giving up that rule.
+- **Should a visitor's tab on the rules be titled "How to play"?** The ticket "Five faults from the reviews" says that a visitor sees no change, but its case 2 gives that title, where it was "The Cheese Cave". It follows the case, and nothing else changes for a visitor.
 
 ## Rules that must always hold
 
@@ -52,7 +52,7 @@
 - Before the start, players are listed as they joined, with the host first. From then on they're listed as they were drawn, on an invitation too. A game's scores and journal follow that game's own order, which the journal gives at its top, above the newest turn.
 - A cheese that's sold by a round's last push is sold before that round's ageing.
 - A cheese on a rack shows its worth, and a player's line in the scores has the total of theirs, if they have any there. Crates and cheeses in the hand show none. A replay shows everyone's as they stood at each turn.
-- During a game, a rival's cheese shows no worth until age 22, from when it's worth 0 whatever its best age. A rival's line has a total only if all their cheeses on the racks are that old.
+- A worth would give a best age away, so during a game a rival's cheese shows none until age 22, from when it's worth 0 whatever its best age. A rival's line has a total only if all their cheeses on the racks are that old.
 - Crates end the game. Once the hands are empty, the players go on taking turns until the last cheese is sold.
 - A crate can only be pushed once the player's hand is empty, and onto a rack that still has a cheese. It earns nothing.
 - Equal scores share a place, and a shared first place counts as a win.
@@ -61,7 +61,8 @@
 - The computer takes two seconds over a turn. After an outage, it plays just the turn that's overdue, and the next player gets their full time.
 - The time left isn't shown until the server has told the page the time. Setting the device's clock makes no difference to it. After the device has slept, it's right again within five seconds, if the server can be reached.
 - A push that arrives after the time limit still counts if the computer hasn't moved yet.
-- A tab's title says when it's your turn, and when a match is waiting for your Ready. One that's in the background checks every ten seconds, or as often as its browser allows.
+- A screen's title begins with "Your turn" when it's your turn in any cave, and with "Ready?" when any match is waiting for your Ready. A cave's own title speaks for that cave alone. A tab that's in the background checks every ten seconds, or as often as its browser allows.
+- Whenever a cave needs you, the Caves link has a mark, and a screen reader calls it "Caves (you're needed)". The screens that have no such link say nothing: those for signing in, for a forgotten password and for an address that doesn't exist.
 - Each player in a cave has a color, and a badge with a symbol that nobody else there has. Both are theirs from the start to the cave's last sale.
 - The scores, the standings and a match's table mark the reader with "(you)". The table of sales has the badges of each cheese's owner and of who pushed it out.
 - A full waiting room says so, and shows its invitation again when a seat is free.

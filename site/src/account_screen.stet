@@ -1,12 +1,13 @@
 // A user's own account.
 import ../../src/account
 import ./layout { Field, Shell }
+import ./needed { Title }
 
 view AccountScreen() at "/account" in Shell {
   live is_staff = await Server.account.is_staff()
   var is_changed = false
 
-  <title>"Your account"</title>
+  <Title name="Your account"/>
   <header>
     <h1>"Your account"</h1>
     if @is_staff { <a class="button" href="/people">"People"</a> }

@@ -3,7 +3,7 @@ import calls { Seen }
 import icons { Icon }
 import router
 import ../../share/setup { Format, Length, Pace, Setup }
-import ../../src/caves { Summary }
+import ../../src/caves
 import ../../src/dealing
 import ../../src/lobby
 import ../../src/record
@@ -11,14 +11,12 @@ import ./cave_cards { CaveCard, FinishedCard, needs_me }
 import ./code_form { CodeForm }
 import ./keep_up { KeepUp }
 import ./layout { Field, Shell }
-import ./words
 
 view HomeScreen() at "/" in Shell {
   live mine = await Server.caves.mine()
   live recent = await Server.record.recent()
 
   <KeepUp/>
-  <title>{title(@mine)}</title>
   <header>
     <h1>"Your caves"</h1>
     <button on.click={practice()}><Icon name={icons.rat}/>"Play the computer"</button>
@@ -47,14 +45,6 @@ view HomeScreen() at "/" in Shell {
     </div>
     <aside class="stack"><OpenForm/><CodeForm/></aside>
   </div>
-}
-
-fn title(mine: [Summary]) -> Text {
-  var parts = List<Text>()
-  if mine.any(cave => cave.status is :my_turn(_)) { parts.push("Your turn") }
-  if mine.any(cave => cave.status is :my_ready(_)) { parts.push(words.ready) }
-  parts.push("The Cheese Cave")
-  parts.join(" · ")
 }
 
 // If this is cut short, it leaves an ordinary cave that its host can start or close.

@@ -4,11 +4,12 @@ import ../../share/game { Game, Move, max_players, min_players }
 import ../../share/player { Seat }
 import ../../share/rack { Rack }
 import ./layout { Shell }
+import ./needed { Title }
 import ./racks { Racks }
 import ./words { Company }
 
 view RulesScreen() at "/rules" in Shell {
-  <title>"How to play"</title>
+  <Title name="How to play"/>
   <h1>"How to play"</h1>
   <Rules/>
   <div class="example stack">

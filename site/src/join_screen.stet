@@ -2,13 +2,14 @@
 import router
 import ../../src/lobby
 import ./layout { Shell }
+import ./needed { Title }
 import ./waiting_room { SeatRow }
 import ./words
 
 view JoinScreen(code: Text) at "/join/{code}" in Shell {
   live invitation = await Server.lobby.preview(code)
 
-  <title>"Join {@invitation.setup.name}"</title>
+  <Title name="Join {@invitation.setup.name}"/>
   <div class="card stack invitation">
     <hgroup>
       <p>"You're invited to"</p>

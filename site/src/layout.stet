@@ -6,6 +6,8 @@ import widgets/dialog
 import widgets/toasts
 import widgets/tooltips
 import ../../src/account
+import ../../src/caves
+import ./needed { CavesLabel, Title, WatchCaves }
 import ./sign_in { SignInAgain }
 
 // Goes around every screen.
@@ -26,14 +28,17 @@ pub view Doorway(children: view()) in Layout { <main class="flow narrow">childre
 // Goes around the screens that need an account.
 pub view Shell(children: view()) in Layout {
   live name = await Server.account.my_name()
+  live mine = await Server.caves.mine()
   live section = router.segments().first() else ""
 
+  <WatchCaves mine={@mine}/>
+  <Title name="The Cheese Cave"/>
   <div class="shell">
     <header>
       <Brand/>
       <nav>
         <a href="/" aria-current={if @section == "" { "page" }}>
-          <Icon name={icons.warehouse}/>"Caves"
+          <CavesLabel mine={@mine}/>
         </a>
         <a href="/record" aria-current={if @section == "record" { "page" }}>
           <Icon name={icons.trophy}/>"Record"

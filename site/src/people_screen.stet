@@ -3,12 +3,13 @@ import ../../src/account
 import ../../src/people { Person }
 import ../../src/roles { Role }
 import ./layout { Field, Shell }
+import ./needed { Title }
 
 view PeopleScreen() at "/people" in Shell {
   live everyone = await Server.people.list()
   live is_admin = await Server.account.is_admin()
 
-  <title>"People"</title>
+  <Title name="People"/>
   <nav><a href="/account">"Back"</a></nav>
   <h1>"People"</h1>
   <ul class="list">

@@ -4,6 +4,7 @@ import locale
 import extra/data_table
 import ../../src/record { Outcome }
 import ./layout { Shell }
+import ./needed { Title }
 import ./words
 
 view RecordScreen() at "/record" in Shell {
@@ -11,7 +12,7 @@ view RecordScreen() at "/record" in Shell {
   live games = @outcomes.filter(it => it.played is not :whole_match)
   live matches = @outcomes.filter(it => it.played is :whole_match)
 
-  <title>"Your record"</title>
+  <Title name="Your record"/>
   <h1>"Your record"</h1>
   if @outcomes.is_empty() {
     <div class="empty">

@@ -4,6 +4,7 @@ import ./how_to_play { ExampleRacks, Rules }
 import ./sign_in { SignInForm }
 
 pub view Welcome() {
+  if router.segments().first() == "rules" { <title>"How to play"</title> }
   <main class="flow">
     <div class="hero">
       <hgroup>
