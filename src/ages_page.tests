@@ -2,6 +2,7 @@
 // enlarge the text, so test/large_text.py does that.
 import test_tabs { BrowserTab, css }
 import server/scenarios { TestClient, wait }
+import ../share/game { PlayerCount }
 import ../share/rack { Rack }
 import ../share/setup { Setup }
 import ./account { joined_as }
@@ -78,5 +79,18 @@ test "so does every age in the example in How to play, for a player and for a vi
     ] {
       for width in widths { expect_clear_ages(tab, width) }
     }
+  })
+}
+
+type Width = Int where 195 <= it <= 1280
+
+test "at any width from 195 pixels, and for any number of players, nothing covers an age" (
+  count: PlayerCount,
+  some_widths: (Width, Width, Width),
+) {
+  set_time_limit(2m)
+  in_crowded_cave(count, (players, id) => {
+    tab = players[0].open_tab("/caves/{id}")
+    for width in [some_widths.0, some_widths.1, some_widths.2] { expect_clear_ages(tab, width) }
   })
 }
