@@ -24,7 +24,7 @@
   border: 0;
   background: var(--climate);
   color: #1d1713;
-  font-size: 0.85rem;
+  font-size: calc(var(--unit) * 0.85);
   font-weight: 700;
 }
 

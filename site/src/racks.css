@@ -3,7 +3,7 @@
   container-type: inline-size;
   display: grid;
   gap: 0.7rem;
-  padding: 0.9rem clamp(0.5rem, 2vw, 1.5rem) 1.25rem;
+  padding: 0.9rem min(2vw, 1.5rem) 1.25rem;
   border-radius: 1.75rem 1.75rem var(--radius) var(--radius);
   background: var(--cave);
   box-shadow: inset 0 0 0 1px #fff1, inset 0 0 3rem #0008;
@@ -12,8 +12,11 @@
 
 .rack {
   --piece: min(3.7rem, 80cqi / (var(--room) + 2));
-  --plank: 1.25rem;
-  --worth: 1.25rem;
+
+  /* This is 1rem until the cave is too narrow for that. What's around a piece then shrinks with it. */
+  --unit: min(1rem, 4.7cqi);
+  --plank: min(1.25rem, 8cqi);
+  --worth: calc(var(--unit) * 1.25);
   display: grid;
   grid-template-columns: calc(var(--piece) * 1.25) minmax(0, 1fr) calc(var(--piece) * 1.3);
   column-gap: 1.5cqi;
@@ -30,18 +33,19 @@ h2 { display: flex; gap: 0.35rem; align-items: center; margin: 0; color: var(--c
 .forecast { margin: 0 0 0 auto; color: #dccbb2; font-size: min(0.85rem, 3.3cqi); overflow-wrap: anywhere }
 
 .near-end { display: grid; align-items: end; padding-bottom: var(--plank) }
-.way-in { width: 1.75rem; height: var(--piece); margin-inline: auto; color: var(--climate) }
+.way-in { width: calc(var(--unit) * 1.75); height: var(--piece); margin-inline: auto; color: var(--climate) }
 
 .shelf {
   position: relative;
-  height: calc(var(--piece) + var(--plank) + 1.2rem);
+  align-self: end;
+  height: calc(var(--piece) + var(--plank) + var(--unit) * 1.2);
   margin: 0;
   padding: 0;
   list-style: none;
 
   /* Each empty slot shows as a faint disc. */
   background: radial-gradient(circle calc(var(--piece) * 0.42), #ffffff0f 96%, transparent)
-    0 1.2rem / calc(100% / var(--room)) var(--piece) repeat-x;
+    0 calc(var(--unit) * 1.2) / calc(100% / var(--room)) var(--piece) repeat-x;
 }
 
 .shelf::before {
@@ -65,13 +69,14 @@ h2 { display: flex; gap: 0.35rem; align-items: center; margin: 0; color: var(--c
   translate: calc(var(--slot) * 100%);
 }
 
-.label { color: #fff4e0; font-size: min(0.75rem, 3cqi); line-height: var(--plank) }
+/* It sits low on the plank, since a badge hangs over the top. */
+.label { height: var(--plank); padding-top: 0.15em; color: #fff4e0; font-size: min(0.75rem, 3cqi); line-height: var(--plank) }
 
 .tag {
   z-index: 1;
-  margin-bottom: -0.2rem;
-  padding: 0 0.35rem;
-  border-radius: 0.3rem;
+  margin-bottom: calc(var(--piece) * -0.06);
+  padding: 0 calc(var(--unit) * 0.35);
+  border-radius: calc(var(--unit) * 0.3);
   background: #fff8ea;
   color: var(--rind);
   font-size: min(0.75rem, 3cqi);
@@ -95,17 +100,17 @@ h2 { display: flex; gap: 0.35rem; align-items: center; margin: 0; color: var(--c
 .worth b { color: var(--gold) }
 
 .market { position: relative; display: grid; align-content: end; justify-items: center }
-.sold { position: relative; margin-bottom: 0.3rem; scale: 0.8; transform-origin: bottom }
+.sold { position: relative; margin-bottom: calc(var(--unit) * 0.4); scale: 0.8; transform-origin: bottom }
 
 .earned {
   position: absolute;
-  inset: -0.9rem 0 auto;
-  width: fit-content;
-  margin-inline: auto;
-  padding: 0 0.45rem;
+  inset: auto auto 88% 50%;
+  translate: -50%;
+  padding: 0 0.5em;
   border-radius: 1rem;
   background: var(--gold);
   color: var(--rind);
+  font-size: calc(var(--unit) * 0.875);
   font-weight: 700;
   line-height: 1.35;
 }
@@ -118,7 +123,7 @@ h2 { display: flex; gap: 0.35rem; align-items: center; margin: 0; color: var(--c
   color: var(--rind);
   font-size: min(0.75rem, 3cqi);
   font-weight: 600;
-  line-height: 1.5rem;
+  line-height: calc(var(--unit) * 1.5);
   text-align: center;
 }
 
@@ -126,16 +131,21 @@ h2 { display: flex; gap: 0.35rem; align-items: center; margin: 0; color: var(--c
 @container (width < 32rem) {
   .long .rack {
     --piece: min(3.7rem, 86cqi / var(--room));
-    grid-template-columns: 3.5rem minmax(0, 1fr) 3.75rem;
-    column-gap: 0.6rem;
+    grid-template-columns: calc(var(--unit) * 3.5) minmax(0, 1fr) calc(var(--unit) * 3.75);
+    column-gap: calc(var(--unit) * 0.6);
   }
 
   .long .near-end { grid-area: 1 / 1; padding-bottom: 0 }
   .long .heading { grid-area: 1 / 2; align-content: end }
-  .long .market { grid-area: 1 / 3; min-height: calc(var(--piece) + 1.9rem) }
+  .long .market { grid-area: 1 / 3; min-height: calc(var(--piece) + var(--unit) * 1.9) }
   .long .shelf { grid-area: 2 / 1 / auto / -1 }
   .long .forecast { width: 100%; margin: 0; line-height: 1.25 }
   .long :is(.label, .tag) { font-size: min(0.75rem, 3.6cqi) }
+}
+
+/* A sold cheese's age and badge would otherwise be too small to read. */
+@container (width < 19rem) {
+  .sold { scale: 0.9 }
 }
 
 @media (prefers-reduced-motion: no-preference) {

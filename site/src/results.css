@@ -23,3 +23,10 @@ li > div { display: grid; flex: 1; min-width: 0; line-height: 1.3 }
 .seat-name { font-weight: 600 }
 small { color: inherit }
 b { font-size: 1.4rem }
+
+/* On a zoomed phone, a name has a line of its own. */
+@media (width < 19rem) {
+  li { flex-wrap: wrap; gap: 0 0.4rem; padding-inline: 0.5rem }
+  li > div { order: 1; flex-basis: 100% }
+  b { margin-inline-start: auto }
+}

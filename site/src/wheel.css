@@ -16,16 +16,17 @@
   color: var(--rind);
 }
 
-.wheel b { margin-bottom: 0.3em; font: 700 calc(var(--piece) * 0.42) / 1 var(--font-sans) }
+.wheel b { margin-bottom: 0.5em; font: 700 calc(var(--piece) * 0.42) / 1 var(--font-sans) }
 
+/* It starts below the age, and is never too wide for its slot, whatever the size of text. */
 .owner {
   position: absolute;
-  inset: auto auto -0.5em 50%;
+  inset: 72% auto auto 50%;
   translate: -50%;
   display: flex;
   border-radius: 0.8em;
-  outline: 1.5px solid #fffc;
-  font-size: max(0.75rem, var(--piece) * 0.21);
+  outline: 0.125em solid #fffc;
+  font-size: clamp(var(--piece) * 0.21, 0.75rem, var(--piece) * 0.25);
 }
 
 .crate {
