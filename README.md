@@ -31,6 +31,7 @@ These hold for every input, as long as Stet's store and random numbers work as t
 - **Turns.** The server accepts a push exactly when it's legal, comes from the player whose turn it is, and names the current game and turn. It saves that very move, so the same push can't be accepted twice. A push that the player didn't send is marked as the computer's.
 - **Time.** The computer never plays for a person who isn't away until their full 2 minutes, day or week has passed, by the server's clock. Time while the server is down counts too. Nobody else can say that a person is away, or back.
 - **Seats.** Only the host can start or close a cave, add a computer player or remove someone else. A game only starts if its players are still those that the host asked to start with. The host is listed first until the start, and is always the person who opened the cave. A person is only seated by their own request, and never twice. Joining by a code only works if it's the cave's current one. That someone who is removed can't come back with their old code is only tested.
+- **A rematch** isn't replaced while it's waiting. A request for it is either refused or seats the asker there, and never gives a seat to someone whom it lists as removed. A cave lists everyone whom its host has put out of a seat, and never forgets one. Removals from before there was such a list are only tested, and so is that the other players do get in.
 - **A day's games.** No cave is opened by someone who is found to have finished 500 games in the last 24 hours. Counting them is only tested.
 - **Strangers.** Asking to see a cave without a seat in it gets the same answer as for one that doesn't exist. A person's list of unfinished caves has none that they aren't in. An invitation shows that a game or a match has started, and nothing about how it's going.
 - **Secrets.** Until a cheese is sold, only its owner is told its best age, and not before its game starts. Apart from the moves that players choose, nothing else that you're shown of a cave, your list of caves, an invitation or your record depends on it. A push reveals just the best age of the cheese that it sells, and a refused push reveals none.
@@ -46,15 +47,16 @@ These hold for every input, as long as Stet's store and random numbers work as t
 
 ## What's only tested
 - That every order is equally likely. src/order.tests tries every draw for every size of game, and src/dealing.tests counts the orders of 300 starts. Most other scenes fix the draw, so that they know whose turn it is.
-- That games from before there were draws or matches are unchanged, on data which that release saved.
+- That games from before there were draws or matches are unchanged, and that an older rematch still keeps out whoever was removed from it, on data which those releases saved.
 - That no other export, even a new one, tells a rival or an admin about an unsold best age. src/secrecy.tests plays a game twice with one age changed, and compares their replies from every route but the push that would sell it. It does the same for a match in its first break, with the next game's ages changed. test/known_leaks.py adds a comparison or a trial push to a copy of the code, and expects the compiler to refuse each.
 - That the computer does move once a turn is due, goes by its hints, and beats random play.
 - That a break does end when its time is up, even after an outage. src/breaks.tests also compares a match with a plain model, on generated actions.
 - That a player is shown all of their own best ages and caves, and the rest of their record, including that it lists every game and match.
-- How invitations and rematches work, what each refusal in the lobby is, and the limit of 20 caves. src/caves.tests compares the server with a plain model, on generated actions.
+- The rest of how invitations and rematches work, what each refusal in the lobby is, and the limit of 20 caves. src/caves.tests compares the server with a plain model, on generated actions.
 - That an invitation can't be guessed, and that the other routes show a stranger or an admin nothing of a cave.
 - Races, lost replies and crashes, including a push that races the computer. Two searches send generated requests, and one of them plays on to a rematch. Neither gets to set a password by a mailed link, or to withdraw an invitation to the site, so those have only plain tests.
-- Accounts, and everything that the page shows and sends, including which turn and which players it says that the person saw. That covers the worths in a game and in a replay, a match's table, the badges and a phone's layout, a hidden tab's title, a device whose clock is wrong, and names that are long or read from right to left. That a shown name has no direction controls is also checked on every call.
+- Accounts, and everything that the page shows and sends, including which turn and which players it says that the person saw. That covers the worths in a game and in a replay, a match's table, the badges and a phone's layout, each screen's title and the mark on Caves, what's typed in the invitation box, a device whose clock is wrong or jumps, and names that are long or read from right to left. That a shown name has no direction controls is also checked on every call.
+- That nothing covers an age, on screens from 195 pixels wide. test/large_text.py enlarges the text in Chromium, and test/device_clock.py changes the device's clock there. The compiler also stops the page from reading the device's time of day, except to say how long ago a game ended.
 - test/largest_game.py plays a five-player game and a five-player match through the built server, and checks each sale. test/busiest_day.py plays 500 games in a row, and a match that runs into both limits.
 
 ## Where things are
@@ -65,7 +67,7 @@ These hold for every input, as long as Stet's store and random numbers work as t
 - Anyone can create an account. Admins give roles at /people, and can demote or disable each other. Staff can invite members and disable them.
 
 ## Putting it online
-Stet's pages are experimental. After a change to the saved types, run `stet accept` before a release. Back up the data before the first release that has matches, since earlier ones can't open it afterwards.
+Stet's pages are experimental. After a change to the saved types, run `stet accept` before a release. Back up the data before the first release that has matches, and before the first that lists who was removed from a cave, since earlier ones can't open it afterwards.
 
 For a hosting service, run `stet release --verify --target x86_64-linux-gnu` and then `stet deploy docker`, which adds a Dockerfile and out/backup. Ship everything in out/, and give it these settings. `stet doc DEPLOY BACKUPS` has the rest.
 - HOST=0.0.0.0 serves other machines, and PORT is 8080 by default. HOSTS lists the names that people call it by, separated by commas, such as notes.example.com or a router's nas.lan or nas.fritz.box. The server refuses any other, apart from an address or a local name such as localhost.
