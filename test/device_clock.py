@@ -36,7 +36,8 @@ def main():
         people = [Person("ann"), Person("bo")]
         cave = start_game(people, "one_game", pace="live")
         mover = in_turn_order(people, cave)[0]
-        deadline = datetime.datetime.fromisoformat(mover.stage(cave)["playing"]["deadline"]).timestamp()
+        due = mover.stage(cave)["playing"]["deadline"].replace("Z", "+00:00")
+        deadline = datetime.datetime.fromisoformat(due).timestamp()
         with Chromium(mover) as tab:
             tab.send("Page.addScriptToEvaluateOnNewDocument", source=SKEWED_CLOCKS)
             tab.visit(f"/caves/{cave}")
