@@ -1,8 +1,5 @@
 # Notes
 
-## Open questions
-- **Should a visitor's tab on the rules be titled "How to play"?** The ticket "Five faults from the reviews" says that a visitor sees no change, but its case 2 gives that title, where it was "The Cheese Cave". It follows the case, and nothing else changes for a visitor.
-
 ## Rules that must always hold
 
 ### The game
@@ -63,6 +60,7 @@
 - A push that arrives after the time limit still counts if the computer hasn't moved yet.
 - A screen's title begins with "Your turn" when it's your turn in any cave, and with "Ready?" when any match is waiting for your Ready. A cave's own title speaks for that cave alone. A tab that's in the background checks every ten seconds, or as often as its browser allows.
 - Whenever a cave needs you, the Caves link has a mark, and a screen reader calls it "Caves (you're needed)". The screens that have no such link say nothing: those for signing in, for a forgotten password and for an address that doesn't exist.
+- A visitor's tab on the rules is titled "How to play".
 - Each player in a cave has a color, and a badge with a symbol that nobody else there has. Both are theirs from the start to the cave's last sale.
 - Every age shows whole, on the racks and at the market, on a screen as narrow as 195 pixels, and on one of 390 with text at up to 200%. The racks and their badges shrink to fit, and the page doesn't scroll sideways.
 - The scores, the standings and a match's table mark the reader with "(you)". The table of sales has the badges of each cheese's owner and of who pushed it out.
