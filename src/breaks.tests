@@ -204,6 +204,17 @@ test "a push is refused in a break, and in any game but the one that it was mean
   })
 }
 
+test "a push that names no game is refused once the second has begun" {
+  play(() => {
+    players = [joined("ann"), joined("bo")]
+    (id, bo) = (in_first_break(players), players[1])
+    all_ready(players, id)
+    expect bo.send(Server.turns.push(id, 0, table_of(bo, id).game.legal_moves()[0])) fails e
+      and e.message == "The game has moved on since you saw it, so nothing was pushed."
+    expect number_of(bo, id) == 2 and table_of(bo, id).game.turns.is_empty()
+  })
+}
+
 test "nobody is sent a best age of the next game until it starts, and then only their own" {
   play_match([3, 5, 8, 12, 6, 4, 9, 12], [6, 6, 7, 5, 3, 4, 7, 10], () => {
     (ann, bo) = (joined("ann"), joined("bo"))

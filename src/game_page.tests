@@ -143,6 +143,24 @@ test "with an empty hand, a crate can only go onto a rack that has cheese" {
   })
 }
 
+test "a rack that's full of crates says so, and takes no more" {
+  play(() => {
+    players = [joined("ann"), joined("bo")]
+    (bo, id) = (players[1], started(players[0], players[1..]))
+    for turn in 0..11 {
+      push_onto(players[turn % 2], id, if turn == 0 { :cool } else { :warm })
+    }
+
+    tab = bo.open_tab("/caves/{id}")
+    expect tab.texts(css(".forecast"))
+      == ["Room for 2 more", "Room for 3 more", "Next push drops a crate"]
+    expect ["Cool", "Mild", "Warm"].map(rack => tab.is_enabled("Push onto the {rack} rack"))
+      == [true, false, false]
+    expect push_onto(bo, id, :warm) fails e
+      and e.message == "That rack has no cheese left. Push your crate onto one that has."
+  })
+}
+
 test "all through a game, the push that's saved is the one that was picked" {
   set_time_limit(2m)
   play(() => {

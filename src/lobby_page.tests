@@ -30,6 +30,21 @@ test "a newcomer follows the host's link, signs up and takes a seat" {
   })
 }
 
+test "a visitor learns nothing from an invitation's link, not even whether it works" {
+  play(() => {
+    ann = joined("ann")
+    [real, made_up] = [code_of(ann, gathered(ann, [])), "aaaa-bbbb-cccc"].map(
+      code => open_tab("/join/{code}", browser: "phone")
+    ) else never
+    expect real.is_visible(
+      "You've been invited to a game. Sign in or create an account to take your seat."
+    )
+    expect real.title() == "The Cheese Cave" and not real.received_text().contains("Friday")
+    expect not real.screen().contains("Friday")
+    expect made_up.title() == real.title() and made_up.texts(css("body")) == real.texts(css("body"))
+  })
+}
+
 test "a code can be typed loosely or pasted as a link, and a wrong one is explained" {
   play(() => {
     ann = joined("ann")

@@ -121,6 +121,23 @@ test "a break says who is next, who isn't ready and how long is left, and then m
   })
 }
 
+test "a break marks its reader just in the standings and the table, and doesn't wait if they're away" {
+  play(() => {
+    players = [joined("ann"), joined("bo")]
+    tab = players[1].open_tab("/caves/{in_first_break(players)}")
+    expect tab.texts(css("body"))[0].split_text("(you)").list().size - 1 == 2
+    expect tab.texts(css(".standings .seat-name")).has("bo (you)")
+    expect tab.texts(css(".match-table .who")) == ["ann", "bo (you)"]
+    expect listed(tab, "Next order") == ["bo", "ann"] and tab.is_visible("Every sale")
+    expect listed(tab, "Not ready yet") == ["ann", "bo"]
+
+    tab.click("Let the computer play for me")
+    expect tab.is_visible("You're away, so the match won't wait for you.")
+    expect not tab.is_visible("Ready") and listed(tab, "Not ready yet") == ["ann"]
+    expect tab.title() == "Friday"
+  })
+}
+
 test "a player keeps their color while the order moves round" {
   nibbles_ann_pip = 2
   play_drawn(nibbles_ann_pip, () => {

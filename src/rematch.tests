@@ -64,6 +64,24 @@ test "a rematch keeps the computer players, and doesn't let back in someone who 
   })
 }
 
+test "a full rematch refuses a player until a computer player is removed, and keeps its invitation" {
+  play(() => {
+    (ann, bo) = (joined("ann"), joined("bo"))
+    id = started(ann, [copy bo])
+    play_to_end([copy ann, copy bo], id)
+    next = ann.send(Server.rematch.join(id))
+    for _ in 0..4 { ann.send(Server.lobby.add_computer(next)) }
+    expect bo.send(Server.rematch.join(id)) fails e
+      and e.message == "Every seat in this cave is taken."
+    expect bo.send(Server.caves.mine()).is_empty()
+
+    code = code_of(ann, next)
+    ann.send(Server.lobby.remove(next, :computer(:nibbles)))
+    expect code_of(ann, next) == code and bo.send(Server.rematch.join(id)) == next
+    expect names_in(bo, next) == ["ann", "Pip", "Crumb", "Squeak", "bo"]
+  })
+}
+
 pub const removed_you = "The host removed you from this rematch."
 
 // `id` is the finished game's, and `next` is that of its rematch, which Ann hosts.
@@ -119,6 +137,24 @@ test "once a rematch has closed, someone who was removed from it can host the ne
     ann.send(Server.lobby.close(next))
     bos = bo.send(Server.rematch.join(id))
     expect bo.send(Server.caves.one(bos)).is_host and cy.send(Server.rematch.join(id)) == bos
+  })
+}
+
+test "once a rematch has started, someone who was removed from it can host the next"
+    with test_tabs {
+  play(() => {
+    players = ["ann", "bo", "cy"].map(name => joined(name))
+    (ann, bo, id) = (players[0], players[1], started(players[0], players[1..]))
+    play_to_end(players, id)
+    [next, ..] = players.map(player => player.send(Server.rematch.join(id))) else never
+    ann.send(Server.lobby.remove(next, player_at(ann, next, 1)))
+    ann.send(starting(ann, next))
+
+    tab = bo.open_tab("/caves/{id}")
+    tab.click("Play again")
+    bos = ann.send(Server.rematch.join(id))
+    expect tab.address() == "/caves/{bos}" and bo.send(Server.caves.one(bos)).is_host
+    expect names_in(ann, bos) == ["bo", "ann"] and names_in(ann, next) == ["ann", "cy"]
   })
 }
 

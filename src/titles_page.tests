@@ -3,7 +3,7 @@ import test_tabs { BrowserTab, css, open_tab }
 import server/scenarios { becomes_true, wait }
 import ../share/setup { Setup }
 import ./account { joined, signed_in }
-import ./breaks { finish_game, live_match }
+import ./breaks { all_ready, finish_game, in_first_break, live_match }
 import ./dealing { started }
 import ./lobby { code_of, friday, gathered }
 import ./main { play }
@@ -61,6 +61,24 @@ test "a break marks the Caves link on a phone too, while another cave's title sp
     bo.send(Server.breaks.ready(id, 1))
     expect becomes_true(5s, () => rules.title() == "How to play")
     expect cave.title() == "Other" and not is_marked(rules) and not is_marked(cave)
+  })
+}
+
+test "a finished game that's been opened stays there, and says what its match needs" {
+  play(() => {
+    players = ["ann", "bo", "cy"].map(name => joined(name))
+    id = in_first_break(players)
+    (tab, under_verdict) = (players[1].open_tab("/caves/{id}"), css(".verdict [role=status]"))
+    tab.click("Game 1")
+    expect tab.title() == "Ready? · Friday" and tab.texts(under_verdict) == ["Ready?"]
+
+    all_ready(players, id)
+    expect becomes_true(5s, () => tab.title() == "Your turn · Friday")
+    expect tab.is_visible("Game 1 of 3") and tab.texts(under_verdict) == ["Your turn"]
+
+    push_onto(players[1], id, :cool)
+    expect becomes_true(5s, () => tab.title() == "Friday")
+    expect tab.is_visible("Game 1 of 3") and tab.count(under_verdict) == 0
   })
 }
 

@@ -7,7 +7,7 @@ import ./breaks { all_ready, live_match, play_match }
 import ./dealing { started }
 import ./lobby { friday }
 import ./main { play, play_dealt }
-import ./order { guest_first }
+import ./order { as_joined, guest_first }
 import ./results_page { play_on_warm }
 import ./turns { push_onto }
 
@@ -113,6 +113,23 @@ test "a rival is shown a cheese's worth only once it's too old for any best age"
     expect tab.texts(worths) == ["worth 0"] and tab.count(total) == 0
     play_round(bo, ann, id, 9)
     expect tab.texts(total) == ["0 on the racks"]
+  })
+}
+
+test "on one rack, both players see the worths at age 24, and only its owner the one at 21" {
+  play_dealt(as_joined, List.filled(16, 12), () => {
+    players = [joined("ann"), joined("bo")]
+    id = started(players[0], players[1..], setup: Setup { ..friday, length: :long })
+    for turn in 0..16 {
+      push_onto(players[turn % 2], id, if turn < 3 { :warm } else { :cool })
+    }
+
+    [anns, bos] = players.map(player => player.open_tab("/caves/{id}")) else never
+    (on_warm, forecast) = (css(".rack-warm :is(.label, .worth)"), css(".rack-warm .forecast"))
+    expect anns.texts(on_warm) == ["Gouda", "worth 1", "Brie", "worth 0", "Brie", "worth 0"]
+    expect bos.texts(on_warm) == ["Gouda", "Brie", "worth 0", "Brie", "worth 0"]
+    expect anns.texts(forecast) == ["Next push sells your Brie for 0 points"]
+    expect bos.texts(forecast) == ["Next push sells ann's Brie at age 24"]
   })
 }
 
