@@ -4,8 +4,9 @@ import server/scenarios { TestClient, anonymous, wait }
 import server/two_worlds
 import ../share/setup { Setup }
 import ./account { joined, signed_in }
-import ./breaks { all_ready, finish_game, in_first_break, live_match }
+import ./breaks { all_ready, in_first_break, live_match }
 import ./dealing { started, starting, table_of }
+import ./finishing { finish_by_pushing }
 import ./lobby { gathered, player_at }
 import ./main { play }
 import ./people { id_of, invited }
@@ -50,7 +51,7 @@ test "only staff can tell what a member's email address is" with scenarios {
     players = [copy bo, copy admin]
     their_match = in_first_break(players)
     all_ready(players, their_match)
-    finish_game(players, their_match)
+    finish_by_pushing(players, their_match)
     _ = bo.send(Server.rematch.join(their_match))
   })
 }

@@ -6,8 +6,8 @@ import ../share/game { PlayerCount }
 import ../share/rack { Rack }
 import ../share/setup { Setup }
 import ./account { joined_as }
-import ./breaks { finish_game }
 import ./dealing { started }
+import ./finishing { finish_by_pushing }
 import ./lobby { friday }
 import ./main { play, play_dealt }
 import ./order { as_joined }
@@ -50,7 +50,7 @@ fn in_crowded_cave(count: Int, scene: fn([TestClient], Text)) {
 }
 
 fn open_replay(players: [TestClient], id: Str) -> BrowserTab {
-  finish_game(players, id)
+  finish_by_pushing(players, id)
   tab = players[0].open_tab("/caves/{id}")
   tab.click("Replay")
   tab.type("Turn", "{crowding_pushes(players.size).size}")

@@ -7,32 +7,22 @@ import ../share/setup { Setup }
 import ./account { joined, signed_in }
 import ./caves
 import ./dealing { started, starting, table_of }
+import ./finishing { finish_by_pushing }
 import ./lobby { code_of, friday, gathered, names_in }
 import ./main { play, play_dealt, play_drawn }
 import ./order { guest_first }
 import ./people { invited }
 import ./stand_in
-import ./turns { best_ages_of, push_onto }
+import ./turns { best_ages_of }
 
 with scenarios
 
 pub const live_match = Setup { ..friday, pace: :live, format: :whole_match }
 
-// The players, who are listed by seat, use the warm rack while they can, until this game is over.
-pub fn finish_game(players: [TestClient], id: Str) {
-  number = number_of(players[0], id)
-  loop {
-    game = table_of(players[0], id).game
-    if game.is_over() or game.number != number { return }
-    racks = game.legal_moves().map(move => move.rack)
-    push_onto(players[game.seat_to_move()], id, if racks.has(:warm) { :warm } else { racks[0] })
-  }
-}
-
 // Returns the id of a match that's in its first break. The first of the players is its host.
 pub fn in_first_break(players: [TestClient]) -> Text {
   id = started(players[0], players[1..], setup: live_match)
-  finish_game(players, id)
+  finish_by_pushing(players, id)
   id
 }
 
@@ -162,7 +152,7 @@ test "a Ready that's sent again deals nothing again, and doesn't count for the n
     expect players.map(player => table_of(player, id)) == first_saved
     expect cy.send(Server.breaks.ready(id, 2)) fails e and e.kind is :invalid
 
-    finish_game(players, id)
+    finish_by_pushing(players, id)
     all_ready(players[..2], id)
     same_call.send(call)
     expect cy.send(call) fails e and e.message == "That break is over, or hasn't begun."
@@ -219,7 +209,7 @@ test "nobody is sent a best age of the next game until it starts, and then only 
   play_match([3, 5, 8, 12, 6, 4, 9, 12], [6, 6, 7, 5, 3, 4, 7, 10], () => {
     (ann, bo) = (joined("ann"), joined("bo"))
     (id, by_seat) = (started(ann, [copy bo], setup: live_match), [copy bo, copy ann])
-    finish_game(by_seat, id)
+    finish_by_pushing(by_seat, id)
     expect best_ages_of(bo, id) == [3, 5, 8, 12] and best_ages_of(ann, id) == [6, 4, 9, 12]
     all_ready(by_seat, id)
     expect best_ages_of(bo, id) == [6, 6, 7, 5] and best_ages_of(ann, id) == [3, 4, 7, 10]
@@ -234,7 +224,7 @@ test "someone with an invitation but no seat learns nothing of a match, and can'
     players[0].send(starting(players[0], id))
     in_first_game = dee.send(Server.lobby.preview(code))
     for stage in 0..3 {
-      if stage == 1 { finish_game(players, id) }
+      if stage == 1 { finish_by_pushing(players, id) }
       if stage == 2 { all_ready(players, id) }
       expect dee.send(Server.lobby.preview(code)) == in_first_game
       expect dee.send(Server.lobby.join(code)) fails e and e.message.contains("already started")
@@ -300,7 +290,7 @@ fn Model.act(edit self, players: [TestClient], id: Str, step: Step) {
       players[seat].send(Server.stand_in.set_away(id, @is_away[seat]))
     }
     :finish => {
-      finish_game(players, id)
+      finish_by_pushing(players, id)
       @is_over = true
     }
     :idle => if @is_in_break() {

@@ -5,11 +5,11 @@ import ../share/player { Player }
 import ../share/setup { Format, Setup }
 import ./account { joined, signed_in }
 import ./dealing { table_of }
+import ./finishing { finish_by_computer }
 import ./lobby { code_of, friday, names_in }
 import ./main { play_by_chance }
 import ./record
 import ./rematch { removed_you }
-import ./stand_in { played_out }
 
 type Person = ann | bo | cy | admin
 
@@ -191,7 +191,7 @@ fn Model.act(edit self, action: Action) {
       index = picked(@caves.size, pick)
       if @caves[index].phase != :playing { return }
       (people, id) = (@people_in(@caves[index]), copy @caves[index].id)
-      _ = played_out(people, id)
+      _ = finish_by_computer(people, id)
       if @caves[index].format is :whole_match { wait(6m) }
       expect table_of(people[0], id).game.is_over()
       @caves[index].phase = :finished

@@ -4,6 +4,7 @@ import server/two_worlds
 import ../share/setup { Setup }
 import ./account { joined, signed_in }
 import ./caves { Table }
+import ./finishing { finish_by_pushing }
 import ./lobby { code_of, friday, gathered, names_in, player_at }
 import ./main { play, play_by_chance, play_dealt, play_drawn }
 import ./order { guest_first }
@@ -120,12 +121,10 @@ test "a guest who is drawn first moves first, and each player's points are still
     expect best_ages_of(bo, id) == [3, 5, 8, 12] and best_ages_of(ann, id) == [6, 4, 9, 12]
     expect ann.send(Server.caves.one(id)).seats.map(seat => seat.is_host) == [false, true]
     expect push_onto(ann, id, :warm) fails e and e.message == "It isn't your turn."
-    for turn in 0..11 {
-      push_onto(if turn % 2 == 0 { bo } else { ann }, id, :warm)
-    }
+    finish_by_pushing([copy bo, copy ann], id)
 
     game = table_of(ann, id).game
-    expect game.is_over() and game.sales().size == 8
+    expect game.is_over() and game.turns.size == 11 and game.sales().size == 8
     expect game.sales().all(sale => sale.age == [3, 6][sale.cheese.seat])
     expect ann.send(Server.record.all()).map(it => (it.place, it.score)) == [(1, 29)]
     expect bo.send(Server.record.all()).map(it => (it.place, it.score)) == [(2, 24)]

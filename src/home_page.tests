@@ -3,9 +3,9 @@ import server/scenarios { becomes_true, wait }
 import ../share/setup { Setup }
 import ./account { join_by_form, joined }
 import ./dealing { started, table_of }
+import ./finishing { finish_by_pushing, scores_on_warm }
 import ./lobby { friday, gathered }
 import ./main { play, play_dealt }
-import ./results_page { play_on_warm, scores_on_warm }
 import ./turns { push_onto }
 import ./caves
 
@@ -55,7 +55,7 @@ test "the last three games to finish are listed with their results" with scenari
   play(() => {
     (ann, bo) = (joined("ann"), joined("bo"))
     ids = ["A", "B", "C", "D"].map(name => started(ann, [copy bo], setup: Setup { ..friday, name }))
-    for id in ids { play_on_warm(ann, bo, id) }
+    for id in ids { finish_by_pushing([copy ann, copy bo], id) }
     (anns, bos) = scores_on_warm(ann, bo, ids[3])
     tab = bo.open_tab("/")
     expect tab.texts(css(".finished h3")) == ["D", "C", "B"]

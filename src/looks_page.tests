@@ -5,8 +5,9 @@ import ../share/cheese { Variety }
 import ../share/rack { Rack }
 import ../share/setup { Setup }
 import ./account { joined, joined_as }
-import ./breaks { all_ready, finish_game, in_first_break, live_match }
+import ./breaks { all_ready, in_first_break, live_match }
 import ./dealing { started }
+import ./finishing { finish_by_pushing }
 import ./lobby { friday }
 import ./main { play, play_dealt }
 import ./order { as_joined }
@@ -89,7 +90,7 @@ test "on a phone with full racks, the worths cover nothing, in a game or its rep
 
     tab = on_a_phone(players[0], id)
     expect_clear_worths(tab, 4)
-    finish_game(players, id)
+    finish_by_pushing(players, id)
     tab.reload()
     tab.click("Replay")
     tab.type("Turn", "{3 * room}")
@@ -103,7 +104,7 @@ test "a five-player match's table fits a phone, with every name and number in fu
     players = five_bs()
     id = started(players[0], players[1..], setup: live_match)
     for number in 1..=5 {
-      finish_game(players, id)
+      finish_by_pushing(players, id)
       if number < 5 { all_ready(players, id) }
     }
 

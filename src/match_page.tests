@@ -2,8 +2,9 @@
 import test_tabs { BrowserTab, css }
 import server/scenarios { becomes_true, wait }
 import ./account { joined }
-import ./breaks { all_ready, finish_game, in_first_break, live_match, play_match }
+import ./breaks { all_ready, in_first_break, live_match, play_match }
 import ./dealing { started, starting, table_of }
+import ./finishing { finish_by_pushing }
 import ./lobby { code_of, gathered }
 import ./main { play, play_drawn }
 import ./stand_in
@@ -47,7 +48,7 @@ test "a match is one card on the home screen, which asks for a Ready, as hidden 
     _ = gathered(ann, [])
     (home, cave) = (ann.open_tab("/"), ann.open_tab("/caves/{id}"))
     for tab in [copy home, copy cave] { tab.hide() }
-    finish_game(players, id)
+    finish_by_pushing(players, id)
     expect becomes_true(20s, () => home.title() == "Ready? · The Cheese Cave")
     expect becomes_true(20s, () => cave.title() == "Ready? · Friday")
     tab = ann.open_tab("/")
@@ -75,7 +76,7 @@ test "two people play a match, and its table follows every sale" {
     expect tab.is_visible("Game 1 of 2") and points_in(tab) == ["0", "–", "0", "0", "–", "0"]
     expect tab.texts(css(".match-table bdi")) == ["bo", "ann"]
 
-    finish_game(by_seat, id)
+    finish_by_pushing(by_seat, id)
     expect becomes_true(5s, () => tab.is_visible("You win game 1 with 29 points!"))
     expect points_in(tab) == ["24", "–", "24", "29", "–", "29"] and not tab.is_visible("Play again")
     bo.send(Server.breaks.ready(id, 1))
@@ -86,7 +87,7 @@ test "two people play a match, and its table follows every sale" {
     for player in [copy bo, copy ann, copy bo] { push_onto(player, id, :warm) }
     expect becomes_true(5s, () => points_in(tab) == ["24", "0", "24", "29", "10", "39"])
 
-    finish_game(by_seat, id)
+    finish_by_pushing(by_seat, id)
     expect becomes_true(5s, () => tab.is_visible(verdict))
     bos_total = if bos_last == 5 { "62" } else { "57" }
     expect points_in(tab) == ["24", bos_second, bos_total, "29", "28", "57"]
@@ -161,7 +162,7 @@ test "a finished game can be replayed during the match or afterwards, and one in
   play_match([3, 5, 8, 12, 6, 4, 9, 12], List.filled(8, 7), () => {
     (ann, bo) = (joined("ann"), joined("bo"))
     (id, by_seat) = (started(ann, [copy bo], setup: live_match), [copy bo, copy ann])
-    finish_game(by_seat, id)
+    finish_by_pushing(by_seat, id)
     all_ready(by_seat, id)
     tab = ann.open_tab("/caves/{id}?game={each(2, 3, 0)}")
     expect tab.is_visible("Game 2 of 2") and not tab.is_visible("Replay")
@@ -180,7 +181,7 @@ test "a finished game can be replayed during the match or afterwards, and one in
     tab.click("Back to the match")
     expect tab.is_visible("Your turn. Pick a cheese from your hand.")
 
-    finish_game(by_seat, id)
+    finish_by_pushing(by_seat, id)
     tab.visit("/record")
     tab.click(css("a[href$='game=2']"))
     tab.click("Replay")

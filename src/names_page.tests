@@ -3,11 +3,12 @@ import test_tabs { css }
 import server/scenarios { TestClient, wait }
 import ../share/setup { Setup }
 import ./account { joined, joined_as, signed_in }
-import ./breaks { all_ready, finish_game, in_first_break }
+import ./breaks { all_ready, in_first_break }
 import ./dealing { started, starting }
+import ./finishing { finish_by_pushing }
 import ./lobby { code_of, friday, gathered }
 import ./main { play }
-import ./turns { play_to_end, push_onto }
+import ./turns { push_onto }
 
 with scenarios, test_tabs
 
@@ -59,7 +60,7 @@ test "every screen fits, at each stage of a game, with the longest names there c
 
     for viewer in [copy eve, copy bo] { expect_fits(viewer, screens) }
 
-    play_to_end([copy eve, copy bo], id)
+    finish_by_pushing([copy eve, copy bo], id, rack: :cool)
     expect_fits(bo, screens + ["/record"])
     expect_fits(signed_in("admin"), ["/people"])
   })
@@ -73,7 +74,7 @@ test "a match's screens fit too, with the longest names there can be" {
     expect_fits(bo, ["/", "/caves/{id}"])
     all_ready(players, id)
     expect_fits(bo, ["/caves/{id}", "/caves/{id}?game=1"])
-    finish_game(players, id)
+    finish_by_pushing(players, id)
     expect_fits(bo, ["/", "/caves/{id}", "/record"])
   })
 }
@@ -82,7 +83,7 @@ test "a name that reads from right to left doesn't split the time that follows i
   play(() => {
     (eve, bo, cy) = (joined_as("דנה"), joined("bo"), joined("cy"))
     for rival in [eve, cy] {
-      play_to_end([copy bo, copy rival], started(bo, [copy rival]))
+      finish_by_pushing([copy bo, copy rival], started(bo, [copy rival]))
     }
 
     wait(5m)

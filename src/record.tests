@@ -2,12 +2,12 @@ import test_tabs { css }
 import server/scenarios { TestClient, wait }
 import ../share/setup { Setup }
 import ./account { joined }
-import ./breaks { all_ready, finish_game, in_first_break, live_match, play_match }
+import ./breaks { all_ready, in_first_break, live_match, play_match }
 import ./caves
 import ./dealing { started }
+import ./finishing { finish_by_pushing, scores_on_warm }
 import ./lobby { friday }
 import ./main { play }
-import ./results_page { play_on_warm, scores_on_warm }
 import ./turns { best_ages_of }
 
 with scenarios, test_tabs
@@ -22,8 +22,8 @@ test "the record adds up a person's finished games, and lists the last to end fi
     tab.reload()
     expect tab.is_visible("Nothing has been to market yet")
 
-    play_on_warm(bo, ann, visited)
-    play_on_warm(ann, bo, hosted)
+    finish_by_pushing([copy bo, copy ann], visited)
+    finish_by_pushing([copy ann, copy bo], hosted)
     (mine_at_home, theirs_away) = scores_on_warm(ann, bo, hosted)
     (theirs_at_home, mine_away) = scores_on_warm(bo, ann, visited)
     won = [mine_at_home >= theirs_away, mine_away >= theirs_at_home]
@@ -47,7 +47,7 @@ test "a game counts as a win only for whoever had the most points" {
   play(() => {
     (ann, bo) = (joined("ann"), joined("bo"))
     id = started(ann, [copy bo])
-    play_on_warm(ann, bo, id)
+    finish_by_pushing([copy ann, copy bo], id)
     (anns, bos) = scores_on_warm(ann, bo, id)
     for (player, has_won) in [(ann, anns >= bos), (bo, bos >= anns)] {
       expect player.open_tab("/record").texts(css(".stats dd"))[1]
@@ -61,13 +61,13 @@ test "a record has each game as it ends, and the match after its last sale" {
   play_match([3, 5, 8, 12, 6, 4, 9, 12], [6, 6, 7, bos_last, 3, 4, 7, 10], () => {
     (ann, bo) = (joined("ann"), joined("bo"))
     (id, by_seat) = (started(ann, [copy bo], setup: live_match), [copy bo, copy ann])
-    finish_game(by_seat, id)
+    finish_by_pushing(by_seat, id)
     expect record_of(ann) == [(:match_game(1, 2), 1, 29)]
     all_ready(by_seat, id)
     expect record_of(bo) == [(:match_game(1, 2), 2, 24)]
     expect ann.send(Server.record.recent()).is_empty()
 
-    finish_game(by_seat, id)
+    finish_by_pushing(by_seat, id)
     expect record_of(ann)
       == [(:whole_match, anns_place, 57), (:match_game(2, 2), 2, 28), (:match_game(1, 2), 1, 29)]
     expect record_of(bo) == [
@@ -95,10 +95,10 @@ test "a match's games are listed among the others, by when each ended" {
     players = [joined("ann"), joined("bo")]
     id = in_first_break(players)
     wait(1s)
-    play_on_warm(players[0], players[1], started(players[0], players[1..]))
+    finish_by_pushing(players, started(players[0], players[1..]))
     all_ready(players, id)
     expect record_of(players[0]).map(it => it.0) == [:single_game, :match_game(1, 2)]
-    finish_game(players, id)
+    finish_by_pushing(players, id)
     expect record_of(players[0]).map(it => it.0)
       == [:whole_match, :match_game(2, 2), :single_game, :match_game(1, 2)]
   })

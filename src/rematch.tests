@@ -2,19 +2,15 @@ import tasks
 import test_tabs { css }
 import server/access_test { Customer }
 import server/request_search
-import server/scenarios { TestClient, becomes_true, count_files_containing, kill, start, wait }
-import ../share/cheese { Cheese, Variety }
-import ../share/game { Move }
-import ../share/rack { Load }
+import server/scenarios { TestClient, becomes_true, count_files_containing, kill, start }
 import ../share/setup { Setup }
 import ./account { joined, signed_in }
-import ./breaks { all_ready, finish_game, in_first_break, live_match }
+import ./breaks { all_ready, in_first_break, live_match }
 import ./caves
 import ./dealing { started, starting }
+import ./finishing { finish_by_computer, finish_by_pushing, finish_without_looking }
 import ./lobby { code_of, friday, gathered, names_in, player_at }
 import ./main { play, play_by_chance }
-import ./stand_in { played_out }
-import ./turns { play_to_end }
 
 with scenarios
 
@@ -23,7 +19,7 @@ test "one player asks for a rematch, and the other joins it" with test_tabs {
     (ann, bo) = (joined("ann"), joined("bo"))
     id = started(ann, [copy bo])
     expect ann.send(Server.rematch.join(id)) fails e and e.message == "Finish this game first."
-    play_to_end([copy ann, copy bo], id)
+    finish_by_pushing([copy ann, copy bo], id)
     expect joined("cy").send(Server.rematch.join(id)) fails e and e.kind is :not_found
 
     (anns, bos) = (ann.open_tab("/caves/{id}"), bo.open_tab("/caves/{id}"))
@@ -40,7 +36,7 @@ test "players who ask for a rematch at once end up in the same cave" {
     simulate(only: [], () => {
       players = ["ann", "bo"].map(name => joined(name))
       id = started(players[0], players[1..])
-      play_to_end(players, id)
+      finish_by_pushing(players, id)
       replies = tasks.map_index(2, i => players[i].post_call(Server.rematch.join(id)))
       expect replies[0].status() == 200 and replies[0].body == replies[1].body
     })
@@ -53,8 +49,7 @@ test "a rematch keeps the computer players, and doesn't let back in someone who 
     id = gathered(ann, [copy bo])
     ann.send(Server.lobby.add_computer(id))
     ann.send(starting(ann, id))
-    for player in [copy ann, copy bo] { player.send(Server.stand_in.set_away(id, true)) }
-    wait(2m)
+    _ = finish_by_computer([copy ann, copy bo], id)
 
     next = ann.send(Server.rematch.join(id))
     expect bo.send(Server.rematch.join(id)) == next and names_in(ann, next) == ["ann", "Pip", "bo"]
@@ -68,7 +63,7 @@ test "a full rematch refuses a player until a computer player is removed, and ke
   play(() => {
     (ann, bo) = (joined("ann"), joined("bo"))
     id = started(ann, [copy bo])
-    play_to_end([copy ann, copy bo], id)
+    finish_by_pushing([copy ann, copy bo], id)
     next = ann.send(Server.rematch.join(id))
     for _ in 0..4 { ann.send(Server.lobby.add_computer(next)) }
     expect bo.send(Server.rematch.join(id)) fails e
@@ -91,7 +86,7 @@ fn remove_bo() -> AfterRemoval {
   players = ["ann", "bo", "cy"].map(name => joined(name))
   (ann, bo) = (players[0], players[1])
   id = started(ann, players[1..])
-  play_to_end(players, id)
+  finish_by_pushing(players, id)
   next = ann.send(Server.rematch.join(id))
   old_code = code_of(bo, bo.send(Server.rematch.join(id)))
   ann.send(Server.lobby.remove(next, player_at(ann, next, 1)))
@@ -145,7 +140,7 @@ test "once a rematch has started, someone who was removed from it can host the n
   play(() => {
     players = ["ann", "bo", "cy"].map(name => joined(name))
     (ann, bo, id) = (players[0], players[1], started(players[0], players[1..]))
-    play_to_end(players, id)
+    finish_by_pushing(players, id)
     [next, ..] = players.map(player => player.send(Server.rematch.join(id))) else never
     ann.send(Server.lobby.remove(next, player_at(ann, next, 1)))
     ann.send(starting(ann, next))
@@ -197,7 +192,7 @@ test "each rematch waits with its host first, and then has a draw of its own" {
       expect names_in(ann, id) == ["ann", "Pip", "Nibbles"]
       ann.send(starting(ann, id))
       orders.add(names_in(ann, id))
-      _ = played_out([copy ann], id)
+      _ = finish_by_computer([copy ann], id)
       id = ann.send(Server.rematch.join(id))
     }
 
@@ -212,7 +207,7 @@ test "a rematch has the same settings, and needs room among a player's twenty ca
     id = gathered(ann, [copy bo], setup: setup)
     ann.send(Server.lobby.add_computer(id))
     ann.send(starting(ann, id))
-    _ = played_out([copy ann, copy bo], id)
+    _ = finish_by_computer([copy ann, copy bo], id)
 
     // The finished game doesn't count as one of Bo's twenty.
     others = List.filled_by(20, _ => gathered(bo, []))
@@ -242,7 +237,7 @@ test "a match is one of a player's twenty caves until its last sale, and its rem
     }
 
     all_ready(players, id)
-    finish_game(players, id)
+    finish_by_pushing(players, id)
     expect ann.send(join) == cys_cave
     next = players[1].send(Server.caves.one(players[1].send(Server.rematch.join(id))))
     expect next.setup == live_match and next.stage is :waiting(_)
@@ -264,24 +259,14 @@ const account_routes: [Str] = [
   "POST /_calls/reset/set_password",
 ]
 
-// The search replays these requests but none of the waits between them, so a game that's left to
-// the computer wouldn't be over in time. Eleven pushes onto one rack end it.
-fn end_first_game(rivals: [TestClient], id: Str) {
-  for turn in 0..11 {
-    cheese = Cheese { seat: turn % 2, variety: Variety.all[turn / 2] }
-    load: Load = if turn < 8 { :cheese(cheese) } else { :crate }
-    rivals[turn % 2].send(Server.turns.push(id, turn, Move { load, rack: :warm }))
-  }
-}
-
 fn set_up_rivals(name: Str) -> Customer {
   rivals = [joined(name), joined("rival-{name}")]
   in_break = started(rivals[0], rivals[1..], setup: Setup { ..friday, format: :whole_match })
-  end_first_game(rivals, in_break)
+  finish_without_looking(rivals, in_break)
   rivals[0].send(Server.breaks.ready(in_break, 1))
 
   id = started(rivals[0], rivals[1..])
-  end_first_game(rivals, id)
+  finish_without_looking(rivals, id)
   next = rivals.map(rival => rival.send(Server.rematch.join(id)))
   rivals[1].send(Server.lobby.leave(next[1]))
   rivals[0].send(Server.lobby.add_computer(next[0]))

@@ -1,36 +1,21 @@
 // The end of a game, through the page.
 import test_tabs { css }
-import server/scenarios { TestClient, becomes_true }
+import server/scenarios { becomes_true }
 import ./account { joined }
 import ./dealing { started }
+import ./finishing { finish_by_pushing, scores_on_warm }
 import ./main { play, play_dealt }
 import ./order { guest_first }
-import ./turns { best_ages_of, push_onto }
+import ./turns { best_ages_of }
 
 with scenarios, test_tabs
-
-// Both players only ever use the warm rack, which takes eleven turns. Each of the first player's
-// cheeses is sold by the second at age 3, and each of the second's by the first at age 6.
-pub fn play_on_warm(first: TestClient, second: TestClient, id: Str) {
-  for turn in 0..11 {
-    push_onto(if turn % 2 == 0 { first } else { second }, id, :warm)
-  }
-}
-
-// What `play_on_warm` earns each of them.
-pub fn scores_on_warm(first: TestClient, second: TestClient, id: Str) -> (Int, Int) {
-  (
-    best_ages_of(first, id).sum(best => 13 - best),
-    best_ages_of(second, id).sum(best => 10 - (best - 6).abs()),
-  )
-}
 
 test "the last push brings up the standings and every sale" {
   play(() => {
     (ann, bo) = (joined("ann"), joined("bo"))
     id = started(ann, [copy bo])
     tab = ann.open_tab("/caves/{id}")
-    play_on_warm(ann, bo, id)
+    finish_by_pushing([copy ann, copy bo], id)
     expect becomes_true(5s, () => tab.is_visible("Every sale"))
 
     (anns, bos) = scores_on_warm(ann, bo, id)
@@ -54,7 +39,7 @@ test "the replay shows an earlier turn, with everyone's best ages" {
   play(() => {
     (ann, bo) = (joined("ann"), joined("bo"))
     id = started(ann, [copy bo])
-    play_on_warm(ann, bo, id)
+    finish_by_pushing([copy ann, copy bo], id)
     tab = bo.open_tab("/caves/{id}")
     tab.click("Replay")
     tab.click("Next turn")
@@ -73,7 +58,7 @@ test "the standings go by points, and the replay lists the players as they were 
   play_dealt(guest_first, [3, 5, 8, 12, 6, 4, 9, 12], () => {
     (ann, bo) = (joined("ann"), joined("bo"))
     id = started(ann, [copy bo])
-    play_on_warm(bo, ann, id)
+    finish_by_pushing([copy bo, copy ann], id)
     tab = ann.open_tab("/caves/{id}")
     expect tab.is_visible("You win with 29 points!")
     expect tab.texts(css(".standings .seat-name")) == ["ann (you)", "bo"]

@@ -2,8 +2,9 @@ import server/scenarios
 import server/two_worlds
 import ../share/setup { Setup }
 import ./account { joined, signed_in }
-import ./breaks { all_ready, finish_game, in_first_break, live_match }
+import ./breaks { all_ready, in_first_break, live_match }
 import ./dealing { starting }
+import ./finishing { finish_by_pushing }
 import ./lobby { friday, gathered }
 import ./main { play_dealt }
 import ./order { as_joined }
@@ -27,7 +28,7 @@ test "no export tells a rival or an admin anything of an unsold best age" with s
       outsiders = [copy bo, copy admin]
       their_match = in_first_break(outsiders)
       all_ready(outsiders, their_match)
-      finish_game(outsiders, their_match)
+      finish_by_pushing(outsiders, their_match)
       _ = bo.send(Server.rematch.join(their_match))
 
       id = gathered(ann, [copy bo], setup: Setup { ..friday, length: :long })
@@ -71,7 +72,7 @@ test "no export tells even its owner anything of a best age in the next game" wi
       )
 
       // The break then waits for Ann, whatever Bo does.
-      finish_game([copy ann, copy bo], id)
+      finish_by_pushing([copy ann, copy bo], id)
       bo.send(Server.breaks.ready(id, 1))
     },
   )

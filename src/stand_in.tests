@@ -1,10 +1,11 @@
 import test_tabs { css }
 import server/scenarios { TestClient, becomes_true, kill, start, wait }
-import ../share/game { Game, Move }
+import ../share/game { Move }
 import ../share/setup { Pace, Setup }
 import ./account { joined }
 import ./caves { Table }
 import ./dealing { started, starting, table_of }
+import ./finishing { finish_by_computer }
 import ./hint { Hint }
 import ./lobby { friday, gathered }
 import ./main { play }
@@ -124,17 +125,10 @@ test "saying that they're back doesn't give a player more time" {
   })
 }
 
-// Returns the game, once the computer has played it to the end for everyone.
-pub fn played_out(people: [TestClient], id: Str) -> Game {
-  for person in people { person.send(Server.stand_in.set_away(id, true)) }
-  wait(2m)
-  table_of(people[0], id).game
-}
-
 test "the computer makes the same moves for people who are away, whatever they were dealt" {
   play(() => {
     people = [joined("ann"), joined("bo")]
-    games = List.filled_by(4, _ => played_out(people, started(people[0], people[1..])))
+    games = List.filled_by(4, _ => finish_by_computer(people, started(people[0], people[1..])))
     for game in games[1..] {
       expect game.sales().map(sale => sale.best_age) != games[0].sales().map(sale => sale.best_age)
       expect game.turns.map(turn => turn.move) == games[0].turns.map(turn => turn.move)
@@ -148,7 +142,7 @@ test "a computer player goes by which of its cheeses are early and late, and by 
     id = gathered(ann, [], setup: Setup { ..friday, length: :long })
     for _ in 0..2 { ann.send(Server.lobby.add_computer(id)) }
     ann.send(starting(ann, id))
-    game = played_out([ann], id)
+    game = finish_by_computer([ann], id)
 
     var hints_have_mattered = false
     for count, turn in game.turns {
@@ -171,9 +165,6 @@ test "a game that everyone has left plays itself out" {
   play(() => {
     (ann, bo) = (joined("ann"), joined("bo"))
     id = started(ann, [copy bo])
-    for player in [copy ann, bo] { player.send(Server.stand_in.set_away(id, true)) }
-    wait(2m)
-    table = table_of(ann, id)
-    expect table.game.is_over() and table.deadline is none
+    expect finish_by_computer([copy ann, bo], id).is_over() and table_of(ann, id).deadline is none
   })
 }

@@ -3,8 +3,9 @@ import test_tabs { BrowserTab, css, open_tab }
 import server/scenarios { becomes_true, wait }
 import ../share/setup { Setup }
 import ./account { joined, signed_in }
-import ./breaks { all_ready, finish_game, in_first_break, live_match }
+import ./breaks { all_ready, in_first_break, live_match }
 import ./dealing { started }
+import ./finishing { finish_by_pushing }
 import ./lobby { code_of, friday, gathered }
 import ./main { play }
 import ./turns { push_onto }
@@ -46,7 +47,7 @@ test "a break marks the Caves link on a phone too, while another cave's title sp
     id = started(ann, [copy bo], setup: live_match)
     other = gathered(bo, [], setup: Setup { ..friday, name: "Other" })
     (rules, cave) = (bo.open_tab("/rules"), bo.open_tab("/caves/{other}"))
-    finish_game([copy ann, copy bo], id)
+    finish_by_pushing([copy ann, copy bo], id)
     expect becomes_true(5s, () => rules.title() == "Ready? · How to play")
     expect cave.title() == "Other"
     for tab in [rules, cave] {
@@ -125,7 +126,7 @@ test "every screen's title and mark say what the reader is needed for, in sight 
     (ann, reader) = (joined("ann"), signed_in("admin"))
     game = started(ann, [copy reader])
     in_break = started(ann, [copy reader], setup: Setup { ..friday, format: :whole_match })
-    finish_game([copy ann, copy reader], in_break)
+    finish_by_pushing([copy ann, copy reader], in_break)
     all = screens(code_of(ann, gathered(ann, [])))
     tabs = all.map(screen => reader.open_tab(screen.0))
     expect tabs.map(tab => tab.title()) == all.map(screen => "Ready? · {screen.1}")

@@ -4,6 +4,7 @@ import ../share/cheese { Cheese, Variety }
 import ../share/rack { Load, Rack }
 import ./account { joined, signed_in }
 import ./dealing { started, table_of }
+import ./finishing { finish_by_pushing }
 import ./lobby { gathered }
 import ./main { play }
 
@@ -19,15 +20,6 @@ pub fn push_onto(player: TestClient, id: Str, rack: Rack) {
   next = game.hand(game.seat_to_move()).first()
   load = next.map(cheese => Load.cheese(cheese)) else :crate
   player.send(Server.turns.push(id, game.turns.size, Move { load, rack }, game_seen: game.number))
-}
-
-// The players take turns, and make the first move that they can, until the game is over.
-pub fn play_to_end(players: [TestClient], id: Str) {
-  loop {
-    game = table_of(players[0], id).game
-    move = game.legal_moves().first() else return
-    players[game.seat_to_move()].send(Server.turns.push(id, game.turns.size, move))
-  }
 }
 
 pub fn best_ages_of(player: TestClient, id: Str) -> List<Int> {
@@ -57,7 +49,7 @@ test "a whole game is scored by the best ages that were dealt, and then takes no
     players = ["ann", "bo", "cy"].map(name => joined(name))
     id = started(players[0], players[1..])
     dealt = players.map(player => best_ages_of(player, id))
-    play_to_end(players, id)
+    finish_by_pushing(players, id, rack: :cool)
 
     game = table_of(players[0], id).game
     expect game.sales().size == 12

@@ -5,10 +5,10 @@ import ../share/setup { Setup }
 import ./account { joined }
 import ./breaks { all_ready, live_match, play_match }
 import ./dealing { started }
+import ./finishing { finish_by_pushing }
 import ./lobby { friday }
 import ./main { play, play_dealt }
 import ./order { as_joined, guest_first }
-import ./results_page { play_on_warm }
 import ./turns { push_onto }
 
 with scenarios, test_tabs
@@ -63,7 +63,7 @@ test "a replay shows everyone's figures as they stood at each turn" {
   play_dealt(guest_first, best_ages, () => {
     (ann, bo) = (joined("ann"), joined("bo"))
     id = started(ann, [copy bo])
-    play_on_warm(bo, ann, id)
+    finish_by_pushing([copy bo, copy ann], id)
     tab = [ann, bo][each(0, 1)].open_tab("/caves/{id}")
     tab.click("Replay")
     tab.type("Turn", "6")
@@ -138,7 +138,7 @@ test "each game of a match has figures of its own, which its totals leave out" {
     (ann, bo) = (joined("ann"), joined("bo"))
     id = started(ann, [copy bo], setup: live_match)
     tab = ann.open_tab("/caves/{id}")
-    play_on_warm(bo, ann, id)
+    finish_by_pushing([copy bo, copy ann], id)
     all_ready([copy bo, copy ann], id)
     expect becomes_true(5s, () => tab.is_visible("Game 2 of 2"))
     expect line(tab, 0) == ["0"] and line(tab, 1) == ["0"]
