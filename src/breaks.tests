@@ -6,11 +6,11 @@ import ../share/game { GameNumber, Move }
 import ../share/setup { Setup }
 import ./account { joined, signed_in }
 import ./caves
-import ./dealing { started, starting, table_of }
+import ./dealing { started, starting, table_of, two_deals, usual_deal }
 import ./finishing { finish_by_pushing }
 import ./lobby { code_of, friday, gathered, names_in }
 import ./main { play, play_dealt, play_drawn }
-import ./order { guest_first }
+import ./order { guest_first, nibbles_ann_pip }
 import ./people { invited }
 import ./stand_in
 import ./turns { best_ages_of }
@@ -29,12 +29,6 @@ pub fn in_first_break(players: [TestClient]) -> Text {
 pub fn all_ready(players: [TestClient], id: Str) {
   number = number_of(players[0], id)
   for player in players { player.send(Server.breaks.ready(id, number)) }
-}
-
-// A scene in which the guest is drawn first. Each game's best ages begin with the guest's hand.
-pub fn play_match(first_game: List<Int>, second_game: List<Int>, scene: fn()) {
-  unused = List.filled(40 - first_game.size, 3)
-  play_dealt(guest_first, first_game + unused + second_game, scene)
 }
 
 pub fn number_of(player: TestClient, id: Str) -> Int { table_of(player, id).game.number }
@@ -115,7 +109,6 @@ test "someone who comes back during a break is waited for, unless they've presse
 }
 
 test "a match that everyone has left plays itself out, with no wait and no extra game" {
-  nibbles_ann_pip = 2
   play_drawn(nibbles_ann_pip, () => {
     ann = joined("ann")
     id = gathered(ann, [], setup: Setup { ..live_match, pace: :weekly })
@@ -206,7 +199,7 @@ test "a push that names no game is refused once the second has begun" {
 }
 
 test "nobody is sent a best age of the next game until it starts, and then only their own" {
-  play_match([3, 5, 8, 12, 6, 4, 9, 12], [6, 6, 7, 5, 3, 4, 7, 10], () => {
+  play_dealt(guest_first, two_deals(usual_deal, [6, 6, 7, 5, 3, 4, 7, 10]), () => {
     (ann, bo) = (joined("ann"), joined("bo"))
     (id, by_seat) = (started(ann, [copy bo], setup: live_match), [copy bo, copy ann])
     finish_by_pushing(by_seat, id)

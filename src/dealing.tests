@@ -25,6 +25,14 @@ pub FixedAges is Random {
   fn bytes(self, n: Int) -> List<u8> { Random.bytes(n) }
 }
 
+// Best ages for a quick game for two, by seat. On the warm rack, they earn 24 points and 29.
+pub const usual_deal: List<Int> = [3, 5, 8, 12, 6, 4, 9, 12]
+
+// Best ages for the first two games of a match. Those in between are drawn for nobody.
+pub fn two_deals(first_game: List<Int>, second_game: List<Int>) -> List<Int> {
+  first_game + List.filled(draws_for_a_game - first_game.size, 3) + second_game
+}
+
 // The call that starts a game with the players who are in the cave now.
 pub fn starting(viewer: TestClient, id: Str) -> calls.ExportCall<()> {
   cave = viewer.send(Server.caves.mine()).first_where(it => it.id == id) else panic("not listed")
@@ -115,7 +123,7 @@ test "each order of three players comes up 20 to 80 times in 300 starts" {
 }
 
 test "a guest who is drawn first moves first, and each player's points are still their own" {
-  play_dealt(guest_first, [3, 5, 8, 12, 6, 4, 9, 12], () => {
+  play_dealt(guest_first, usual_deal, () => {
     (ann, bo) = (joined("ann"), joined("bo"))
     id = started(ann, [copy bo])
     expect best_ages_of(bo, id) == [3, 5, 8, 12] and best_ages_of(ann, id) == [6, 4, 9, 12]

@@ -6,6 +6,7 @@ import ./dealing { started, table_of }
 import ./finishing { finish_by_pushing, scores_on_warm }
 import ./lobby { friday, gathered }
 import ./main { play, play_dealt }
+import ./order { nibbles_ann_pip }
 import ./turns { push_onto }
 import ./caves
 
@@ -80,7 +81,6 @@ test "one press starts a game against the computer" with scenarios, test_tabs {
 
 test "a practice game follows its draw, when that puts a computer player first"
     with scenarios, test_tabs {
-  nibbles_ann_pip = 2
   play_dealt(nibbles_ann_pip, [3, 3, 3, 3, 5, 6, 7, 8, 12, 12, 12, 12], () => {
     ann = joined("ann")
     tab = ann.open_tab("/")

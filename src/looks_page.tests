@@ -6,7 +6,7 @@ import ../share/rack { Rack }
 import ../share/setup { Setup }
 import ./account { joined, joined_as }
 import ./breaks { all_ready, in_first_break, live_match }
-import ./dealing { started }
+import ./dealing { started, usual_deal }
 import ./finishing { finish_by_pushing }
 import ./lobby { friday }
 import ./main { play, play_dealt }
@@ -122,7 +122,7 @@ test "a five-player match's table fits a phone, with every name and number in fu
 
 test "two players with one name can tell which they are, and whose each sale was" {
   set_time_limit(2m)
-  play_dealt(as_joined, [3, 5, 8, 12, 6, 4, 9, 12], () => {
+  play_dealt(as_joined, usual_deal, () => {
     players = [joined_as("Bo", user: "b0"), joined_as("Bo", user: "b1")]
     (id, me) = (in_first_break(players), each(0, 1))
     tab = on_a_phone(players[me], id)

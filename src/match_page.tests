@@ -2,11 +2,12 @@
 import test_tabs { BrowserTab, css }
 import server/scenarios { becomes_true, wait }
 import ./account { joined }
-import ./breaks { all_ready, in_first_break, live_match, play_match }
-import ./dealing { started, starting, table_of }
+import ./breaks { all_ready, in_first_break, live_match }
+import ./dealing { started, starting, table_of, two_deals, usual_deal }
 import ./finishing { finish_by_pushing }
 import ./lobby { code_of, gathered }
-import ./main { play, play_drawn }
+import ./main { play, play_dealt, play_drawn }
+import ./order { guest_first, nibbles_ann_pip }
 import ./stand_in
 import ./turns { push_onto }
 import ./caves
@@ -69,7 +70,7 @@ test "two people play a match, and its table follows every sale" {
     (12, "33", "bo and ann share the win in the match with 57 points", "1st"),
   )
 
-  play_match([3, 5, 8, 12, 6, 4, 9, 12], [6, 6, 7, bos_last, 3, 4, 7, 10], () => {
+  play_dealt(guest_first, two_deals(usual_deal, [6, 6, 7, bos_last, 3, 4, 7, 10]), () => {
     (ann, bo) = (joined("ann"), joined("bo"))
     (id, by_seat) = (started(ann, [copy bo], setup: live_match), [copy bo, copy ann])
     tab = ann.open_tab("/caves/{id}")
@@ -140,7 +141,6 @@ test "a break marks its reader just in the standings and the table, and doesn't 
 }
 
 test "a player keeps their color while the order moves round" {
-  nibbles_ann_pip = 2
   play_drawn(nibbles_ann_pip, () => {
     ann = joined("ann")
     id = gathered(ann, [], setup: live_match)
@@ -159,7 +159,7 @@ test "a player keeps their color while the order moves round" {
 }
 
 test "a finished game can be replayed during the match or afterwards, and one in play can't" {
-  play_match([3, 5, 8, 12, 6, 4, 9, 12], List.filled(8, 7), () => {
+  play_dealt(guest_first, two_deals(usual_deal, List.filled(8, 7)), () => {
     (ann, bo) = (joined("ann"), joined("bo"))
     (id, by_seat) = (started(ann, [copy bo], setup: live_match), [copy bo, copy ann])
     finish_by_pushing(by_seat, id)

@@ -31,6 +31,10 @@ pub FixedOrder is Random {
 
 pub const as_joined: Draw = 0
 pub const guest_first: Draw = 1
+pub const nibbles_ann_pip: Draw = 2  // if Ann has added two computer players
 
 expect drawn(everyone, as_joined) == everyone
 expect drawn(everyone[..2], guest_first) == everyone[..2].reversed()
+
+expect drawn([:person("ann"), :computer(:pip), :computer(:nibbles)], nibbles_ann_pip)
+  == [:computer(:nibbles), :person("ann"), :computer(:pip)]

@@ -2,12 +2,13 @@ import test_tabs { css }
 import server/scenarios { TestClient, wait }
 import ../share/setup { Setup }
 import ./account { joined }
-import ./breaks { all_ready, in_first_break, live_match, play_match }
+import ./breaks { all_ready, in_first_break, live_match }
 import ./caves
-import ./dealing { started }
+import ./dealing { started, two_deals, usual_deal }
 import ./finishing { finish_by_pushing, scores_on_warm }
 import ./lobby { friday }
-import ./main { play }
+import ./main { play, play_dealt }
+import ./order { guest_first }
 import ./turns { best_ages_of }
 
 with scenarios, test_tabs
@@ -58,7 +59,7 @@ test "a game counts as a win only for whoever had the most points" {
 
 test "a record has each game as it ends, and the match after its last sale" {
   (bos_last, anns_place, bos_total) = each((5, 2, 62), (12, 1, 57))
-  play_match([3, 5, 8, 12, 6, 4, 9, 12], [6, 6, 7, bos_last, 3, 4, 7, 10], () => {
+  play_dealt(guest_first, two_deals(usual_deal, [6, 6, 7, bos_last, 3, 4, 7, 10]), () => {
     (ann, bo) = (joined("ann"), joined("bo"))
     (id, by_seat) = (started(ann, [copy bo], setup: live_match), [copy bo, copy ann])
     finish_by_pushing(by_seat, id)

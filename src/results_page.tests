@@ -2,7 +2,7 @@
 import test_tabs { css }
 import server/scenarios { becomes_true }
 import ./account { joined }
-import ./dealing { started }
+import ./dealing { started, usual_deal }
 import ./finishing { finish_by_pushing, scores_on_warm }
 import ./main { play, play_dealt }
 import ./order { guest_first }
@@ -55,7 +55,7 @@ test "the replay shows an earlier turn, with everyone's best ages" {
 }
 
 test "the standings go by points, and the replay lists the players as they were drawn" {
-  play_dealt(guest_first, [3, 5, 8, 12, 6, 4, 9, 12], () => {
+  play_dealt(guest_first, usual_deal, () => {
     (ann, bo) = (joined("ann"), joined("bo"))
     id = started(ann, [copy bo])
     finish_by_pushing([copy bo, copy ann], id)

@@ -3,8 +3,8 @@ import test_tabs { BrowserTab, css }
 import server/scenarios { TestClient, becomes_true, wait }
 import ../share/setup { Setup }
 import ./account { joined }
-import ./breaks { all_ready, live_match, play_match }
-import ./dealing { started }
+import ./breaks { all_ready, live_match }
+import ./dealing { started, two_deals, usual_deal }
 import ./finishing { finish_by_pushing }
 import ./lobby { friday }
 import ./main { play, play_dealt }
@@ -12,9 +12,6 @@ import ./order { as_joined, guest_first }
 import ./turns { push_onto }
 
 with scenarios, test_tabs
-
-// Bo goes first, so the first four are his.
-const best_ages: List<Int> = [3, 5, 8, 12, 6, 4, 9, 12]
 
 // Each piece on the racks, near end first, with its worth if it shows one.
 fn pieces(tab: BrowserTab) -> List<Text> { tab.texts(css(".piece :is(.label, .worth)")) }
@@ -31,7 +28,7 @@ fn push_in_turn(players: [TestClient], id: Str) {
 }
 
 test "a player's figures follow each push and ageing, apart from their points" {
-  play_dealt(guest_first, best_ages, () => {
+  play_dealt(guest_first, usual_deal, () => {
     (ann, bo) = (joined("ann"), joined("bo"))
     id = started(ann, [copy bo])
     (anns, bos) = (ann.open_tab("/caves/{id}"), bo.open_tab("/caves/{id}"))
@@ -60,7 +57,7 @@ test "a player's figures follow each push and ageing, apart from their points" {
 }
 
 test "a replay shows everyone's figures as they stood at each turn" {
-  play_dealt(guest_first, best_ages, () => {
+  play_dealt(guest_first, usual_deal, () => {
     (ann, bo) = (joined("ann"), joined("bo"))
     id = started(ann, [copy bo])
     finish_by_pushing([copy bo, copy ann], id)
@@ -84,7 +81,7 @@ fn play_round(bo: TestClient, ann: TestClient, id: Str, round: Int) {
 }
 
 test "a cheese's worth falls to 0, and its owner's line then says so" {
-  play_dealt(guest_first, best_ages, () => {
+  play_dealt(guest_first, usual_deal, () => {
     (ann, bo) = (joined("ann"), joined("bo"))
     id = started(ann, [copy bo])
     tab = bo.open_tab("/caves/{id}")
@@ -98,7 +95,7 @@ test "a cheese's worth falls to 0, and its owner's line then says so" {
 }
 
 test "a rival is shown a cheese's worth only once it's too old for any best age" {
-  play_dealt(guest_first, best_ages, () => {
+  play_dealt(guest_first, usual_deal, () => {
     (ann, bo) = (joined("ann"), joined("bo"))
     id = started(ann, [copy bo], setup: Setup { ..friday, length: :long })
     tab = ann.open_tab("/caves/{id}")
@@ -134,7 +131,7 @@ test "on one rack, both players see the worths at age 24, and only its owner the
 }
 
 test "each game of a match has figures of its own, which its totals leave out" {
-  play_match(best_ages, [6, 6, 7, 5, 3, 4, 7, 10], () => {
+  play_dealt(guest_first, two_deals(usual_deal, [6, 6, 7, 5, 3, 4, 7, 10]), () => {
     (ann, bo) = (joined("ann"), joined("bo"))
     id = started(ann, [copy bo], setup: live_match)
     tab = ann.open_tab("/caves/{id}")
