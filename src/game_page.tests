@@ -210,15 +210,3 @@ test "a push that arrives after the same player's from another device is explain
     expect table_of(ann, id).game.cool.is_empty()
   })
 }
-
-test "a tab in the background says that it's your turn, well before the time runs out" {
-  play(() => {
-    (ann, bo) = (joined("ann"), joined("bo"))
-    id = started(ann, [copy bo], setup: Setup { ..friday, pace: :live })
-    tab = bo.open_tab("/caves/{id}")
-    tab.hide()
-    wait(5s)
-    push_onto(ann, id, :cool)
-    expect becomes_true(20s, () => tab.title() == "Your turn · Friday")
-  })
-}

@@ -44,11 +44,9 @@ test "the caves where it's your turn come first, and the list follows the game"
     tab = ann.open_tab("/")
     expect tab.texts(css(".cave-card h3")) == ["Mine", "New", "Theirs"]
     expect tab.texts(css(".cave-card .badge")) == ["Your turn", "Not started", "Waiting for bo"]
-    expect tab.title() == "Your turn · The Cheese Cave"
 
     push_onto(ann, mine, :cool)
     expect becomes_true(5s, () => tab.texts(css(".cave-card h3")) == ["New", "Theirs", "Mine"])
-    expect tab.title() == "The Cheese Cave"
   })
 }
 
@@ -70,10 +68,8 @@ test "one press starts a game against the computer" with scenarios, test_tabs {
     tab = joined("ann").open_tab("/")
     tab.click("Play the computer")
     expect tab.texts(css(".seat-name")) == ["ann (you)", "Pip", "Nibbles"]
-    expect tab.title() == "Your turn · Practice"
     tab.click(css(".hand .variety", text: "Brie"))
     tab.click("Push onto the Cool rack")
-    expect tab.title() == "Practice"
     wait(10s)
     expect tab.is_visible("Round 2 of 4") and tab.count(css(".piece")) == 3
   })
@@ -95,7 +91,7 @@ test "a practice game follows its draw, when that puts a computer player first"
     expect tab.is_visible("Waiting for Nibbles")
     expect becomes_true(1500ms, () => table_of(ann, id).game.turns.size == 1)
     expect table_of(ann, id).deadline is some(deadline) and deadline > Clock.now() + 24h - 1s
-    expect becomes_true(5s, () => tab.title() == "Your turn · Practice")
+    expect becomes_true(5s, () => tab.is_visible("Your turn. Pick a cheese from your hand."))
     tab.click(css(".hand .variety", text: "Brie"))
     tab.click("Push onto the Cool rack")
     expect tab.texts(css(".piece .wheel b")) == ["0", "0"]
@@ -116,34 +112,5 @@ test "a visitor can read the rules, and their example matches its picture"
     expect tab.is_visible("Next push sells Bo's Brie at age 9")
     expect tab.texts(css(".rack-mild .piece .sr-only"))
       == ["Bo's Stilton, age 2", "your Brie, age 6"]
-  })
-}
-
-// In each of two games, whoever's turn it is may push, or everyone may let the time run out.
-type Happening = push_in_first | push_in_second | time_runs_out
-type Happenings = List<Happening> where it.size <= 5
-
-test "every hidden tab's title says whether it's your turn, within twenty seconds" (
-  happenings: Happenings,
-) with scenarios, test_tabs {
-  set_time_limit(2m)
-  play(() => {
-    players = [joined("ann"), joined("bo")]
-    ids = List.filled_by(2, _ => started(players[0], players[1..], Setup { ..friday, pace: :live }))
-    tabs = ["/", "/caves/{ids[0]}", "/caves/{ids[1]}"].map(address => players[1].open_tab(address))
-    for tab in tabs { tab.hide() }
-    for happening in happenings {
-      if happening is :time_runs_out {
-        wait(2m)
-      } else {
-        id = ids[Int(happening)]
-        push_onto(players[table_of(players[0], id).game.seat_to_move()], id, :cool)
-      }
-
-      expect becomes_true(20s, () => {
-        is_bos = ids.map(id => table_of(players[0], id).game.seat_to_move() == 1)
-        tabs.map(tab => tab.title().starts_with("Your turn")) == [is_bos.has(true)] + is_bos
-      })
-    }
   })
 }

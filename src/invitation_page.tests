@@ -1,6 +1,6 @@
 // The box for an invitation, on the home screen.
 import test_tabs { BrowserTab, css, role }
-import server/scenarios { TestClient }
+import server/scenarios
 import ./account { joined }
 import ./lobby { code_of, gathered, player_at }
 import ./main { play }
@@ -21,6 +21,24 @@ fn answer_to(tab: BrowserTab, typed: Str) -> List<Text> {
 }
 
 fn link_to(code: Str) -> Text { "https://app.example/join/{code}" }
+
+test "a code can be typed loosely or pasted as a link, and a wrong one is explained" {
+  play(() => {
+    ann = joined("ann")
+    code = code_of(ann, gathered(ann, []))
+    tab = joined("bo").open_tab("/")
+    for typed in [" {code.replace("-", " ").upper_ascii()} ", "https://app.example/join/{code}"] {
+      tab.type("Invitation code", typed)
+      tab.click("Find the cave")
+      expect tab.is_visible("Take a seat")
+      tab.visit("/")
+    }
+
+    tab.type("Invitation code", "aaaa-bbbb-cccc")
+    tab.click("Find the cave")
+    expect tab.is_visible("That invitation doesn't work. Ask the host for a new one.")
+  })
+}
 
 test "a code shows its invitation however it's grouped, and so does its link with more after it" {
   play(() => {

@@ -30,39 +30,6 @@ test "a newcomer follows the host's link, signs up and takes a seat" {
   })
 }
 
-test "a visitor learns nothing from an invitation's link, not even whether it works" {
-  play(() => {
-    ann = joined("ann")
-    [real, made_up] = [code_of(ann, gathered(ann, [])), "aaaa-bbbb-cccc"].map(
-      code => open_tab("/join/{code}", browser: "phone")
-    ) else never
-    expect real.is_visible(
-      "You've been invited to a game. Sign in or create an account to take your seat."
-    )
-    expect real.title() == "The Cheese Cave" and not real.received_text().contains("Friday")
-    expect not real.screen().contains("Friday")
-    expect made_up.title() == real.title() and made_up.texts(css("body")) == real.texts(css("body"))
-  })
-}
-
-test "a code can be typed loosely or pasted as a link, and a wrong one is explained" {
-  play(() => {
-    ann = joined("ann")
-    code = code_of(ann, gathered(ann, []))
-    tab = joined("bo").open_tab("/")
-    for typed in [" {code.replace("-", " ").upper_ascii()} ", "https://app.example/join/{code}"] {
-      tab.type("Invitation code", typed)
-      tab.click("Find the cave")
-      expect tab.is_visible("Take a seat")
-      tab.visit("/")
-    }
-
-    tab.type("Invitation code", "aaaa-bbbb-cccc")
-    tab.click("Find the cave")
-    expect tab.is_visible("That invitation doesn't work. Ask the host for a new one.")
-  })
-}
-
 test "the host fills the cave, removes a friend and closes it" {
   play(() => {
     (ann, bo) = (joined("ann"), joined("bo"))

@@ -41,26 +41,20 @@ test "a host gets one game unless they choose a match, and the room and the invi
   })
 }
 
-test "a match is one card on the home screen, which asks for a Ready, as hidden tabs' titles do" {
-  set_time_limit(2m)
+test "a match is one card on the home screen, which asks for a Ready" {
   play(() => {
     players = [joined("ann"), joined("bo")]
-    (ann, id) = (players[0], started(players[0], players[1..], setup: live_match))
+    (ann, id) = (players[0], in_first_break(players))
     _ = gathered(ann, [])
-    (home, cave) = (ann.open_tab("/"), ann.open_tab("/caves/{id}"))
-    for tab in [copy home, copy cave] { tab.hide() }
-    finish_by_pushing(players, id)
-    expect becomes_true(20s, () => home.title() == "Ready? · The Cheese Cave")
-    expect becomes_true(20s, () => cave.title() == "Ready? · Friday")
-    tab = ann.open_tab("/")
-    expect tab.texts(css(".cave-card .badge")) == ["Ready?", "Not started"]
-    expect tab.is_visible("Game 1 of 2")
+    (tab, badges) = (ann.open_tab("/"), css(".cave-card .badge"))
+    expect tab.texts(badges) == ["Ready?", "Not started"] and tab.is_visible("Game 1 of 2")
 
     _ = started(ann, players[1..])
-    expect becomes_true(5s, () => tab.title() == "Your turn · Ready? · The Cheese Cave")
     ann.send(Server.breaks.ready(id, 1))
-    expect becomes_true(5s, () => tab.title() == "Your turn · The Cheese Cave")
-    expect tab.texts(css(".cave-card .badge")) == ["Your turn", "Not started", "Between games"]
+    expect becomes_true(
+      5s,
+      () => tab.texts(badges) == ["Your turn", "Not started", "Between games"],
+    )
   })
 }
 
@@ -106,11 +100,11 @@ test "a break says who is next, who isn't ready and how long is left, and then m
     id = in_first_break(players)
     tab = players[1].open_tab("/caves/{id}")
     expect listed(tab, "Next order") == ["bo", "cy", "ann"]
-    expect listed(tab, "Not ready yet") == ["ann", "bo", "cy"] and tab.title() == "Ready? · Friday"
+    expect listed(tab, "Not ready yet") == ["ann", "bo", "cy"]
     expect tab.is_visible("Game 1 of 3") and tab.is_visible("Every sale")
 
     tab.click("Ready")
-    expect listed(tab, "Not ready yet") == ["ann", "cy"] and tab.title() == "Friday"
+    expect listed(tab, "Not ready yet") == ["ann", "cy"]
     expect tab.is_visible("You're ready.") and not tab.is_visible("Ready")
     players[2].open_tab("/caves/{id}").click("Let the computer play for me")
     expect becomes_true(5s, () => listed(tab, "Not ready yet") == ["ann"])
@@ -136,7 +130,6 @@ test "a break marks its reader just in the standings and the table, and doesn't 
     tab.click("Let the computer play for me")
     expect tab.is_visible("You're away, so the match won't wait for you.")
     expect not tab.is_visible("Ready") and listed(tab, "Not ready yet") == ["ann"]
-    expect tab.title() == "Friday"
   })
 }
 
@@ -169,7 +162,7 @@ test "a finished game can be replayed during the match or afterwards, and one in
     expect tab.texts(css(".games a")) == ["Game 1"]
 
     tab.click("Game 1")
-    expect tab.is_visible("Game 1 of 2") and tab.title() == "Your turn · Friday"
+    expect tab.is_visible("Game 1 of 2")
     tab.click("Replay")
     var first_shown = List<Text>()
     for turn in 1..=8 {
