@@ -3,13 +3,14 @@ import widgets/relative_time { RelativeTime }
 import ../../src/caves { Summary }
 import ../../src/record { Outcome }
 import ./countdown { Countdown }
+import ./needed
 import ./token { Token }
 import ./words
 
-pub fn needs_me(cave: Summary) -> Bool { cave.status is :my_turn(_) | :my_ready(_) }
-
 pub view CaveCard(cave: Summary) {
-  <li class="card cave-card" class.my-turn={needs_me(cave)}>
+  live need = needed.in_summary(cave)
+
+  <li class="card cave-card" class.my-turn={@need is not none}>
     <div>
       <h3><a href="/caves/{cave.id}">{cave.setup.name}</a></h3>
       <p class="muted">{cave.seats.map(seat => seat.name).join(", ")}</p>
@@ -28,9 +29,7 @@ pub view CaveCard(cave: Summary) {
         :their_turn(name) => <span class="badge">"Waiting for {name}"</span>
         :between_games => <span class="badge">"Between games"</span>
         :my_turn(deadline) | :my_ready(deadline) => {
-          <span class="badge primary">
-            if cave.status is :my_turn(_) { "Your turn" } else { {words.ready} }
-          </span>
+          if @need is some(need) { <span class="badge primary">{need.label}</span> }
           <small class="muted"><Countdown deadline={deadline}/></small>
         }
       }

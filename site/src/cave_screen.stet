@@ -6,6 +6,7 @@ import ./game_table { GameTable }
 import ./keep_up { KeepUp }
 import ./layout { Shell }
 import ./match_table { MatchTable }
+import ./needed { CaveTitle }
 import ./results { Finale, GameFinale, PlayAgain, SalesAndReplay }
 import ./waiting_room { WaitingRoom }
 import ./words
@@ -18,11 +19,10 @@ view CaveScreen(id: Text, game: Int? = none) at "/caves/{id}" in Shell {
   live playing = if @cave.stage is :playing(table) { some(table) } else { none }
   live tally = if @cave.setup.is_match() { @playing.map(table => tally_of(table)) } else { none }
   live opened = @tally?.games.first_where(it => it.number == game and it.is_over())
-  live call = if @playing is some(table) { call_for(table, @cave.my_seat) } else { none }
+  live need = if @playing is some(table) { needed.at_table(table, @cave.my_seat) } else { none }
 
   <KeepUp/>
-  <title>{@cave.setup.name}</title>
-  if @call is some(call) { <title>"{call} · {@cave.setup.name}"</title> }
+  <CaveTitle name={@cave.setup.name} need={@need}/>
   <hgroup class="cave-title">
     <h1>{@cave.setup.name}</h1>
     if @tally is some(tally) {
@@ -40,7 +40,7 @@ view CaveScreen(id: Text, game: Int? = none) at "/caves/{id}" in Shell {
     (:playing(table), some(tally)) => if @opened is some(opened) {
       <div class="game">
         <GameFinale game={opened} company={@company} is_in_match={true}>
-          if @call is some(call) { <p class="badge primary" role="status">{call}</p> }
+          if @need is some(need) { <p class="badge primary" role="status">{need.label}</p> }
           <a class="button primary" href="/caves/{id}">"Back to the match"</a>
         </GameFinale>
         <MatchTable id={id} tally={tally} company={@company}/>
@@ -87,10 +87,4 @@ view Match(id: Str, table: Table, tally: Tally, company: Company) {
 
 fn tally_of(table: Table) -> Tally {
   Tally { players: table.game.players, games: table.earlier + [table.game] }
-}
-
-// What the cave is waiting for this player to do.
-fn call_for(table: Table, seat: Int) -> Text? {
-  if table.awaited.has(seat) { return words.ready }
-  if not table.game.is_over() and table.game.seat_to_move() == seat { "Your turn" } else { none }
 }

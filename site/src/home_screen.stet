@@ -7,10 +7,11 @@ import ../../src/caves
 import ../../src/dealing
 import ../../src/lobby
 import ../../src/record
-import ./cave_cards { CaveCard, FinishedCard, needs_me }
+import ./cave_cards { CaveCard, FinishedCard }
 import ./code_form { CodeForm }
 import ./keep_up { KeepUp }
 import ./layout { Field, Shell }
+import ./needed
 
 view HomeScreen() at "/" in Shell {
   live mine = await Server.caves.mine()
@@ -31,7 +32,7 @@ view HomeScreen() at "/" in Shell {
         </div>
       } else {
         <ul class="cave-cards">
-          for cave in @mine.sorted_by(it => not needs_me(it)) {
+          for cave in @mine.sorted_by(it => needed.in_summary(it) is none) {
             <CaveCard cave={cave}/>
           }
         </ul>

@@ -7,7 +7,8 @@ import widgets/toasts
 import widgets/tooltips
 import ../../src/account
 import ../../src/caves
-import ./needed { CavesLabel, Title, WatchCaves }
+import ./keep_up { WatchCaves }
+import ./needed { CavesLabel, Title }
 import ./sign_in { SignInAgain }
 
 // Goes around every screen.

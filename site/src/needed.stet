@@ -1,28 +1,47 @@
-// Tells a person that a cave is waiting for them, whichever screen they're on.
+// What a cave needs from its reader, and how a page says so, whichever screen they're on.
 import icons { Icon }
-import tab
-import ../../src/caves { Summary }
-import ./cave_cards { needs_me }
-import ./words
+import ../../src/caves { Summary, Table }
 
-// A screen's title, after whatever the reader is needed for. The frame has awaited the same query.
+// A title gives these in this order.
+pub table Need | label: Str {
+  turn         | "Your turn"
+  ready        | "Ready?"
+}
+
+// For a cave in the reader's list.
+pub fn in_summary(cave: Summary) -> Need? {
+  match cave.status {
+    :my_turn(_) => :turn
+    :my_ready(_) => :ready
+    :gathering | :their_turn(_) | :between_games => none
+  }
+}
+
+// For the cave that's on the screen, so that this changes at the same moment as its racks do.
+pub fn at_table(table: Table, my_seat: Int) -> Need? {
+  if table.awaited.has(my_seat) { return :ready }
+  if not table.game.is_over() and table.game.seat_to_move() == my_seat { :turn } else { none }
+}
+
+// A screen's title, which speaks for all the reader's caves. The frame has awaited the same query.
 pub view Title(name: Str) {
   live mine = Server.caves.mine()
 
-  <title>{title(@mine else [], name)}</title>
+  <title>{title((@mine else []).map(in_summary), name)}</title>
 }
 
-fn title(mine: [Summary], name: Str) -> Text {
-  var parts = List<Text>()
-  if mine.any(cave => cave.status is :my_turn(_)) { parts.push("Your turn") }
-  if mine.any(cave => cave.status is :my_ready(_)) { parts.push(words.ready) }
-  parts.push(name)
-  parts.join(" · ")
+// A cave's own title speaks for that cave alone.
+pub view CaveTitle(name: Str, need: Need?) { <title>{title([need], name)}</title> }
+
+// `needs` has an item for each cave.
+fn title(needs: [Need?], name: Str) -> Text {
+  labels = Need.all.filter(need => needs.has(need)).map(need => Text(need.label))
+  (labels + [Text(name)]).join(" · ")
 }
 
 // What's in the Caves link. It has a mark, since a phone shows no title.
 pub view CavesLabel(mine: [Summary]) {
-  live is_needed = mine.any(cave => needs_me(cave))
+  live is_needed = mine.any(cave => in_summary(cave) is not none)
 
   <span class="picture">
     <Icon name={icons.warehouse}/>
@@ -30,21 +49,4 @@ pub view CavesLabel(mine: [Summary]) {
   </span>
   "Caves"
   if @is_needed { <span class="sr-only">" (you're needed)"</span> }
-}
-
-// Brings the screen up to date when the reader's caves have changed. Following changes would run
-// all of its queries after anyone's save, and a long record is costly.
-pub view WatchCaves(mine: [Summary]) {
-  task watch {
-    run while not Server.session_ended
-    restart on tab.visible
-
-    loop {
-      await sleep(if tab.visible { 3s } else { 10s })
-
-      // The next try may get through.
-      latest = await Server.caves.mine() catch _ { continue }
-      if latest != mine { Server.refresh() }
-    }
-  }
 }

@@ -7,8 +7,6 @@ pub fn setup(chosen: Setup) -> Text {
   "{chosen.length.hand_size} cheeses each · {chosen.pace.title} for a turn"
 }
 
-pub const ready = "Ready?"
-
 pub fn game_of(number: Int, count: Int) -> Text { "Game {number} of {count}" }
 
 pub fn points(count: Int) -> Text { count.with_noun("point", "points") }
