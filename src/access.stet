@@ -53,12 +53,12 @@ pub fn by_invitation(db: State, code: Str) -> (Text, Cave) {
 // A player of the last game needs no invitation to its rematch, unless they may have been removed.
 pub fn check_may_join_rematch(user: User, next: NextCave, rematch: Cave) {
   if rematch.seat_of(user.id) is not none { return }
-  removed = rematch.removed()
-  if removed.person_ids.has(user.id) {
+  if rematch.bars(user.id) {
     fail calls.forbidden("The host removed you from this rematch.")
   }
 
-  if removed.since != next.invitation {
+  // An old rematch may not list everyone who was removed from it.
+  if rematch.bars_unlisted(next.invitation) {
     fail calls.forbidden(
       "The host removed someone from this rematch, so ask for its new invitation."
     )

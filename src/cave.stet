@@ -41,11 +41,10 @@ pub fn Play.tally(self) -> Tally {
   Tally { players: @game.players, games: @earlier.map(ended => ended.game) + [@game] }
 }
 
-// A rematch, with the invitation that it had when it was opened.
+// A rematch, with the invitation that it had when it was opened, for `Cave.bars_unlisted`.
 pub data NextCave { id: Text, invitation: Text }
 
-// The people whom the host has removed since the invitation was `since`. Earlier releases kept no
-// such list, so if a cave had another invitation before that one, somebody is missing from it.
+// The people whom the host has removed, and the invitation that the cave had when the list began.
 pub data Removals { since: Text, person_ids: List<Text> = [] }
 
 // Until the game starts, `play` is none and `players` is in the order that they joined. From then
@@ -66,8 +65,6 @@ pub fn Cave.seat_of(self, person_id: Str) -> Int? {
 
   @players.find(:person(person_id))
 }
-
-pub fn Cave.removed(self) -> Removals { @removals else Removals { since: @invitation } }
 
 pub const already_started = "This cave's game has already started."
 
@@ -189,6 +186,28 @@ spec fn spec_time_allowed(cave: Cave, play: Play) -> Duration {
     :weekly => 24h * 7
   }
 }
+
+// ## Keeping out whoever was removed
+// They could come back by the old invitation, so it's replaced. A rematch needs no invitation, so
+// they're also listed, and `access.check_may_join_rematch` asks the two questions below.
+
+// Call this for each removal of a person. `person_id` is none if there's nobody to list.
+pub fn Cave.bar(edit self, person_id: Text?, new_invitation: Str) {
+  var list = @removals else Removals { since: @invitation }
+  if person_id is some(id) and not list.person_ids.has(id) { list.person_ids.push(id) }
+  @removals = list
+  @invitation = new_invitation
+}
+
+pub fn Cave.bars(self, person_id: Str) -> Bool { @removals?.person_ids.has(person_id) == true }
+
+// This is only ever true of old data. Earlier releases kept no list, but did replace the
+// invitation. So if that changed before the list began, someone was removed, and nobody knows who.
+pub fn Cave.bars_unlisted(self, first_invitation: Str) -> Bool {
+  (@removals?.since else @invitation) != first_invitation
+}
+
+// ## Indexes
 
 // `unfinished` is by the id of each person in the cave, and `finished` by that and when it ended.
 // `played` is like `finished`, but has each game of a match, with its number.

@@ -3,7 +3,7 @@
 import server/private_rows { Private }
 import ../share/game { Game, GameNumber, Turn }
 import ../share/player { Player }
-import ./cave { Cave, Ended, Play, Ready }
+import ./cave { Cave, Ended, Play, Ready, Removals }
 import ./state { State }
 import ../share/cheese { Cheese }
 
@@ -204,14 +204,17 @@ fn has_host_first(saved: Cave?) -> Bool {
 // Otherwise someone who was removed from a rematch could get back in by asking for it.
 pub fn remembers_removals(was: Cave?, now: Cave?, user_id: Str) -> Bool {
   (some(before), some(after)) = (was, now) else return true
-  removed = after.removed()
-  (after.removals == before.removals or removed.since == before.removed().since)
-    and before.removed().person_ids.all(id => removed.person_ids.has(id))
+  (old_list, list) = (removals_of(before), removals_of(after))
+  (after.removals == before.removals or list.since == old_list.since)
+    and old_list.person_ids.all(id => list.person_ids.has(id))
     and before.players.all(player => match player {
-      :person(id) => id == user_id or after.players.has(player) or removed.person_ids.has(id)
+      :person(id) => id == user_id or after.players.has(player) or list.person_ids.has(id)
       :computer(_) => true
     })
 }
+
+// The server goes by `Cave.bar` and `Cave.bars`, so this uses neither.
+fn removals_of(cave: Cave) -> Removals { cave.removals else Removals { since: cave.invitation } }
 
 // Otherwise one player could draw the others away from it.
 pub fn keeps_waiting_rematch(db: State, was: Cave?, now: Cave?) -> Bool {

@@ -109,24 +109,20 @@ export mutation leave(user: User, edit db: State, id: Text) {
   db.caves.put(id, without(cave, :person(user.id)))
 }
 
-export mutation remove(_user: User, id: Text, player: Player) -> After<Removal, ()> {
-  After(Removal { id, player, new_invitation: invitation.new_code() })
+export mutation remove(_user: User, id: Text, player: Player) -> After<Unseating, ()> {
+  After(Unseating { id, player, new_invitation: invitation.new_code() })
 }
 
-data Removal { id: Text, player: Player, new_invitation: Text }
+data Unseating { id: Text, player: Player, new_invitation: Text }
 
-Removal is backend.Change {
+Unseating is backend.Change {
   fn save(self, user: User, edit db: State, edit _tx: Tx) {
     was = access.hosted(db, user, @id)
     var cave = without(was, @player)
-
-    // Someone who is removed could walk straight back in, with the old invitation or by asking for
-    // a rematch. That goes for someone who has only just left too, but a made-up id isn't kept.
     if @player is :person(id) {
-      var removals = was.removed()
+      // Someone who has only just left is listed too, but a made-up id isn't kept.
       is_real = was.players.has(@player) or db.names.has(id)
-      if is_real and not removals.person_ids.has(id) { removals.person_ids.push(id) }
-      cave = Cave { ..cave, invitation: @new_invitation, removals }
+      cave.bar(if is_real { id } else { none }, @new_invitation)
     }
 
     db.caves.put(@id, cave)

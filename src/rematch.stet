@@ -22,7 +22,7 @@ Rematch is backend.Change {
       fail calls.invalid("Finish this {cave.setup.format.noun} first.")
     }
 
-    if cave.rematch is some(next) and waiting(db, cave) is some(rematch) {
+    if waiting(db, cave) is some((next, rematch)) {
       access.check_may_join_rematch(user, next, rematch)
       lobby.take_seat(edit db, user, next.id, rematch)
       return next.id
@@ -36,10 +36,11 @@ Rematch is backend.Change {
   }
 }
 
-// A cave's rematch, if that has neither started nor closed.
-pub fn waiting(db: State, cave: Cave) -> Cave? {
-  rematch = try db.caves.get(try cave.rematch?.id)
-  if rematch.play is none { rematch } else { none }
+// A cave's link to its rematch, and the rematch itself, if that has neither started nor closed.
+pub fn waiting(db: State, cave: Cave) -> (NextCave, Cave)? {
+  next = try cave.rematch
+  rematch = try db.caves.get(next.id)
+  if rematch.play is none { (next, rematch) } else { none }
 }
 
 // Asking for a waiting rematch leads nowhere else, and gives no seat to anyone who was removed.
