@@ -48,9 +48,9 @@ fn holding(cave: Cave) -> State {
   db
 }
 
-fn broken_by_saving(user_id: Str, was: Cave, now: Cave?, at: Moment = began) -> Text {
+fn broken_by_saving(user_id: Str, was: Cave, changed: Cave?, at: Moment = began) -> Text {
   broken_by(user_id, holding(was), at: at, db => {
-    if now is some(cave) { db.caves.put("1", cave) } else { db.caves.remove("1") }
+    if changed is some(cave) { db.caves.put("1", cave) } else { db.caves.remove("1") }
   })
 }
 
@@ -93,8 +93,8 @@ test "a cheese can't be taken off a rack, aged or sold except by one push" {
 }
 
 test "a game can't skip a turn, go back, start in the middle or be deleted" {
-  for now in [some(playing(pushed(3))), some(playing(pushed(0))), some(lobby), none] {
-    expect broken_by_saving("ann", playing(pushed(1)), now).contains("one legal push")
+  for changed in [some(playing(pushed(3))), some(playing(pushed(0))), some(lobby), none] {
+    expect broken_by_saving("ann", playing(pushed(1)), changed).contains("one legal push")
   }
 
   expect broken_by_saving("ann", lobby, playing(pushed(1))).contains("one legal push")
@@ -120,17 +120,17 @@ test "the computer can't take a turn even a millisecond early, at any pace" {
   for (away, allowed) in cases {
     was = Cave { ..playing(pushed(0), away: away), setup: Setup { ..lobby.setup, pace } }
     for at in [began + allowed - 1ms, began + allowed] {
-      now = Cave { ..was, play: Play { game: helped, turn_began: at, away } }
-      broken = broken_by_saving("", was, now, at: at)
+      changed = Cave { ..was, play: Play { game: helped, turn_began: at, away } }
+      broken = broken_by_saving("", was, changed, at: at)
       expect if at < began + allowed { broken.contains("whose turn it is") } else { broken == "" }
     }
   }
 }
 
 test "only a player can say that they're back" {
-  (was, now) = (playing(pushed(0), away: [0]), playing(pushed(0)))
-  expect broken_by_saving("ann", was, now) == ""
-  expect broken_by_saving(each("bo", ""), was, now).contains("they're back")
+  (was, changed) = (playing(pushed(0), away: [0]), playing(pushed(0)))
+  expect broken_by_saving("ann", was, changed) == ""
+  expect broken_by_saving(each("bo", ""), was, changed).contains("they're back")
 }
 
 test "nobody can cut another player's time short" {
@@ -186,15 +186,15 @@ test "a game keeps its players and its settings" {
 }
 
 test "only the host starts or closes a cave, or changes someone else's seat" {
-  for now in [
+  for changed in [
     none,
     some(playing(pushed(0))),
     some(Cave { ..lobby, setup: Setup { ..lobby.setup, pace: :live } }),
     some(Cave { ..lobby, invitation: "another" }),
     some(Cave { ..lobby, players: lobby.players + [Player.computer(:pip)] }),
   ] {
-    expect broken_by_saving("ann", lobby, now) == ""
-    expect broken_by_saving("bo", lobby, now).contains("only the host")
+    expect broken_by_saving("ann", lobby, changed) == ""
+    expect broken_by_saving("bo", lobby, changed).contains("only the host")
   }
 
   expect broken_by_saving("bo", lobby, Cave { ..lobby, players: [:person("ann")] }) == ""
@@ -209,8 +209,8 @@ fn seating(names: [Str]) -> Cave {
 }
 
 test "a guest can't change the order of the other players" {
-  (was, now) = (seating(["ann", "bo", "cy", "di"]), seating(["ann", "bo", "di", "cy"]))
-  expect broken_by_saving("bo", was, now).contains("only the host")
+  (was, changed) = (seating(["ann", "bo", "cy", "di"]), seating(["ann", "bo", "di", "cy"]))
+  expect broken_by_saving("bo", was, changed).contains("only the host")
 }
 
 test "a person takes their own seat, and nobody has two" {
@@ -334,8 +334,8 @@ fn second_game(ready: [Int], away: List<Int> = [], at: Moment = began) -> Play {
   Play { game: Game(2, 4, number: 2), turn_began: at, away, earlier, ready: presses(ready) }
 }
 
-fn broken_in_match(user_id: Str, was: Play, now: Play, at: Moment = began) -> Text {
-  broken_by_saving(user_id, in_match(was), in_match(now), at: at)
+fn broken_in_match(user_id: Str, was: Play, changed: Play, at: Moment = began) -> Text {
+  broken_by_saving(user_id, in_match(was), in_match(changed), at: at)
 }
 
 test "a game doesn't start early while someone is neither ready nor away" {
@@ -351,8 +351,8 @@ test "a game doesn't start early while someone is neither ready nor away" {
 }
 
 test "a break doesn't go on once everyone is ready or away" {
-  now = each(first_break(ready: [0, 1]), first_break(ready: [0], away: [1]))
-  expect broken_in_match("bo", first_break(ready: [0]), now).contains("a break ends")
+  changed = each(first_break(ready: [0, 1]), first_break(ready: [0], away: [1]))
+  expect broken_in_match("bo", first_break(ready: [0]), changed).contains("a break ends")
 }
 
 test "only a player says that they're ready, during that break, and can't take it back" {
@@ -360,13 +360,13 @@ test "only a player says that they're ready, during that break, and can't take i
   expect broken_in_match("ann", nobody, ann) == ""
 
   unfinished = Play { game: pushed(3), turn_began: began }
-  for (user_id, was, now) in [
+  for (user_id, was, changed) in [
     ("bo", nobody, ann),
     ("ann", ann, nobody),
     ("ann", nobody, Play { ..nobody, ready: presses([0], after_game: 2) }),
     ("ann", unfinished, Play { ..unfinished, ready: presses([0]) }),
   ] {
-    expect broken_in_match(user_id, was, now).contains("they're ready")
+    expect broken_in_match(user_id, was, changed).contains("they're ready")
   }
 }
 
