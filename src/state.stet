@@ -84,133 +84,135 @@ pub State is saved_state.Stored {
 
   // This runs after every change, whichever mutation, job or sign-up made it. If a rule is broken,
   // nothing is saved. state.tests breaks each rule on purpose.
+  //
+  // `keeps_rule` tests a rule at each save, and the `proved require` after it makes every route and
+  // job prove it too. That pair can't move to a helper, since this function would then have to
+  // prove the rule itself, for any two states at all.
   fn rules(before: State, after: State, edit tx: saved_state.Tx) {
-    State { names, caves, best_ages } = after
+    State { names, caves: _, best_ages } = after  // A new table has to be listed here.
+    (edits, user_id, now) = (CaveEdits { before, after }, copy tx.user_id, tx.now)
 
+    // Names
     only_own_name = names.all_changes(before.names, (member_id, _, _) => member_id == tx.user_id)
     tx.guard_rule(
       "only staff can set someone else's name",
       only_own_name or tx.role >= Role.staff.rank(),
     )
 
-    by_pushing =
-      caves.all_changes(before.caves, (_, was, now) => cave_rules.only_moves_by_pushing(was, now))
-    kept_by_pushing = tx.keeps_rule("a game only changes by one legal push at a time", by_pushing)
+    // Turns
+    kept_by_pushing = tx.keeps_rule(
+      "a game only changes by one legal push at a time",
+      edits.all((_, was, changed) => cave_rules.only_moves_by_pushing(was, changed)),
+    )
     proved require kept_by_pushing
 
-    in_turn = caves.all_changes(
-      before.caves,
-      (_, was, now) => cave_rules.is_played_by_mover(was, now, tx.user_id, tx.now),
+    kept_in_turn = tx.keeps_rule(
+      "only the player whose turn it is pushes, until their time is up",
+      edits.all((_, was, changed) => cave_rules.is_played_by_mover(was, changed, user_id, now)),
     )
-    kept_in_turn =
-      tx.keeps_rule("only the player whose turn it is pushes, until their time is up", in_turn)
     proved require kept_in_turn
 
-    fair_time = caves.all_changes(
-      before.caves,
-      (_, was, now) => cave_rules.leaves_time_to_move(was, now, tx.user_id, tx.now),
-    )
     kept_fair_time = tx.keeps_rule(
       "nobody can cut another player's time short, or say that they're back",
-      fair_time,
+      edits.all((_, was, changed) => cave_rules.leaves_time_to_move(was, changed, user_id, now)),
     )
     proved require kept_fair_time
 
-    game_by_game = caves.all_changes(
-      before.caves,
-      (_, was, now) => cave_rules.goes_game_by_game(was, now, tx.now),
+    // Matches
+    kept_game_by_game = tx.keeps_rule(
+      "a match plays each of its games once, in order",
+      edits.all((_, was, changed) => cave_rules.goes_game_by_game(was, changed, now)),
     )
-    kept_game_by_game =
-      tx.keeps_rule("a match plays each of its games once, in order", game_by_game)
     proved require kept_game_by_game
 
-    on_time = caves.all_changes(
-      before.caves,
-      (_, was, now) => cave_rules.ends_break_on_time(was, now, tx.now),
+    kept_on_time = tx.keeps_rule(
+      "a break ends once everyone is ready or away, or its time is up",
+      edits.all((_, was, changed) => cave_rules.ends_break_on_time(was, changed, now)),
     )
-    kept_on_time =
-      tx.keeps_rule("a break ends once everyone is ready or away, or its time is up", on_time)
     proved require kept_on_time
 
-    by_choice = caves.all_changes(
-      before.caves,
-      (_, was, now) => cave_rules.is_ready_by_choice(was, now, tx.user_id),
+    kept_by_choice = tx.keeps_rule(
+      "only a player says that they're ready, in that break, and for good",
+      edits.all((_, was, changed) => cave_rules.is_ready_by_choice(was, changed, user_id)),
     )
-    kept_by_choice =
-      tx.keeps_rule("only a player says that they're ready, in that break, and for good", by_choice)
     proved require kept_by_choice
 
-    dealt_right = caves.all_changes(
-      before.caves,
-      (id, was, now) => cave_rules.deals_to_its_players(after, id, was, now),
+    // Best ages
+    kept_dealt_right = tx.keeps_rule(
+      "each player is dealt a full hand, whose best ages are theirs",
+      edits.all((id, was, changed) => cave_rules.deals_to_its_players(after, id, was, changed)),
     )
-    kept_dealt_right =
-      tx.keeps_rule("each player is dealt a full hand, whose best ages are theirs", dealt_right)
     proved require kept_dealt_right
 
-    as_dealt = caves.all_changes(
-      before.caves,
-      (id, was, now) => cave_rules.sells_as_dealt(before, id, was, now),
+    kept_as_dealt = tx.keeps_rule(
+      "a sale is scored by the best age that was dealt",
+      edits.all((id, was, changed) => cave_rules.sells_as_dealt(before, id, was, changed)),
     )
-    kept_as_dealt = tx.keeps_rule("a sale is scored by the best age that was dealt", as_dealt)
     proved require kept_as_dealt
 
-    all_drawn =
-      caves.all_changes(before.caves, (_, was, now) => cave_rules.starts_with_its_players(was, now))
-    kept_all_drawn = tx.keeps_rule("a game starts with the players who were waiting", all_drawn)
+    kept_ages_are_fixed = tx.keeps_rule(
+      "a best age never changes",
+      best_ages.all_old_rows(before.best_ages, _ => false),
+    )
+    proved require kept_ages_are_fixed
+
+    // Seats
+    kept_all_drawn = tx.keeps_rule(
+      "a game starts with the players who were waiting",
+      edits.all((_, was, changed) => cave_rules.starts_with_its_players(was, changed)),
+    )
     proved require kept_all_drawn
 
-    same_players =
-      caves.all_changes(before.caves, (_, was, now) => cave_rules.keeps_its_players(was, now))
-    kept_same_players =
-      tx.keeps_rule("a game keeps its players, their order and its settings", same_players)
+    kept_same_players = tx.keeps_rule(
+      "a game keeps its players, their order and its settings",
+      edits.all((_, was, changed) => cave_rules.keeps_its_players(was, changed)),
+    )
     proved require kept_same_players
 
-    by_host = caves.all_changes(
-      before.caves,
-      (_, was, now) => cave_rules.respects_host(was, now, tx.user_id),
-    )
     kept_by_host = tx.keeps_rule(
       "only the host starts or closes a cave, or changes someone else's seat",
-      by_host,
+      edits.all((_, was, changed) => cave_rules.respects_host(was, changed, user_id)),
     )
     proved require kept_by_host
 
-    fair_seats = caves.all_changes(
-      before.caves,
-      (_, was, now) => cave_rules.seats_fairly(was, now, tx.user_id),
+    kept_fair_seats = tx.keeps_rule(
+      "a person takes their own seat, and nobody has two",
+      edits.all((_, was, changed) => cave_rules.seats_fairly(was, changed, user_id)),
     )
-    kept_fair_seats = tx.keeps_rule("a person takes their own seat, and nobody has two", fair_seats)
     proved require kept_fair_seats
 
-    host_first =
-      caves.all_changes(before.caves, (_, was, now) => cave_rules.keeps_host_first(was, now))
-    kept_host_first = tx.keeps_rule("the host keeps the first seat until the start", host_first)
+    kept_host_first = tx.keeps_rule(
+      "the host keeps the first seat until the start",
+      edits.all((_, was, changed) => cave_rules.keeps_host_first(was, changed)),
+    )
     proved require kept_host_first
 
-    remembered = caves.all_changes(
-      before.caves,
-      (_, was, now) => cave_rules.remembers_removals(was, now, tx.user_id),
+    // Rematches
+    kept_remembered = tx.keeps_rule(
+      "a cave remembers whom its host removed",
+      edits.all((_, was, changed) => cave_rules.remembers_removals(was, changed, user_id)),
     )
-    kept_remembered = tx.keeps_rule("a cave remembers whom its host removed", remembered)
     proved require kept_remembered
 
-    same_rematch = caves.all_changes(
-      before.caves,
-      (_, was, now) => cave_rules.keeps_waiting_rematch(before, was, now),
+    kept_same_rematch = tx.keeps_rule(
+      "a rematch isn't replaced while it's waiting",
+      edits.all((_, was, changed) => cave_rules.keeps_waiting_rematch(before, was, changed)),
     )
-    kept_same_rematch = tx.keeps_rule("a rematch isn't replaced while it's waiting", same_rematch)
     proved require kept_same_rematch
 
-    within_limit = caves.all_changes(
-      before.caves,
-      (_, was, now) => cave_rules.opens_within_limit(before, was, now, tx.now),
+    // A day's games
+    kept_within_limit = tx.keeps_rule(
+      "nobody opens a cave after 500 games in a day",
+      edits.all((_, was, changed) => cave_rules.opens_within_limit(before, was, changed, now)),
     )
-    kept_within_limit = tx.keeps_rule("nobody opens a cave after 500 games in a day", within_limit)
     proved require kept_within_limit
-
-    ages_are_fixed = best_ages.all_old_rows(before.best_ages, _ => false)
-    kept_ages_are_fixed = tx.keeps_rule("a best age never changes", ages_are_fixed)
-    proved require kept_ages_are_fixed
   }
+}
+
+// What one change has done to the caves.
+data CaveEdits { before: read State, after: read State }
+
+// Whether a rule holds of every cave that was added, edited or removed. It gets the cave's id too.
+inline fn CaveEdits.all(self, rule: fn(Str, Cave?, Cave?) -> Bool) -> Bool {
+  @after.caves.all_changes(@before.caves, (id, was, changed) => rule(id, was, changed))
 }
