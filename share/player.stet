@@ -11,7 +11,8 @@ pub table Mouse | title: Str {
 
 pub type Player = person(id: Text) | computer(Mouse)
 
-// A player, as the page shows them.
+// A player, as the page shows them. A `seat` is always an index into a list of these, and the one
+// that's there is its `occupant`.
 pub data Seat { key player: Player, name: ShownName, is_host: Bool, is_away: Bool }
 
 // Whom a player's private rows belong to. No account has the computer's id.

@@ -125,7 +125,7 @@ fn Model.people_in(self, cave: ModelCave) -> List<TestClient> {
 
 fn Model.players(self, cave: ModelCave) -> List<Player> {
   if cave.phase == :closed { return cave.names.map(_ => Player.computer(:pip)) }
-  @people_in(cave)[0].send(Server.caves.one(cave.id)).seats.map(seat => seat.player)
+  @people_in(cave)[0].send(Server.caves.one(cave.id)).seats.map(it => it.player)
 }
 
 fn Model.ask(edit self, person: Person, index: Int, request: Request) {
@@ -208,7 +208,7 @@ fn Model.check(self) {
     client = @clients[Int(person)]
     theirs = @caves.reversed().filter(cave => cave.names.has(person.shown()))
     expect client.send(Server.caves.mine())
-        .map(it => (it.id, it.seats.map(seat => Text(seat.name)), it.status is :gathering))
+        .map(it => (it.id, it.seats.map(occupant => Text(occupant.name)), it.status is :gathering))
       == theirs
         .filter(cave => cave.phase is :waiting | :playing)
         .map(cave => (cave.id, cave.names, cave.phase == :waiting))

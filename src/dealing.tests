@@ -36,7 +36,7 @@ pub fn two_deals(first_game: List<Int>, second_game: List<Int>) -> List<Int> {
 // The call that starts a game with the players who are in the cave now.
 pub fn starting(viewer: TestClient, id: Str) -> calls.ExportCall<()> {
   cave = viewer.send(Server.caves.mine()).first_where(it => it.id == id) else panic("not listed")
-  Server.dealing.start(id, Seen.of(cave.seats.map(seat => seat.player)))
+  Server.dealing.start(id, Seen.of(cave.seats.map(it => it.player)))
 }
 
 // Returns the id of a cave whose game has begun.
@@ -127,7 +127,7 @@ test "a guest who is drawn first moves first, and each player's points are still
     (ann, bo) = (joined("ann"), joined("bo"))
     id = started(ann, [copy bo])
     expect best_ages_of(bo, id) == [3, 5, 8, 12] and best_ages_of(ann, id) == [6, 4, 9, 12]
-    expect ann.send(Server.caves.one(id)).seats.map(seat => seat.is_host) == [false, true]
+    expect ann.send(Server.caves.one(id)).seats.map(it => it.is_host) == [false, true]
     expect push_onto(ann, id, :warm) fails e and e.message == "It isn't your turn."
     finish_by_pushing([copy bo, copy ann], id)
 

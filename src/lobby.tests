@@ -23,7 +23,7 @@ pub fn code_of(player: TestClient, id: Str) -> Text {
 }
 
 pub fn names_in(player: TestClient, id: Str) -> List<Text> {
-  player.send(Server.caves.one(id)).seats.map(seat => seat.name)
+  player.send(Server.caves.one(id)).seats.map(it => it.name)
 }
 
 pub fn player_at(viewer: TestClient, id: Str, seat: Int) -> Player {
@@ -125,6 +125,6 @@ test "someone who left before the start can't use the invitation to see who is a
     before = cy.send(Server.lobby.preview(code))
     bo.send(Server.stand_in.set_away(id, true))
     expect cy.send(Server.lobby.preview(code)) == before
-    expect before.seats.map(seat => seat.name) == ["ann", "bo"]
+    expect before.seats.map(it => it.name) == ["ann", "bo"]
   })
 }

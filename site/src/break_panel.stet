@@ -42,7 +42,7 @@ view Players(label: Str, seats: [Int], company: Company) {
     <ol aria-label={label}>
       for seat in seats {
         <li>
-          <Token seat={company.seats[seat]} number={seat}/>
+          <Token seat={seat} occupant={company.seats[seat]}/>
           <bdi class="seat-name">{company.seats[seat].name}</bdi>
         </li>
       }

@@ -13,7 +13,7 @@ pub view CaveCard(cave: Summary) {
   <li class="card cave-card" class.my-turn={@need is not none}>
     <div>
       <h3><a href="/caves/{cave.id}">{cave.setup.name}</a></h3>
-      <p class="muted">{cave.seats.map(seat => seat.name).join(", ")}</p>
+      <p class="muted">{cave.seats.map(it => it.name).join(", ")}</p>
       if cave.setup.is_match() {
         <p class="muted">
           {cave.game_number.map(it => words.game_of(it, cave.seats.size)) else "A match"}
@@ -21,7 +21,7 @@ pub view CaveCard(cave: Summary) {
       }
     </div>
     <span class="tokens wide-only">
-      for number, seat in cave.seats { <Token seat={seat} number={number}/> }
+      for seat, occupant in cave.seats { <Token seat={seat} occupant={occupant}/> }
     </span>
     <span class="state">
       match cave.status {

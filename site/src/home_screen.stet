@@ -57,7 +57,7 @@ action practice() {
   cave = await Server.caves.one(id)
 
   // allow(unchecked-edit): nobody else has had this cave's invitation
-  await Server.dealing.start(id, Seen.of(cave.seats.map(seat => seat.player)))
+  await Server.dealing.start(id, Seen.of(cave.seats.map(it => it.player)))
   router.push("/caves/{id}")
 }
 

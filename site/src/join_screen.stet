@@ -18,7 +18,9 @@ view JoinScreen(code: Text) at "/join/{code}" in Shell {
       <p>{words.setup(@invitation.setup)}</p>
     </hgroup>
     <ul class="list">
-      for number, seat in @invitation.seats { <SeatRow seat={seat} number={number}></SeatRow> }
+      for seat, occupant in @invitation.seats {
+        <SeatRow seat={seat} occupant={occupant}></SeatRow>
+      }
     </ul>
     if @invitation.my_cave is some(id) {
       <a class="button primary" href="/caves/{id}">"Go to your seat"</a>

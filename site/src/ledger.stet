@@ -6,7 +6,7 @@ import ./token { Token }
 import ./words { Company }
 
 pub data Entry {
-  number: Int,
+  turn_index: Int,
   owner: Text,
   owner_seat: Int,
   cheese: Text,
@@ -31,8 +31,12 @@ pub view Ledger(game: Game, company: Company) {
     data_table.column("best_age", "Best at", width: 84, numeric: true),
     data_table.column("points", "Points", width: 80, numeric: true),
   ]
-  live table =
-    data_table.table(entries(game, company), entry => "{entry.number}", @columns, is_paged: false)
+  live table = data_table.table(
+    entries(game, company),
+    entry => "{entry.turn_index}",
+    @columns,
+    is_paged: false,
+  )
 
   <data_table.Table table={@table} label="Sales">
     view cell(entry, field) {
@@ -47,17 +51,17 @@ pub view Ledger(game: Game, company: Company) {
 
 view Player(seat: Int, company: Company) {
   <span class="player">
-    <Token seat={company.seats[seat]} number={seat}/>
+    <Token seat={seat} occupant={company.seats[seat]}/>
     <bdi>{company.seats[seat].name}</bdi>
   </span>
 }
 
 fn entries(game: Game, company: Company) -> List<Entry> {
   var found = List<Entry>()
-  for number, turn in game.turns {
+  for turn_index, turn in game.turns {
     sale = turn.sale else continue
     found.push(Entry {
-      number,
+      turn_index,
       owner: company.seats[sale.cheese.seat].name,
       owner_seat: sale.cheese.seat,
       cheese: sale.cheese.variety.title,

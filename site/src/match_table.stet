@@ -28,7 +28,7 @@ pub view MatchTable(id: Str, tally: Tally, company: Company) {
       view cell(line, field) {
         match field {
           "name" => <span class="player">
-            <Token seat={company.seats[line.seat]} number={line.seat}/>
+            <Token seat={line.seat} occupant={company.seats[line.seat]}/>
             <span class="who">
               <bdi>{line.name}</bdi>
               if line.seat == company.my_seat { <span>" (you)"</span> }

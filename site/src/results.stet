@@ -45,7 +45,7 @@ pub view Finale(tally: Tally, contest: Text?, company: Company, children: view()
       for seat in tally.standings() {
         <li class.winner={tally.place(seat) == 1}>
           <span class="place">{words.place(tally.place(seat))}</span>
-          <Token seat={company.seats[seat]} number={seat}/>
+          <Token seat={seat} occupant={company.seats[seat]}/>
           <div>
             <span class="seat-name">
               {company.seats[seat].name}

@@ -10,24 +10,24 @@ pub view Scores(game: Game, secrets: [Secret], company: Company) {
   <section class="card scores">
     <h2>"Scores"</h2>
     <ol>
-      for number in game.order() {
-        seat = company.seats[number]
-        is_moving = not game.is_over() and game.seat_to_move() == number
-        sold = game.sales().count(sale => sale.cheese.seat == number)
-        <li class="seat-{number}" aria-current={if is_moving { "step" }}>
-          <Token seat={seat} number={number}/>
+      for seat in game.order() {
+        occupant = company.seats[seat]
+        is_moving = not game.is_over() and game.seat_to_move() == seat
+        sold = game.sales().count(sale => sale.cheese.seat == seat)
+        <li class="seat-{seat}" aria-current={if is_moving { "step" }}>
+          <Token seat={seat} occupant={occupant}/>
           <div>
             <span class="seat-name">
-              {seat.name}
-              if number == company.my_seat { " (you)" }
+              {occupant.name}
+              if seat == company.my_seat { " (you)" }
             </span>
-            <small>"{game.hand(number).size} in hand · {sold} sold"</small>
-            if worth.on_the_racks(game, number, secrets) is some(total) {
+            <small>"{game.hand(seat).size} in hand · {sold} sold"</small>
+            if worth.on_the_racks(game, seat, secrets) is some(total) {
               <span class="racked">"{total} on the racks"</span>
             }
           </div>
-          if seat.is_away { <span class="badge">"Away"</span> }
-          <b class="score">"{game.score(number)}"</b>
+          if occupant.is_away { <span class="badge">"Away"</span> }
+          <b class="score">"{game.score(seat)}"</b>
         </li>
       }
     </ol>

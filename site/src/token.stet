@@ -3,16 +3,20 @@ import icons { Icon }
 import unicode
 import ../../share/player { Seat }
 
-pub view Token(seat: Seat, number: Int) {
-  <span class="token seat-{number}" aria-hidden="true">
-    <span class="symbol"><Symbol number={number}/></span>
-    if seat.player is :computer(_) { <Icon name={icons.rat}/> } else { {initial(seat.name)} }
+pub view Token(seat: Int, occupant: Seat) {
+  <span class="token seat-{seat}" aria-hidden="true">
+    <span class="symbol"><Symbol seat={seat}/></span>
+    if occupant.player is :computer(_) {
+      <Icon name={icons.rat}/>
+    } else {
+      {initial(occupant.name)}
+    }
   </span>
 }
 
 // This goes by seat, so it tells players apart whatever their names, and without color.
-view Symbol(number: Int) {
-  match number {
+view Symbol(seat: Int) {
+  match seat {
     0 => <Icon name={icons.heart}/>
     1 => <Icon name={icons.star}/>
     2 => <Icon name={icons.triangle}/>

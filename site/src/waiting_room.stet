@@ -22,9 +22,11 @@ pub view WaitingRoom(cave: CaveView, invitation: Str) {
         "The order of play will be drawn when the {cave.setup.format.noun} starts."
       </p>
       <ul class="list seats" tabindex="-1">
-        for number, seat in cave.seats {
-          <SeatRow seat={seat} number={number}>
-            if cave.is_host and not seat.is_host { <RemoveButton cave_id={cave.id} seat={seat}/> }
+        for seat, occupant in cave.seats {
+          <SeatRow seat={seat} occupant={occupant}>
+            if cave.is_host and not occupant.is_host {
+              <RemoveButton cave_id={cave.id} occupant={occupant}/>
+            }
           </SeatRow>
         }
       </ul>
@@ -51,25 +53,25 @@ pub view WaitingRoom(cave: CaveView, invitation: Str) {
   </div>
 }
 
-pub view SeatRow(seat: Seat, number: Int, children: view()) {
+pub view SeatRow(seat: Int, occupant: Seat, children: view()) {
   <li>
-    <Token seat={seat} number={number}/>
-    <div class="seat-name">{seat.name}</div>
-    if seat.is_host { <span class="badge">"Host"</span> }
-    if seat.player is :computer(_) { <span class="badge">"Computer"</span> }
+    <Token seat={seat} occupant={occupant}/>
+    <div class="seat-name">{occupant.name}</div>
+    if occupant.is_host { <span class="badge">"Host"</span> }
+    if occupant.player is :computer(_) { <span class="badge">"Computer"</span> }
     children()
   </li>
 }
 
-view RemoveButton(cave_id: Str, seat: Seat) {
+view RemoveButton(cave_id: Str, occupant: Seat) {
   <button
     class="ghost small"
-    aria-label="Remove {seat.name}"
+    aria-label="Remove {occupant.name}"
     on.click={
       detail = "The invitation will change, so send the new one to anyone who hasn't joined yet."
-      if seat.player is :computer(_)
-          or await dialog.confirm("Remove {seat.name}?", detail: detail, accept: "Remove") {
-        await Server.lobby.remove(cave_id, seat.player)
+      if occupant.player is :computer(_)
+          or await dialog.confirm("Remove {occupant.name}?", detail: detail, accept: "Remove") {
+        await Server.lobby.remove(cave_id, occupant.player)
       }
     }
   >
@@ -107,7 +109,7 @@ view HostButtons(cave: CaveView) {
   live is_alone = cave.seats.size < min_players
 
   // allow(unchecked-edit): the host is here to watch people arrive
-  live players = Seen.of(cave.seats.map(seat => seat.player))
+  live players = Seen.of(cave.seats.map(it => it.player))
 
   <button
     class="primary"

@@ -7,7 +7,7 @@ import ./words { Company }
 pub view Wheel(cheese: Cheese, age: Int, company: Company) {
   <span class="wheel seat-{cheese.seat}" style.--ripeness="{min(age * 7, 100)}%">
     <b>"{age}"</b>
-    <span class="owner"><Token seat={company.seats[cheese.seat]} number={cheese.seat}/></span>
+    <span class="owner"><Token seat={cheese.seat} occupant={company.seats[cheese.seat]}/></span>
   </span>
 }
 
