@@ -4,7 +4,7 @@ import ../../src/breaks
 import ../../src/caves { Table }
 import ./countdown { Countdown }
 import ./game_table { AwaySwitch }
-import ./token { Token }
+import ./players { PlayerTag }
 import ./words { Company }
 
 pub view BreakPanel(id: Str, table: Table, company: Company) {
@@ -41,10 +41,7 @@ view Players(label: Str, seats: [Int], company: Company) {
     <small class="muted">{label}</small>
     <ol aria-label={label}>
       for seat in seats {
-        <li>
-          <Token seat={seat} occupant={company.seats[seat]}/>
-          <bdi class="seat-name">{company.seats[seat].name}</bdi>
-        </li>
+        <li><PlayerTag seat={seat} company={company} class="seat-name"/></li>
       }
     </ol>
   </div>

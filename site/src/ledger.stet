@@ -2,7 +2,7 @@
 import fields
 import extra/data_table
 import ../../share/game { Game }
-import ./token { Token }
+import ./players { PlayerTag }
 import ./words { Company }
 
 pub data Entry {
@@ -41,19 +41,16 @@ pub view Ledger(game: Game, company: Company) {
   <data_table.Table table={@table} label="Sales">
     view cell(entry, field) {
       match field {
-        "owner" => <Player seat={entry.owner_seat} company={company}/>
-        "pusher" => <Player seat={entry.pusher_seat} company={company}/>
+        "owner" => <span class="player">
+          <PlayerTag seat={entry.owner_seat} company={company}/>
+        </span>
+        "pusher" => <span class="player">
+          <PlayerTag seat={entry.pusher_seat} company={company}/>
+        </span>
         else => "{@table.cell_text(entry, field)}"
       }
     }
   </data_table.Table>
-}
-
-view Player(seat: Int, company: Company) {
-  <span class="player">
-    <Token seat={seat} occupant={company.seats[seat]}/>
-    <bdi>{company.seats[seat].name}</bdi>
-  </span>
 }
 
 fn entries(game: Game, company: Company) -> List<Entry> {

@@ -5,9 +5,6 @@ h2 { margin: 0 0.25rem 0.4rem; font-size: 1.1rem }
 .match-table :global(:is(th, td)) { min-width: 1.8rem; padding-inline: 0.25rem; font-variant-numeric: tabular-nums }
 .match-table :global(:is(th, td):first-child) { width: 100%; max-width: 0 }
 .player { display: flex; gap: 0.4rem; align-items: center }
-.player bdi { overflow: hidden; text-overflow: ellipsis; white-space: nowrap }
-
-/* "(you)" goes under a name that leaves it no room. */
-.who { display: flex; flex-wrap: wrap; gap: 0 0.25em; min-width: 0 }
+.player :global(bdi) { overflow: hidden; text-overflow: ellipsis; white-space: nowrap }
 
 .games { --gap: 0.25rem 0.75rem; margin: 0.6rem 0.25rem 0; font-size: 0.875rem }

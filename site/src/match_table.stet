@@ -2,7 +2,7 @@
 import fields
 import extra/data_table
 import ../../share/tally { Tally }
-import ./token { Token }
+import ./players { PlayerTag }
 import ./words { Company }
 
 pub data Line { seat: Int, name: Text, total: Int }
@@ -28,11 +28,7 @@ pub view MatchTable(id: Str, tally: Tally, company: Company) {
       view cell(line, field) {
         match field {
           "name" => <span class="player">
-            <Token seat={line.seat} occupant={company.seats[line.seat]}/>
-            <span class="who">
-              <bdi>{line.name}</bdi>
-              if line.seat == company.my_seat { <span>" (you)"</span> }
-            </span>
+            <PlayerTag seat={line.seat} company={company} marks_reader={true}/>
           </span>
           "total" => <b>"{line.total}"</b>
           else => "{points_in(tally, field, line.seat)}"

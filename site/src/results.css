@@ -19,14 +19,13 @@ h2 { margin: 0; font-size: 1.9rem; line-height: 1.2; overflow-wrap: anywhere }
 li { display: flex; gap: 0.75rem; align-items: center; padding: 0.5rem 1rem; border-radius: 0.6rem; background: #ffffff12 }
 li.winner { background: var(--gold); color: var(--rind) }
 .place { flex: none; width: 1.8rem }
-li > div { display: grid; flex: 1; min-width: 0; line-height: 1.3 }
-.seat-name { font-weight: 600 }
+li :global(.seat-name) { font-weight: 600 }
 small { color: inherit }
 b { font-size: 1.4rem }
 
 /* On a zoomed phone, a name has a line of its own. */
 @media (width < 19rem) {
   li { flex-wrap: wrap; gap: 0 0.4rem; padding-inline: 0.5rem }
-  li > div { order: 1; flex-basis: 100% }
+  li > :global(.details) { order: 1; flex-basis: 100% }
   b { margin-inline-start: auto }
 }

@@ -6,8 +6,8 @@ import ../../share/game { Game }
 import ../../share/tally { Tally }
 import ../../src/rematch
 import ./ledger { Ledger }
+import ./players { PlayerLine }
 import ./replay { Replay }
-import ./token { Token }
 import ./words
 import ./words { Company }
 
@@ -45,16 +45,11 @@ pub view Finale(tally: Tally, contest: Text?, company: Company, children: view()
       for seat in tally.standings() {
         <li class.winner={tally.place(seat) == 1}>
           <span class="place">{words.place(tally.place(seat))}</span>
-          <Token seat={seat} occupant={company.seats[seat]}/>
-          <div>
-            <span class="seat-name">
-              {company.seats[seat].name}
-              if seat == company.my_seat { " (you)" }
-            </span>
+          <PlayerLine seat={seat} company={company}>
             if tally.games.size > 1 {
               <small>"{tally.wins(seat).with_noun("game", "games")} won"</small>
             }
-          </div>
+          </PlayerLine>
           <b>"{tally.total(seat)}"</b>
         </li>
       }
