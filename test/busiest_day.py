@@ -7,18 +7,10 @@ last of them begins a match, which neither that limit nor the one of 20 caves ma
 import json
 import urllib.error
 
-from largest_game import Person, in_turn_order, start_server, wait_for_server
+from built_server import Person, Server, in_turn_order, setup, start_game
 
-SETUP = {"name": "Again", "length": "quick", "pace": "daily"}
+SETUP = setup("quick")
 VARIETIES = ["brie", "gouda", "stilton", "comte"]
-
-
-def start(host, guest, format="one_game"):
-    cave = host.call("lobby/open", setup={**SETUP, "format": format})
-    guest.call("lobby/join", code=host.stage(cave)["waiting"])
-    seats = host.call("caves/one", id=cave)["seats"]
-    host.call("dealing/start", id=cave, players=[seat["player"] for seat in seats])
-    return cave
 
 
 def play(people, cave, number=1):
@@ -41,12 +33,10 @@ def refusal(person, export, **arguments):
 
 
 def main():
-    server = start_server()
-    try:
-        wait_for_server()
+    with Server():
         ann, bo, cy = Person("ann"), Person("bo"), Person("cy")
-        caves = [play([ann, bo], start(ann, bo)) for _ in range(499)]
-        match = start(ann, bo, "whole_match")
+        caves = [play([ann, bo], start_game([ann, bo], SETUP)) for _ in range(499)]
+        match = start_game([ann, bo], setup("quick", "whole_match"))
         others = [ann.call("lobby/open", setup=SETUP) for _ in range(19)]
         play([ann, bo], match)
 
@@ -65,12 +55,9 @@ def main():
             assert "500 games" in said, said
 
         # Someone else can still host her.
-        play([cy, ann], start(cy, ann))
+        play([cy, ann], start_game([cy, ann], SETUP))
         played = [outcome["played"] for outcome in ann.call("record/all")]
         assert len(played) == 503 and played.count("whole_match") == 1
-    finally:
-        server.kill()
-        server.wait()
 
 
 main()

@@ -3,7 +3,7 @@ import json
 import os
 import subprocess
 
-from largest_game import URL, eventually
+from built_server import URL, eventually
 
 
 class Chromium:

@@ -7,8 +7,8 @@ import datetime
 import re
 import time
 
+from built_server import Person, Server, in_turn_order, setup, start_game
 from chromium import Chromium
-from largest_game import Person, in_turn_order, start_game, start_server, wait_for_server
 
 HOUR = 3600
 
@@ -30,11 +30,9 @@ def error_in(tab, deadline):
 
 
 def main():
-    server = start_server()
-    try:
-        wait_for_server()
+    with Server():
         people = [Person("ann"), Person("bo")]
-        cave = start_game(people, "one_game", pace="live")
+        cave = start_game(people, setup("long", pace="live"))
         mover = in_turn_order(people, cave)[0]
         due = mover.stage(cave)["playing"]["deadline"].replace("Z", "+00:00")
         deadline = datetime.datetime.fromisoformat(due).timestamp()
@@ -50,10 +48,6 @@ def main():
 
                 # It's rounded up to a second, and redrawn once a second.
                 assert -1 < (error := error_in(tab, deadline)) < 3, f"{error} seconds out after {change!r}"
-    finally:
-        server.kill()
-        server.wait()
 
 
-if __name__ == "__main__":
-    main()
+main()

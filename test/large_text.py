@@ -3,8 +3,8 @@
 
 src/ages_page.tests does the same for narrow screens, but a page test can't set the size of text.
 """
+from built_server import Person, Server, in_turn_order, setup, start_game
 from chromium import Chromium
-from largest_game import Person, in_turn_order, start_game, start_server, wait_for_server
 
 # Returns what's wrong with the screen, once the pieces have slid into place.
 FAULTS = """{
@@ -47,7 +47,7 @@ def push(players, cave, turn, racks):
 
 
 def check_game(tab, people):
-    cave = start_game(people, "one_game")
+    cave = start_game(people, setup("long"))
     players, room = in_turn_order(people, cave), len(people) + 1
 
     # These fill every rack, and sell a cheese at 12 from the warm one.
@@ -74,9 +74,7 @@ def check_game(tab, people):
 
 
 def main():
-    server = start_server()
-    try:
-        wait_for_server()
+    with Server():
         people = [Person(f"wilhelmina{number}") for number in range(5)]
         with Chromium(people[0]) as tab:
             tab.send("Emulation.setDeviceMetricsOverride", width=390, height=800, deviceScaleFactor=1, mobile=False)
@@ -86,10 +84,6 @@ def main():
             tab.visit("/rules")
             tab.wait_for(".example")
             check(tab, "How to play")
-    finally:
-        server.kill()
-        server.wait()
 
 
-if __name__ == "__main__":
-    main()
+main()

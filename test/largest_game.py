@@ -1,80 +1,15 @@
 #!/usr/bin/env python3
-"""Plays the largest game and match through the built server, which starts with no data and prints its mail.
+"""Plays the largest game and match through the built server.
 
 Five people sign up and play eight cheeses each, and the server is killed partway through. This
 script keeps racks of its own, and checks every sale against them.
 """
-import http.cookiejar
-import json
-import os
 import random
-import re
-import subprocess
-import time
-import urllib.request
 
-URL = os.environ["URL"]
+from built_server import Person, Server, in_turn_order, setup, start_game
+
 SPEEDS = {"cool": 1, "mild": 2, "warm": 3}
 PLAYERS, ROOM = 5, 6
-
-
-def eventually(attempt):
-    for _ in range(300):
-        try:
-            if result := attempt():
-                return result
-        except OSError:
-            pass
-        time.sleep(0.1)
-    raise TimeoutError("gave up after 30 seconds")
-
-
-def start_server():
-    with open("server.log", "a") as log:
-        settings = {**os.environ, "SMTP": "log"}
-        return subprocess.Popen([os.environ["PROGRAM"]], env=settings, stdout=log, stderr=log)
-
-
-def wait_for_server():
-    eventually(lambda: urllib.request.urlopen(f"{URL}/healthz"))
-
-
-def mailed_code(address):
-    with open("server.log") as log:
-        found = re.search(re.escape(address) + r".*\n.*mail: +(\S+)\n", log.read())
-    return found and found[1]
-
-
-class Person:
-    def __init__(self, name):
-        self.cookies = http.cookiejar.CookieJar()
-        self.browser = urllib.request.build_opener(urllib.request.HTTPCookieProcessor(self.cookies))
-        details = {"name": name, "email": f"{name}@example.com", "password": "a-long-password"}
-        self.call("account/join", **details)
-        self.call("account/join", code=eventually(lambda: mailed_code(details["email"])), **details)
-
-    def call(self, export, **arguments):
-        headers = {"Content-Type": "application/json", "Origin": URL}
-        request = urllib.request.Request(f"{URL}/_calls/{export}", json.dumps(arguments).encode(), headers)
-        return json.loads(self.browser.open(request).read() or "null")
-
-    def stage(self, cave):
-        return self.call("caves/one", id=cave)["stage"]
-
-
-def in_turn_order(people, cave):
-    return sorted(people, key=lambda person: person.call("caves/one", id=cave)["my_seat"])
-
-
-def start_game(people, format, pace="daily"):
-    host = people[0]
-    setup = {"name": "Largest", "length": "long", "pace": pace, "format": format}
-    cave = host.call("lobby/open", setup=setup)
-    for guest in people[1:]:
-        guest.call("lobby/join", code=host.stage(cave)["waiting"])
-    seats = host.call("caves/one", id=cave)["seats"]
-    host.call("dealing/start", id=cave, players=[seat["player"] for seat in seats])
-    return cave
 
 
 def play(people, cave, restart, number=1):
@@ -112,7 +47,7 @@ def play(people, cave, restart, number=1):
 
 
 def play_match(people, restart):
-    cave = start_game(people, "whole_match")
+    cave = start_game(people, setup("long", "whole_match"))
     people = in_turn_order(people, cave)
     games = []
     for number in range(1, PLAYERS + 1):
@@ -132,30 +67,16 @@ def play_match(people, restart):
 
 
 def main():
-    server = start_server()
-
-    def restart():
-        nonlocal server
-        server.kill()
-        server.wait()
-        server = start_server()
-        wait_for_server()
-
-    try:
-        wait_for_server()
+    with Server() as server:
         people = [Person(f"player{number}") for number in range(PLAYERS)]
-        cave = start_game(people, "one_game")
+        cave = start_game(people, setup("long"))
         people = in_turn_order(people, cave)
-        scores = play(people, cave, restart)
+        scores = play(people, cave, server.restart)
         for person, score in zip(people, scores):
             [outcome] = person.call("record/all")
             assert (outcome["score"], outcome["sales"]) == (score, 8), outcome
             assert outcome["place"] == 1 + sum(other > score for other in scores), outcome
-        play_match(people, restart)
-    finally:
-        server.kill()
-        server.wait()
+        play_match(people, server.restart)
 
 
-if __name__ == "__main__":
-    main()
+main()
