@@ -4,7 +4,7 @@ import calls { Seen }
 import server/backend { After, Tx, User }
 import server/private_rows { Private }
 import ../share/cheese { BestAge, Cheese, Variety, oldest_best, youngest_best }
-import ../share/game { Game, HandSize, PlayerCount, max_players }
+import ../share/game { Game, PlayerCount, max_players }
 import ../share/player { Player }
 import ./access
 import ./cave { Cave, Play }
@@ -12,6 +12,10 @@ import ./order
 import ./state { CheeseKey, State }
 
 const draws_for_a_game = max_players * Variety.all.size
+
+// Which draw goes to the cheese at this index in this game. Each game has 40, for five hands of
+// eight. This spells that out, so that a slip in `draws_for_a_game` is noticed.
+spec fn spec_draw_for(number: Int, index: Int) -> Int { (number - 1) * 40 + index }
 
 // The transaction can't draw random numbers, so this draws enough for the largest match. Each is
 // drawn by itself, so no game, hand, sale or order of play tells anything about another cheese.
@@ -68,7 +72,7 @@ Deal is backend.Change {
           every index, cheese in play.game.in_hand {
             db.best_age_row(state.key_of(@id, number, cheese)) == Private(
               started.players[cheese.seat].owner_id(),
-              @best_ages[(number - 1) * 40 + index],
+              @best_ages[spec_draw_for(number, index)],
             )
           }
         }
@@ -109,7 +113,7 @@ Deal is backend.Change {
         every index, cheese in game.in_hand {
           cave.players.get(cheese.seat) is some(player)
             and db.best_age_row(state.key_of(@id, done, cheese))
-              == Private(player.owner_id(), @best_ages[(done - 1) * 40 + index])
+              == Private(player.owner_id(), @best_ages[spec_draw_for(done, index)])
         }
       }
 
@@ -119,7 +123,10 @@ Deal is backend.Change {
             and any cheese in game.in_hand { key == state.key_of(@id, key.1, cheese) })
       }
 
-      invariant number - 1 <= 0 or (number - 2) * 40 + game.in_hand.size <= @best_ages.size
+      // Every game so far had enough draws, which keeps the first invariant's index in range.
+      invariant every done in 1..number {
+        spec_draw_for(done, game.in_hand.size) <= @best_ages.size
+      }
 
       best_ages = @best_ages[(number - 1) * draws_for_a_game..]
       deal_game(edit db, @id, number, cave.players, game.in_hand, best_ages)

@@ -13,12 +13,12 @@ pub fn choose(game: Game, hints: [Hint]) -> Move {
 // What a move is expected to add to the mover's lead, in tenths of a point. It brings everything on
 // the rack one push nearer to market, and adds a piece at the near end.
 fn gain(game: Game, hints: [Hint], move: Move) -> Int {
-  var total = worth(game, hints, move.load, steps_during(game, move.rack, game.room()))
+  var total = benefit(game, hints, move.load, steps_during(game, move.rack, game.room()))
   for slot, piece in game.shelf(move.rack) {
     pushes_left = game.room() - slot
     sooner = piece.age + steps_during(game, move.rack, pushes_left - 1)
     later = piece.age + steps_during(game, move.rack, pushes_left)
-    total += worth(game, hints, piece.load, sooner) - worth(game, hints, piece.load, later)
+    total += benefit(game, hints, piece.load, sooner) - benefit(game, hints, piece.load, later)
   }
 
   total
@@ -31,7 +31,7 @@ fn steps_during(game: Game, rack: Rack, pushes: Int) -> Int {
 }
 
 // What selling a load at this age does for the mover. A rival's cheese counts against them.
-fn worth(game: Game, hints: [Hint], load: Load, age: Int) -> Int {
+fn benefit(game: Game, hints: [Hint], load: Load, age: Int) -> Int {
   :cheese(sold) = load else return 0
   if hints.first_where(hint => hint.cheese == sold) is some(hint) {
     return average_points(age, hint.ripening.youngest, hint.ripening.oldest)

@@ -9,7 +9,8 @@ import ./cave { Cave }
 import ./state { State }
 
 // `turns_seen` is how many turns the player's screen showed, and `game_seen` which game. The racks
-// may have changed since, and the same push could then sell a different cheese.
+// may have changed since, and the same push could then sell a different cheese. A page from before
+// there were matches names no game, so its push counts for the first, and is refused in any other.
 export mutation push(
   user: User,
   edit db: State,

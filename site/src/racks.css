@@ -1,4 +1,4 @@
-/* The cave is dark in either theme. Sizes follow its width, so that five pieces fit on a phone. */
+/* The cave is dark in either theme. Sizes follow its width, so that six pieces fit on a phone. */
 .racks {
   container-type: inline-size;
   display: grid;

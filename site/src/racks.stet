@@ -2,8 +2,8 @@
 import icons { Icon }
 import ../../share/cheese
 import ../../share/cheese { Secret, best_age_in }
-import ../../share/game { Game, Move }
-import ../../share/rack { Load, Piece, Rack }
+import ../../share/game { Game }
+import ../../share/rack { Piece, Rack }
 import ../../share/worth
 import ./wheel { Crate, Wheel }
 import ./words
