@@ -123,7 +123,8 @@ Deal is backend.Change {
             and any cheese in game.in_hand { key == state.key_of(@id, key.1, cheese) })
       }
 
-      // Every game so far had enough draws, which keeps the first invariant's index in range.
+      // Every game so far had enough draws, so the first invariant's index is in range. Without
+      // this, `State.rules` can't prove that every hand is dealt.
       invariant every done in 1..number {
         spec_draw_for(done, game.in_hand.size) <= @best_ages.size
       }
