@@ -123,11 +123,9 @@ Deal is backend.Change {
             and any cheese in game.in_hand { key == state.key_of(@id, key.1, cheese) })
       }
 
-      // Every game so far had enough draws, so the first invariant's index is in range. Without
-      // this, `State.rules` can't prove that every hand is dealt.
-      invariant every done in 1..number {
-        spec_draw_for(done, game.in_hand.size) <= @best_ages.size
-      }
+      // The last game to be dealt had enough draws, so the first invariant's index is in range.
+      // Without this, `State.rules` can't prove that every hand is dealt.
+      invariant number == 1 or spec_draw_for(number - 1, game.in_hand.size) <= @best_ages.size
 
       best_ages = @best_ages[(number - 1) * draws_for_a_game..]
       deal_game(edit db, @id, number, cave.players, game.in_hand, best_ages)
